@@ -60,3 +60,31 @@ test "a pipeline is stored under a name of its own" {
     expect post_pipeline(ann, "", []).status() == 400
   })
 }
+
+test "a pipeline whose references don't point back is refused" {
+  with_server(() => {
+    ann = add_member("ann")
+    forward =
+      post_pipeline(ann, "web", plain([step("build make in=fetch>tree"), step("fetch git")]))
+    expect forward.status() == 400 and forward.text_at("code") == "no_earlier_step"
+    expect forward.text_at("field") == "build.in"
+
+    twice = post_pipeline(ann, "web", plain([step("a git"), step("a git")]))
+    expect twice.status() == 400 and twice.text_at("code") == "repeated_name"
+  })
+}
+
+fn numbered_steps(count: Size) -> List<Entry> {
+  plain(List.filled_by(count, i => step("s{i} make")))
+}
+
+test "a pipeline's steps and bytes are limited" {
+  with_server(() => {
+    ann = add_member("ann")
+    expect post_pipeline(ann, "most", numbered_steps(500)).status() == 201
+    expect post_pipeline(ann, "more", numbered_steps(501)).text_at("code") == "too_large"
+
+    long = step("a shell script={"x".repeat(256 << 10)}")
+    expect post_pipeline(ann, "long", plain([long])).text_at("code") == "too_large"
+  })
+}

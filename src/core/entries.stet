@@ -7,3 +7,9 @@ pub Entry is Json { tag = :member("type") }
 
 pub type Entries = distinct List<Entry>
 pub Entries is Json { is_saved = true }
+
+pub fn expand(entries: [Entry]) -> List<Step> {
+  entries.map(entry => match entry {
+    :step(step) => copy step
+  })
+}
