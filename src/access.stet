@@ -68,6 +68,9 @@ pub Pipelines is row_ids.Table {
   fn column() -> row_ids.Column { Pipelines.whole().ids_in("id") }
 }
 
+// The whole team reads the whole catalog.
+pub fn pipelines() -> sql.Rows<Pipelines> { Pipelines.rows().read_only() }
+
 pub fn own_pipelines(member: SignedIn<Text>) -> sql.Writable<Pipelines, sql.Everyone> {
   Pipelines.rows().restrict_to("owner_id = {account_id(member)}")
 }

@@ -1,6 +1,7 @@
 // These tests run the real server beside an empty database, on a simulated network and clock.
 import json
 import keys { FakeKeys }
+import tasks
 import server/db { Schema }
 import server/scenarios { Reply, TestClient, anonymous, as_user }
 import server/test_db
@@ -31,6 +32,21 @@ fn add_member(name: Str) -> TestClient {
 
 fn post_pipeline(owner: TestClient, name: Str, written: List<Entry>) -> Reply {
   owner.post("/pipelines", json.object().text("name", name).put("entries", written).finish())
+}
+
+fn add_pipeline(owner: TestClient, name: Str, lines: [Str]) -> Int {
+  post_pipeline(owner, name, plain(lines.map(line => step(line)))).int_at("id")
+}
+
+fn put_pipeline(
+  owner: TestClient,
+  id: Int,
+  version: Int,
+  name: Str,
+  written: List<Entry>,
+) -> Reply {
+  body = json.object().int("version", version).text("name", name).put("entries", written)
+  owner.put("/pipelines/{id}", body.finish())
 }
 
 // ## Accounts
@@ -86,5 +102,47 @@ test "a pipeline's steps and bytes are limited" {
 
     long = step("a shell script={"x".repeat(256 << 10)}")
     expect post_pipeline(ann, "long", plain([long])).text_at("code") == "too_large"
+  })
+}
+
+test "everyone reads a pipeline, and only its owner changes it" {
+  with_server(() => {
+    (ann, bo) = (add_member("ann"), add_member("bo"))
+    id = add_pipeline(ann, "web", ["fetch git"])
+    expect bo.get("/pipelines").text_at("items.0.name") == "web"
+    expect bo.get("/pipelines/{id}/steps").text_at("steps.0.action") == "git"
+    expect anonymous().get("/pipelines/{id}").status() == 401
+
+    for other in [bo, admin()] {
+      expect put_pipeline(other, id, 1, "mine", []).status() == 403
+      expect other.delete("/pipelines/{id}").status() == 403
+    }
+
+    expect put_pipeline(ann, id, 1, "site", plain([step("fetch hg")])).int_at("version") == 2
+    expect bo.get("/pipelines/{id}").text_at("entries.0.action") == "hg"
+    expect ann.delete("/pipelines/{id}").status() == 204
+    expect bo.get("/pipelines/{id}").status() == 404
+  })
+}
+
+test "an edit is checked as a new pipeline is" {
+  with_server(() => {
+    ann = add_member("ann")
+    (id, _) = (add_pipeline(ann, "web", ["fetch git"]), add_pipeline(ann, "api", []))
+    dangling = plain([step("build make in=fetch>tree")])
+    expect put_pipeline(ann, id, 1, "web", dangling).text_at("code") == "no_earlier_step"
+    expect put_pipeline(ann, id, 1, "api", []).text_at("code") == "name_taken"
+    expect ann.get("/pipelines/{id}").int_at("version") == 1
+  })
+}
+
+test "of two edits of one version, only one is saved" {
+  with_server(() => {
+    ann = add_member("ann")
+    id = add_pipeline(ann, "web", [])
+    statuses = tasks.map_index(2, i => put_pipeline(ann, id, 1, "web{i}", []).status())
+    winner = statuses.find(200) else panic("neither edit was saved")
+    expect statuses.has(409)
+    expect ann.get("/pipelines/{id}").text_at("name") == "web{winner}"
   })
 }
