@@ -1,6 +1,7 @@
 // Steps for the other tests to use.
 import ./entries { Entry }
 import ./steps { Reference, Step, Value }
+import ./templates { Binding, InnerReference, Slot, Template, TemplateStep }
 
 // Reads a step such as "build make target=web source=fetch>tree", which is its name, its action and
 // its settings. There, `source` refers to the output "tree" of the step "fetch".
@@ -21,4 +22,28 @@ pub fn value(written: Str) -> Value {
   :reference(Reference { step: text, output })
 }
 
-pub fn plain(run: [Step]) -> List<Entry> { run.map(one => Entry.step(one)) }
+pub fn plain(listed: [Step]) -> List<Entry> { listed.map(one => Entry.step(one)) }
+
+pub fn run(lines: [Str]) -> List<Step> { lines.map(line => step(line)) }
+
+// Reads a step's name and its arguments, as in "build target=web".
+pub fn binding(line: Str) -> Binding {
+  (name, arguments) = line.cut(' ')
+  Binding { name, arguments: step("{name} - {arguments else ""}").settings }
+}
+
+// It fetches at a fixed depth, and builds what it fetched for any target.
+pub fn fetch_and_build() -> Template {
+  fetch = Map<steps.Name, Slot>.of_pairs([("depth", :fixed(:text("1")))])
+  build = Map<steps.Name, Slot>.of_pairs([
+    ("in", :inner(InnerReference { position: 0, output: "tree" })),
+    ("target", :parameter),
+  ])
+
+  Template {
+    steps: [
+      TemplateStep { name: "fetch", action: "git", settings: fetch },
+      TemplateStep { name: "build", action: "make", settings: build },
+    ],
+  }
+}

@@ -1,0 +1,86 @@
+// A template, and how one use of it becomes steps.
+import json { Json }
+import ./steps { Name, Reference, Step, Value }
+
+// An output of one of the template's own steps. It goes by position, since each user has its own
+// names for them.
+pub data InnerReference { position: Size, output: Name }
+
+// Where a setting gets its value.
+pub type Slot = fixed(Value) | inner(InnerReference) | parameter
+
+// `name` is only a label, taken from the run that was selected.
+pub data TemplateStep { name: Name, action: Name, settings: Map<Name, Slot> }
+
+pub data Template { steps: List<TemplateStep> }
+  where every step in steps {
+    every _, slot in step.settings {
+      if slot is :inner(inner) { inner.position < steps.size }
+    }
+  }
+
+pub Template is Json { is_saved = true }
+
+// What a user gives for one of the template's steps. If a parameter has no argument, the step
+// doesn't have that setting.
+pub data Binding { name: Name, arguments: Map<Name, Value> = Map() }
+
+// Whether there's a binding for each step, and each argument is for a parameter.
+pub fn Template.accepts(self, bindings: [Binding]) -> Bool {
+  if bindings.size != @steps.size { return false }
+  for at, binding in bindings {
+    if binding.arguments.any((setting, _) => not @steps[at].has_parameter(setting)) { return false }
+  }
+
+  true
+}
+
+pub fn TemplateStep.has_parameter(self, setting: Name) -> Bool {
+  @settings.get(setting) is some(:parameter)
+}
+
+// Whether `step` is what the template's step `at` means, to a user with these bindings.
+pub spec fn Template.means(self, bindings: [Binding], at: Int, step: Step) -> Bool {
+  bindings.size == @steps.size
+    and 0 <= at < bindings.size
+    and step.name == bindings[at].name
+    and step.action == @steps[at].action
+    and every setting: Name {
+      step.settings.get(setting) == match @steps[at].settings.get(setting) {
+        none => none
+        some(:fixed(value)) => some(value)
+        some(:inner(inner)) => some(Value.reference(Reference {
+          step: bindings[inner.position].name,
+          output: inner.output,
+        }))
+        some(:parameter) => bindings[at].arguments.get(setting)
+      }
+    }
+}
+
+pub fn Template.expand(self, bindings: [Binding]) -> List<Step> {
+  require bindings.size == @steps.size
+  claim never panics
+  claim result.size == @steps.size
+  claim every at in 0..result.size { @means(bindings, at, result[at]) }
+
+  List.filled_by(bindings.size, at => @expand_step(bindings, at))
+}
+
+fn Template.expand_step(self, bindings: [Binding], at: Size) -> Step {
+  require bindings.size == @steps.size, at < bindings.size
+  claim never panics
+  claim @means(bindings, at, result)
+
+  var settings = Map<Name, Value>()
+  for setting, slot in @steps[at].settings {
+    settings[setting] = match slot {
+      :fixed(value) => copy value
+      :inner(inner) =>
+        :reference(Reference { step: bindings[inner.position].name, output: inner.output })
+      :parameter => bindings[at].arguments.get(setting) else continue
+    }
+  }
+
+  Step { name: bindings[at].name, action: @steps[at].action, settings }
+}
