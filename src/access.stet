@@ -74,3 +74,19 @@ pub fn pipelines() -> sql.Rows<Pipelines> { Pipelines.rows().read_only() }
 pub fn own_pipelines(member: SignedIn<Text>) -> sql.Writable<Pipelines, sql.Everyone> {
   Pipelines.rows().restrict_to("owner_id = {account_id(member)}")
 }
+
+// ## Templates
+
+pub type Templates {}
+
+Templates is tables.Shared {
+  name = "template"
+  fixed = ["owner_id", "name", "body"]
+}
+
+pub fn templates() -> sql.Rows<Templates> { Templates.rows().read_only() }
+
+pub type TemplateUses {}
+TemplateUses is tables.Shared { name = "template_use" }
+
+pub fn template_uses() -> sql.Writable<TemplateUses, sql.Everyone> { TemplateUses.rows() }

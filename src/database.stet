@@ -1,5 +1,6 @@
 // The tables, and the rules that the database itself keeps.
 import server/db
+import server/db_rules
 import server/idempotency_sql
 
 pub type Migrations {}
@@ -35,5 +36,33 @@ pub Migrations is db.Schema {
         create index pipeline_by_owner on pipeline (owner_id, id)
         """,
     ),
+    db.step(
+      "create_template",
+      """
+        create table template (
+          id bigserial primary key,
+          owner_id bigint not null references account,
+          name text not null,
+          body jsonb not null);
+        create index template_by_owner on template (owner_id);
+        create table template_use (
+          pipeline_id bigint not null references pipeline on delete cascade,
+          template_id bigint not null references template,
+          primary key (pipeline_id, template_id));
+        create index use_by_template on template_use (template_id, pipeline_id)
+        """,
+    ),
+
+    // With template_use's foreign key, this keeps a template for as long as any pipeline uses it.
+    db_rules.always(
+      "uses_are_recorded",
+      "pipeline",
+      """
+        jsonb_path_query_array(entries, '$[*].template_id') <@ (
+          select coalesce(jsonb_agg(template_id), '[]') from template_use
+          where pipeline_id = pipeline.id)
+        """,
+    ),
+    db_rules.on_update("template_never_changes", "template", "false"),
   ]
 }

@@ -1,12 +1,14 @@
 // These tests run the real server beside an empty database, on a simulated network and clock.
 import json
 import keys { FakeKeys }
+import sql
 import tasks
-import server/db { Schema }
+import server/db { Db, Schema }
 import server/scenarios { Reply, TestClient, anonymous, as_user }
 import server/test_db
 import ./core/entries { Entry }
-import ./core/samples { plain, step }
+import ./core/samples { fetch_and_build, plain, run, step, use }
+import ./core/steps { Step }
 
 with scenarios
 
@@ -35,7 +37,7 @@ fn post_pipeline(owner: TestClient, name: Str, written: List<Entry>) -> Reply {
 }
 
 fn add_pipeline(owner: TestClient, name: Str, lines: [Str]) -> Int {
-  post_pipeline(owner, name, plain(lines.map(line => step(line)))).int_at("id")
+  post_pipeline(owner, name, plain(run(lines))).int_at("id")
 }
 
 fn put_pipeline(
@@ -144,5 +146,58 @@ test "of two edits of one version, only one is saved" {
     winner = statuses.find(200) else panic("neither edit was saved")
     expect statuses.has(409)
     expect ann.get("/pipelines/{id}").text_at("name") == "web{winner}"
+  })
+}
+
+// ## Using a template
+
+// Sends a statement past the routes, as another program would. Returns false if it's refused.
+fn is_committed(statement: sql.Statement) -> Bool {
+  with db.Pool = db.new_pool(), Db = test_db.of_scene() {
+    db.transaction(tx => tx.execute(statement)) catch _ { return false }
+  }
+
+  true
+}
+
+// Its id is 1.
+fn add_sample_template() {
+  body = json.AsText(fetch_and_build())
+  expect is_committed("insert into template (owner_id, name, body) values (1, 'make', {body})")
+}
+
+fn steps_of(reader: TestClient, id: Int) -> List<Step> {
+  json.decode<List<Step>>(reader.get("/pipelines/{id}/steps").json_at("steps"))
+}
+
+test "a pipeline may use a template, and is checked as it expands" {
+  with_server(() => {
+    ann = add_member("ann")
+    add_sample_template()
+    id = post_pipeline(ann, "web", [use(1, ["a", "b target=web"])]).int_at("id")
+    expect steps_of(ann, id) == run(["a git depth=1", "b make in=a>tree target=web"])
+
+    for (entry, code) in [
+      (use(2, ["a", "b"]), "no_such_template"),
+      (use(1, ["a"]), "misfit"),
+      (use(1, ["a", "a"]), "repeated_name"),
+      (use(1, ["a", "b target=c>name"]), "no_earlier_step"),
+    ] {
+      expect put_pipeline(ann, id, 1, "web", [entry]).text_at("code") == code
+    }
+  })
+}
+
+test "the database keeps a template as it is, for as long as it's used" {
+  with_server(() => {
+    ann = add_member("ann")
+    add_sample_template()
+    id = post_pipeline(ann, "web", [use(1, ["a", "b"])]).int_at("id")
+    expect not is_committed("update template set body = '[]'")
+    expect not is_committed("delete from template")
+    expect not is_committed("delete from template_use")
+
+    expect put_pipeline(ann, id, 1, "web", []).status() == 200
+    expect is_committed("delete from template")
   })
 }

@@ -9,8 +9,9 @@ import server/row
 import server/row_ids { Id }
 import server/verbs { Verbs }
 import ./access { Pipelines }
-import ./core/entries { Entries }
+import ./core/entries { Entries, Entry }
 import ./core/steps { Name, Step }
+import ./core/templates { Template }
 
 pub fn add_routes(edit router: http.Router<Text>) {
   router.read("GET /pipelines", list_pipelines)
@@ -31,6 +32,8 @@ pub data Pipeline is Json, Row {
 
 Pipeline is row_ids.Searchable { skip entries }
 
+pub fn Pipeline.written(self) -> [Entry] { @entries.value.value }
+
 pub fn find(edit tx: Tx, id: Int) -> Pipeline? { tx.find<Pipeline>(access.pipelines(), id) }
 
 // ## Reading
@@ -49,7 +52,7 @@ data Expanded is Json { steps: List<Step> }
 
 fn show_steps(_: SignedIn<Text>, edit tx: Tx, id: Int) -> Expanded {
   pipeline = error.found(find(edit tx, id))
-  Expanded { steps: entries.expand(pipeline.entries.value.value) }
+  Expanded { steps: entries.expand(pipeline.written(), templates_of(edit tx, pipeline.written())) }
 }
 
 // ## Editing
@@ -57,15 +60,16 @@ fn show_steps(_: SignedIn<Text>, edit tx: Tx, id: Int) -> Expanded {
 data NewPipeline is Json { name: Name, entries: Entries }
 
 fn add_pipeline(member: SignedIn<Text>, edit tx: Tx, new: NewPipeline) -> Created<Pipeline> {
-  check_entries(new.entries)
-  Created(
-    tx.execute_one<Pipeline>("""
-      insert into {access.own_pipelines(member)} (owner_id, name, entries)
-      values ({access.account_id(member)}, {new.name}, {json.AsText(new.entries)})
-      on conflict (name) do nothing returning *
-      """)
-      else fail name_taken()
-  )
+  check_entries(edit tx, new.entries.value)
+  added = tx.execute_one<Pipeline>("""
+    insert into {access.own_pipelines(member)} (owner_id, name, entries)
+    values ({access.account_id(member)}, {new.name}, {json.AsText(new.entries)})
+    on conflict (name) do nothing returning *
+    """)
+    else fail name_taken()
+
+  record_uses(edit tx, added.id.value, new.entries.value)
+  Created(added)
 }
 
 // `version` is the one that the owner last read.
@@ -76,11 +80,12 @@ fn replace_pipeline(member: SignedIn<Text>, edit tx: Tx, id: Int, new: Replaceme
     fail error.conflict("The pipeline has changed since that version.", code: "old_version")
   }
 
-  check_entries(new.entries)
+  check_entries(edit tx, new.entries.value)
   namesake =
     tx.one<Int>("select id from {access.pipelines()} where name = {new.name} and id <> {id}")
   if namesake is not none { fail name_taken() }
 
+  record_uses(edit tx, id, new.entries.value)
   row.required(tx.execute_one<Pipeline>("""
     update {access.own_pipelines(member)}
     set name = {new.name}, entries = {json.AsText(new.entries)}, version = version + 1
@@ -102,35 +107,63 @@ fn find_own(edit tx: Tx, member: SignedIn<Text>, id: Int) -> Summary {
   found
 }
 
-fn name_taken() -> error.Error {
-  error.conflict("Another pipeline has that name.", code: "name_taken")
+// ## Uses of templates
+
+data UsedTemplate is Row { id: Int, body: json.AsText<Template> }
+
+fn templates_of(edit tx: Tx, written: [Entry]) -> entries.TemplatesById {
+  ids = entries.used_template_ids(written)
+  found = tx.all<UsedTemplate>("select id, body from {access.templates()} where id = any({ids})")
+  Map.of(found, template => (template.id, copy template.body.value))
 }
 
-// ## What a pipeline may hold
+// The database refuses to commit a pipeline that uses a template without such a row.
+fn record_uses(edit tx: Tx, id: Int, written: [Entry]) {
+  (uses, template_ids) = (access.template_uses(), entries.used_template_ids(written))
+  tx.execute("delete from {uses} where pipeline_id = {id} and template_id <> all({template_ids})")
+  for template_id in template_ids {
+    tx.execute("""
+      insert into {uses} (pipeline_id, template_id) values ({id}, {template_id})
+      on conflict do nothing
+      """)
+  }
+}
 
-const max_steps = 500
-const max_bytes = 256 << 10
+// ## Refusals
 
-// The limits are on the expanded steps, so that they never stop an extraction or its undoing.
-fn check_entries(written: Entries) {
-  expanded = entries.expand(written.value)
-  if expanded.size > max_steps or json.encode(expanded).size > max_bytes {
-    fail error.bad_request(
-      "A pipeline may expand to {max_steps} steps and {max_bytes} bytes of JSON.",
+fn check_entries(edit tx: Tx, written: [Entry]) {
+  known = templates_of(edit tx, written)
+  entries.check(written, known) catch refusal { fail error_for(refusal) }
+}
+
+fn error_for(refusal: entries.Refusal) -> error.Error {
+  match refusal {
+    :no_such_template(at) =>
+      invalid("entries[{at}]", "There's no template with that id.", code: "no_such_template")
+    :misfit(at) => invalid(
+      "entries[{at}]",
+      "A use names each of the template's steps, and only has arguments for its parameters.",
+      code: "misfit",
+    )
+    :too_large => invalid(
+      "entries",
+      "A pipeline may expand to {entries.max_steps} steps and {entries.max_bytes} bytes of JSON.",
       code: "too_large",
     )
-  }
-
-  if steps.first_fault(expanded) is some(fault) { fail refusal(fault) }
-}
-
-fn refusal(fault: steps.Fault) -> error.Error {
-  match fault {
-    :repeated_name(step) =>
-      error.with_field(error.bad_request("Two steps have this name.", code: "repeated_name"), step)
-    :no_earlier_step(step, setting) => error.with_field(
-      error.bad_request("A reference has to name an earlier step.", code: "no_earlier_step"),
+    :miswired(:repeated_name(step)) =>
+      invalid(step, "Two steps have this name.", code: "repeated_name")
+    :miswired(:no_earlier_step(step, setting)) => invalid(
       "{step}.{setting}",
+      "A reference has to name an earlier step.",
+      code: "no_earlier_step",
     )
   }
+}
+
+fn invalid(field: Str, take reason: error.Sentence, code: error.Sentence) -> error.Error {
+  error.with_field(error.bad_request(reason, code), field)
+}
+
+fn name_taken() -> error.Error {
+  error.conflict("Another pipeline has that name.", code: "name_taken")
 }

@@ -1,5 +1,5 @@
 // Steps for the other tests to use.
-import ./entries { Entry }
+import ./entries { Entry, Use }
 import ./steps { Reference, Step, Value }
 import ./templates { Binding, InnerReference, Slot, Template, TemplateStep }
 
@@ -30,6 +30,10 @@ pub fn run(lines: [Str]) -> List<Step> { lines.map(line => step(line)) }
 pub fn binding(line: Str) -> Binding {
   (name, arguments) = line.cut(' ')
   Binding { name, arguments: step("{name} - {arguments else ""}").settings }
+}
+
+pub fn use(template_id: Int, lines: [Str]) -> Entry {
+  :use(Use { template_id, steps: lines.map(line => binding(line)) })
 }
 
 // It fetches at a fixed depth, and builds what it fetched for any target.
