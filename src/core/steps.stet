@@ -49,3 +49,7 @@ pub fn first_fault(steps: [Step]) -> Fault? {
 
   none
 }
+
+pub fn have_same_actions(a: [Step], b: [Step]) -> Bool {
+  a.size == b.size and every at in 0..a.size { a[at].action == b[at].action }
+}
