@@ -1,0 +1,121 @@
+// The two rewrites of a pipeline: a run becomes a use of a template, and a use becomes steps again.
+import ./entries { Entry, TemplatesById, Use, expanded }
+import ./steps { Step }
+import ./templates { Template }
+
+pub spec fn same_steps(a: [Step], b: [Step]) -> Bool {
+  a.size == b.size and every at in 0..a.size { a[at] == b[at] }
+}
+
+// Whether the two have the same fully expanded steps, whatever the other templates are.
+pub spec fn expand_alike(a: [Entry], b: [Entry], template_id: Int, template: Template) -> Bool {
+  every known: TemplatesById {
+    if identical(known.get(template_id), some(template)) {
+      same_steps(expanded(a, known), expanded(b, known))
+    }
+  }
+}
+
+// Puts `use` in place of the steps that it expands to. Returns none if the pipeline doesn't have
+// exactly those steps, as when its owner has edited one since the use was worked out.
+pub fn extract(written: [Entry], use: Use, template: Template) -> List<Entry>? {
+  require use.steps.size == template.steps.size
+  claim if result is some(after) { expand_alike(after, written, use.template_id, template) }
+  claim if result is some(after) {
+    after.size == written.size - use.steps.size + 1 and after.has(:use(use))
+  }
+
+  claim (result is none)
+    == every start in 0..written.size { not has_run_at(written, start, template.expand(use.steps)) }
+
+  run = template.expand(use.steps)
+  for start in 0..written.size {
+    if has_run_at(written, start, run) {
+      after = written[..start] + [Entry.use(use)] + written[start + run.size..]
+      prove every known: TemplatesById {
+        if identical(known.get(use.template_id), some(template)) {
+          same_steps(expanded(after, known), expanded(written, known))
+        }
+      } by {
+        replacing_a_run(written, start, run, :use(use), known)
+      }
+
+      return after
+    }
+  }
+
+  none
+}
+
+fn has_run_at(written: [Entry], start: Size, run: [Step]) -> Bool {
+  run.size <= written.size - start
+    and every at in 0..run.size { written[start + at] is :step(step) and step == run[at] }
+}
+
+// Writes the template's steps in place of each use of it.
+pub fn dissolve(written: [Entry], template_id: Int, template: Template) -> List<Entry> {
+  claim expand_alike(result, written, template_id, template)
+  claim every entry in result {
+    if entry is :use(use) { use.template_id != template_id }
+  }
+
+  var after = List<Entry>()
+  for entry in written {
+    if entry is :use(use) and use.template_id == template_id {
+      after.append(template.expand(use.steps).map(step => Entry.step(step)))
+    } else {
+      after.push(entry)
+    }
+  }
+
+  after
+}
+
+// So neither rewrite can leave a reference without its earlier step.
+pub proof fn same_steps_stay_well_wired(before: [Step], after: [Step]) {
+  require same_steps(after, before), steps.is_well_wired(before)
+  claim steps.is_well_wired(after)
+}
+
+// An entry may stand in for plain steps that are the same as its own.
+proof fn replacing_a_run(
+  written: [Entry],
+  start: Size,
+  run: [Step],
+  entry: Entry,
+  known: TemplatesById,
+) {
+  require start + run.size <= written.size
+  require every at in 0..run.size { written[start + at] is :step(step) and step == run[at] }
+  require identical(entries.steps_of(entry, known), run)
+  claim same_steps(
+    expanded(written[..start] + [entry] + written[start + run.size..], known),
+    expanded(written, known),
+  )
+
+  before = written[..start]
+  replaced = written[start..start + run.size]
+  after = written[start + run.size..]
+  plain_steps(replaced, run, known)
+  prove identical(written, before + replaced + after)
+  in_three_parts(before, replaced, after, known)
+  in_three_parts(before, [entry], after, known)
+  prove identical(expanded([entry], known), run)
+}
+
+proof fn in_three_parts(a: [Entry], b: [Entry], c: [Entry], known: TemplatesById) {
+  claim identical(
+    expanded(a + b + c, known),
+    expanded(a, known) + expanded(b, known) + expanded(c, known),
+  )
+}
+
+proof fn plain_steps(written: [Entry], run: [Step], known: TemplatesById) {
+  require written.size == run.size
+  require every at in 0..run.size { written[at] is :step(step) and step == run[at] }
+  claim same_steps(run, expanded(written, known))
+
+  if run.size > 0 {
+    plain_steps(written[..run.size - 1], run[..run.size - 1], known)
+  }
+}
