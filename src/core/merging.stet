@@ -88,7 +88,7 @@ fn slot_for(runs: [Run], at: Size, setting: Name) -> Slot {
 }
 
 // Returns none unless the value is an output of one of the run's own steps.
-pub fn inner_reference(run: [Step], value: Value) -> InnerReference? {
+fn inner_reference(run: [Step], value: Value) -> InnerReference? {
   :reference(reference) = value else return none
   position = try run.find_where(step => step.name == reference.step)
   InnerReference { position, output: reference.output }
