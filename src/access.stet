@@ -90,3 +90,41 @@ pub type TemplateUses {}
 TemplateUses is tables.Shared { name = "template_use" }
 
 pub fn template_uses() -> sql.Writable<TemplateUses, sql.Everyone> { TemplateUses.rows() }
+
+// ## Proposals
+
+pub type Proposals {}
+
+Proposals is tables.Shared {
+  name = "proposal"
+  fixed = ["proposer_id", "name", "body"]
+}
+
+pub Proposals is row_ids.Table {
+  Key = Int
+  fn column() -> row_ids.Column { Proposals.whole().ids_in("id") }
+}
+
+pub fn proposals() -> sql.Rows<Proposals> { Proposals.rows().read_only() }
+
+pub fn own_proposals(member: SignedIn<Text>) -> sql.Writable<Proposals, sql.Everyone> {
+  Proposals.rows().restrict_to("proposer_id = {account_id(member)}")
+}
+
+pub type ProposalRuns {}
+
+ProposalRuns is tables.Shared {
+  name = "proposal_run"
+  fixed = ["pipeline_id", "steps"]
+}
+
+pub fn proposal_runs() -> sql.Writable<ProposalRuns, sql.Everyone> { ProposalRuns.rows() }
+
+pub type ProposalOwners {}
+
+ProposalOwners is tables.Shared {
+  name = "proposal_owner"
+  fixed = ["owner_id"]
+}
+
+pub fn proposal_owners() -> sql.Writable<ProposalOwners, sql.Everyone> { ProposalOwners.rows() }

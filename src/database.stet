@@ -64,5 +64,41 @@ pub Migrations is db.Schema {
         """,
     ),
     db_rules.on_update("template_never_changes", "template", "false"),
+    db.step(
+      "list_pipeline_actions",
+      """
+        alter table pipeline add column actions jsonb not null
+          generated always as (jsonb_path_query_array(entries, '$[*].action')) stored
+        """,
+    ),
+
+    // A proposal outlives its pipelines and its template, so those ids have no foreign keys.
+    db.step(
+      "create_proposal",
+      """
+        create table proposal (
+          id bigserial primary key,
+          proposer_id bigint not null references account,
+          name text not null,
+          status text not null default 'open',
+          is_partial boolean not null,
+          body jsonb not null,
+          template_id bigint,
+          check ((status = 'applied') = (template_id is not null)));
+        create index proposal_by_proposer on proposal (proposer_id);
+        create table proposal_run (
+          proposal_id bigint not null references proposal on delete cascade,
+          position bigint not null,
+          pipeline_id bigint not null,
+          steps jsonb not null,
+          primary key (proposal_id, position));
+        create table proposal_owner (
+          proposal_id bigint not null references proposal on delete cascade,
+          owner_id bigint not null references account,
+          answer text not null default 'waiting',
+          primary key (proposal_id, owner_id));
+        create index proposal_by_owner on proposal_owner (owner_id, proposal_id)
+        """,
+    ),
   ]
 }

@@ -16,10 +16,12 @@ import ./access { Role }
 import ./accounts
 import ./database
 import ./pipelines
+import ./proposals
 
 fn add_routes(edit router: http.Router<Text>) {
   accounts.add_routes(edit router)
   pipelines.add_routes(edit router)
+  proposals.add_routes(edit router)
   router.health("/healthz", () => true)
 }
 

@@ -8,7 +8,9 @@ import server/scenarios { Reply, TestClient, anonymous, as_user }
 import server/test_db
 import ./core/entries { Entry }
 import ./core/samples { fetch_and_build, plain, run, step, use }
-import ./core/steps { Step }
+import ./core/steps { Name, Step }
+import ./core/templates { Template }
+import ./drafts { Request }
 
 with scenarios
 
@@ -199,5 +201,93 @@ test "the database keeps a template as it is, for as long as it's used" {
 
     expect put_pipeline(ann, id, 1, "web", []).status() == 200
     expect is_committed("delete from template")
+  })
+}
+
+// ## Proposals
+
+// Ann, Bo and Cy own the pipelines 1, 2 and 3. The first two have nearly the same run.
+data Team { ann: TestClient, bo: TestClient, cy: TestClient }
+
+const web_steps: [Str] = [
+  "fetch git depth=1",
+  "build make in=fetch>tree target=web",
+  "pack tar in=build>binary",
+]
+
+const api_steps: [Str] = [
+  "pick choose",
+  "get git depth=1",
+  "compile make target=pick>name in=get>tree",
+]
+
+fn set_up_team() -> Team {
+  team = Team { ann: add_member("ann"), bo: add_member("bo"), cy: add_member("cy") }
+  _ = add_pipeline(team.ann, "web", web_steps)
+  _ = add_pipeline(team.bo, "api", api_steps)
+  _ = add_pipeline(team.cy, "docs", ["fetch git depth=9", "build make site=yes"])
+  team
+}
+
+fn selection(
+  pipeline_id: Int = 1,
+  first_step: Name = "fetch",
+  last_step: Name = "build",
+) -> Request {
+  Request { name: "fetch and build", pipeline_id, first_step, last_step }
+}
+
+fn propose(engineer: TestClient, request: Request = selection()) -> Reply {
+  engineer.post("/proposals", json.encode(request))
+}
+
+fn proposed_pipelines(proposal: Reply) -> List<Int> {
+  List.filled_by(proposal.int_at("runs.size"), i => proposal.int_at("runs.{i}.pipeline_id"))
+}
+
+test "a proposal shows the template, each run's arguments and who has to agree" {
+  with_server(() => {
+    team = set_up_team()
+    proposal = propose(team.cy)
+    expect proposal.status() == 201 and proposal.text_at("status") == "open"
+    expect json.decode<Template>(proposal.json_at("template")) == fetch_and_build()
+    expect proposed_pipelines(proposal) == [1, 2]
+    expect proposal.json_at("runs.0.steps.1") == `{"name":"build","arguments":{"target":"web"}}`
+    expect proposal.json_at("owners")
+      == `[{"owner_id":2,"answer":"waiting"},{"owner_id":3,"answer":"waiting"}]`
+    expect team.bo.get("/proposals/1").body == proposal.body
+    expect team.ann.get("/pipelines/1").int_at("version") == 1
+  })
+}
+
+test "an engineer can widen or narrow the search" {
+  with_server(() => {
+    ann = set_up_team().ann
+    loose = Request { ..selection(), max_differences: 4 }
+    expect proposed_pipelines(propose(ann, loose)) == [1, 2, 3]
+    expect proposed_pipelines(propose(ann, Request { ..loose, pipelines: [3] })) == [1, 3]
+    expect propose(ann, Request { ..loose, pipelines: [] }).text_at("code") == "no_counterparts"
+    expect propose(ann, Request { ..loose, max_differences: 0 }).status() == 409
+  })
+}
+
+test "a selection has to be a run of a pipeline" {
+  with_server(() => {
+    ann = set_up_team().ann
+    expect propose(ann, selection(9)).status() == 404
+    expect propose(ann, selection(1, "get")).text_at("code") == "no_such_step"
+    expect propose(ann, selection(1, "pack")).text_at("code") == "backward"
+  })
+}
+
+test "a proposal says when there were more counterparts than it holds" {
+  with_server(() => {
+    ann = add_member("ann")
+    _ = post_pipeline(ann, "many", numbered_steps(500))
+    expect propose(ann, selection(1, "s7", "s7")).json_at("is_partial") == "false"
+
+    _ = add_pipeline(ann, "one more", ["s make"])
+    proposal = propose(ann, selection(1, "s7", "s7"))
+    expect proposal.json_at("is_partial") == "true" and proposal.int_at("runs.size") == 500
   })
 }
