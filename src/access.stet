@@ -75,6 +75,9 @@ pub fn own_pipelines(member: SignedIn<Text>) -> sql.Writable<Pipelines, sql.Ever
   Pipelines.rows().restrict_to("owner_id = {account_id(member)}")
 }
 
+// Everyone's, for extracting and dissolving templates.
+pub fn pipelines_to_rewrite() -> sql.Writable<Pipelines, sql.Everyone> { Pipelines.rows() }
+
 // ## Templates
 
 pub type Templates {}
@@ -85,6 +88,8 @@ Templates is tables.Shared {
 }
 
 pub fn templates() -> sql.Rows<Templates> { Templates.rows().read_only() }
+
+pub fn templates_to_add() -> sql.Writable<Templates, sql.Everyone> { Templates.rows() }
 
 pub type TemplateUses {}
 TemplateUses is tables.Shared { name = "template_use" }
@@ -111,6 +116,9 @@ pub fn own_proposals(member: SignedIn<Text>) -> sql.Writable<Proposals, sql.Ever
   Proposals.rows().restrict_to("proposer_id = {account_id(member)}")
 }
 
+// Any owner's answer may close a proposal.
+pub fn proposals_to_close() -> sql.Writable<Proposals, sql.Everyone> { Proposals.rows() }
+
 pub type ProposalRuns {}
 
 ProposalRuns is tables.Shared {
@@ -128,3 +136,7 @@ ProposalOwners is tables.Shared {
 }
 
 pub fn proposal_owners() -> sql.Writable<ProposalOwners, sql.Everyone> { ProposalOwners.rows() }
+
+pub fn own_answers(member: SignedIn<Text>) -> sql.Writable<ProposalOwners, sql.Everyone> {
+  ProposalOwners.rows().restrict_to("owner_id = {account_id(member)}")
+}

@@ -100,5 +100,20 @@ pub Migrations is db.Schema {
         create index proposal_by_owner on proposal_owner (owner_id, proposal_id)
         """,
     ),
+    db_rules.on_update("closed_proposal_is_final", "proposal", "old.status = 'open'"),
+
+    // This goes by who owns the pipelines, and not by whom the proposal asked.
+    db_rules.on_update(
+      "every_owner_has_agreed",
+      "proposal",
+      """
+        new.status <> 'applied' or not exists (
+          select 1 from proposal_run join pipeline on pipeline.id = proposal_run.pipeline_id
+          where proposal_run.proposal_id = new.id and not exists (
+            select 1 from proposal_owner
+            where proposal_owner.proposal_id = new.id
+              and proposal_owner.owner_id = pipeline.owner_id and answer = 'agreed'))
+        """,
+    ),
   ]
 }

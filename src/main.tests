@@ -291,3 +291,120 @@ test "a proposal says when there were more counterparts than it holds" {
     expect proposal.json_at("is_partial") == "true" and proposal.int_at("runs.size") == 500
   })
 }
+
+// ## Agreeing
+
+fn agree(owner: TestClient, id: Int = 1) -> Reply { owner.post("/proposals/{id}/agree", "") }
+
+// The exact bytes of the three pipelines' expanded steps.
+fn Team.expansions(self) -> List<Text> {
+  [1, 2, 3].map(id => copy @cy.get("/pipelines/{id}/steps").body)
+}
+
+fn Team.versions(self) -> List<Int> {
+  List.filled_by(3, i => @cy.get("/pipelines/{i + 1}").int_at("version"))
+}
+
+fn entries_of(reader: TestClient, id: Int) -> List<Entry> {
+  json.decode<List<Entry>>(reader.get("/pipelines/{id}").json_at("entries"))
+}
+
+test "the runs are replaced once each owner agrees, and expand as they did" {
+  with_server(() => {
+    team = set_up_team()
+    before = team.expansions()
+    _ = propose(team.cy)
+    expect agree(team.cy).status() == 403 and agree(admin()).status() == 403
+    expect agree(team.ann).text_at("status") == "open"
+    expect agree(team.ann).text_at("status") == "open"
+    expect team.versions() == [1, 1, 1]
+
+    applied = agree(team.bo)
+    expect applied.text_at("status") == "applied" and applied.int_at("template_id") == 1
+    expect entries_of(team.ann, 1)
+      == [use(1, ["fetch", "build target=web"]), :step(step(web_steps[2]))]
+    expect entries_of(team.bo, 2)
+      == [:step(step("pick choose")), use(1, ["get", "compile target=pick>name"])]
+    expect team.expansions() == before and team.versions() == [2, 2, 1]
+
+    expect agree(team.bo).text_at("code") == "closed"
+    expect put_pipeline(team.ann, 1, 1, "web", []).text_at("code") == "old_version"
+  })
+}
+
+test "one owner's refusal ends a proposal, even after they had agreed" {
+  with_server(() => {
+    team = set_up_team()
+    _ = propose(team.ann)
+    _ = agree(team.bo)
+    expect team.cy.post("/proposals/1/decline", "").status() == 403
+    expect team.bo.post("/proposals/1/decline", "").text_at("status") == "declined"
+    expect agree(team.ann).text_at("code") == "closed"
+      and agree(team.bo).text_at("code") == "closed"
+    expect team.ann.get("/proposals/1").text_at("owners.1.answer") == "declined"
+    expect team.versions() == [1, 1, 1]
+  })
+}
+
+test "an edit outside the run is kept, and doesn't stop the proposal" {
+  with_server(() => {
+    team = set_up_team()
+    _ = propose(team.ann)
+    _ = agree(team.bo)
+    edited = [step("lint check")] + run(api_steps)
+    _ = put_pipeline(team.bo, 2, 1, "api", plain(edited))
+    expect agree(team.ann).text_at("status") == "applied"
+    expect steps_of(team.bo, 2) == edited
+  })
+}
+
+type Upset = edited | deleted | extracted
+
+test "if one run has gone, none is replaced" {
+  upset = each(Upset.all)
+  with_server(() => {
+    team = set_up_team()
+    _ = propose(team.ann)
+    _ = agree(team.bo)
+    match upset {
+      :edited => {
+        changed = run([api_steps[0], "get git depth=2", api_steps[2]])
+        expect put_pipeline(team.bo, 2, 1, "api", plain(changed)).status() == 200
+      }
+      :deleted => { expect team.bo.delete("/pipelines/2").status() == 204 }
+      :extracted => {
+        _ = propose(team.bo, Request { ..selection(2, "get", "get"), pipelines: [3] })
+        _ = agree(team.bo, 2)
+        expect agree(team.cy, 2).text_at("status") == "applied"
+      }
+    }
+
+    templates_before = test_db.rows("select id from template")
+    refused = agree(team.ann)
+    expect refused.status() == 409 and refused.text_at("code") == "stale"
+    expect team.ann.get("/proposals/1").text_at("status") == "stale"
+    expect entries_of(team.ann, 1) == plain(run(web_steps))
+    expect test_db.rows("select id from template") == templates_before
+  })
+}
+
+test "when both owners agree at once, the template is made once" {
+  with_server(() => {
+    team = set_up_team()
+    _ = propose(team.ann)
+    statuses = tasks.map([team.ann, team.bo], owner => agree(owner).text_at("status"))
+    expect statuses.sorted() == ["applied", "open"]
+    expect team.versions() == [2, 2, 1]
+  })
+}
+
+test "the database refuses to apply a proposal that lacks an agreement, or to reopen one" {
+  with_server(() => {
+    team = set_up_team()
+    _ = propose(team.ann)
+    _ = agree(team.ann)
+    expect not is_committed("update proposal set status = 'applied', template_id = 1")
+    expect is_committed("update proposal set status = 'declined'")
+    expect not is_committed("update proposal set status = 'open'")
+  })
+}

@@ -9,7 +9,8 @@ import server/row
 import server/row_ids { Id }
 import server/verbs { Verbs }
 import ./access { Pipelines }
-import ./core/entries { Entries, Entry }
+import ./core/entries { Entries, Entry, Use }
+import ./core/rewriting
 import ./core/steps { Name, Step }
 import ./core/templates { Template }
 
@@ -105,6 +106,32 @@ fn find_own(edit tx: Tx, member: SignedIn<Text>, id: Int) -> Summary {
   }
 
   found
+}
+
+// ## Rewriting
+// These change a pipeline for someone other than its owner, and leave its expanded steps as they
+// are.
+
+pub data RunIsGone { pipeline_id: Int }
+
+// Puts each use in place of its run. The owner may have edited the rest of the pipeline.
+pub fn extract(edit tx: Tx, id: Int, uses: [Use], template: Template) {
+  pipeline = find(edit tx, id) else fail RunIsGone { pipeline_id: id }
+  var written = copy pipeline.written()
+  for use in uses {
+    written = rewriting.extract(written, use, template) else fail RunIsGone { pipeline_id: id }
+  }
+
+  save_rewritten(edit tx, id, written)
+}
+
+// The new version keeps an edit that began before the rewrite from undoing it.
+fn save_rewritten(edit tx: Tx, id: Int, take written: List<Entry>) {
+  record_uses(edit tx, id, written)
+  tx.must_change("""
+    update {access.pipelines_to_rewrite()}
+    set entries = {json.AsText(Entries(written))}, version = version + 1 where id = {id}
+    """)
 }
 
 // ## Uses of templates

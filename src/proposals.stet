@@ -4,17 +4,21 @@ import format
 import json { Json }
 import sql { Row }
 import server/db { Tx }
-import server/http { Created, SignedIn }
+import server/http { Attempt, Created, SignedIn }
 import server/row
 import server/row_ids { Id }
 import server/verbs { Verbs }
 import ./access { Proposals }
+import ./core/entries { Use }
 import ./core/templates { Binding, Template }
 import ./drafts
+import ./pipelines
 
 pub fn add_routes(edit router: http.Router<Text>) {
   router.change("POST /proposals", propose)
   router.query("GET /proposals/:id", show_proposal)
+  router.change("POST /proposals/:id/agree", agree)
+  router.change("POST /proposals/:id/decline", decline)
 }
 
 // Only an open proposal ever changes. A stale one was agreed after one of its runs had changed.
@@ -98,4 +102,71 @@ fn propose(member: SignedIn<Text>, edit tx: Tx, request: drafts.Request) -> Crea
   }
 
   Created(load(edit tx, id))
+}
+
+// ## Answering
+
+// The last agreement replaces every run, or else none of them.
+fn agree(member: SignedIn<Text>, edit tx: Tx, id: Int) -> Attempt<Proposal> {
+  record_answer(edit tx, member, id, :agreed)
+  proposal = load(edit tx, id)
+  if proposal.owners.any(owner => owner.answer != :agreed) { return :passed(proposal) }
+
+  template_id = tx.savepoint(same => apply(edit same, proposal)) catch pipelines.RunIsGone(gone) {
+    close(edit tx, id, :stale)
+    return :refused(
+      error.conflict(
+        "The run in pipeline {gone.pipeline_id} has changed since this was proposed.",
+        code: "stale",
+      )
+    )
+  }
+
+  close(edit tx, id, :applied, template_id)
+  :passed(load(edit tx, id))
+}
+
+// An owner who has agreed may still decline, for as long as the proposal is open.
+fn decline(member: SignedIn<Text>, edit tx: Tx, id: Int) -> Proposal {
+  record_answer(edit tx, member, id, :declined)
+  close(edit tx, id, :declined)
+  load(edit tx, id)
+}
+
+fn record_answer(edit tx: Tx, member: SignedIn<Text>, id: Int, answer: Answer) {
+  summary = error.found(tx.find<Summary>(access.proposals(), id))
+  changed = tx.execute_and_count(
+    "update {access.own_answers(member)} set answer = {answer} where proposal_id = {id}"
+  )
+
+  if changed == 0 {
+    fail error.forbidden("Only the owners of its runs answer a proposal.")
+  }
+
+  if summary.status != :open {
+    fail error.conflict("The proposal is {summary.status}.", code: "closed")
+  }
+}
+
+fn close(edit tx: Tx, id: Int, status: Status, template_id: Int? = none) {
+  tx.must_change("""
+    update {access.proposals_to_close()} set status = {status}, template_id = {template_id}
+    where id = {id}
+    """)
+}
+
+// Returns the new template's id. It belongs to whoever proposed it.
+fn apply(edit tx: Tx, proposal: Proposal) -> Int {
+  summary = proposal.summary.value
+  template_id = row.required(tx.execute_one<Int>("""
+    insert into {access.templates_to_add()} (owner_id, name, body)
+    values ({summary.proposer_id}, {summary.name}, {json.AsText(proposal.template)}) returning id
+    """))
+
+  for pipeline_id, runs in proposal.runs.group_by(run => run.pipeline_id) {
+    uses = runs.map(run => Use { template_id, steps: run.steps.value.value })
+    pipelines.extract(edit tx, pipeline_id, uses, proposal.template)
+  }
+
+  template_id
 }
