@@ -91,6 +91,11 @@ pub fn templates() -> sql.Rows<Templates> { Templates.rows().read_only() }
 
 pub fn templates_to_add() -> sql.Writable<Templates, sql.Everyone> { Templates.rows() }
 
+pub fn templates_to_delete(user: MaybeStaff<Text>) -> sql.Writable<Templates, sql.Everyone> {
+  if user.staff is not none { return Templates.rows() }
+  Templates.rows().where("owner_id = {account_id(user.caller)}")
+}
+
 pub type TemplateUses {}
 TemplateUses is tables.Shared { name = "template_use" }
 

@@ -17,11 +17,13 @@ import ./accounts
 import ./database
 import ./pipelines
 import ./proposals
+import ./templates
 
 fn add_routes(edit router: http.Router<Text>) {
   accounts.add_routes(edit router)
   pipelines.add_routes(edit router)
   proposals.add_routes(edit router)
+  templates.add_routes(edit router)
   router.health("/healthz", () => true)
 }
 

@@ -9,7 +9,7 @@ import server/test_db
 import ./core/entries { Entry }
 import ./core/samples { fetch_and_build, plain, run, step, use }
 import ./core/steps { Name, Step }
-import ./core/templates { Template }
+import ./core/templates as core_templates { Template }
 import ./drafts { Request }
 
 with scenarios
@@ -406,5 +406,78 @@ test "the database refuses to apply a proposal that lacks an agreement, or to re
     expect not is_committed("update proposal set status = 'applied', template_id = 1")
     expect is_committed("update proposal set status = 'declined'")
     expect not is_committed("update proposal set status = 'open'")
+  })
+}
+
+// ## Dissolving
+
+// Cy proposes the template 1, which Ann and Bo then use.
+fn Team.share_template(self) {
+  _ = propose(@cy)
+  _ = agree(@ann)
+  expect agree(@bo).text_at("status") == "applied"
+}
+
+test "deleting a template writes its steps back into every user" {
+  deleter = each("proposer", "staff")
+  with_server(() => {
+    team = set_up_team()
+    before = team.expansions()
+    team.share_template()
+    late = post_pipeline(team.cy, "late", [use(1, ["a", "b"]), use(1, ["c", "d target=b>name"])])
+    late_steps = steps_of(team.cy, late.int_at("id"))
+    expect team.ann.get("/templates").text_at("items.0.name") == "fetch and build"
+    expect team.ann.get("/templates/1").json_at("used_by") == "[1,2,4]"
+
+    expect team.ann.delete("/templates/1").status() == 403
+    client = if deleter == "staff" { admin() } else { team.cy }
+    expect client.delete("/templates/1").status() == 204
+    expect team.ann.get("/templates/1").status() == 404
+
+    expect entries_of(team.ann, 1) == plain(run(web_steps))
+    expect entries_of(team.bo, 2) == plain(run(api_steps))
+    expect entries_of(team.cy, 4) == plain(late_steps)
+    expect team.expansions() == before and team.versions() == [3, 3, 1]
+  })
+}
+
+test "a pipeline that starts to use a template as it's deleted gets its steps, or is refused" {
+  with_server(() => {
+    team = set_up_team()
+    team.share_template()
+    statuses = simulate(only: [], () => tasks.map_index(2, i => {
+      if i == 0 { return team.cy.delete("/templates/1").status() }
+      post_pipeline(team.ann, "late", [use(1, ["a", "b"])]).status()
+    }))
+
+    expect statuses == [204, 201] or statuses == [204, 400]
+    late = team.ann.get("/pipelines").int_at("items.size") == 4
+    expect late == (statuses[1] == 201)
+    if late {
+      id = team.ann.get("/pipelines").int_at("items.3.id")
+      expect entries_of(team.ann, id) == plain(run(["a git depth=1", "b make in=a>tree"]))
+    }
+  })
+}
+
+test "whatever fails, an extraction and a dissolving are each done once and whole" {
+  set_time_limit(5m)
+  with_server(() => {
+    team = set_up_team()
+    before = team.expansions()
+    _ = propose(team.cy)
+    _ = agree(team.ann)
+
+    bo = team.bo.with_header("idempotency-key", "k")
+    _ = simulate(() => agree(bo))
+    expect team.versions() == [1, 1, 1] or team.versions() == [2, 2, 1]
+    template_id = agree(bo).int_at("template_id")
+    expect team.expansions() == before and team.versions() == [2, 2, 1]
+
+    cy = team.cy.with_header("idempotency-key", "k")
+    _ = simulate(() => cy.delete("/templates/{template_id}"))
+    expect team.versions() == [2, 2, 1] or team.versions() == [3, 3, 1]
+    expect cy.delete("/templates/{template_id}").status() == 204
+    expect team.expansions() == before and team.versions() == [3, 3, 1]
   })
 }

@@ -125,6 +125,14 @@ pub fn extract(edit tx: Tx, id: Int, uses: [Use], template: Template) {
   save_rewritten(edit tx, id, written)
 }
 
+// Writes the template's steps back into every pipeline that uses it.
+pub fn dissolve(edit tx: Tx, template_id: Int, template: Template) {
+  for id in users_of(edit tx, template_id) {
+    pipeline = find(edit tx, id) else panic("a use has a foreign key to its pipeline")
+    save_rewritten(edit tx, id, rewriting.dissolve(pipeline.written(), template_id, template))
+  }
+}
+
 // The new version keeps an edit that began before the rewrite from undoing it.
 fn save_rewritten(edit tx: Tx, id: Int, take written: List<Entry>) {
   record_uses(edit tx, id, written)
@@ -135,6 +143,13 @@ fn save_rewritten(edit tx: Tx, id: Int, take written: List<Entry>) {
 }
 
 // ## Uses of templates
+
+pub fn users_of(edit tx: Tx, template_id: Int) -> List<Int> {
+  tx.all<Int>("""
+    select pipeline_id from {access.template_uses()} where template_id = {template_id}
+    order by pipeline_id
+    """)
+}
 
 data UsedTemplate is Row { id: Int, body: json.AsText<Template> }
 

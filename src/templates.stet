@@ -1,0 +1,44 @@
+// The routes for templates. One is only ever made by a proposal, and never changes.
+import error
+import json { Json }
+import sql { Row }
+import server/db { Page, Tx }
+import server/http { MaybeStaff, SignedIn }
+import server/owned
+import server/verbs { Verbs }
+import ./access
+import ./core/templates { Template }
+import ./pipelines
+
+pub fn add_routes(edit router: http.Router<Text>) {
+  router.read("GET /templates", list_templates)
+  router.query("GET /templates/:id", show_template)
+  router.change("DELETE /templates/:id", dissolve)
+}
+
+data Summary is Json, Row { id: Int, owner_id: Int, name: Text }
+
+fn list_templates(_: SignedIn<Text>, paging: owned.Wanted<100>) -> Page<Summary> {
+  db.page<Summary>(access.templates(), "id", paging.page())
+}
+
+data Stored is Row { id: Int, owner_id: Int, name: Text, body: json.AsText<Template> }
+
+data Details is Json { id: Int, owner_id: Int, name: Text, template: Template, used_by: List<Int> }
+
+fn show_template(_: SignedIn<Text>, edit tx: Tx, id: Int) -> Details {
+  Stored { owner_id, name, body, .. } = error.found(tx.find<Stored>(access.templates(), id))
+  Details { id, owner_id, name, template: body.value, used_by: pipelines.users_of(edit tx, id) }
+}
+
+// Its users aren't asked, since their expanded steps stay the same.
+fn dissolve(user: MaybeStaff<Text>, edit tx: Tx, id: Int) {
+  stored = error.found(tx.find<Stored>(access.templates(), id))
+  deletable = access.templates_to_delete(user)
+  if tx.find<Summary>(deletable, id) is none {
+    fail error.forbidden("Only its owner or staff delete a template.")
+  }
+
+  pipelines.dissolve(edit tx, id, stored.body.value)
+  tx.must_change("delete from {deletable} where id = {id}")
+}
