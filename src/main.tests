@@ -409,6 +409,31 @@ test "the database refuses to apply a proposal that lacks an agreement, or to re
   })
 }
 
+test "an owner can list the proposals that wait for them" {
+  with_server(() => {
+    team = set_up_team()
+    for _ in 0..3 { _ = propose(team.cy) }
+    _ = agree(team.ann, 1)
+    _ = team.bo.post("/proposals/2/decline", "")
+
+    waiting = team.ann.get("/proposals?waiting_for_me=true")
+    expect waiting.int_at("items.size") == 1 and waiting.int_at("items.0.id") == 3
+    expect team.cy.get("/proposals?waiting_for_me=true").int_at("items.size") == 0
+    expect team.cy.get("/proposals").int_at("items.size") == 3
+  })
+}
+
+test "only its proposer withdraws a proposal" {
+  with_server(() => {
+    team = set_up_team()
+    _ = propose(team.cy)
+    _ = agree(team.ann)
+    expect team.ann.delete("/proposals/1").status() == 403
+    expect team.cy.delete("/proposals/1").status() == 204
+    expect agree(team.bo).status() == 404 and team.versions() == [1, 1, 1]
+  })
+}
+
 // ## Dissolving
 
 // Cy proposes the template 1, which Ann and Bo then use.

@@ -3,8 +3,9 @@ import error
 import format
 import json { Json }
 import sql { Row }
-import server/db { Tx }
+import server/db { Page, Tx }
 import server/http { Attempt, Created, SignedIn }
+import server/owned
 import server/row
 import server/row_ids { Id }
 import server/verbs { Verbs }
@@ -15,8 +16,10 @@ import ./drafts
 import ./pipelines
 
 pub fn add_routes(edit router: http.Router<Text>) {
+  router.read("GET /proposals", list_proposals)
   router.change("POST /proposals", propose)
   router.query("GET /proposals/:id", show_proposal)
+  router.change("DELETE /proposals/:id", withdraw)
   router.change("POST /proposals/:id/agree", agree)
   router.change("POST /proposals/:id/decline", decline)
 }
@@ -77,6 +80,24 @@ fn load(edit tx: Tx, id: Int) -> Proposal {
 
 fn show_proposal(_: SignedIn<Text>, edit tx: Tx, id: Int) -> Proposal { load(edit tx, id) }
 
+data Filter is http.Query { waiting_for_me: Bool = false }
+
+fn list_proposals(
+  member: SignedIn<Text>,
+  filter: Filter,
+  paging: owned.Wanted<100>,
+) -> Page<Summary> {
+  var rows = access.proposals()
+  if filter.waiting_for_me {
+    rows = rows.where("""
+      status = 'open' and id in (
+        select proposal_id from {access.own_answers(member).read_only()} where answer = 'waiting')
+      """)
+  }
+
+  db.page<Summary>(rows, "id", paging.page())
+}
+
 // ## Proposing
 
 fn propose(member: SignedIn<Text>, edit tx: Tx, request: drafts.Request) -> Created<Proposal> {
@@ -102,6 +123,15 @@ fn propose(member: SignedIn<Text>, edit tx: Tx, request: drafts.Request) -> Crea
   }
 
   Created(load(edit tx, id))
+}
+
+// Deleting a proposal that was applied leaves its template as it is.
+fn withdraw(member: SignedIn<Text>, edit tx: Tx, id: Int) {
+  _ = error.found(tx.find<Summary>(access.proposals(), id))
+  deleted = tx.execute_and_count("delete from {access.own_proposals(member)} where id = {id}")
+  if deleted == 0 {
+    fail error.forbidden("Only whoever made a proposal deletes it.")
+  }
 }
 
 // ## Answering
