@@ -115,5 +115,31 @@ pub Migrations is db.Schema {
               and proposal_owner.owner_id = pipeline.owner_id and answer = 'agreed'))
         """,
     ),
+
+    // A template is dissolved in one transaction, so its users are limited.
+    db_rules.on_insert(
+      "template_user_quota",
+      "template_use",
+      "(select count(*) from template_use where template_id = new.template_id) <= 1000",
+      message: "A template may be used by 1,000 pipelines.",
+    ),
+    db_rules.on_insert(
+      "pipeline_quota",
+      "pipeline",
+      "(select count(*) from pipeline where owner_id = new.owner_id) <= 10000",
+      message: "An account may own 10,000 pipelines.",
+    ),
+    db_rules.on_insert(
+      "template_quota",
+      "template",
+      "(select count(*) from template where owner_id = new.owner_id) <= 10000",
+      message: "The proposer already owns 10,000 templates.",
+    ),
+    db_rules.on_insert(
+      "proposal_quota",
+      "proposal",
+      "(select count(*) from proposal where proposer_id = new.proposer_id) <= 1000",
+      message: "An account may keep 1,000 proposals, so delete an old one.",
+    ),
   ]
 }

@@ -3,6 +3,7 @@ import json
 import keys { FakeKeys }
 import sql
 import tasks
+import server/access_test { Customer }
 import server/db { Db, Schema }
 import server/scenarios { Reply, TestClient, anonymous, as_user }
 import server/test_db
@@ -505,4 +506,63 @@ test "whatever fails, an extraction and a dissolving are each done once and whol
     expect cy.delete("/templates/{template_id}").status() == 204
     expect team.expansions() == before and team.versions() == [3, 3, 1]
   })
+}
+
+// ## Quotas and access
+
+test "a proposer's quota is full until they delete a proposal" {
+  with_server(() => {
+    team = set_up_team()
+    expect is_committed("""
+      insert into proposal (proposer_id, name, is_partial, body)
+      select 2, 'old', false, '[]' from generate_series(1, 1000)
+      """)
+
+    expect propose(team.ann).status() == 409 and propose(team.bo).status() == 201
+    expect team.ann.delete("/proposals/1").status() == 204
+    expect propose(team.ann).status() == 201
+  })
+}
+
+test "a template's users are limited, and one that it has can still be edited" {
+  with_server(() => {
+    team = set_up_team()
+    team.share_template()
+    expect is_committed("""
+      insert into pipeline (owner_id, name, entries)
+      select 2, 'p' || n, '[]' from generate_series(1, 998) n
+      """)
+    expect is_committed("insert into template_use select id, 1 from pipeline where id > 3")
+    expect post_pipeline(team.cy, "late", [use(1, ["a", "b"])]).status() == 409
+    expect put_pipeline(team.ann, 1, 2, "web", [use(1, ["a", "b"])]).status() == 200
+  })
+}
+
+fn set_up_member(name: Str) -> Customer {
+  member = add_member(name)
+  written = plain([step("a {name}"), step("b {name}"), step("c {name}2"), step("d {name}2")])
+  id = post_pipeline(member, name, written).int_at("id")
+  _ = add_pipeline(member, "{name}'s other", [])
+  proposals = ["a", "c", "c"].map(first => {
+    propose(member, Request { ..selection(id, first, first), name }).int_at("id")
+  })
+
+  _ = member.post("/proposals/{proposals[1]}/decline", "")
+  template_id = agree(member, proposals[0]).int_at("template_id")
+  _ = post_pipeline(member, "{name}'s user", [use(template_id, ["a"])])
+  Customer { people: [member] }
+}
+
+// This finds each route by itself, and fails if one member can change what's another's.
+test "members read the whole catalog, and change only their own part" {
+  set_time_limit(5m)
+  access_test.run(with_server, set_up_member, [
+    :shared("GET /*"),
+    :shared_input("POST /proposals", "pipeline_id"),
+    :shared_input("POST /proposals", "pipelines"),
+    :shared_reply("POST /proposals"),
+    :shared_input("POST /pipelines", "template_id"),
+    :untested("PUT /pipelines/:id"),  // A version only works once, so a scene above tests this.
+    :untested("/accounts/*"),         // Only staff can call these.
+  ])
 }
