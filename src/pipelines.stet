@@ -23,6 +23,10 @@ pub fn add_routes(edit router: http.Router<Text>) {
   router.change("DELETE /pipelines/:id", delete_pipeline)
 }
 
+// For a route that goes through hundreds of pipelines. It waits on the database for each one, so
+// other requests still get their turns.
+pub const bulk_limits = http.Options { cpu: 60s, time_limit: 5m }
+
 pub data Pipeline is Json, Row {
   id: Id<Pipelines>,
   owner_id: Int,

@@ -17,11 +17,13 @@ import ./pipelines
 
 pub fn add_routes(edit router: http.Router<Text>) {
   router.read("GET /proposals", list_proposals)
-  router.change("POST /proposals", propose)
   router.query("GET /proposals/:id", show_proposal)
   router.change("DELETE /proposals/:id", withdraw)
-  router.change("POST /proposals/:id/agree", agree)
   router.change("POST /proposals/:id/decline", decline)
+  router.with(pipelines.bulk_limits, group => {
+    group.change("POST /proposals", propose)
+    group.change("POST /proposals/:id/agree", agree)
+  })
 }
 
 // Only an open proposal ever changes. A stale one was agreed after one of its runs had changed.

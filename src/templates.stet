@@ -13,7 +13,7 @@ import ./pipelines
 pub fn add_routes(edit router: http.Router<Text>) {
   router.read("GET /templates", list_templates)
   router.query("GET /templates/:id", show_template)
-  router.change("DELETE /templates/:id", dissolve)
+  router.with(pipelines.bulk_limits, group => group.change("DELETE /templates/:id", dissolve))
 }
 
 data Summary is Json, Row { id: Int, owner_id: Int, name: Text }

@@ -1,0 +1,143 @@
+#!/usr/bin/env python3
+"""Runs the built server on the largest pipelines, proposals and templates that it allows.
+
+An argument sets how many full pipelines share one template, which slow/full-catalog.sh raises to
+the limit.
+"""
+import json
+import os
+import secrets
+import subprocess
+import sys
+import time
+import urllib.error
+import urllib.request
+from concurrent.futures import ThreadPoolExecutor
+
+USERS = int(sys.argv[1]) if len(sys.argv) > 1 else 40
+MAX_STEPS, MAX_BYTES, MAX_RUNS = 500, 256 << 10, 500
+TOKEN = secrets.token_hex(16)
+
+
+def compact(value):
+    return json.dumps(value, separators=(",", ":")).encode()
+
+
+def send(method, path, body=None, status=200):
+    headers = {"authorization": f"Bearer {TOKEN}", "content-type": "application/json"}
+    data = None if body is None else compact(body)
+    request = urllib.request.Request(os.environ["URL"] + path, data, headers, method=method)
+    try:
+        reply = urllib.request.urlopen(request, timeout=300)
+    except urllib.error.HTTPError as refusal:
+        reply = refusal
+    text = reply.read()
+    assert reply.status == status, f"{method} {path}: {reply.status} {text[:300]}"
+    return text
+
+
+def timed(what, *request, **options):
+    start = time.monotonic()
+    text = send(*request, **options)
+    print(f"{what}: {time.monotonic() - start:.2f} s", flush=True)
+    return json.loads(text or "null")
+
+
+def full_steps(action, variant):
+    """The most steps, each with as many small settings as fit. Two of them are the variant's own."""
+    steps = []
+    for at in range(MAX_STEPS):
+        settings = {f"k{n}": "v" for n in range(42)}
+        settings["own"] = settings[f"x{variant % 20}"] = f"{variant}"
+        if at > 0:
+            settings["in"] = {"step": f"s{at - 1}", "output": "o"}
+        steps.append({"name": f"s{at}", "action": action(at), "settings": settings})
+    assert 0.95 * MAX_BYTES < sum(len(compact(step)) for step in steps) <= MAX_BYTES
+    return steps
+
+
+def add_pipeline(name, steps):
+    entries = [{"type": "step", **step} for step in steps]
+    return json.loads(send("POST", "/pipelines", {"name": name, "entries": entries}, 201))["id"]
+
+
+def expansions(ids):
+    with ThreadPoolExecutor(3) as pool:
+        return list(pool.map(lambda id: hash(send("GET", f"/pipelines/{id}/steps")), ids))
+
+
+def propose(what, pipeline_id, last):
+    selection = {"name": what, "pipeline_id": pipeline_id, "first_step": "s0", "last_step": last}
+    return timed(f"{what}, proposed", "POST", "/proposals", selection, 201)
+
+
+def agree(what, proposal):
+    return timed(f"{what}, applied", "POST", f"/proposals/{proposal['id']}/agree")["template_id"]
+
+
+def dissolve(what, template_id, ids, before):
+    assert expansions(ids) == before
+    timed(f"{what}, dissolved", "DELETE", f"/templates/{template_id}", status=204)
+    assert expansions(ids) == before
+
+
+def longest_runs():
+    """Each run is a whole pipeline, and there are more of them than one proposal holds."""
+    what = "longest runs"
+    ids = [add_pipeline(f"long {n}", full_steps(lambda _: "a", n)) for n in range(36)]
+    before = expansions(ids)
+    proposal = propose(what, ids[0], f"s{MAX_STEPS - 1}")
+    assert proposal["is_partial"] and len(proposal["runs"]) >= 32
+    dissolve(what, agree(what, proposal), ids, before)
+
+    # With one action throughout, half a pipeline has to be compared at every position.
+    assert len(propose("most comparisons", ids[0], "s249")["runs"]) >= 64
+
+    what = "most runs in one pipeline"
+    proposal = propose(what, ids[0], "s0")
+    assert len(proposal["runs"]) == MAX_RUNS
+    dissolve(what, agree(what, proposal), ids, before)
+
+
+def most_users():
+    """Full pipelines share their first step. Those past a proposal's limit use it by hand."""
+    what = f"{USERS} users"
+    steps_of = lambda n: full_steps(lambda at: "b" if at == 0 else "c", n)
+    ids = [add_pipeline(f"user {n}", steps_of(n)) for n in range(min(USERS, MAX_RUNS))]
+    before = expansions(ids)
+    proposal = propose(what, ids[0], "s0")
+    assert len(proposal["runs"]) == len(ids)
+    template_id = agree(what, proposal)
+
+    entries = json.loads(send("GET", f"/pipelines/{ids[0]}"))["entries"]
+    for n in range(len(ids), USERS):
+        copy = send("POST", "/pipelines", {"name": f"user {n}", "entries": entries}, 201)
+        ids.append(json.loads(copy)["id"])
+        before.append(before[0])
+    dissolve(what, template_id, ids, before)
+
+
+def wait_until_up():
+    for _ in range(600):
+        try:
+            return send("GET", "/healthz")
+        except OSError:
+            time.sleep(0.1)
+    sys.exit("the server didn't start")
+
+
+with open("server.log", "w") as log:
+    server = subprocess.Popen(
+        [os.environ["PROGRAM"]], env={**os.environ, "ADMIN_TOKEN": TOKEN}, stderr=log
+    )
+try:
+    wait_until_up()
+    longest_runs()
+    most_users()
+except BaseException:
+    with open("server.log") as log:
+        print(*log.readlines()[-5:], sep="", file=sys.stderr)
+    raise
+finally:
+    server.terminate()
+    server.wait()
