@@ -23,3 +23,27 @@ SPEC.md is a brief. Where it's silent, this is what was decided.
 5. My pipeline never uses a template that's gone.
 6. Nobody else edits or deletes my pipeline, and no edit of mine is overwritten unseen.
 7. Nothing in a pipeline is ever executed.
+
+## Other rules
+- Pipelines' names are unique in the catalog, and steps' names in their pipeline, counting the steps
+  inside uses. A template's name is only a label. Any name has 1 to 100 characters.
+- A step's settings have no order. They come back in one fixed order, however they were written.
+- A reference may name any output, since the catalog doesn't know what an action makes.
+- A run is consecutive plain steps, so templates don't nest. One pipeline may have several
+  counterparts. Where two overlap, the closer wins, and then the earlier.
+- A reference to the same output of each run's own nth step isn't a difference.
+- Each differing setting is a parameter of its own. With no argument, the step lacks that setting.
+- Anyone may propose from any pipeline, and a proposal needs at least one counterpart. The proposer
+  has to agree too, if they own one of the runs.
+- An owner who has agreed may still decline while the proposal is open.
+- An edit outside a proposed run doesn't affect the proposal. If a run itself has been changed,
+  deleted or extracted by the time of the last agreement, that gets 409 `stale`, the proposal closes
+  as `stale`, and no pipeline changes.
+- Extracting and dissolving raise the `version` of each pipeline that they rewrite.
+- A template stays when its last user leaves. A proposal keeps its copy of the runs until its
+  proposer deletes it, even if their pipelines are deleted.
+- A pipeline expands to at most 500 steps, whose JSON totals at most 256 KiB.
+- A proposal holds at most 500 runs and 8 MiB of them, taken in order of pipeline id after the
+  selected one. If there were more, it says `is_partial`. Its template is at most 1 MiB.
+- A template has at most 1,000 users. An account has at most 10,000 pipelines, 10,000 templates and
+  1,000 proposals.
