@@ -399,6 +399,41 @@ test "when both owners agree at once, the template is made once" {
   })
 }
 
+test "an edit that races the last agreement either comes first or is refused" {
+  with_server(() => {
+    team = set_up_team()
+    _ = propose(team.ann)
+    _ = agree(team.bo)
+    edited = run([api_steps[0], "get git depth=2", api_steps[2]])
+    statuses = simulate(only: [], () => tasks.map_index(2, i => {
+      if i == 0 { return agree(team.ann).status() }
+      put_pipeline(team.bo, 2, 1, "api", plain(edited)).status()
+    }))
+
+    if statuses == [409, 200] {
+      expect steps_of(team.bo, 2) == edited and team.versions() == [1, 2, 1]
+    } else {
+      expect statuses == [200, 409]
+      expect steps_of(team.bo, 2) == run(api_steps) and team.versions() == [2, 2, 1]
+    }
+  })
+}
+
+test "odd text is found and kept exactly, and a NUL is refused" {
+  with_server(() => {
+    ann = add_member("ann")
+    odd = `"{é,\}'%`
+    written = run(["{odd}1 {odd} {odd}={odd} empty= n=1", "{odd}2 {odd} {odd}={odd} n=2"])
+    id = post_pipeline(ann, "odd", plain(written)).int_at("id")
+    before = ann.get("/pipelines/{id}/steps").body
+    _ = propose(ann, selection(id, written[0].name, written[0].name))
+    expect agree(ann).text_at("status") == "applied"
+    expect ann.get("/pipelines/{id}/steps").body == before and steps_of(ann, id) == written
+
+    expect post_pipeline(ann, "nul", plain([step("a sh x=\0")])).status() == 400
+  })
+}
+
 test "the database refuses to apply a proposal that lacks an agreement, or to reopen one" {
   with_server(() => {
     team = set_up_team()
