@@ -16,6 +16,11 @@ pub spec fn expand_alike(a: [Entry], b: [Entry], template_id: Int, template: Tem
   }
 }
 
+pub spec fn is_run_at(written: [Entry], start: Int, run: [Step]) -> Bool {
+  0 <= start <= written.size - run.size
+    and every at in 0..run.size { written[start + at] is :step(step) and step == run[at] }
+}
+
 // Puts `use` in place of the steps that it expands to. Returns none if the pipeline doesn't have
 // exactly those steps, as when its owner has edited one since the use was worked out.
 pub fn extract(written: [Entry], use: Use, template: Template) -> List<Entry>? {
@@ -26,7 +31,7 @@ pub fn extract(written: [Entry], use: Use, template: Template) -> List<Entry>? {
   }
 
   claim (result is none)
-    == every start in 0..written.size { not has_run_at(written, start, template.expand(use.steps)) }
+    == every start in 0..written.size { not is_run_at(written, start, template.expand(use.steps)) }
 
   run = template.expand(use.steps)
   for start in 0..written.size {
@@ -48,6 +53,8 @@ pub fn extract(written: [Entry], use: Use, template: Template) -> List<Entry>? {
 }
 
 fn has_run_at(written: [Entry], start: Size, run: [Step]) -> Bool {
+  claim result == is_run_at(written, start, run)
+
   run.size <= written.size - start
     and every at in 0..run.size { written[start + at] is :step(step) and step == run[at] }
 }
@@ -85,8 +92,7 @@ proof fn replacing_a_run(
   entry: Entry,
   known: TemplatesById,
 ) {
-  require start + run.size <= written.size
-  require every at in 0..run.size { written[start + at] is :step(step) and step == run[at] }
+  require is_run_at(written, start, run)
   require identical(entries.steps_of(entry, known), run)
   claim same_steps(
     expanded(written[..start] + [entry] + written[start + run.size..], known),
