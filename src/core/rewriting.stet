@@ -99,21 +99,8 @@ proof fn replacing_a_run(
     expanded(written, known),
   )
 
-  before = written[..start]
   replaced = written[start..start + run.size]
-  after = written[start + run.size..]
   plain_steps(replaced, run, known)
-  prove identical(written, before + replaced + after)
-  in_three_parts(before, replaced, after, known)
-  in_three_parts(before, [entry], after, known)
-  prove identical(expanded([entry], known), run)
-}
-
-proof fn in_three_parts(a: [Entry], b: [Entry], c: [Entry], known: TemplatesById) {
-  claim identical(
-    expanded(a + b + c, known),
-    expanded(a, known) + expanded(b, known) + expanded(c, known),
-  )
 }
 
 proof fn plain_steps(written: [Entry], run: [Step], known: TemplatesById) {
