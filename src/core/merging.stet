@@ -35,9 +35,21 @@ pub fn have_same_actions(runs: [Run]) -> Bool {
 }
 
 pub spec fn differs(runs: [Run], at: Int, setting: Name) -> Bool {
-  any run in runs {
-    run[at].settings.get(setting) != runs[0][at].settings.get(setting)
+  any ours in runs {
+    any theirs in runs { not is_alike(ours, theirs, at, setting) }
   }
+}
+
+// Two runs have a setting alike if it's spelled the same, or is the same output of each run's own
+// nth step.
+spec fn is_alike(ours: Run, theirs: Run, at: Int, setting: Name) -> Bool {
+  (our_value, their_value) = (ours[at].settings.get(setting), theirs[at].settings.get(setting))
+  our_value == their_value
+    or (our_value is some(:reference(our))
+      and their_value is some(:reference(their))
+      and our.output == their.output
+      and ours.find_where(step => step.name == our.step) is some(n)
+      and theirs.find_where(step => step.name == their.step) == some(n))
 }
 
 fn merge_step(runs: [Run], at: Size) -> TemplateStep {

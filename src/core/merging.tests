@@ -39,3 +39,11 @@ test "a reference that's spelled the same isn't a parameter, even if the names a
   expect parameters(merged.template) == []
   expect merged.template.expand(merged.bindings[1]) == runs[1]
 }
+
+test "a reference is a parameter if two counterparts differ, though each is like the first run" {
+  selected = run(["a x", "b x", "c y in=a>out"])
+  (renamed, swapped) = (run(["p x", "q x", "c y in=p>out"]), run(["b x", "a x", "c y in=a>out"]))
+  expect parameters(merge([selected, renamed]).template) == []
+  expect parameters(merge([selected, swapped]).template) == []
+  expect parameters(merge([selected, renamed, swapped]).template) == ["c.in"]
+}
