@@ -13,7 +13,13 @@ pub Entries is Json { is_saved = true }
 
 pub type TemplatesById = Map<Int, Template>
 
+pub spec fn uses_template(entries: [Entry], template_id: Int) -> Bool {
+  any entry in entries { entry is :use(use) and use.template_id == template_id }
+}
+
 pub fn used_template_ids(entries: [Entry]) -> List<Int> {
+  claim every id: Int { result.has(id) == uses_template(entries, id) }
+
   Set.of(entries.filter_map(entry => if entry is :use(use) { use.template_id } else { none }))
     .keys()
 }
@@ -60,12 +66,36 @@ pub const max_bytes = 256 << 10
 
 pub type Refusal = no_such_template(at: Int) | misfit(at: Int) | too_large | miswired(steps.Fault)
 
+// Whether each use is of a template that exists, and fits it. Only then does `expanded` leave
+// nothing out.
+pub spec fn uses_fit(entries: [Entry], known: TemplatesById) -> Bool {
+  every entry in entries {
+    if entry is :use(use) {
+      known.get(use.template_id) is some(template) and template.is_bound_by(use.steps)
+    }
+  }
+}
+
+// All that's asked of a pipeline, apart from the size of its JSON.
+pub spec fn is_sound(entries: [Entry], known: TemplatesById) -> Bool {
+  uses_fit(entries, known)
+    and expanded(entries, known).size <= 500
+    and steps.is_well_wired(expanded(entries, known))
+}
+
+pub spec fn json_bytes(listed: [Step]) -> Int { listed.sum(step => json.encode(step).size) }
+
 pub fn check(entries: [Entry], known: TemplatesById) {
-  claim if succeeds { steps.is_well_wired(expanded(entries, known)) }
+  // No bad pipeline passes, and no good one is refused.
+  claim succeeds == (is_sound(entries, known) and json_bytes(expanded(entries, known)) <= 256 << 10)
 
   // A short list of uses can expand to a great deal, so measure it an entry at a time.
   var step_count = 0, bytes = 0
   for at, entry in entries {
+    invariant uses_fit(entries[..at], known)
+    invariant step_count == expanded(entries[..at], known).size <= max_steps
+    invariant bytes == json_bytes(expanded(entries[..at], known)) <= max_bytes
+
     if entry is :use(use) {
       template = known.get(use.template_id) else fail Refusal.no_such_template(at)
       if not template.accepts(use.steps) { fail Refusal.misfit(at) }

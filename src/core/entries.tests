@@ -23,3 +23,10 @@ test "the limit on steps counts those inside templates" {
   check(uses, known())
   expect check(uses + [Entry.step(step("more make"))], known()) fails :too_large
 }
+
+test "the limit on bytes is exact, and counts the steps inside templates" {
+  bare = expand([use(7, ["a", "b target="])], known()).sum(one => json.encode(one).size)
+  filler = "x".repeat((256 << 10) - bare)
+  check([use(7, ["a", "b target={filler}"])], known())
+  expect check([use(7, ["a", "b target={filler}x"])], known()) fails :too_large
+}

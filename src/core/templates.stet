@@ -26,7 +26,17 @@ pub Template is Json { is_saved = true }
 pub data Binding { name: Name, arguments: Map<Name, Value> = Map() }
 
 // Whether there's a binding for each step, and each argument is for a parameter.
+pub spec fn Template.is_bound_by(self, bindings: [Binding]) -> Bool {
+  bindings.size == @steps.size and every at in 0..bindings.size {
+    every setting, _ in bindings[at].arguments {
+      @steps[at].settings.get(setting) is some(:parameter)
+    }
+  }
+}
+
 pub fn Template.accepts(self, bindings: [Binding]) -> Bool {
+  claim result == @is_bound_by(bindings)
+
   if bindings.size != @steps.size { return false }
   for at, binding in bindings {
     if binding.arguments.any((setting, _) => not @steps[at].has_parameter(setting)) { return false }
