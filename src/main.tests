@@ -502,6 +502,29 @@ test "deleting a template writes its steps back into every user" {
   })
 }
 
+// Saves the pipeline just as it was read.
+fn save_again(owner: TestClient, id: Int) -> Reply {
+  shown = owner.get("/pipelines/{id}")
+  put_pipeline(owner, id, shown.int_at("version"), shown.text_at("name"), entries_of(owner, id))
+}
+
+test "a pipeline at both limits can be saved again after each rewrite" {
+  with_server(() => {
+    ann = add_member("ann")
+    rest = List.filled_by(499, i => step("s{i + 1} make z={i} in=s{i}>out yy=1"))
+    spare = (256 << 10) - ([step("s0 sh x=")] + rest).sum(one => json.encode(one).size)
+    filler = "x".repeat(spare)
+    expect post_pipeline(ann, "over", plain([step("s0 sh x={filler}x")] + rest)).status() == 400
+    id = post_pipeline(ann, "full", plain([step("s0 sh x={filler}")] + rest)).int_at("id")
+
+    _ = propose(ann, selection(id, "s1", "s100"))
+    expect agree(ann).text_at("status") == "applied" and entries_of(ann, id).size == 104
+    expect save_again(ann, id).status() == 200
+    expect ann.delete("/templates/1").status() == 204
+    expect save_again(ann, id).status() == 200
+  })
+}
+
 test "a pipeline that starts to use a template as it's deleted gets its steps, or is refused" {
   with_server(() => {
     team = set_up_team()

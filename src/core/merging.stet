@@ -17,6 +17,9 @@ pub fn merge(runs: [Run]) -> Merged {
       and result.template.expand(result.bindings[i]) == runs[i]
   }
 
+  // An owner could have written each of these uses by hand.
+  claim every bindings in result.bindings { result.template.is_bound_by(bindings) }
+
   // A setting is a parameter only if two of the runs differ in it.
   claim result.template.steps.size == runs[0].size
   claim every at in 0..runs[0].size {
@@ -128,7 +131,7 @@ spec fn covers(merged: TemplateStep, run: Run, at: Size) -> Bool {
 
 fn bind(template: Template, run: Run) -> List<Binding> {
   require template.steps.size == run.size
-  claim result.size == run.size
+  claim template.is_bound_by(result)
   claim if every at in 0..run.size { covers(template.steps[at], run, at) } {
     template.expand(result) == run
   }

@@ -1,5 +1,5 @@
 // The two rewrites of a pipeline: a run becomes a use of a template, and a use becomes steps again.
-import ./entries { Entry, TemplatesById, Use, expanded }
+import ./entries { Entry, TemplatesById, Use, expanded, is_sound, uses_fit, uses_template }
 import ./steps { Step }
 import ./templates { Template }
 
@@ -16,6 +16,20 @@ pub spec fn expand_alike(a: [Entry], b: [Entry], template_id: Int, template: Tem
   }
 }
 
+// Whether `after` has no use that's missing its template or doesn't fit it, unless `before` has.
+pub spec fn still_fits(
+  after: [Entry],
+  before: [Entry],
+  template_id: Int,
+  template: Template,
+) -> Bool {
+  every known: TemplatesById {
+    if identical(known.get(template_id), some(template)) and uses_fit(before, known) {
+      uses_fit(after, known)
+    }
+  }
+}
+
 pub spec fn is_run_at(written: [Entry], start: Int, run: [Step]) -> Bool {
   0 <= start <= written.size - run.size
     and every at in 0..run.size { written[start + at] is :step(step) and step == run[at] }
@@ -24,8 +38,9 @@ pub spec fn is_run_at(written: [Entry], start: Int, run: [Step]) -> Bool {
 // Puts `use` in place of the steps that it expands to. Returns none if the pipeline doesn't have
 // exactly those steps, as when its owner has edited one since the use was worked out.
 pub fn extract(written: [Entry], use: Use, template: Template) -> List<Entry>? {
-  require use.steps.size == template.steps.size
+  require template.accepts(use.steps)
   claim if result is some(after) { expand_alike(after, written, use.template_id, template) }
+  claim if result is some(after) { still_fits(after, written, use.template_id, template) }
   claim if result is some(after) {
     after.size == written.size - use.steps.size + 1 and after.has(:use(use))
   }
@@ -62,9 +77,8 @@ fn has_run_at(written: [Entry], start: Size, run: [Step]) -> Bool {
 // Writes the template's steps in place of each use of it.
 pub fn dissolve(written: [Entry], template_id: Int, template: Template) -> List<Entry> {
   claim expand_alike(result, written, template_id, template)
-  claim every entry in result {
-    if entry is :use(use) { use.template_id != template_id }
-  }
+  claim still_fits(result, written, template_id, template)
+  claim not uses_template(result, template_id)
 
   var after = List<Entry>()
   for entry in written {
@@ -82,6 +96,32 @@ pub fn dissolve(written: [Entry], template_id: Int, template: Template) -> List<
 pub proof fn same_steps_stay_well_wired(before: [Step], after: [Step]) {
   require same_steps(after, before), steps.is_well_wired(before)
   claim steps.is_well_wired(after)
+}
+
+// So a pipeline that was sound is still sound after either rewrite.
+pub proof fn rewrite_stays_sound(
+  after: [Entry],
+  before: [Entry],
+  template_id: Int,
+  template: Template,
+  known: TemplatesById,
+) {
+  require expand_alike(after, before, template_id, template)
+  require still_fits(after, before, template_id, template)
+  require identical(known.get(template_id), some(template)), is_sound(before, known)
+  claim is_sound(after, known)
+
+  same_steps_stay_well_wired(expanded(before, known), expanded(after, known))
+}
+
+// So adding or deleting a template does nothing to a pipeline that doesn't use it.
+pub proof fn other_templates_are_ignored(written: [Entry], a: TemplatesById, b: TemplatesById) {
+  require every id: Int {
+    if uses_template(written, id) { identical(a.get(id), b.get(id)) }
+  }
+
+  claim identical(expanded(written, a), expanded(written, b))
+  claim is_sound(written, a) == is_sound(written, b)
 }
 
 // An entry may stand in for plain steps that are the same as its own.

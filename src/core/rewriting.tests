@@ -1,3 +1,4 @@
+import json
 import ./samples { binding, fetch_and_build, plain, run, use }
 
 fn web_use() -> Use {
@@ -10,6 +11,12 @@ test "extracting replaces only the run, and dissolving puts it back" {
   extracted = extract(written, web_use(), fetch_and_build()) else panic("the run is there")
   expect extracted == before + [Entry.use(web_use())] + after
   expect dissolve(extracted, 7, fetch_and_build()) == written
+}
+
+// The proofs leave this out, since they don't know how long a value's JSON is.
+test "a step's JSON is as long in whatever order its settings come" (one: Step) {
+  backward = Map.of(one.settings.keys().reversed(), name => (copy name, copy one.settings[name]))
+  expect json.encode(Step { ..one, settings: backward }).size == json.encode(one).size
 }
 
 test "a run that has been edited, split or cut short isn't extracted" {
