@@ -119,12 +119,10 @@ fn find_own(edit tx: Tx, member: SignedIn<Text>, id: Int) -> Summary {
 pub data RunIsGone { pipeline_id: Int }
 
 // Puts each use in place of its run. The owner may have edited the rest of the pipeline.
-pub fn extract(edit tx: Tx, id: Int, uses: [Use], template: Template) {
+pub fn extract(edit tx: Tx, id: Int, uses: [Use], template_id: Int, template: Template) {
   pipeline = find(edit tx, id) else fail RunIsGone { pipeline_id: id }
-  var written = copy pipeline.written()
-  for use in uses {
-    written = rewriting.extract(written, use, template) else fail RunIsGone { pipeline_id: id }
-  }
+  written = rewriting.extract_all(pipeline.written(), uses, template_id, template)
+    else fail RunIsGone { pipeline_id: id }
 
   save_rewritten(edit tx, id, written)
 }

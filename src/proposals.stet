@@ -197,7 +197,7 @@ fn apply(edit tx: Tx, proposal: Proposal) -> Int {
 
   for pipeline_id, runs in proposal.runs.group_by(run => run.pipeline_id) {
     uses = runs.map(run => Use { template_id, steps: run.steps.value.value })
-    pipelines.extract(edit tx, pipeline_id, uses, proposal.template)
+    pipelines.extract(edit tx, pipeline_id, uses, template_id, proposal.template)
   }
 
   template_id

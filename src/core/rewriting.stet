@@ -35,6 +35,16 @@ pub spec fn is_run_at(written: [Entry], start: Int, run: [Step]) -> Bool {
     and every at in 0..run.size { written[start + at] is :step(step) and step == run[at] }
 }
 
+pub spec fn has_run(written: [Entry], run: [Step]) -> Bool {
+  any start in 0..written.size { is_run_at(written, start, run) }
+}
+
+pub spec fn share_no_name(a: [Step], b: [Step]) -> Bool {
+  every i in 0..a.size {
+    every j in 0..b.size { a[i].name != b[j].name }
+  }
+}
+
 // Puts `use` in place of the steps that it expands to. Returns none if the pipeline doesn't have
 // exactly those steps, as when its owner has edited one since the use was worked out.
 pub fn extract(written: [Entry], use: Use, template: Template) -> List<Entry>? {
@@ -48,6 +58,17 @@ pub fn extract(written: [Entry], use: Use, template: Template) -> List<Entry>? {
   claim (result is none)
     == every start in 0..written.size { not is_run_at(written, start, template.expand(use.steps)) }
 
+  // It makes no other run, and breaks none that it doesn't overlap.
+  claim every other: List<Step> {
+    if result is some(after) and use.steps.size > 0 and other.size > 0 {
+      if has_run(after, other) {
+        has_run(written, other)
+      } else {
+        not (has_run(written, other) and share_no_name(template.expand(use.steps), other))
+      }
+    }
+  }
+
   run = template.expand(use.steps)
   for start in 0..written.size {
     if has_run_at(written, start, run) {
@@ -60,11 +81,91 @@ pub fn extract(written: [Entry], use: Use, template: Template) -> List<Entry>? {
         replacing_a_run(written, start, run, :use(use), known)
       }
 
+      prove every other: List<Step> {
+        if other.size > 0 and has_run(after, other) { has_run(written, other) }
+      } by {
+        no_run_is_made(written, start, run, use, other)
+      }
+
+      prove every other: List<Step> {
+        if run.size > 0
+            and other.size > 0
+            and has_run(written, other)
+            and share_no_name(run, other) {
+          has_run(after, other)
+        }
+      } by {
+        other_run_stays(written, start, run, use, other)
+      }
+
       return after
     }
   }
 
   none
+}
+
+// Whether no two of the uses have a step of the same name.
+pub spec fn are_apart(uses: [Use], template: Template) -> Bool {
+  every j in 0..uses.size {
+    every i in 0..j {
+      share_no_name(template.expand(uses[i].steps), template.expand(uses[j].steps))
+    }
+  }
+}
+
+// Puts several uses of one template in place of their runs, or returns none if one has gone.
+pub fn extract_all(
+  written: [Entry],
+  uses: [Use],
+  template_id: Int,
+  template: Template,
+) -> List<Entry>? {
+  require template.steps.size > 0
+  require every use in uses {
+    use.template_id == template_id and template.accepts(use.steps)
+  }
+
+  claim if result is some(after) { expand_alike(after, written, template_id, template) }
+  claim if result is some(after) { still_fits(after, written, template_id, template) }
+
+  // Every run is replaced, and nothing else is.
+  claim if result is some(after) {
+    after.size == written.size - uses.size * (template.steps.size - 1)
+      and every use in uses { after.has(:use(use)) }
+  }
+
+  claim if result is not none {
+    every use in uses { has_run(written, template.expand(use.steps)) }
+  }
+
+  // It's refused only if a run isn't there, or two of them overlap.
+  claim if are_apart(uses, template)
+      and every use in uses { has_run(written, template.expand(use.steps)) } {
+    result is not none
+  }
+
+  var after = copy written
+  for done, use in uses {
+    invariant expand_alike(after, written, template_id, template)
+    invariant still_fits(after, written, template_id, template)
+    invariant after.size == written.size - done * (template.steps.size - 1)
+    invariant every i in 0..done { after.has(:use(uses[i])) }
+    invariant every i in 0..done { has_run(written, template.expand(uses[i].steps)) }
+    invariant every other: List<Step> {
+      if other.size > 0 and has_run(after, other) { has_run(written, other) }
+    }
+
+    invariant every i in done..uses.size {
+      if are_apart(uses, template) and has_run(written, template.expand(uses[i].steps)) {
+        has_run(after, template.expand(uses[i].steps))
+      }
+    }
+
+    after = try extract(after, use, template)
+  }
+
+  after
 }
 
 fn has_run_at(written: [Entry], start: Size, run: [Step]) -> Bool {
@@ -150,5 +251,44 @@ proof fn plain_steps(written: [Entry], run: [Step], known: TemplatesById) {
 
   if run.size > 0 {
     plain_steps(written[..run.size - 1], run[..run.size - 1], known)
+  }
+}
+
+proof fn other_run_stays(written: [Entry], start: Size, run: [Step], use: Use, other: [Step]) {
+  require is_run_at(written, start, run), run.size > 0, other.size > 0
+  require has_run(written, other), share_no_name(run, other)
+  claim has_run(written[..start] + [Entry.use(use)] + written[start + run.size..], other)
+
+  after = written[..start] + [Entry.use(use)] + written[start + run.size..]
+  prove every at in 0..written.size {
+    if is_run_at(written, at, other) { has_run(after, other) }
+  } by {
+    if at + other.size <= start {
+      prove is_run_at(after, at, other)
+    } else if at >= start + run.size {
+      prove is_run_at(after, at - run.size + 1, other)
+    } else {
+      both = max(at, start)
+      prove run[both - start].name == other[both - at].name
+    }
+  }
+}
+
+proof fn no_run_is_made(written: [Entry], start: Size, run: [Step], use: Use, other: [Step]) {
+  require is_run_at(written, start, run), other.size > 0
+  require has_run(written[..start] + [Entry.use(use)] + written[start + run.size..], other)
+  claim has_run(written, other)
+
+  after = written[..start] + [Entry.use(use)] + written[start + run.size..]
+  prove every at in 0..after.size {
+    if is_run_at(after, at, other) { has_run(written, other) }
+  } by {
+    if at + other.size <= start {
+      prove is_run_at(written, at, other)
+    } else if at > start {
+      prove is_run_at(written, at + run.size - 1, other)
+    } else {
+      prove after[at + (start - at)] is :step(_)
+    }
   }
 }

@@ -13,6 +13,20 @@ test "extracting replaces only the run, and dissolving puts it back" {
   expect dissolve(extracted, 7, fetch_and_build()) == written
 }
 
+test "several runs of a pipeline are replaced together, in any order, or not at all" {
+  (first, second) = (web_use(), Use { template_id: 7, steps: [binding("c"), binding("d")] })
+  written = plain(run([
+    "a git depth=1",
+    "b make in=a>tree target=web",
+    "c git depth=1",
+    "d make in=c>tree",
+  ]))
+  expect extract_all(written, [second, first], 7, fetch_and_build())
+    == [Entry.use(first), :use(second)]
+  expect extract_all(written[..3], [first, second], 7, fetch_and_build()) is none
+  expect extract_all(written, [first, first], 7, fetch_and_build()) is none
+}
+
 // The proofs leave this out, since they don't know how long a value's JSON is.
 test "a step's JSON is as long in whatever order its settings come" (one: Step) {
   backward = Map.of(one.settings.keys().reversed(), name => (copy name, copy one.settings[name]))

@@ -88,11 +88,8 @@ test "whatever is found can all be extracted, and then dissolved" (
   }
 
   merged = merging.merge(runs)
-  var written = copy original
-  for bindings in merged.bindings {
-    written = rewriting.extract(written, Use { template_id: 1, steps: bindings }, merged.template)
-      else panic("two runs overlap")
-  }
+  uses = merged.bindings.map(bindings => Use { template_id: 1, steps: bindings })
+  written = rewriting.extract_all(original, uses, 1, merged.template) else panic("two runs overlap")
 
   known: TemplatesById = Map.of_pairs([(1, copy merged.template)])
   entries.check(written, known)
