@@ -14,10 +14,53 @@ import server/db { Db, Tx }
 import server/http
 import ./access { Role }
 import ./accounts
+import ./core/entries { Entry }
+import ./core/rewriting
 import ./database
 import ./pipelines
 import ./proposals
 import ./templates
+
+// ## What's proved of every route, including any that's added later
+// A proof can't see what a statement does, so the SQL in the functions named here is only tested.
+
+// Only these functions write a pipeline.
+claim never uses access.own_pipelines except [
+  pipelines.save_new,
+  pipelines.save_edited,
+  pipelines.delete_pipeline,
+]
+
+claim never uses access.pipelines_to_rewrite except [pipelines.save_rewritten]
+
+// What an owner saves is sound, given the templates that the same transaction read for it.
+claim before pipelines.save_new(_, _, _, written) inside db.change { is_checked(written.value) }
+
+claim before pipelines.save_edited(_, _, _, _, written) inside db.change {
+  is_checked(written.value)
+}
+
+spec fn is_checked(written: [Entry]) -> Bool {
+  any pipelines.templates_of(_, asked) returned known {
+    identical(asked, written) and entries.is_sound(written, known)
+  }
+}
+
+// A rewrite expands to the same steps as the pipeline that it replaces, and its uses still fit, so
+// it's as sound as that was (rewriting.rewrite_stays_sound).
+claim before pipelines.save_rewritten(_, id, after) inside db.change {
+  last pipelines.find(_, asked) returned some(pipeline)
+    and asked == id
+    and any pipelines.stored_template(_, template_id) returned template {
+      rewriting.expand_alike(after, pipeline.written(), template_id, template)
+        and rewriting.still_fits(after, pipeline.written(), template_id, template)
+    }
+}
+
+// Nothing in a pipeline is ever executed.
+claim never uses programs
+
+// ## Serving
 
 fn add_routes(edit router: http.Router<Text>) {
   accounts.add_routes(edit router)

@@ -66,15 +66,19 @@ data NewPipeline is Json { name: Name, entries: Entries }
 
 fn add_pipeline(member: SignedIn<Text>, edit tx: Tx, new: NewPipeline) -> Created<Pipeline> {
   check_entries(edit tx, new.entries.value)
+  Created(save_new(edit tx, member, new.name, new.entries))
+}
+
+fn save_new(edit tx: Tx, member: SignedIn<Text>, name: Name, written: Entries) -> Pipeline {
   added = tx.execute_one<Pipeline>("""
     insert into {access.own_pipelines(member)} (owner_id, name, entries)
-    values ({access.account_id(member)}, {new.name}, {json.AsText(new.entries)})
+    values ({access.account_id(member)}, {name}, {json.AsText(written)})
     on conflict (name) do nothing returning *
     """)
     else fail name_taken()
 
-  record_uses(edit tx, added.id.value, new.entries.value)
-  Created(added)
+  record_uses(edit tx, added.id.value, written.value)
+  added
 }
 
 // `version` is the one that the owner last read.
@@ -90,10 +94,20 @@ fn replace_pipeline(member: SignedIn<Text>, edit tx: Tx, id: Int, new: Replaceme
     tx.one<Int>("select id from {access.pipelines()} where name = {new.name} and id <> {id}")
   if namesake is not none { fail name_taken() }
 
-  record_uses(edit tx, id, new.entries.value)
+  save_edited(edit tx, member, id, new.name, new.entries)
+}
+
+fn save_edited(
+  edit tx: Tx,
+  member: SignedIn<Text>,
+  id: Int,
+  name: Name,
+  written: Entries,
+) -> Pipeline {
+  record_uses(edit tx, id, written.value)
   row.required(tx.execute_one<Pipeline>("""
     update {access.own_pipelines(member)}
-    set name = {new.name}, entries = {json.AsText(new.entries)}, version = version + 1
+    set name = {name}, entries = {json.AsText(written)}, version = version + 1
     where id = {id} returning *
     """))
 }
@@ -118,17 +132,21 @@ fn find_own(edit tx: Tx, member: SignedIn<Text>, id: Int) -> Summary {
 
 pub data RunIsGone { pipeline_id: Int }
 
-// Puts each use in place of its run. The owner may have edited the rest of the pipeline.
-pub fn extract(edit tx: Tx, id: Int, uses: [Use], template_id: Int, template: Template) {
-  pipeline = find(edit tx, id) else fail RunIsGone { pipeline_id: id }
-  written = rewriting.extract_all(pipeline.written(), uses, template_id, template)
-    else fail RunIsGone { pipeline_id: id }
+// Puts each use in place of its run. An owner may have edited the rest of their pipeline.
+pub fn extract(edit tx: Tx, template_id: Int, uses_by_pipeline: Map<Int, List<Use>>) {
+  template = stored_template(edit tx, template_id)
+  for id, uses in uses_by_pipeline {
+    pipeline = find(edit tx, id) else fail RunIsGone { pipeline_id: id }
+    written = rewriting.extract_all(pipeline.written(), uses, template_id, template)
+      else fail RunIsGone { pipeline_id: id }
 
-  save_rewritten(edit tx, id, written)
+    save_rewritten(edit tx, id, written)
+  }
 }
 
 // Writes the template's steps back into every pipeline that uses it.
-pub fn dissolve(edit tx: Tx, template_id: Int, template: Template) {
+pub fn dissolve(edit tx: Tx, template_id: Int) {
+  template = stored_template(edit tx, template_id)
   for id in users_of(edit tx, template_id) {
     pipeline = find(edit tx, id) else panic("a use has a foreign key to its pipeline")
     save_rewritten(edit tx, id, rewriting.dissolve(pipeline.written(), template_id, template))
@@ -151,6 +169,12 @@ pub fn users_of(edit tx: Tx, template_id: Int) -> List<Int> {
     select pipeline_id from {access.template_uses()} where template_id = {template_id}
     order by pipeline_id
     """)
+}
+
+fn stored_template(edit tx: Tx, id: Int) -> Template {
+  row.required(
+    tx.one<json.AsText<Template>>("select body from {access.templates()} where id = {id}")
+  ).value
 }
 
 data UsedTemplate is Row { id: Int, body: json.AsText<Template> }

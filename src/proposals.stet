@@ -195,10 +195,11 @@ fn apply(edit tx: Tx, proposal: Proposal) -> Int {
     values ({summary.proposer_id}, {summary.name}, {json.AsText(proposal.template)}) returning id
     """))
 
-  for pipeline_id, runs in proposal.runs.group_by(run => run.pipeline_id) {
-    uses = runs.map(run => Use { template_id, steps: run.steps.value.value })
-    pipelines.extract(edit tx, pipeline_id, uses, template_id, proposal.template)
+  var uses = Map<Int, List<Use>>()
+  for run in proposal.runs {
+    uses.get_or_insert(run.pipeline_id, []).push(Use { template_id, steps: run.steps.value.value })
   }
 
+  pipelines.extract(edit tx, template_id, uses)
   template_id
 }

@@ -33,12 +33,12 @@ fn show_template(_: SignedIn<Text>, edit tx: Tx, id: Int) -> Details {
 
 // Its users aren't asked, since their expanded steps stay the same.
 fn dissolve(user: MaybeStaff<Text>, edit tx: Tx, id: Int) {
-  stored = error.found(tx.find<Stored>(access.templates(), id))
+  _ = error.found(tx.find<Summary>(access.templates(), id))
   deletable = access.templates_to_delete(user)
   if tx.find<Summary>(deletable, id) is none {
     fail error.forbidden("Only its owner or staff delete a template.")
   }
 
-  pipelines.dissolve(edit tx, id, stored.body.value)
+  pipelines.dissolve(edit tx, id)
   tx.must_change("delete from {deletable} where id = {id}")
 }
