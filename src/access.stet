@@ -75,8 +75,11 @@ pub fn own_pipelines(member: SignedIn<Text>) -> sql.Writable<Pipelines, sql.Ever
   Pipelines.rows().restrict_to("owner_id = {account_id(member)}")
 }
 
-// Everyone's, for extracting and dissolving templates.
-pub fn pipelines_to_rewrite() -> sql.Writable<Pipelines, sql.Everyone> { Pipelines.rows() }
+// Everyone's, for extracting and dissolving templates. A rewrite can't pass as the owner's edit, so
+// the database checks that it was agreed.
+pub fn pipelines_to_rewrite() -> sql.Writable<Pipelines, sql.Everyone> {
+  Pipelines.rows().restrict_to("true", after_write: "edited_version is distinct from version")
+}
 
 // ## Templates
 

@@ -141,5 +141,40 @@ pub Migrations is db.Schema {
       "(select count(*) from proposal where proposer_id = new.proposer_id) <= 1000",
       message: "An account may keep 1,000 proposals, so delete an old one.",
     ),
+
+    // An update is the owner's own if it sets this to the new version, which only `own_pipelines`
+    // can do. Any other is a rewrite. An older build doesn't set it, so its edits would be refused.
+    db.step("add_edited_version", "alter table pipeline add column edited_version bigint")
+      .block_rollback(),
+    db.step(
+      "index_proposal_by_template",
+      "create index concurrently if not exists proposal_by_template on proposal (template_id)",
+    ),
+
+    // Each template that a rewrite brings in is from an applied proposal, which has a run in this
+    // pipeline and its owner's agreement. If it brings in none, it has to be dissolving one.
+    db_rules.on_update(
+      "rewrite_is_agreed",
+      "pipeline",
+      """
+        new.edited_version is not distinct from new.version or coalesce(
+          (select bool_and(exists (
+              select 1 from proposal
+                join proposal_run on proposal_run.proposal_id = proposal.id
+                join proposal_owner on proposal_owner.proposal_id = proposal.id
+              where proposal.template_id = gained.id::bigint and proposal_run.pipeline_id = old.id
+                and proposal_owner.owner_id = old.owner_id and proposal_owner.answer = 'agreed'))
+            from (
+              select jsonb_path_query(new.entries, '$[*].template_id') as id
+              except select jsonb_path_query(old.entries, '$[*].template_id')) gained),
+          exists (
+            select 1 from jsonb_path_query(old.entries, '$[*].template_id') used (id)
+            where not exists (select 1 from template where template.id = used.id::bigint)))
+        """,
+    ),
+
+    // `every_owner_has_agreed` only looks at updates, so nothing may be added ready-made.
+    db_rules.on_insert("proposal_starts_open", "proposal", "new.status = 'open'"),
+    db_rules.on_insert("answer_starts_waiting", "proposal_owner", "new.answer = 'waiting'"),
   ]
 }

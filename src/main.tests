@@ -1,4 +1,5 @@
 // These tests run the real server beside an empty database, on a simulated network and clock.
+import error
 import json
 import keys { FakeKeys }
 import sql
@@ -7,7 +8,7 @@ import server/access_test { Customer }
 import server/db { Db, Schema }
 import server/scenarios { Reply, TestClient, anonymous, as_user }
 import server/test_db
-import ./core/entries { Entry }
+import ./core/entries { Entries, Entry }
 import ./core/samples { fetch_and_build, plain, run, step, use }
 import ./core/steps { Name, Step }
 import ./core/templates as core_templates { Template }
@@ -161,6 +162,18 @@ fn is_committed(statement: sql.Statement) -> Bool {
   }
 
   true
+}
+
+// The same for several statements in one transaction. Returns the name of the rule that refuses
+// them, so that a test doesn't pass by breaking some other rule.
+fn broken_rule(statements: [sql.Statement]) -> Text? {
+  with db.Pool = db.new_pool(), Db = test_db.of_scene() {
+    db.transaction(tx => for statement in statements { tx.execute(statement) }) catch e {
+      return "{e.log_tag()}"
+    }
+  }
+
+  none
 }
 
 // Its id is 1.
@@ -439,7 +452,8 @@ test "the database refuses to apply a proposal that lacks an agreement, or to re
     team = set_up_team()
     _ = propose(team.ann)
     _ = agree(team.ann)
-    expect not is_committed("update proposal set status = 'applied', template_id = 1")
+    expect broken_rule(["update proposal set status = 'applied', template_id = 1"])
+      == "every_owner_has_agreed"
     expect is_committed("update proposal set status = 'declined'")
     expect not is_committed("update proposal set status = 'open'")
   })
@@ -563,6 +577,71 @@ test "whatever fails, an extraction and a dissolving are each done once and whol
     expect team.versions() == [2, 2, 1] or team.versions() == [3, 3, 1]
     expect cy.delete("/templates/{template_id}").status() == 204
     expect team.expansions() == before and team.versions() == [3, 3, 1]
+  })
+}
+
+// ## Rewrites that the database refuses
+
+// Makes this the pipeline's only entry, as a rewrite would, and not as its owner's edit.
+fn rule_against_rewrite(id: Int, entry: Entry) -> Text? {
+  (written, template_ids) = (json.AsText(Entries([entry])), entries.used_template_ids([entry]))
+  broken_rule([
+    "update pipeline set entries = {written}, version = version + 1 where id = {id}",
+    "insert into template_use select {id}, unnest({template_ids}::bigint[]) on conflict do nothing",
+  ])
+}
+
+test "the database refuses to rewrite a pipeline for a proposal that's still open" {
+  with_server(() => {
+    team = set_up_team()
+    add_sample_template()
+    _ = propose(team.cy)
+    _ = agree(team.ann)
+    for id in [1, 2, 3] {
+      expect rule_against_rewrite(id, use(1, ["a", "b"])) == "rewrite_is_agreed"
+      expect rule_against_rewrite(id, :step(step("a git"))) == "rewrite_is_agreed"
+    }
+  })
+}
+
+test "an agreement lets nobody rewrite another pipeline, or take the template out again" {
+  with_server(() => {
+    team = set_up_team()
+    team.share_template()
+    anns_other = add_pipeline(team.ann, "other", web_steps)
+    expect put_pipeline(team.ann, anns_other, 1, "other", []).status() == 200
+    for id in [3, anns_other] {
+      expect rule_against_rewrite(id, use(1, ["a", "b"])) == "rewrite_is_agreed"
+    }
+
+    expect rule_against_rewrite(1, :step(step("a git"))) == "rewrite_is_agreed"
+    expect rule_against_rewrite(1, use(1, ["a", "b"])) == "rewrite_is_agreed"
+  })
+}
+
+test "the database refuses a proposal or an answer that's added ready-made" {
+  with_server(() => {
+    _ = propose(set_up_team().ann)
+    expect broken_rule(["insert into proposal_owner values (1, 4, 'agreed')"])
+      == "answer_starts_waiting"
+    expect broken_rule([
+      """
+        insert into proposal (proposer_id, name, status, is_partial, body, template_id)
+        values (2, 'done', 'applied', false, '[]', 1)
+        """,
+    ]) == "proposal_starts_open"
+  })
+}
+
+test "a rewrite can't pass as the owner's edit" {
+  with_server(() => {
+    _ = set_up_team()
+    with db.Pool = db.new_pool(), Db = test_db.of_scene() {
+      expect db.transaction(tx => tx.must_change("""
+        update {access.pipelines_to_rewrite()}
+        set entries = '[]', version = 2, edited_version = 2 where id = 1
+        """)) fails error.Error { status: 403, .. }
+    }
   })
 }
 

@@ -107,7 +107,8 @@ fn save_edited(
   record_uses(edit tx, id, written.value)
   row.required(tx.execute_one<Pipeline>("""
     update {access.own_pipelines(member)}
-    set name = {name}, entries = {json.AsText(written)}, version = version + 1
+    set name = {name}, entries = {json.AsText(written)},
+      version = version + 1, edited_version = version + 1
     where id = {id} returning *
     """))
 }
