@@ -176,5 +176,30 @@ pub Migrations is db.Schema {
     // `every_owner_has_agreed` only looks at updates, so nothing may be added ready-made.
     db_rules.on_insert("proposal_starts_open", "proposal", "new.status = 'open'"),
     db_rules.on_insert("answer_starts_waiting", "proposal_owner", "new.answer = 'waiting'"),
+
+    // The template is the one that was agreed, and each run has a use of it, which starts with the
+    // same step.
+    db_rules.on_update(
+      "every_run_is_replaced",
+      "proposal",
+      """
+        new.status <> 'applied' or (
+          exists (select 1 from template where template.id = new.template_id and template.body = new.body)
+          and not exists (
+            select proposal_run.pipeline_id, proposal_run.steps -> 0 -> 'name' from proposal_run
+            where proposal_run.proposal_id = new.id
+            except
+            select pipeline.id, jsonb_path_query(
+              pipeline.entries,
+              '$[*] ? (@.template_id == $id).steps[0].name',
+              jsonb_build_object('id', new.template_id))
+            from template_use join pipeline on pipeline.id = template_use.pipeline_id
+            where template_use.template_id = new.template_id))
+        """,
+    ),
+
+    // An edit is only accepted for the current version, so no change may leave that as it was.
+    db_rules.on_update("version_rises", "pipeline", "new.version = old.version + 1"),
+    db_rules.on_update("owner_stays", "pipeline", "new.owner_id = old.owner_id"),
   ]
 }

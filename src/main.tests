@@ -176,6 +176,15 @@ fn broken_rule(statements: [sql.Statement]) -> Text? {
   none
 }
 
+test "the database refuses an edit that keeps its version, or gives the pipeline away" {
+  with_server(() => {
+    _ = add_pipeline(add_member("ann"), "web", [])
+    expect broken_rule(["update pipeline set edited_version = 1, name = 'site'"]) == "version_rises"
+    expect broken_rule(["update pipeline set edited_version = 2, version = 2, owner_id = 1"])
+      == "owner_stays"
+  })
+}
+
 // Its id is 1.
 fn add_sample_template() {
   body = json.AsText(fetch_and_build())
@@ -616,6 +625,35 @@ test "an agreement lets nobody rewrite another pipeline, or take the template ou
 
     expect rule_against_rewrite(1, :step(step("a git"))) == "rewrite_is_agreed"
     expect rule_against_rewrite(1, use(1, ["a", "b"])) == "rewrite_is_agreed"
+  })
+}
+
+// Applies the proposal 1 past the routes, once both owners have agreed. Only these pipelines are
+// rewritten, to a use whose first step has this name.
+fn rule_against_applying(template: Template, rewritten: [(Int, Str)]) -> Text? {
+  ids = rewritten.map(((id, _)) => id)
+  written = rewritten.map(((_, first)) => json.encode([use(1, [first, "b"])]))
+  broken_rule([
+    "update proposal_owner set answer = 'agreed'",
+    "insert into template values (1, 4, 'make', {json.AsText(template)})",
+    "insert into template_use select unnest({ids}::bigint[]), 1",
+    """
+      update pipeline set version = 2, entries = change.entries::jsonb
+      from unnest({ids}::bigint[], {written}::text[]) change (id, entries)
+      where pipeline.id = change.id
+      """,
+    "update proposal set status = 'applied', template_id = 1",
+  ])
+}
+
+test "the database refuses to apply a proposal in part, or with another template" {
+  with_server(() => {
+    _ = propose(set_up_team().cy)
+    (agreed, other) = (fetch_and_build(), Template { steps: fetch_and_build().steps.reversed() })
+    expect rule_against_applying(agreed, [(1, "fetch")]) == "every_run_is_replaced"
+    expect rule_against_applying(agreed, [(1, "fetch"), (2, "pick")]) == "every_run_is_replaced"
+    expect rule_against_applying(other, [(1, "fetch"), (2, "get")]) == "every_run_is_replaced"
+    expect rule_against_applying(agreed, [(1, "fetch"), (2, "get")]) is none
   })
 }
 
