@@ -142,34 +142,73 @@ pub Migrations is db.Schema {
       message: "An account may keep 1,000 proposals, so delete an old one.",
     ),
 
-    // An update is the owner's own if it sets this to the new version, which only `own_pipelines`
-    // can do. Any other is a rewrite. An older build doesn't set it, so its edits would be refused.
-    db.step("add_edited_version", "alter table pipeline add column edited_version bigint")
-      .block_rollback(),
+    // Each update of a pipeline says why it's made. An owner's edit sets edited_version to the new
+    // version, which only `own_pipelines` can do. A rewrite names its template, and an extraction
+    // its proposal too. An older build sets none of them, so its updates would be refused.
+    //
+    // A rule below that reads other tables ties them all to one id. Otherwise every edit in the
+    // catalog would conflict with a long rewrite. Nor does it read its own row's entries, since
+    // those would be copied as text for it.
     db.step(
-      "index_proposal_by_template",
-      "create index concurrently if not exists proposal_by_template on proposal (template_id)",
+      "add_update_reasons",
+      """
+        alter table pipeline
+          add column edited_version bigint,
+          add column rewrite_template_id bigint,
+          add column rewrite_proposal_id bigint
+        """,
+    ).block_rollback(),
+    db.step(
+      "index_pipeline_by_proposal",
+      """
+        create index concurrently if not exists pipeline_by_proposal on pipeline (rewrite_proposal_id)
+        where rewrite_proposal_id is not null
+        """,
     ),
 
-    // Each template that a rewrite brings in is from an applied proposal, which has a run in this
-    // pipeline and its owner's agreement. If it brings in none, it has to be dissolving one.
+    // An extraction brings its template in, a dissolving takes it out, and neither adds another.
     db_rules.on_update(
-      "rewrite_is_agreed",
+      "update_has_a_reason",
       "pipeline",
       """
-        new.edited_version is not distinct from new.version or coalesce(
-          (select bool_and(exists (
-              select 1 from proposal
-                join proposal_run on proposal_run.proposal_id = proposal.id
-                join proposal_owner on proposal_owner.proposal_id = proposal.id
-              where proposal.template_id = gained.id::bigint and proposal_run.pipeline_id = old.id
-                and proposal_owner.owner_id = old.owner_id and proposal_owner.answer = 'agreed'))
-            from (
-              select jsonb_path_query(new.entries, '$[*].template_id') as id
-              except select jsonb_path_query(old.entries, '$[*].template_id')) gained),
+        case when new.rewrite_template_id is null then new.edited_version = new.version
+        when new.rewrite_proposal_id is null then
+          jsonb_path_query_array(old.entries, '$[*].template_id') @> to_jsonb(new.rewrite_template_id)
+          and jsonb_path_query_array(new.entries, '$[*].template_id')
+            <@ jsonb_path_query_array(old.entries, '$[*].template_id')
+        else
+          not jsonb_path_query_array(old.entries, '$[*].template_id') @> to_jsonb(new.rewrite_template_id)
+          and jsonb_path_query_array(new.entries, '$[*].template_id')
+            <@ (jsonb_path_query_array(old.entries, '$[*].template_id') || to_jsonb(new.rewrite_template_id))
+          and jsonb_path_query_array(new.entries, '$[*].template_id') @> to_jsonb(new.rewrite_template_id)
+        end
+        """,
+    ),
+
+    // Only an applied proposal has a template_id.
+    db_rules.on_update(
+      "extraction_is_agreed",
+      "pipeline",
+      """
+        new.rewrite_proposal_id is null or (
           exists (
-            select 1 from jsonb_path_query(old.entries, '$[*].template_id') used (id)
-            where not exists (select 1 from template where template.id = used.id::bigint)))
+            select 1 from proposal
+            where proposal.id = new.rewrite_proposal_id and proposal.template_id = new.rewrite_template_id)
+          and exists (
+            select 1 from proposal_run
+            where proposal_run.proposal_id = new.rewrite_proposal_id and proposal_run.pipeline_id = new.id)
+          and exists (
+            select 1 from proposal_owner
+            where proposal_owner.proposal_id = new.rewrite_proposal_id
+              and proposal_owner.owner_id = new.owner_id and proposal_owner.answer = 'agreed'))
+        """,
+    ),
+    db_rules.on_update(
+      "dissolved_template_is_gone",
+      "pipeline",
+      """
+        new.rewrite_proposal_id is not null
+          or not exists (select 1 from template where template.id = new.rewrite_template_id)
         """,
     ),
 
@@ -177,24 +216,29 @@ pub Migrations is db.Schema {
     db_rules.on_insert("proposal_starts_open", "proposal", "new.status = 'open'"),
     db_rules.on_insert("answer_starts_waiting", "proposal_owner", "new.answer = 'waiting'"),
 
-    // The template is the one that was agreed, and each run has a use of it, which starts with the
-    // same step.
+    db_rules.on_update(
+      "template_is_as_proposed",
+      "proposal",
+      """
+        new.template_id is null or exists (
+          select 1 from template where template.id = new.template_id and template.body = new.body)
+        """,
+    ),
+
+    // Each run has a use of the template, which starts with the same step.
     db_rules.on_update(
       "every_run_is_replaced",
       "proposal",
       """
-        new.status <> 'applied' or (
-          exists (select 1 from template where template.id = new.template_id and template.body = new.body)
-          and not exists (
-            select proposal_run.pipeline_id, proposal_run.steps -> 0 -> 'name' from proposal_run
-            where proposal_run.proposal_id = new.id
-            except
-            select pipeline.id, jsonb_path_query(
-              pipeline.entries,
-              '$[*] ? (@.template_id == $id).steps[0].name',
-              jsonb_build_object('id', new.template_id))
-            from template_use join pipeline on pipeline.id = template_use.pipeline_id
-            where template_use.template_id = new.template_id))
+        new.status <> 'applied' or not exists (
+          select proposal_run.pipeline_id, proposal_run.steps -> 0 -> 'name' from proposal_run
+          where proposal_run.proposal_id = new.id
+          except
+          select pipeline.id, jsonb_path_query(
+            pipeline.entries,
+            '$[*] ? (@.template_id == $id).steps[0].name',
+            jsonb_build_object('id', new.template_id))
+          from pipeline where pipeline.rewrite_proposal_id = new.id)
         """,
     ),
 

@@ -591,12 +591,21 @@ test "whatever fails, an extraction and a dissolving are each done once and whol
 
 // ## Rewrites that the database refuses
 
-// Makes this the pipeline's only entry, as a rewrite would, and not as its owner's edit.
-fn rule_against_rewrite(id: Int, entry: Entry) -> Text? {
-  (written, template_ids) = (json.AsText(Entries([entry])), entries.used_template_ids([entry]))
+// Makes these the pipeline's entries, as a rewrite would, and not as its owner's edit.
+fn rule_against_rewrite(
+  id: Int,
+  written: List<Entry>,
+  template_id: Int?,
+  proposal_id: Int?,
+) -> Text? {
+  used = entries.used_template_ids(written)
   broken_rule([
-    "update pipeline set entries = {written}, version = version + 1 where id = {id}",
-    "insert into template_use select {id}, unnest({template_ids}::bigint[]) on conflict do nothing",
+    """
+      update pipeline set entries = {json.AsText(Entries(written))}, version = version + 1,
+        rewrite_template_id = {template_id}, rewrite_proposal_id = {proposal_id}
+      where id = {id}
+      """,
+    "insert into template_use select {id}, unnest({used}::bigint[]) on conflict do nothing",
   ])
 }
 
@@ -607,24 +616,35 @@ test "the database refuses to rewrite a pipeline for a proposal that's still ope
     _ = propose(team.cy)
     _ = agree(team.ann)
     for id in [1, 2, 3] {
-      expect rule_against_rewrite(id, use(1, ["a", "b"])) == "rewrite_is_agreed"
-      expect rule_against_rewrite(id, :step(step("a git"))) == "rewrite_is_agreed"
+      expect rule_against_rewrite(id, [use(1, ["a", "b"])], 1, 1) == "extraction_is_agreed"
     }
   })
 }
 
-test "an agreement lets nobody rewrite another pipeline, or take the template out again" {
+test "an agreement lets nobody rewrite a pipeline that had no run in the proposal" {
   with_server(() => {
     team = set_up_team()
     team.share_template()
-    anns_other = add_pipeline(team.ann, "other", web_steps)
-    expect put_pipeline(team.ann, anns_other, 1, "other", []).status() == 200
-    for id in [3, anns_other] {
-      expect rule_against_rewrite(id, use(1, ["a", "b"])) == "rewrite_is_agreed"
+    for id in [3, add_pipeline(team.ann, "other", web_steps)] {
+      expect rule_against_rewrite(id, [use(1, ["a", "b"])], 1, 1) == "extraction_is_agreed"
     }
+  })
+}
 
-    expect rule_against_rewrite(1, :step(step("a git"))) == "rewrite_is_agreed"
-    expect rule_against_rewrite(1, use(1, ["a", "b"])) == "rewrite_is_agreed"
+test "the database refuses a rewrite that isn't what its reason says" {
+  with_server(() => {
+    team = set_up_team()
+    team.share_template()
+    shared = [use(1, ["a", "b"])]
+    expect rule_against_rewrite(3, shared, none, none) == "update_has_a_reason"
+    expect rule_against_rewrite(1, [], none, 1) == "update_has_a_reason"
+    expect rule_against_rewrite(1, shared, 1, 1) == "update_has_a_reason"
+    expect rule_against_rewrite(1, [], 9, none) == "update_has_a_reason"
+    expect rule_against_rewrite(1, [], 1, none) == "dissolved_template_is_gone"
+
+    // An owner's earlier edit is no reason either.
+    expect put_pipeline(team.cy, 3, 1, "docs", []).status() == 200
+    expect rule_against_rewrite(3, shared, none, none) == "update_has_a_reason"
   })
 }
 
@@ -638,7 +658,8 @@ fn rule_against_applying(template: Template, rewritten: [(Int, Str)]) -> Text? {
     "insert into template values (1, 4, 'make', {json.AsText(template)})",
     "insert into template_use select unnest({ids}::bigint[]), 1",
     """
-      update pipeline set version = 2, entries = change.entries::jsonb
+      update pipeline set version = 2, entries = change.entries::jsonb,
+        rewrite_template_id = 1, rewrite_proposal_id = 1
       from unnest({ids}::bigint[], {written}::text[]) change (id, entries)
       where pipeline.id = change.id
       """,
@@ -652,7 +673,7 @@ test "the database refuses to apply a proposal in part, or with another template
     (agreed, other) = (fetch_and_build(), Template { steps: fetch_and_build().steps.reversed() })
     expect rule_against_applying(agreed, [(1, "fetch")]) == "every_run_is_replaced"
     expect rule_against_applying(agreed, [(1, "fetch"), (2, "pick")]) == "every_run_is_replaced"
-    expect rule_against_applying(other, [(1, "fetch"), (2, "get")]) == "every_run_is_replaced"
+    expect rule_against_applying(other, [(1, "fetch"), (2, "get")]) == "template_is_as_proposed"
     expect rule_against_applying(agreed, [(1, "fetch"), (2, "get")]) is none
   })
 }

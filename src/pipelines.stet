@@ -108,7 +108,8 @@ fn save_edited(
   row.required(tx.execute_one<Pipeline>("""
     update {access.own_pipelines(member)}
     set name = {name}, entries = {json.AsText(written)},
-      version = version + 1, edited_version = version + 1
+      version = version + 1, edited_version = version + 1,
+      rewrite_template_id = null, rewrite_proposal_id = null
     where id = {id} returning *
     """))
 }
@@ -134,14 +135,19 @@ fn find_own(edit tx: Tx, member: SignedIn<Text>, id: Int) -> Summary {
 pub data RunIsGone { pipeline_id: Int }
 
 // Puts each use in place of its run. An owner may have edited the rest of their pipeline.
-pub fn extract(edit tx: Tx, template_id: Int, uses_by_pipeline: Map<Int, List<Use>>) {
+pub fn extract(
+  edit tx: Tx,
+  proposal_id: Int,
+  template_id: Int,
+  uses_by_pipeline: Map<Int, List<Use>>,
+) {
   template = stored_template(edit tx, template_id)
   for id, uses in uses_by_pipeline {
     pipeline = find(edit tx, id) else fail RunIsGone { pipeline_id: id }
     written = rewriting.extract_all(pipeline.written(), uses, template_id, template)
       else fail RunIsGone { pipeline_id: id }
 
-    save_rewritten(edit tx, id, written)
+    save_rewritten(edit tx, id, written, template_id, proposal_id)
   }
 }
 
@@ -150,16 +156,31 @@ pub fn dissolve(edit tx: Tx, template_id: Int) {
   template = stored_template(edit tx, template_id)
   for id in users_of(edit tx, template_id) {
     pipeline = find(edit tx, id) else panic("a use has a foreign key to its pipeline")
-    save_rewritten(edit tx, id, rewriting.dissolve(pipeline.written(), template_id, template))
+    save_rewritten(
+      edit tx,
+      id,
+      rewriting.dissolve(pipeline.written(), template_id, template),
+      template_id,
+      none,
+    )
   }
 }
 
-// The new version keeps an edit that began before the rewrite from undoing it.
-fn save_rewritten(edit tx: Tx, id: Int, take written: List<Entry>) {
+// The new version keeps an edit that began before the rewrite from undoing it. The database
+// checks the reason, which is a proposal's template, or else a template that's being deleted.
+fn save_rewritten(
+  edit tx: Tx,
+  id: Int,
+  take written: List<Entry>,
+  template_id: Int,
+  proposal_id: Int?,
+) {
   record_uses(edit tx, id, written)
   tx.must_change("""
     update {access.pipelines_to_rewrite()}
-    set entries = {json.AsText(Entries(written))}, version = version + 1 where id = {id}
+    set entries = {json.AsText(Entries(written))}, version = version + 1,
+      rewrite_template_id = {template_id}, rewrite_proposal_id = {proposal_id}
+    where id = {id}
     """)
 }
 

@@ -200,6 +200,6 @@ fn apply(edit tx: Tx, proposal: Proposal) -> Int {
     uses.get_or_insert(run.pipeline_id, []).push(Use { template_id, steps: run.steps.value.value })
   }
 
-  pipelines.extract(edit tx, template_id, uses)
+  pipelines.extract(edit tx, summary.id.value, template_id, uses)
   template_id
 }
