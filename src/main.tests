@@ -13,6 +13,7 @@ import ./core/samples { fetch_and_build, plain, run, step, use }
 import ./core/steps { Name, Step }
 import ./core/templates as core_templates { Template }
 import ./drafts { Request }
+import ./history
 
 with scenarios
 
@@ -586,6 +587,31 @@ test "whatever fails, an extraction and a dissolving are each done once and whol
     expect team.versions() == [2, 2, 1] or team.versions() == [3, 3, 1]
     expect cy.delete("/templates/{template_id}").status() == 204
     expect team.expansions() == before and team.versions() == [3, 3, 1]
+  })
+}
+
+// ## Long histories
+
+fn four_clients() -> List<TestClient> {
+  [admin(), add_member("ann"), add_member("bo"), add_member("cy")]
+}
+
+test "the server agrees with a plain catalog after each request of a history" (seed: u32) {
+  set_time_limit(5m)
+  with_server(() => _ = history.check_history(four_clients(), seed, 60))
+}
+
+// This also shows that the histories above can reach each outcome.
+test "the server agrees with a plain catalog through a history that has every outcome" {
+  set_time_limit(5m)
+  with_server(() => {
+    seen = history.check_history(four_clients(), 1, 300)
+    expect seen.keys().sorted() == [
+      "answer 403", "answer 409", "applied 200", "declined 200", "delete 204", "delete 403",
+      "dissolve 204", "dissolve 403", "edit 200", "edit 400", "edit 403", "edit 409", "open 200",
+      "propose 201", "propose 400", "propose 409", "several at once", "stale 409", "withdraw 204",
+      "withdraw 403",
+    ]
   })
 }
 
