@@ -10,7 +10,7 @@ import server/scenarios { Reply, TestClient, anonymous, as_user }
 import server/test_db
 import ./core/entries { Entries, Entry }
 import ./core/samples { fetch_and_build, plain, run, step, use }
-import ./core/steps { Name, Step }
+import ./core/steps { Name, Step, Value }
 import ./core/templates as core_templates { Template }
 import ./drafts { Request }
 import ./history
@@ -743,6 +743,84 @@ test "a proposer's quota is full until they delete a proposal" {
     expect propose(team.ann).status() == 409 and propose(team.bo).status() == 201
     expect team.ann.delete("/proposals/1").status() == 204
     expect propose(team.ann).status() == 201
+  })
+}
+
+// The admin starts with these rows. They go in once the tables exist, and before the rules do,
+// since a quota's rule would count them all again for each one.
+fn with_old_rows(insert: Sql, scene: fn()) {
+  test_db.run(main, database.Migrations.steps[..5], inserts: [insert], scene)
+}
+
+test "an account has 10,000 pipelines, and can still edit one or make room" {
+  insert: Sql = """
+    insert into pipeline (owner_id, name, entries)
+    select 1, 'p' || n, '[]' from generate_series(1, 9999) n
+    """
+
+  with_old_rows(insert, () => {
+    statuses = tasks.map_index(2, i => post_pipeline(admin(), "last {i}", []).status())
+    expect statuses.sorted() == [201, 409]
+    expect post_pipeline(admin(), "more", []).contains("10,000 pipelines")
+    expect post_pipeline(add_member("ann"), "web", []).status() == 201
+    expect put_pipeline(admin(), 1, 1, "edited", []).status() == 200
+    expect admin().delete("/pipelines/1").status() == 204
+    expect post_pipeline(admin(), "more", []).status() == 201
+  })
+}
+
+test "an account has 10,000 templates, and its next proposal waits until it deletes one" {
+  insert: Sql = """
+    insert into template (owner_id, name, body)
+    select 1, 'old', jsonb_build_object('steps', '[]'::jsonb) from generate_series(1, 9999)
+    """
+
+  with_old_rows(insert, () => {
+    ann = add_member("ann")
+    id = add_pipeline(ann, "web", ["a git", "b git", "c make", "d make", "e tar", "f tar"])
+    _ = propose(admin(), selection(id, "a", "a"))
+    _ = propose(admin(), selection(id, "c", "c"))
+    _ = propose(ann, selection(id, "e", "e"))
+    expect agree(ann, 1).text_at("status") == "applied"
+
+    refused = agree(ann, 2)
+    expect refused.status() == 409 and refused.contains("10,000 templates")
+    expect ann.get("/pipelines/{id}").int_at("version") == 2
+    expect agree(ann, 3).text_at("status") == "applied"
+    expect admin().delete("/templates/1").status() == 204
+    expect agree(ann, 2).text_at("status") == "applied"
+  })
+}
+
+// Every setting has a name of its own, so each becomes a parameter.
+fn step_with_settings(prefix: Str, count: Size) -> Entry {
+  names = List<Name>.filled_by(count, i => "{prefix}{i}".pad_end(100, '-'))
+  :step(Step {
+    name: "a",
+    action: "make",
+    settings: Map.of(names, name => (copy name, Value.text(""))),
+  })
+}
+
+test "a proposal's template is at most 1 MiB, to the byte" {
+  set_time_limit(2m)
+  with_server(() => {
+    ann = add_member("ann")
+    for (prefix, count) in [("p", 2280), ("q", 2279), ("r", 2279), ("s", 2279)] {
+      _ = post_pipeline(ann, prefix, [step_with_settings(prefix, count)])
+    }
+
+    request = Request { ..selection(1, "a", "a"), max_differences: 5000 }
+
+    // One more parameter takes the room that's left, with its quotes, colon and comma.
+    room = (1 << 20) - propose(ann, request).json_at("template").size
+    name = "x".repeat(room - `,"":"parameter"`.size)
+    id = add_pipeline(ann, "last", ["a make {name}="])
+    expect propose(ann, request).json_at("template").size == 1 << 20
+
+    _ = put_pipeline(ann, id, 1, "last", plain([step("a make {name}x=")]))
+    expect propose(ann, request).text_at("code") == "too_large"
+    expect ann.get("/proposals").int_at("items.size") == 2
   })
 }
 
