@@ -850,10 +850,12 @@ fn set_up_member(name: Str) -> Customer {
   _ = member.post("/proposals/{proposals[1]}/decline", "")
   template_id = agree(member, proposals[0]).int_at("template_id")
   _ = post_pipeline(member, "{name}'s user", [use(template_id, ["a"])])
-  Customer { people: [member] }
+  Customer { people: [member], staff: [admin()], staff_only: ["/accounts/*"] }
 }
 
-// This finds each route by itself, and fails if one member can change what's another's.
+// This finds each route by itself, and fails if one member can change what's another's. It only
+// sees a PUT get through if it sends the other's current version, which it does with this set-up.
+// So if that changes, take the owner's check out of PUT, and see that this still fails.
 test "members read the whole catalog, and change only their own part" {
   set_time_limit(5m)
   access_test.run(with_server, set_up_member, [
@@ -862,7 +864,8 @@ test "members read the whole catalog, and change only their own part" {
     :shared_input("POST /proposals", "pipelines"),
     :shared_reply("POST /proposals"),
     :shared_input("POST /pipelines", "template_id"),
-    :untested("PUT /pipelines/:id"),  // A version only works once, so a scene above tests this.
-    :untested("/accounts/*"),         // Only staff can call these.
+    :shared_input("PUT /pipelines/:id", "template_id"),
+    :shared_input("POST /pipelines", "name"),  // Anyone may copy a step's name and action.
+    :shared_input("POST /pipelines", "action"),
   ])
 }
