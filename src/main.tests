@@ -6,6 +6,7 @@ import sql
 import tasks
 import server/access_test { Customer }
 import server/db { Db, Schema }
+import server/request_search
 import server/scenarios { Reply, TestClient, anonymous, as_user }
 import server/test_db
 import ./core/entries { Entries, Entry }
@@ -442,6 +443,42 @@ test "an edit that races the last agreement either comes first or is refused" {
   })
 }
 
+test "an owner who backs out as the last one agrees either stops it or is told that it's too late" {
+  with_server(() => {
+    team = set_up_team()
+    _ = propose(team.ann)
+    _ = agree(team.bo)
+    statuses = simulate(only: [], () => tasks.map_index(2, i => {
+      if i == 0 { return agree(team.ann).status() }
+      team.bo.post("/proposals/1/decline", "").status()
+    }))
+
+    status = team.cy.get("/proposals/1").text_at("status")
+    if statuses == [409, 200] {
+      expect status == "declined" and team.versions() == [1, 1, 1]
+    } else {
+      expect statuses == [200, 409] and status == "applied" and team.versions() == [2, 2, 1]
+    }
+  })
+}
+
+test "of two proposals for one run that are agreed at once, one is applied and one is stale" {
+  with_server(() => {
+    team = set_up_team()
+    before = team.expansions()
+    for id in [1, 2] {
+      _ = propose(team.cy)
+      _ = agree(team.bo, id)
+    }
+
+    _ = simulate(only: [], () => tasks.map_index(2, i => agree(team.ann, i + 1).status()))
+    statuses = [1, 2].map(id => team.cy.get("/proposals/{id}").text_at("status"))
+    expect statuses.sorted() == ["applied", "stale"]
+    expect team.cy.get("/templates").int_at("items.size") == 1
+    expect team.expansions() == before and team.versions() == [2, 2, 1]
+  })
+}
+
 test "odd text is found and kept exactly, and a NUL is refused" {
   with_server(() => {
     ann = add_member("ann")
@@ -564,6 +601,25 @@ test "a pipeline that starts to use a template as it's deleted gets its steps, o
     if late {
       id = team.ann.get("/pipelines").int_at("items.3.id")
       expect entries_of(team.ann, id) == plain(run(["a git depth=1", "b make in=a>tree"]))
+    }
+  })
+}
+
+test "an edit that races a dissolving is either kept or refused" {
+  with_server(() => {
+    team = set_up_team()
+    team.share_template()
+    statuses = simulate(only: [], () => tasks.map_index(2, i => {
+      if i == 0 { return team.cy.delete("/templates/1").status() }
+      put_pipeline(team.ann, 1, 2, "web", [use(1, ["a", "b"])]).status()
+    }))
+
+    if statuses == [204, 200] {
+      expect entries_of(team.ann, 1) == plain(run(["a git depth=1", "b make in=a>tree"]))
+      expect team.versions() == [4, 3, 1]
+    } else {
+      expect statuses == [204, 409]
+      expect entries_of(team.ann, 1) == plain(run(web_steps)) and team.versions() == [3, 3, 1]
     }
   })
 }
@@ -868,4 +924,11 @@ test "members read the whole catalog, and change only their own part" {
     :shared_input("POST /pipelines", "name"),  // Anyone may copy a step's name and action.
     :shared_input("POST /pipelines", "action"),
   ])
+}
+
+test "no generated request panics, or breaks one of the database's rules" (
+  seed: request_search.Seed,
+) {
+  set_time_limit(5m)
+  request_search.run(with_server, seed, set_up_member)
 }
