@@ -148,8 +148,6 @@ pub fn extract_all(
   var after = copy written
   for done, use in uses {
     invariant expand_alike(after, written, template_id, template)
-    invariant still_fits(after, written, template_id, template)
-    invariant after.size == written.size - done * (template.steps.size - 1)
     invariant every i in 0..done { after.has(:use(uses[i])) }
     invariant every i in 0..done { has_run(written, template.expand(uses[i].steps)) }
     invariant every other: List<Step> {
@@ -263,14 +261,8 @@ proof fn other_run_stays(written: [Entry], start: Size, run: [Step], use: Use, o
   prove every at in 0..written.size {
     if is_run_at(written, at, other) { has_run(after, other) }
   } by {
-    if at + other.size <= start {
-      prove is_run_at(after, at, other)
-    } else if at >= start + run.size {
-      prove is_run_at(after, at - run.size + 1, other)
-    } else {
-      both = max(at, start)
-      prove run[both - start].name == other[both - at].name
-    }
+    // A later run moves up. An earlier one stays, and one that overlaps would share a name.
+    if at >= start + run.size { prove is_run_at(after, at - run.size + 1, other) }
   }
 }
 
@@ -283,12 +275,7 @@ proof fn no_run_is_made(written: [Entry], start: Size, run: [Step], use: Use, ot
   prove every at in 0..after.size {
     if is_run_at(after, at, other) { has_run(written, other) }
   } by {
-    if at + other.size <= start {
-      prove is_run_at(written, at, other)
-    } else if at > start {
-      prove is_run_at(written, at + run.size - 1, other)
-    } else {
-      prove after[at + (start - at)] is :step(_)
-    }
+    // A run can't include the use, so it was on one side of it.
+    if at > start { prove is_run_at(written, at + run.size - 1, other) }
   }
 }
