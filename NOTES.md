@@ -13,6 +13,10 @@ SPEC.md is a brief. Where it's silent, this is what was decided.
   may edit their arguments or stop using it later, and a template never changes under its users.
 - **Who may delete a template?** Whoever proposed it, or staff. Its users aren't asked, since their
   expanded steps stay the same.
+- **Should everyone's edits wait for a very large rewrite?** For now they wait 2 seconds at most. An
+  extraction or a dissolving that takes longer, as one of a hundred full-size pipelines does, can
+  lose to a steady stream of edits, even of other pipelines. It then gets 503, changes nothing, and
+  can be sent again. Raising the database's `max_write_pause` in main.stet would favor the rewrite.
 
 ## Rules that must always hold
 1. Extracting or dissolving a template leaves my pipeline's fully expanded steps exactly the same.
@@ -39,11 +43,13 @@ SPEC.md is a brief. Where it's silent, this is what was decided.
 - An edit outside a proposed run doesn't affect the proposal. If a run itself has been changed,
   deleted or extracted by the time of the last agreement, that gets 409 `stale`, the proposal closes
   as `stale`, and no pipeline changes.
-- Extracting and dissolving raise the `version` of each pipeline that they rewrite.
+- Extracting and dissolving raise the `version` of each pipeline that they rewrite. Its owner can
+  save it again as it then stands.
 - A template stays when its last user leaves. A proposal keeps its copy of the runs until its
   proposer deletes it, even if their pipelines are deleted.
 - A pipeline expands to at most 500 steps, whose JSON totals at most 256 KiB.
 - A proposal holds at most 500 runs and 8 MiB of them, taken in order of pipeline id after the
   selected one. If there were more, it says `is_partial`. Its template is at most 1 MiB.
 - A template has at most 1,000 users. An account has at most 10,000 pipelines, 10,000 templates and
-  1,000 proposals.
+  1,000 proposals. If the proposer has no room for its template, the last agreement gets 409 and
+  isn't recorded, and the proposal stays open.

@@ -12,6 +12,9 @@ It needs Postgres 14 or later. `stet build` writes the server to tmp/main.
     export ADMIN_TOKEN=$(openssl rand -hex 16)
     kit/bin/with-database tmp/main &    # on a development database, unless DATABASE_URL is set
 
+When you upgrade from a build that lacks the migration `add_update_reasons`, stop that build first.
+The database refuses its updates of pipelines from then on.
+
 It listens on 127.0.0.1:8080, or on `HOST` and `PORT`. The admin adds accounts and hands out tokens:
 
     api() { curl -s -H "Authorization: Bearer $1" -X "$2" "127.0.0.1:8080$3" ${4:+--json "$4"}; echo; }
@@ -77,22 +80,56 @@ A list takes `limit`, and `after` from the last page's `next`. An error is `{"er
 
 ## What's proved, and what isn't
 
-Proved for every input, of the functions in src/core, whenever they return:
-- Putting a use in place of its run leaves the pipeline's expanded steps the same, and is refused
-  only if those exact steps aren't there. Dissolving leaves them the same too, and leaves no use of
-  that template behind.
-- A merged template expands back to each of its runs, and has a parameter only where two of them
-  differ.
-- A pipeline passes the check only if its expanded steps have different names, and each reference
-  points to an earlier one. Both rewrites keep that true.
+The numbers are those of the rules in NOTES.md. A pipeline is *sound* if each of its uses fits a
+template that exists, and it expands to at most 500 steps, which have different names and refer only
+to earlier ones.
 
-Checked by the database at every commit, and tested: a proposal is marked as applied only if every
-owner has agreed, a closed one stays closed, and a template is never changed, or deleted while it's
-in use.
+**Proved of every route,** including any that's added later (src/main.stet):
+- What an owner saves is sound, given the templates that were read for it in that transaction (3, 5).
+- What an extraction or a dissolving saves expands to the same steps as the pipeline that it has
+  just read, and is sound if that was (1, 3).
+- No other code gets the rows for writing a pipeline from src/access.stet, except to delete one.
+- The server starts no program (7). The limits in package.stet also deny that at run time.
 
-Only tested: finding the counterparts; that the routes call those functions, and store and send
-their results; who may do what; and that an extraction or a dissolving is done once and whole through
-races, crashes and lost replies. The limits in package.stet keep the server from running any program.
+These proofs stop at the SQL. That each statement reads or writes the row that it's meant to, and
+that a pipeline comes back from JSON and Postgres as it was, is only tested. A new function in
+src/access.stet that gives out pipelines to write would need a claim of its own.
+
+**Proved for every input,** of the functions in src/core, whenever they return:
+- The check passes a pipeline if it's sound and its steps' JSON is within 256 KiB, and refuses any
+  other.
+- A merged template expands back to each of its runs, by a use that fits it. It has a parameter only
+  where two runs differ, and the same output of each run's own nth step isn't a difference (2).
+- Extracting puts in all of a pipeline's uses, or none. It's refused if a run isn't there exactly,
+  and succeeds if they all are and no two share a step's name.
+- Dissolving leaves no use of that template behind.
+- Adding or deleting a template changes nothing for a pipeline that doesn't use it.
+
+So an owner can save a rewritten pipeline again as it stands, provided that its steps' JSON is as
+long as before. That part is only tested, with a pipeline at the exact limit. That a proposal's uses
+still fit its template when they're read back is checked on every call.
+
+**Checked by the database at every commit,** and tested by statements that break the rules:
+- A proposal is applied only if the owner of each run has agreed, its template is the one that was
+  proposed, and each run has a use of it. A closed proposal stays closed (4).
+- An update of a pipeline is marked as its owner's edit, or else it brings in the template of an
+  applied proposal that has a run there and that owner's agreement, or it dissolves a template that
+  is then gone (4). The database doesn't know who's calling, so it trusts that mark.
+  src/access.stet refuses a rewrite that sets it.
+- Each update raises a pipeline's version by one, and keeps its owner (6).
+- A template is never changed, or deleted while it's in use (5).
+- The quotas on pipelines, templates, proposals and a template's users.
+
+**Only tested:**
+- Finding the counterparts, that a proposal holds what merging gave (2), and what the routes send.
+- Who may do what, and that an edit of an old version is refused (6). An access test finds each
+  route by itself and tries it as another member.
+- That fair requests are accepted. Random histories of edits, proposals, answers and deletions run
+  on the server and on a plain model (src/model.tests), which are compared after each request.
+- That an extraction or a dissolving is done once and whole through races, crashes and lost replies.
+  The gate tries a sample of the faults, and of the orders in a race.
+- The limits on a proposal's runs and on its template's size.
 
 test/largest.py runs the built server on the largest pipelines and proposals. slow/full-catalog.sh
-dissolves a template in 1,000 of the largest pipelines, which took 30 seconds and under 200 MB.
+dissolves a template in 1,000 of the largest pipelines, which has taken 30 to 80 seconds, depending
+on the machine, and under 200 MB.
