@@ -99,6 +99,20 @@ def longest_runs():
     dissolve(what, agree(what, proposal), ids, before)
 
 
+def most_arguments():
+    """Each run differs from the first in one setting of every step, so they all are parameters."""
+    what = "most arguments"
+
+    def steps_of(n):
+        settings = {f"k{k}": "w" if k + 1 == n else "v" for k in range(33)}
+        return [{"name": f"s{at}", "action": what, "settings": settings} for at in range(MAX_STEPS)]
+
+    ids = [add_pipeline(f"{what} {n}", steps_of(n)) for n in range(44)]
+    before = expansions(ids)
+    proposal = propose(what, ids[0], f"s{MAX_STEPS - 1}")
+    dissolve(what, agree(what, proposal), ids, before)
+
+
 def most_users():
     """Full pipelines share their first step. Those past a proposal's limit use it by hand."""
     what = f"{USERS} users"
@@ -133,6 +147,7 @@ with open("server.log", "w") as log:
 try:
     wait_until_up()
     longest_runs()
+    most_arguments()
     most_users()
 except BaseException:
     with open("server.log") as log:
