@@ -5,42 +5,12 @@ An argument sets how many full pipelines share one template, which slow/full-cat
 the limit.
 """
 import json
-import os
-import secrets
-import subprocess
 import sys
-import time
-import urllib.error
-import urllib.request
-from concurrent.futures import ThreadPoolExecutor
+
+from harness import MAX_BYTES, MAX_RUNS, MAX_STEPS
+from harness import add_pipeline, agree, compact, dissolve, expansions, propose, send, server
 
 USERS = int(sys.argv[1]) if len(sys.argv) > 1 else 40
-MAX_STEPS, MAX_BYTES, MAX_RUNS = 500, 256 << 10, 500
-TOKEN = secrets.token_hex(16)
-
-
-def compact(value):
-    return json.dumps(value, separators=(",", ":")).encode()
-
-
-def send(method, path, body=None, status=200):
-    headers = {"authorization": f"Bearer {TOKEN}", "content-type": "application/json"}
-    data = None if body is None else compact(body)
-    request = urllib.request.Request(os.environ["URL"] + path, data, headers, method=method)
-    try:
-        reply = urllib.request.urlopen(request, timeout=300)
-    except urllib.error.HTTPError as refusal:
-        reply = refusal
-    text = reply.read()
-    assert reply.status == status, f"{method} {path}: {reply.status} {text[:300]}"
-    return text
-
-
-def timed(what, *request, **options):
-    start = time.monotonic()
-    text = send(*request, **options)
-    print(f"{what}: {time.monotonic() - start:.2f} s", flush=True)
-    return json.loads(text or "null")
 
 
 def full_steps(action, variant):
@@ -54,31 +24,6 @@ def full_steps(action, variant):
         steps.append({"name": f"s{at}", "action": action(at), "settings": settings})
     assert 0.95 * MAX_BYTES < sum(len(compact(step)) for step in steps) <= MAX_BYTES
     return steps
-
-
-def add_pipeline(name, steps):
-    entries = [{"type": "step", **step} for step in steps]
-    return json.loads(send("POST", "/pipelines", {"name": name, "entries": entries}, 201))["id"]
-
-
-def expansions(ids):
-    with ThreadPoolExecutor(3) as pool:
-        return list(pool.map(lambda id: hash(send("GET", f"/pipelines/{id}/steps")), ids))
-
-
-def propose(what, pipeline_id, last):
-    selection = {"name": what, "pipeline_id": pipeline_id, "first_step": "s0", "last_step": last}
-    return timed(f"{what}, proposed", "POST", "/proposals", selection, 201)
-
-
-def agree(what, proposal):
-    return timed(f"{what}, applied", "POST", f"/proposals/{proposal['id']}/agree")["template_id"]
-
-
-def dissolve(what, template_id, ids, before):
-    assert expansions(ids) == before
-    timed(f"{what}, dissolved", "DELETE", f"/templates/{template_id}", status=204)
-    assert expansions(ids) == before
 
 
 def longest_runs():
@@ -131,28 +76,7 @@ def most_users():
     dissolve(what, template_id, ids, before)
 
 
-def wait_until_up():
-    for _ in range(600):
-        try:
-            return send("GET", "/healthz")
-        except OSError:
-            time.sleep(0.1)
-    sys.exit("the server didn't start")
-
-
-with open("server.log", "w") as log:
-    server = subprocess.Popen(
-        [os.environ["PROGRAM"]], env={**os.environ, "ADMIN_TOKEN": TOKEN}, stderr=log
-    )
-try:
-    wait_until_up()
+with server():
     longest_runs()
     most_arguments()
     most_users()
-except BaseException:
-    with open("server.log") as log:
-        print(*log.readlines()[-5:], sep="", file=sys.stderr)
-    raise
-finally:
-    server.terminate()
-    server.wait()
