@@ -1,7 +1,9 @@
 """Starts the built server and sends it requests, for the scripts in this folder."""
+import itertools
 import json
 import os
 import secrets
+import string
 import subprocess
 import sys
 import time
@@ -12,6 +14,13 @@ from contextlib import contextmanager
 
 MAX_STEPS, MAX_BYTES, MAX_RUNS = 500, 256 << 10, 500
 TOKEN = secrets.token_hex(16)
+
+# The shortest come first, since many small settings take the most memory for their JSON.
+NAMES = [
+    "".join(letters)
+    for size in (1, 2, 3)
+    for letters in itertools.product(string.ascii_letters + string.digits, repeat=size)
+]
 
 
 def compact(value):
@@ -48,9 +57,9 @@ def expansions(ids):
         return list(pool.map(lambda id: hash(send("GET", f"/pipelines/{id}/steps")), ids))
 
 
-def propose(what, pipeline_id, last):
+def propose(what, pipeline_id, last, status=201, **options):
     selection = {"name": what, "pipeline_id": pipeline_id, "first_step": "s0", "last_step": last}
-    return timed(f"{what}, proposed", "POST", "/proposals", selection, 201)
+    return timed(f"{what}, proposed", "POST", "/proposals", {**selection, **options}, status)
 
 
 def agree(what, proposal):
