@@ -7,7 +7,8 @@ steps back into every user. Nothing is ever executed.
 
 ## Running it
 
-It needs Postgres 14 or later. `stet build` writes the server to tmp/main.
+It needs Postgres 14 or later, and about 600 MB of memory for each of the very largest proposals
+that it works on at once. `stet build` writes the server to tmp/main.
 
     export ADMIN_TOKEN=$(openssl rand -hex 16)
     kit/bin/with-database tmp/main &    # on a development database, unless DATABASE_URL is set
@@ -130,6 +131,6 @@ still fit its template when they're read back is checked on every call.
   The gate tries a sample of the faults, and of the orders in a race.
 - The limits on a proposal's runs and on its template's size.
 
-test/largest.py runs the built server on the largest pipelines and proposals. slow/full-catalog.sh
+The scripts in test/ run the built server on the largest pipelines and proposals. slow/full-catalog.sh
 dissolves a template in 1,000 of the largest pipelines, which has taken 30 to 80 seconds, depending
 on the machine, and under 200 MB.

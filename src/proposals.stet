@@ -17,14 +17,18 @@ import ./pipelines
 
 pub fn add_routes(edit router: http.Router<Text>) {
   router.read("GET /proposals", list_proposals)
-  router.query("GET /proposals/:id", show_proposal)
   router.change("DELETE /proposals/:id", withdraw)
-  router.change("POST /proposals/:id/decline", decline)
-  router.with(pipelines.bulk_limits, group => {
+  router.with(whole_proposal_limits, group => {
     group.change("POST /proposals", propose)
+    group.query("GET /proposals/:id", show_proposal)
     group.change("POST /proposals/:id/agree", agree)
+    group.change("POST /proposals/:id/decline", decline)
   })
 }
+
+// For a route that holds all of a proposal's runs. Their 8 MiB of JSON may be a million settings,
+// which take up to 600 MB to merge.
+const whole_proposal_limits = http.Options { ..pipelines.bulk_limits, memory: 1 << 30 }
 
 // Only an open proposal ever changes. A stale one was agreed after one of its runs had changed.
 type Status = open | applied | declined | stale
