@@ -1,11 +1,16 @@
 #!/usr/bin/env python3
-"""A small pipeline can be read and saved, however large the templates are that it uses."""
-import json
+"""A pipeline is judged by its expanded steps, however large the templates are that it uses.
 
-from harness import MAX_BYTES, NAMES
+An argument sets how many templates one pipeline uses, which slow/most-templates.sh raises to the
+limit.
+"""
+import json
+import sys
+
+from harness import MAX_BYTES, MAX_STEPS, NAMES
 from harness import add_pipeline, agree, expansions, propose, send, server, timed
 
-TEMPLATES = 30
+TEMPLATES = int(sys.argv[1]) if len(sys.argv) > 1 else 30
 
 # As many settings as one step holds, twice over.
 WIDE = [dict.fromkeys(NAMES[4000 + start : 4000 + start + 28000], "") for start in (0, 28000)]
@@ -32,5 +37,62 @@ def extracted_beside_wide_steps():
     save_again(what, id)
 
 
+def add_templates(what, count, *runs):
+    """Merges the runs, each a list of its steps' settings, into that many templates."""
+    last = f"s{len(runs[0]) - 1}"
+    template_ids = []
+    for _ in range(count):
+        ids = [add_pipeline(f"{what} {n}", steps_with(what, run)) for n, run in enumerate(runs)]
+        template_ids.append(agree(what, propose(what, ids[0], last, max_differences=MAX_BYTES)))
+        for id in ids:
+            send("DELETE", f"/pipelines/{id}", status=204)
+    return template_ids
+
+
+def steps_with(action, run):
+    return [{"name": f"s{at}", "action": action, "settings": one} for at, one in enumerate(run)]
+
+
+def write_uses(what, uses, status):
+    """Each use is a template's id, and a list of its steps' arguments."""
+    names = (f"s{at}" for at in range(sum(len(run) for _, run in uses)))
+    bind = lambda run: [{"name": next(names), "arguments": arguments} for arguments in run]
+    entries = [{"type": "use", "template_id": id, "steps": bind(run)} for id, run in uses]
+    return timed(what, "POST", "/pipelines", {"name": what, "entries": entries}, status)
+
+
+def unused_parameters(count, length):
+    """Each step of each template has thousands of parameters, and is given a few of them."""
+    what = f"{length} wide steps"
+    width = len(WIDE[0]) // length
+    runs = [[dict.fromkeys(list(settings)[:width], "")] * length for settings in WIDE]
+    template_ids = add_templates(what, count, *runs)
+
+    names = list(runs[0][0])
+    given = lambda at: {names[(at * 30 + n) % width]: "v" for n in range(30)}
+    for label, ids in [("each", template_ids), ("one", template_ids[:1] * (MAX_STEPS // length))]:
+        uses = [(id, [given(n * length + at) for at in range(length)]) for n, id in enumerate(ids)]
+        id = write_uses(f"{what}, {label} used", uses, 201)["id"]
+        expanded = timed(f"{what}, expanded", "GET", f"/pipelines/{id}/steps")["steps"]
+        assert expanded == steps_with(what, [arguments for _, run in uses for arguments in run])
+        save_again(what, id)
+
+    uses = [(id, [{}] * length) for id in template_ids]
+    missing, misfit = (0, [{}]), (template_ids[0], [{"?": ""}] * length)
+    for code, last in [("no_such_template", missing), ("misfit", misfit)]:
+        assert write_uses(f"{what}, refused", uses + [last], 400)["code"] == code
+
+
+def fixed_settings():
+    """Each template alone nearly fills a pipeline, so they can't all be used in one."""
+    what = "full templates"
+    uses = [(id, [{}]) for id in add_templates(what, 60, WIDE[:1], WIDE[:1])]
+    write_uses(f"{what}, one used", uses[:1], 201)
+    assert write_uses(f"{what}, all used", uses, 400)["code"] == "too_large"
+
+
 with server():
     extracted_beside_wide_steps()
+    unused_parameters(count=1, length=1)
+    unused_parameters(count=30, length=16)
+    fixed_settings()
