@@ -104,6 +104,8 @@ src/access.stet that gives out pipelines to write would need a claim of its own.
 - Extracting puts in all of a pipeline's uses, or none. It's refused if a run isn't there exactly,
   and succeeds if they all are and no two share a step's name.
 - Dissolving leaves no use of that template behind.
+- A pipeline is checked and expanded with only the parameters that it has arguments for. Each of its
+  uses fits and expands just as it would with the whole template.
 - Adding or deleting a template changes nothing for a pipeline that doesn't use it.
 
 So an owner can save a rewritten pipeline again as it stands, provided that its steps' JSON is as
@@ -133,4 +135,5 @@ still fit its template when they're read back is checked on every call.
 
 The scripts in test/ run the built server on the largest pipelines and proposals. slow/full-catalog.sh
 dissolves a template in 1,000 of the largest pipelines, which has taken 30 to 80 seconds, depending
-on the machine, and under 200 MB.
+on the machine, and under 200 MB. slow/most-templates.sh expands a pipeline that uses 500 of the
+largest templates, which takes a few seconds.

@@ -34,6 +34,7 @@ claim never uses access.own_pipelines except [
 claim never uses access.pipelines_to_rewrite except [pipelines.save_rewritten]
 
 // What an owner saves is sound, given the templates that the same transaction read for it.
+// `templates_of` claims that the parts that it keeps of them stand for the whole.
 claim before pipelines.save_new(_, _, _, written) inside db.change { is_checked(written.value) }
 
 claim before pipelines.save_edited(_, _, _, _, written) inside db.change {

@@ -16,12 +16,18 @@ import ./core/templates { Template }
 
 pub fn add_routes(edit router: http.Router<Text>) {
   router.read("GET /pipelines", list_pipelines)
-  router.change("POST /pipelines", add_pipeline)
   router.query("GET /pipelines/:id", show_pipeline)
-  router.query("GET /pipelines/:id/steps", show_steps)
-  router.change("PUT /pipelines/:id", replace_pipeline)
   router.change("DELETE /pipelines/:id", delete_pipeline)
+  router.with(expanding_limits, group => {
+    group.change("POST /pipelines", add_pipeline)
+    group.query("GET /pipelines/:id/steps", show_steps)
+    group.change("PUT /pipelines/:id", replace_pipeline)
+  })
 }
+
+// For a route that expands a pipeline. Each of its 500 uses may have to pass over the parameters of
+// all the others, which takes about a quarter of a second.
+const expanding_limits = http.Options { cpu: 2s }
 
 // For a route that goes through hundreds of pipelines. It waits on the database for each one, so
 // other requests still get their turns.
@@ -193,18 +199,42 @@ pub fn users_of(edit tx: Tx, template_id: Int) -> List<Int> {
     """)
 }
 
-fn stored_template(edit tx: Tx, id: Int) -> Template {
-  row.required(
-    tx.one<json.AsText<Template>>("select body from {access.templates()} where id = {id}")
-  ).value
-}
-
 data UsedTemplate is Row { id: Int, body: json.AsText<Template> }
 
+fn find_template(edit tx: Tx, id: Int) -> Template? {
+  (try tx.find<UsedTemplate>(access.templates(), id)).body.value
+}
+
+fn stored_template(edit tx: Tx, id: Int) -> Template { row.required(find_template(edit tx, id)) }
+
+// A pipeline's templates may be far larger than it is, so this reads one at a time, and keeps only
+// the part that it needs. It stops at a use that `entries.check` is sure to refuse.
 fn templates_of(edit tx: Tx, written: [Entry]) -> entries.TemplatesById {
-  ids = entries.used_template_ids(written)
-  found = tx.all<UsedTemplate>("select id, body from {access.templates()} where id = any({ids})")
-  Map.of(found, template => (template.id, copy template.body.value))
+  claim if succeeds {
+    every id, part in result {
+      any find_template(_, asked) returned some(whole) {
+        asked == id and entries.stands_for(part, whole, id, written)
+      }
+    }
+  }
+
+  var known = entries.TemplatesById(), step_count = 0, bytes = 0
+  for entry in written {
+    :use(use) = entry else continue
+    id = use.template_id
+    if known.has(id) { continue }
+
+    stored = find_template(edit tx, id) else break
+    known[id] = entries.needed_part(stored, id, written)
+    if not known[id].accepts(use.steps) { break }
+
+    expanded = known[id].expand(use.steps)
+    step_count += expanded.size
+    bytes += expanded.sum(step => json.encode(step).size)
+    if step_count > entries.max_steps or bytes > entries.max_bytes { break }
+  }
+
+  known
 }
 
 // The database refuses to commit a pipeline that uses a template without such a row.

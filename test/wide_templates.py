@@ -62,14 +62,14 @@ def write_uses(what, uses, status):
 
 
 def unused_parameters(count, length):
-    """Each step of each template has thousands of parameters, and is given a few of them."""
+    """Each step of each template has thousands of parameters, and is given as many as fit."""
     what = f"{length} wide steps"
     width = len(WIDE[0]) // length
     runs = [[dict.fromkeys(list(settings)[:width], "")] * length for settings in WIDE]
     template_ids = add_templates(what, count, *runs)
 
     names = list(runs[0][0])
-    given = lambda at: {names[(at * 30 + n) % width]: "v" for n in range(30)}
+    given = lambda at: {names[(at * 45 + n) % width]: "v" for n in range(45)}
     for label, ids in [("each", template_ids), ("one", template_ids[:1] * (MAX_STEPS // length))]:
         uses = [(id, [given(n * length + at) for at in range(length)]) for n, id in enumerate(ids)]
         id = write_uses(f"{what}, {label} used", uses, 201)["id"]

@@ -58,6 +58,32 @@ fn Entry.expand(self, known: TemplatesById) -> List<Step> {
   }
 }
 
+// Whether each use of the template fits `part` just if it fits `whole`, and expands alike by both.
+pub spec fn stands_for(
+  part: Template,
+  whole: Template,
+  template_id: Int,
+  entries: [Entry],
+) -> Bool {
+  part.steps.size == whole.steps.size and every entry in entries {
+    if entry is :use(use)
+        and use.template_id == template_id
+        and use.steps.size == whole.steps.size {
+      part.is_bound_by(use.steps) == whole.is_bound_by(use.steps)
+        and part.expand(use.steps) == whole.expand(use.steps)
+    }
+  }
+}
+
+// As much of the template as it takes to check and expand these entries.
+pub fn needed_part(template: Template, template_id: Int, entries: [Entry]) -> Template {
+  claim stands_for(result, template, template_id, entries)
+
+  template.narrowed_to(entries.filter_map(entry => {
+    if entry is :use(use) and use.template_id == template_id { copy use.steps } else { none }
+  }))
+}
+
 // ## What a pipeline may hold
 
 // These limits are on the expanded steps, so that no extraction or dissolving can pass them.

@@ -94,3 +94,39 @@ fn Template.expand_step(self, bindings: [Binding], at: Size) -> Step {
 
   Step { name: bindings[at].name, action: @steps[at].action, settings }
 }
+
+// ## The part that a pipeline needs
+
+// Leaves out the parameters that none of these uses has an argument for. A template may have tens
+// of thousands, and they add nothing to the expanded steps.
+pub fn Template.narrowed_to(self, uses: [List<Binding>]) -> Template {
+  claim every bindings in uses { result.is_bound_by(bindings) == @is_bound_by(bindings) }
+  claim result.steps.size == @steps.size
+  claim every bindings in uses {
+    if bindings.size == @steps.size { result.expand(bindings) == @expand(bindings) }
+  }
+
+  Template { steps: List.filled_by(@steps.size, at => @steps[at].narrowed_to(argued(uses, at))) }
+}
+
+// The settings that any of the uses has an argument for, in its step `at`.
+fn argued(uses: [List<Binding>], at: Size) -> Set<Name> {
+  claim every bindings in uses {
+    if at < bindings.size {
+      every setting, _ in bindings[at].arguments { result.has(setting) }
+    }
+  }
+
+  var names = Set<Name>()
+  for bindings in uses {
+    if at < bindings.size { names.extend(bindings[at].arguments.keys()) }
+  }
+
+  names
+}
+
+fn TemplateStep.narrowed_to(self, argued_names: Set<Name>) -> TemplateStep {
+  settings =
+    @settings.filter((setting, slot) => slot is not :parameter or argued_names.has(setting))
+  TemplateStep { name: @name, action: @action, settings }
+}

@@ -17,3 +17,11 @@ test "a use binds every step, and only has arguments for parameters" {
   expect not template.accepts([binding("a depth=2"), binding("b")])
   expect not template.accepts([binding("a target=web"), binding("b")])
 }
+
+test "narrowing keeps only the parameters that have arguments" {
+  template = fetch_and_build()
+  (bare, targeted) = ([binding("a target=x"), binding("b")], [binding("c"), binding("d target=x")])
+  expect template.narrowed_to([copy bare[..], copy targeted[..]]) == template
+  expect template.narrowed_to([copy bare[..]]).steps.map(step => step.settings.keys())
+    == [["depth"], ["in"]]
+}
