@@ -1,0 +1,24 @@
+#!/usr/bin/env python3
+"""A search takes about as long whether the selected run has a few settings or thousands."""
+import time
+
+from harness import MAX_STEPS, NAMES, add_pipeline, propose, server
+
+
+def shell_steps(count, settings):
+    return [{"name": f"s{at}", "action": "sh", "settings": settings} for at in range(count)]
+
+
+def seconds_to_search(catalog, length, width):
+    what = f"{length} steps of {width} settings"
+    id = add_pipeline(what, shell_steps(length, dict.fromkeys(NAMES[:width], "")))
+    start = time.monotonic()
+    refusal = propose(what, id, f"s{length - 1}", 409, pipelines=catalog)
+    assert refusal["code"] == "no_counterparts"
+    return time.monotonic() - start
+
+
+with server():
+    catalog = [add_pipeline(f"p{n}", shell_steps(MAX_STEPS, {"run": "make"})) for n in range(300)]
+    narrow, wide = (seconds_to_search(catalog, 1, width) for width in (1, 28000))
+    assert wide < 3 * narrow + 1
