@@ -1,5 +1,5 @@
 #!/usr/bin/env python3
-"""A search takes about as long whether the selected run has a few settings or thousands."""
+"""A search takes about as long whether the selected run has a few settings or all that fit."""
 import time
 
 from harness import MAX_STEPS, NAMES, add_pipeline, propose, server
@@ -20,5 +20,11 @@ def seconds_to_search(catalog, length, width):
 
 with server():
     catalog = [add_pipeline(f"p{n}", shell_steps(MAX_STEPS, {"run": "make"})) for n in range(300)]
-    narrow, wide = (seconds_to_search(catalog, 1, width) for width in (1, 28000))
-    assert wide < 3 * narrow + 1
+
+    # Each wide run nearly fills a pipeline.
+    too_slow = []
+    for length, most in [(1, 28000), (16, 1900), (250, 120)]:
+        narrow, wide = (seconds_to_search(catalog, length, width) for width in (1, most))
+        if wide > 3 * narrow + 1:
+            too_slow.append(length)
+    assert not too_slow, f"runs of these lengths were slowed by their settings: {too_slow}"
