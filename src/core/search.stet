@@ -74,15 +74,18 @@ fn Selection.best_starts(self, plain: [Step], max_differences: Size) -> List<Int
   starts.sorted()
 }
 
-// How many parameters a template for just these two runs would have.
+// How many parameters a template for just these two runs would have. This is asked at every place
+// in the catalog, so it only goes through the other run's settings.
 fn Selection.differences(self, other: [Step]) -> Int {
   var count = 0
   for at, step in @run {
-    theirs = other[at].settings
-    count += theirs.count((setting, _) => not step.settings.has(setting))
-    count += step.settings.count((setting, ours) => {
-      not (theirs.get(setting) is some(value) and @is_alike(ours, value, other))
-    })
+    count += step.settings.size  // Each of ours differs, unless they turn out to have it alike.
+    for setting, theirs in other[at].settings {
+      match step.settings.get(setting) {
+        none => count += 1
+        some(ours) => if @is_alike(ours, theirs, other) { count -= 1 }
+      }
+    }
   }
 
   count
