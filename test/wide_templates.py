@@ -6,6 +6,7 @@ limit.
 """
 import json
 import sys
+import time
 
 from harness import MAX_BYTES, MAX_STEPS, NAMES
 from harness import add_pipeline, agree, expansions, propose, send, server, timed
@@ -83,6 +84,22 @@ def unused_parameters(count, length):
         assert write_uses(f"{what}, refused", uses + [last], 400)["code"] == code
 
 
+def seconds_to_dissolve(what, *runs):
+    [template_id] = add_templates(what, 1, *runs)
+    for n in range(100):
+        write_uses(f"{what}, user {n}", [(template_id, [{}])] * MAX_STEPS, 201)
+    start = time.monotonic()
+    send("DELETE", f"/templates/{template_id}", status=204)
+    return time.monotonic() - start
+
+
+def dissolving():
+    """The parameters that a template's users don't need hardly slow its deletion."""
+    narrow = seconds_to_dissolve("narrow", [{"x": ""}], [{"y": ""}])
+    wide = seconds_to_dissolve("wide", WIDE[:1], WIDE[1:])
+    assert wide < 3 * narrow + 1, f"it took {wide:.1f} s, and {narrow:.1f} s for a narrow one"
+
+
 def fixed_settings():
     """Each template alone nearly fills a pipeline, so they can't all be used in one."""
     what = "full templates"
@@ -95,4 +112,5 @@ with server():
     extracted_beside_wide_steps()
     unused_parameters(count=1, length=1)
     unused_parameters(count=30, length=16)
+    dissolving()
     fixed_settings()

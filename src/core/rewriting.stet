@@ -179,10 +179,13 @@ pub fn dissolve(written: [Entry], template_id: Int, template: Template) -> List<
   claim still_fits(result, written, template_id, template)
   claim not uses_template(result, template_id)
 
+  part = entries.needed_part(template, template_id, written)
   var after = List<Entry>()
   for entry in written {
     if entry is :use(use) and use.template_id == template_id {
-      after.append(template.expand(use.steps).map(step => Entry.step(step)))
+      run = part.expand(use.steps)
+      prove same_steps(run, template.expand(use.steps))
+      after.append(run.map(step => Entry.step(step)))
     } else {
       after.push(entry)
     }
