@@ -16,7 +16,16 @@ SPEC.md is a brief. Where it's silent, this is what was decided.
 - **Should everyone's edits wait for a very large rewrite?** For now they wait 2 seconds at most. An
   extraction or a dissolving that takes longer, as one of a hundred full-size pipelines does, can
   lose to a steady stream of edits, even of other pipelines. It then gets 503, changes nothing, and
-  can be sent again. Raising the database's `max_write_pause` in main.stet would favor the rewrite.
+  can be sent again. One of 500 full-size pipelines got through one edit a second, and lost to ten.
+  Raising the database's `max_write_pause` in main.stet would favor the rewrite.
+- **May staff act as an owner?** For now they can. They hand out every token, so they can take a new
+  one for any account, and edit or agree with it. The owner only sees that their own has stopped
+  working. That includes the admin's account, where such a token outlasts a change of `ADMIN_TOKEN`.
+  The alternative is that people sign in by something that staff never see.
+- **Should one member's share of the server be limited?** For now members are trusted, and only have
+  the quotas below. Twenty very large searches at once make others' writes wait for seconds. An
+  account's proposals can fill about 9 GB, and each reply to a write with an `idempotency-key` is
+  kept for a day. The alternative is a rate limit for each account.
 
 ## Rules that must always hold
 1. Extracting or dissolving a template leaves my pipeline's fully expanded steps exactly the same.

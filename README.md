@@ -77,7 +77,8 @@ Anyone who's signed in can read everything.
 
 A list takes `limit`, and `after` from the last page's `next`. An error is `{"error", "code",
 "field"}`, with the last two where they apply. A write that's sent again with the same
-`idempotency-key` header isn't done twice, apart from replacing a token.
+`idempotency-key` header isn't done twice, apart from replacing a token. It gets the first reply, or
+409 `already_done` if that was over 1 MiB.
 
 ## What's proved, and what isn't
 
@@ -118,7 +119,8 @@ still fit its template when they're read back is checked on every call.
 - An update of a pipeline is marked as its owner's edit, or else it brings in the template of an
   applied proposal that has a run there and that owner's agreement, or it dissolves a template that
   is then gone (4). The database doesn't know who's calling, so it trusts that mark.
-  src/access.stet refuses a rewrite that sets it.
+  src/access.stet refuses a rewrite that sets it. The database would also let that template be put
+  back after its owner had edited it out, which no route does.
 - Each update raises a pipeline's version by one, and keeps its owner (6).
 - A template is never changed, or deleted while it's in use (5).
 - The quotas on pipelines, templates, proposals and a template's users.
@@ -127,13 +129,15 @@ still fit its template when they're read back is checked on every call.
 - Finding the counterparts, that a proposal holds what merging gave (2), and what the routes send.
 - Who may do what, and that an edit of an old version is refused (6). An access test finds each
   route by itself and tries it as another member.
-- That fair requests are accepted. Random histories of edits, proposals, answers and deletions run
-  on the server and on a plain model (src/model.tests), which are compared after each request.
+- That fair requests are accepted, and so that all of a good pipeline's templates are read. Random
+  histories of edits, proposals, answers and deletions run on the server and on a plain model
+  (src/model.tests), which are compared after each request.
 - That an extraction or a dissolving is done once and whole through races, crashes and lost replies.
   The gate tries a sample of the faults, and of the orders in a race.
 - The limits on a proposal's runs and on its template's size.
 
-The scripts in test/ run the built server on the largest pipelines and proposals. slow/full-catalog.sh
-dissolves a template in 1,000 of the largest pipelines, which has taken 30 to 80 seconds, depending
-on the machine, and under 200 MB. slow/most-templates.sh expands a pipeline that uses 500 of the
-largest templates, which takes a few seconds.
+The proofs say nothing of time or memory. The scripts in test/ run the built server on the largest
+pipelines, proposals, templates and selections. slow/full-catalog.sh dissolves a template in 1,000
+of the largest pipelines, which has taken 30 to 80 seconds, depending on the machine, and under
+200 MB. slow/most-templates.sh expands a pipeline that uses 500 of the largest templates, which
+takes a few seconds.
