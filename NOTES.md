@@ -1,31 +1,13 @@
 # Notes
 
 ## Open questions
-SPEC.md is a brief. Where it's silent, this is what was decided.
+The owner has settled those about SPEC.md, and the answers are among the rules below. These came up
+with revisions, and this is what was decided.
 
-- **How alike is "nearly identical"?** A counterpart has the same actions in the same order, and
-  differs from the selected run in at most half as many settings as that run has, rounded up. The
-  engineer can pass another limit. Step names needn't match. A setting that only one side has is a
-  difference.
-- **What if one owner says no?** The whole proposal ends, since the others agreed to a template that
-  was worked out with that owner's run in it. The engineer can propose again without that pipeline.
-- **Does a parameter have to go on differing?** No. Rule 2 holds when the template is made. Owners
-  may edit their arguments or stop using it later, and a template never changes under its users.
-- **Who may delete a template?** Whoever proposed it, or staff. Its users aren't asked, since their
-  expanded steps stay the same.
-- **Should everyone's edits wait for a very large rewrite?** For now they wait 2 seconds at most. An
-  extraction or a dissolving that takes longer, as one of a hundred full-size pipelines does, can
-  lose to a steady stream of edits, even of other pipelines. It then gets 503, changes nothing, and
-  can be sent again. One of 500 full-size pipelines got through one edit a second, and lost to ten.
-  Raising the database's `max_write_pause` in main.stet would favor the rewrite.
-- **May staff act as an owner?** For now they can. They hand out every token, so they can take a new
-  one for any account, and edit or agree with it. The owner only sees that their own has stopped
-  working. That includes the admin's account, where such a token outlasts a change of `ADMIN_TOKEN`.
-  The alternative is that people sign in by something that staff never see.
-- **Should one member's share of the server be limited?** For now members are trusted, and only have
-  the quotas below. Twenty very large searches at once make others' writes wait for seconds. An
-  account's proposals can fill about 9 GB, and each reply to a write with an `idempotency-key` is
-  kept for a day. The alternative is a rate limit for each account.
+- **Does an agreement come back if its owner undoes what ended it?** No. Say that Bo agrees, adds a
+  second pipeline that uses the template, and deletes that again. He's waiting until he agrees again.
+- **What if a new step's name would be over 100 characters,** as when a long label needs `-2`? That
+  breaks the pipeline, like any other limit. The alternative is to cut the label short.
 
 ## Rules that must always hold
 1. Extracting or dissolving a template leaves my pipeline's fully expanded steps exactly the same.
@@ -36,6 +18,9 @@ SPEC.md is a brief. Where it's silent, this is what was decided.
 5. My pipeline never uses a template that's gone.
 6. Nobody else edits or deletes my pipeline, and no edit of mine is overwritten unseen.
 7. Nothing in a pipeline is ever executed.
+8. A revision changes my pipeline only if I agreed to it with that pipeline as it stands, and leaves
+   exactly the steps that I could preview.
+9. A revision changes the template and all its users together, or changes nothing.
 
 ## Other rules
 - Pipelines' names are unique in the catalog, and steps' names in their pipeline, counting the steps
@@ -44,16 +29,21 @@ SPEC.md is a brief. Where it's silent, this is what was decided.
 - A reference may name any output, since the catalog doesn't know what an action makes.
 - A run is consecutive plain steps, so templates don't nest. One pipeline may have several
   counterparts. Where two overlap, the closer wins, and then the earlier.
+- A counterpart has the same actions in the same order, and differs from the selected run in at most
+  half as many settings as that run has, rounded up, unless the engineer passes another limit. Step
+  names needn't match. A setting that only one side has is a difference.
 - A reference to the same output of each run's own nth step isn't a difference.
 - Each differing setting is a parameter of its own. With no argument, the step lacks that setting.
+  Rule 2 holds when the template is made, and a parameter needn't go on differing.
 - Anyone may propose from any pipeline, and a proposal needs at least one counterpart. The proposer
   has to agree too, if they own one of the runs.
-- An owner who has agreed may still decline while the proposal is open.
+- One owner's refusal ends a proposal. One who has agreed may still decline while it's open.
 - An edit outside a proposed run doesn't affect the proposal. If a run itself has been changed,
   deleted or extracted by the time of the last agreement, that gets 409 `stale`, the proposal closes
   as `stale`, and no pipeline changes.
-- Extracting and dissolving raise the `version` of each pipeline that they rewrite. Its owner can
-  save it again as it then stands.
+- Extracting, revising and dissolving raise the `version` of each pipeline that they rewrite. Its
+  owner can save it again as it then stands.
+- A template's users aren't asked before it's deleted, since their expanded steps stay the same.
 - A template stays when its last user leaves. A proposal keeps its copy of the runs until its
   proposer deletes it, even if their pipelines are deleted.
 - A pipeline expands to at most 500 steps, whose JSON totals at most 256 KiB.
@@ -62,3 +52,35 @@ SPEC.md is a brief. Where it's silent, this is what was decided.
 - A template has at most 1,000 users. An account has at most 10,000 pipelines, 10,000 templates and
   1,000 proposals. If the proposer has no room for its template, the last agreement gets 409 and
   isn't recorded, and the proposal stays open.
+- Edits wait 2 seconds at most for a large rewrite. One that takes longer, as with a hundred
+  full-size pipelines, can lose to a steady stream of edits, even of other pipelines. It then gets
+  503, changes nothing, and can be sent again.
+- Staff hand out every token, so they can take one for any account, and edit or agree with it. One
+  for the admin's account outlasts a change of `ADMIN_TOKEN`.
+- Members are trusted, and have the quotas above but no rate limit.
+
+### Revisions
+- A template only changes by a revision. It keeps its id, name and owner, and its `version`, which
+  starts at 1, goes up by one. Anyone may propose one, for the current version (else 409
+  `old_version`). It counts among their proposals.
+- A revision is refused with 400 if a `was` is repeated or out of range (`bad_was`), an `inner` isn't
+  an earlier step's (`no_earlier_step`), or a step has a parameter that it didn't have before
+  (`new_parameter`). It has at least one step (`no_steps`), and at most 500 steps and 1 MiB of
+  template (`too_large`). It isn't refused for what it would do to a pipeline.
+- A kept step keeps the pipeline's own name for it, and its arguments for settings that are still
+  parameters. Other arguments go. A new step takes the first of its label, label-2, label-3 and so on
+  that the pipeline didn't have before the revision and hasn't yet been given, in the pipeline's
+  order. Nothing outside the uses changes.
+- A preview gets 409 `breaks_pipeline` if the steps would break any rule or limit on pipelines, 409
+  `closed` if the revision is closed, and 404 for anything but a revision's id. A pipeline that
+  doesn't use the template is shown unchanged.
+- An open revision's owners are the template's owner and the owners of the pipelines that use it at
+  the moment. An owner with no use left drops out, unless they own the template.
+- Edits never make a revision stale. But an owner is `waiting` again if one of their pipelines gets
+  a new version for any reason and still uses the template, or another of theirs starts to use it.
+- An owner with a pipeline that would break gets 409 `breaks_pipeline` on agreeing, and nothing is
+  recorded.
+- Only an agreement applies a revision: any, even a repeated one, that leaves nobody waiting. So it
+  stays open if the last owner who's waiting drops out.
+- When a template is revised or dissolved, its other open revisions close as `stale`. A closed
+  proposal keeps the owners and answers that it closed with.
