@@ -110,7 +110,7 @@ pub type Proposals {}
 
 Proposals is tables.Shared {
   name = "proposal"
-  fixed = ["proposer_id", "name", "body"]
+  fixed = ["kind", "proposer_id", "name", "body"]
 }
 
 pub Proposals is row_ids.Table {

@@ -245,5 +245,14 @@ pub Migrations is db.Schema {
     // An edit is only accepted for the current version, so no change may leave that as it was.
     db_rules.on_update("version_rises", "pipeline", "new.version = old.version + 1"),
     db_rules.on_update("owner_stays", "pipeline", "new.owner_id = old.owner_id"),
+
+    db.step(
+      "add_template_version",
+      "alter table template add column version bigint not null default 1",
+    ),
+    db.step(
+      "add_proposal_kind",
+      "alter table proposal add column kind text not null default 'extraction'",
+    ),
   ]
 }

@@ -30,6 +30,9 @@ pub fn add_routes(edit router: http.Router<Text>) {
 // which take up to 600 MB to merge.
 const whole_proposal_limits = http.Options { ..pipelines.bulk_limits, memory: 1 << 30 }
 
+type Kind = extraction | revision
+Kind is Json, Row
+
 // Only an open proposal ever changes. A stale one was agreed after one of its runs had changed.
 type Status = open | applied | declined | stale
 Status is Json, Row
@@ -48,6 +51,7 @@ data ProposedRun is Json, Row { pipeline_id: Int, steps: json.AsText<Bindings> }
 // `template_id` is the template that it became, which may since have been deleted.
 data Summary is Json, Row {
   id: Id<Proposals>,
+  kind: Kind,
   proposer_id: Int,
   name: Text,
   status: Status,

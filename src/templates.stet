@@ -16,19 +16,28 @@ pub fn add_routes(edit router: http.Router<Text>) {
   router.with(pipelines.bulk_limits, group => group.change("DELETE /templates/:id", dissolve))
 }
 
-data Summary is Json, Row { id: Int, owner_id: Int, name: Text }
+data Summary is Json, Row { id: Int, owner_id: Int, name: Text, version: Int }
 
 fn list_templates(_: SignedIn<Text>, paging: owned.Wanted<100>) -> Page<Summary> {
   db.page<Summary>(access.templates(), "id", paging.page())
 }
 
-data Stored is Row { id: Int, owner_id: Int, name: Text, body: json.AsText<Template> }
+data Stored is Row { id: Int, owner_id: Int, name: Text, version: Int, body: json.AsText<Template> }
 
-data Details is Json { id: Int, owner_id: Int, name: Text, template: Template, used_by: List<Int> }
+data Details is Json {
+  id: Int,
+  owner_id: Int,
+  name: Text,
+  version: Int,
+  template: Template,
+  used_by: List<Int>,
+}
 
 fn show_template(_: SignedIn<Text>, edit tx: Tx, id: Int) -> Details {
-  Stored { owner_id, name, body, .. } = error.found(tx.find<Stored>(access.templates(), id))
-  Details { id, owner_id, name, template: body.value, used_by: pipelines.users_of(edit tx, id) }
+  Stored { owner_id, name, version, body, .. } =
+    error.found(tx.find<Stored>(access.templates(), id))
+  used_by = pipelines.users_of(edit tx, id)
+  Details { id, owner_id, name, version, template: body.value, used_by }
 }
 
 // Its users aren't asked, since their expanded steps stay the same.
