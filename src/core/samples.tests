@@ -1,5 +1,6 @@
 // Steps for the other tests to use.
 import ./entries { Entry, Use }
+import ./revising { ProposedStep }
 import ./steps { Reference, Step, Value }
 import ./templates { Binding, InnerReference, Slot, Template, TemplateStep }
 
@@ -49,5 +50,25 @@ pub fn fetch_and_build() -> Template {
       TemplateStep { name: "fetch", action: "git", settings: fetch },
       TemplateStep { name: "build", action: "make", settings: build },
     ],
+  }
+}
+
+// Reads a revision's steps, such as "1:build make target=? in=0>tree". That one was at position 1.
+// Its `target` is a parameter, and `in` is an output of the new list's first step.
+pub fn proposed(lines: [Str]) -> List<ProposedStep> {
+  lines.map(line => {
+    (head, rest) = line.cut(':')
+    Step { name, action, settings } = step(rest else line)
+    slots = Map.of(settings.keys(), setting => (copy setting, slot(settings[setting])))
+    ProposedStep { was: head.to_int(), name, action, settings: slots }
+  })
+}
+
+fn slot(written: Value) -> Slot {
+  match written {
+    :text("?") => :parameter
+    :reference(to) if to.step.to_int() is some(position) =>
+      :inner(InnerReference { position, output: to.output })
+    else => :fixed(written)
   }
 }

@@ -4,7 +4,7 @@ import ./steps { Name, Reference, Step, Value }
 
 // An output of one of the template's own steps. It goes by position, since each user has its own
 // names for them.
-pub data InnerReference { position: Size, output: Name }
+pub data InnerReference { position: Int, output: Name }
 
 // Where a setting gets its value.
 pub type Slot = fixed(Value) | inner(InnerReference) | parameter
@@ -15,7 +15,7 @@ pub data TemplateStep { name: Name, action: Name, settings: Map<Name, Slot> }
 pub data Template { steps: List<TemplateStep> }
   where every step in steps {
     every _, slot in step.settings {
-      if slot is :inner(inner) { inner.position < steps.size }
+      if slot is :inner(inner) { 0 <= inner.position < steps.size }
     }
   }
 
