@@ -1,8 +1,8 @@
 // A revision is a template's whole new list of steps, each of which is either kept or new.
 import json { Json }
-import ./entries
+import ./entries { Entry, Use }
 import ./steps { Name }
-import ./templates { Slot, Template, TemplateStep }
+import ./templates { Binding, Slot, Template, TemplateStep }
 
 // A kept step has `was`, which is its position in the current template.
 pub data ProposedStep { was: Int? = none, name: Name, action: Name, settings: Map<Name, Slot> }
@@ -10,6 +10,8 @@ pub ProposedStep is Json
 
 // `was` has an item for each of the new template's steps.
 pub data Revision { template: Template, was: List<Int?> } where was.size == template.steps.size
+
+// ## Proposing
 
 pub type Flaw =
   | no_steps
@@ -84,4 +86,77 @@ pub fn Revision.as_proposed(self) -> List<ProposedStep> {
     step = @template.steps[at]
     ProposedStep { was: @was[at], name: step.name, action: step.action, settings: step.settings }
   })
+}
+
+// ## What happens to a use
+
+// The new step with this label would need a name of over 100 characters.
+pub data LongName { label: Name }
+
+// The pipeline's entries once the template is revised. They still have to pass `entries.check`.
+pub fn Revision.applied_to(self, written: [Entry], template_id: Int) -> List<Entry> {
+  // A few uses can call for a great many new steps, so count those before naming them.
+  use_count = written.count(entry => entry is :use(use) and use.template_id == template_id)
+  if use_count * @was.count(was => was is none) > entries.max_steps {
+    fail entries.Refusal.too_large
+  }
+
+  var namer = Namer { taken: step_names(written) }, after = List<Entry>()
+  for entry in written {
+    if entry is :use(use) and use.template_id == template_id {
+      after.push(:use(Use { template_id, steps: @rebind(use.steps, edit namer) }))
+    } else {
+      after.push(entry)
+    }
+  }
+
+  after
+}
+
+fn Revision.rebind(self, bindings: [Binding], edit namer: Namer) -> List<Binding> {
+  var after = List<Binding>()
+  for at, step in @template.steps {
+    if @was[at] is some(was) {
+      arguments = bindings[was].arguments.filter((setting, _) => step.has_parameter(setting))
+      after.push(Binding { name: bindings[was].name, arguments })
+    } else {
+      after.push(Binding { name: namer.name_for(step.name) })
+    }
+  }
+
+  after
+}
+
+fn step_names(written: [Entry]) -> Set<Name> {
+  var names = Set<Name>()
+  for entry in written {
+    match entry {
+      :step(step) => names.add(step.name)
+      :use(use) => for binding in use.steps { names.add(binding.name) }
+    }
+  }
+
+  names
+}
+
+// `taken` includes the names of removed steps, so that a reference to one can't pass to a new step.
+// `last_numbers` lets hundreds of steps share a label without each trying all the others' names.
+type Namer { taken: Set<Name>, last_numbers: Map<Name, Int> = Map() }
+
+// Takes the first of label, label-2, label-3 and so on that's free.
+fn Namer.name_for(edit self, label: Name) -> Name {
+  var number = @last_numbers.get(label) else 0
+  loop {
+    number += 1
+    name = numbered(label, number) else fail LongName { label }
+    if not @taken.has(name) {
+      @taken.add(name)
+      @last_numbers[label] = number
+      return name
+    }
+  }
+}
+
+fn numbered(label: Name, number: Int) -> Name? {
+  if number == 1 { copy label } else { Name.of("{label}-{number}") }
 }
