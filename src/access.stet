@@ -104,13 +104,19 @@ TemplateUses is tables.Shared { name = "template_use" }
 
 pub fn template_uses() -> sql.Writable<TemplateUses, sql.Everyone> { TemplateUses.rows() }
 
+pub fn users_of(template_id: Int) -> sql.Rows<Pipelines> {
+  pipelines().where("""
+    id in (select pipeline_id from {TemplateUses.rows()} where template_id = {template_id})
+    """)
+}
+
 // ## Proposals
 
 pub type Proposals {}
 
 Proposals is tables.Shared {
   name = "proposal"
-  fixed = ["kind", "proposer_id", "name", "body"]
+  fixed = ["kind", "proposer_id", "name", "body", "template_version", "was"]
 }
 
 pub Proposals is row_ids.Table {
@@ -126,6 +132,12 @@ pub fn own_proposals(member: SignedIn<Text>) -> sql.Writable<Proposals, sql.Ever
 
 // Any owner's answer may close a proposal.
 pub fn proposals_to_close() -> sql.Writable<Proposals, sql.Everyone> { Proposals.rows() }
+
+pub fn revisions() -> sql.Rows<Proposals> { proposals().where("kind = 'revision'") }
+
+pub fn open_revisions() -> sql.Writable<Proposals, sql.Everyone> {
+  Proposals.rows().where("kind = 'revision' and status = 'open'")
+}
 
 pub type ProposalRuns {}
 

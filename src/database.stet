@@ -254,5 +254,46 @@ pub Migrations is db.Schema {
       "add_proposal_kind",
       "alter table proposal add column kind text not null default 'extraction'",
     ),
+
+    // A revision names its template from the start, and the version that it's for. Its body is the
+    // template that it would leave, and `was` has each step's old position, or null for a new one.
+    // An older build would take it for an extraction.
+    db.step(
+      "add_revisions",
+      """
+        alter table proposal
+          add column template_version bigint,
+          add column was bigint[],
+          drop constraint proposal_check,
+          add constraint proposal_check check (case kind
+            when 'extraction' then (status = 'applied') = (template_id is not null)
+            else kind = 'revision' and (template_id, template_version, was) is not null end)
+        """,
+    ).block_rollback(),
+    db.step(
+      "index_open_proposal_by_template",
+      """
+        create index concurrently if not exists open_proposal_by_template on proposal (template_id)
+        where status = 'open'
+        """,
+    ),
+    db_rules.on_update(
+      "template_is_as_agreed",
+      "proposal",
+      """
+        new.status <> 'applied' or exists (
+          select 1 from template where template.id = new.template_id and template.body = new.body)
+        """,
+    ),
+    db_rules.drop("template_is_as_proposed"),
+    db_rules.always(
+      "open_revision_is_current",
+      "proposal",
+      """
+        status <> 'open' or kind <> 'revision' or exists (
+          select 1 from template
+          where template.id = proposal.template_id and template.version = proposal.template_version)
+        """,
+    ),
   ]
 }

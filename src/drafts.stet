@@ -26,7 +26,6 @@ pub data Draft { template: Template, runs: List<DraftRun>, is_partial: Bool }
 
 const max_runs = 500
 const max_run_bytes = 8 << 20  // of all the runs together
-const max_template_bytes = 1 << 20
 
 pub fn draft(edit tx: Tx, request: Request) -> Draft {
   source = error.found(pipelines.find(edit tx, request.pipeline_id))
@@ -40,7 +39,7 @@ pub fn draft(edit tx: Tx, request: Request) -> Draft {
   }
 
   merged = merging.merge(found.runs)
-  if json.encode(merged.template).size > max_template_bytes {
+  if json.encode(merged.template).size > templates.max_bytes {
     fail error.conflict("The runs differ in too many settings.", code: "too_large")
   }
 

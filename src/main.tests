@@ -10,6 +10,7 @@ import server/request_search
 import server/scenarios { Reply, TestClient, anonymous, as_user }
 import server/test_db
 import ./core/entries { Entries, Entry }
+import ./core/revising { ProposedStep }
 import ./core/samples { fetch_and_build, plain, run, step, use }
 import ./core/steps { Name, Step, Value }
 import ./core/templates as core_templates { Template }
@@ -646,6 +647,166 @@ test "whatever fails, an extraction and a dissolving are each done once and whol
   })
 }
 
+// ## Proposing a revision
+
+// Ann's web and Bo's api, both at version 2, share her template 1. It came from the proposal 1.
+fn with_shared_template(scene: fn(Team)) {
+  with_server(() => {
+    team = Team { ann: add_member("ann"), bo: add_member("bo"), cy: add_member("cy") }
+    _ = add_pipeline(team.ann, "web", [
+      "fetch git depth=1",
+      "build make in=fetch>tree target=web registry=old",
+      "ship push image=build>digest",
+    ])
+
+    _ = add_pipeline(team.bo, "api", [
+      "get git depth=1",
+      "compile make in=get>tree target=api registry=old",
+      "scan audit",
+    ])
+
+    _ = propose(team.ann)
+    _ = agree(team.ann)
+    expect agree(team.bo).text_at("status") == "applied"
+    scene(team)
+  })
+}
+
+const fetch: Str =
+  `{"was": 0, "name": "fetch", "action": "git", "settings": {"depth": {"fixed": "1"}}}`
+
+const build: Str = `
+  {"was": 1, "name": "build", "action": "make", "settings": {"target": "parameter",
+    "in": {"inner": {"position": 0, "output": "tree"}}, "registry": {"fixed": "new"}}}
+  `
+
+const scan: Str = `
+  {"name": "scan", "action": "trivy",
+    "settings": {"src": {"inner": {"position": 0, "output": "tree"}}}}
+  `
+
+fn revise(engineer: TestClient, listed: [Str], version: Int = 1, template_id: Int = 1) -> Reply {
+  body = json.object()
+    .text("name", "revised")
+    .int("version", version)
+    .put("steps", listed.map(one => json.decode<json.RawJson>(one)))
+  engineer.post("/templates/{template_id}/revisions", body.finish())
+}
+
+fn decline(owner: TestClient, id: Int) -> Reply { owner.post("/proposals/{id}/decline", "") }
+
+// The proposal's status and its owners' answers, as in "open: ann agreed, bo waiting".
+fn Team.standing(self, id: Int) -> Text {
+  shown = @cy.get("/proposals/{id}")
+  answers = List.filled_by(shown.int_at("owners.size"), i => {
+    name = ["admin", "ann", "bo", "cy"][shown.int_at("owners.{i}.owner_id") - 1]
+    "{name} {shown.text_at("owners.{i}.answer")}"
+  })
+
+  "{shown.text_at("status")}: {answers.join(", ")}"
+}
+
+test "anyone proposes a revision, which shows its template, its steps and who has to agree" {
+  with_shared_template(team => {
+    proposal = revise(team.cy, [fetch, scan, build])
+    expect proposal.status() == 201 and proposal.text_at("kind") == "revision"
+    expect proposal.text_at("name") == "revised" and proposal.int_at("proposer_id") == 4
+    expect proposal.int_at("template_id") == 1 and proposal.json_at("runs") == "[]"
+    expect json.decode<List<ProposedStep>>(proposal.json_at("steps"))
+      == [fetch, scan, build].map(one => json.decode<ProposedStep>(one))
+    expect not proposal.json_at("steps.1").contains("was")
+    expect team.standing(2) == "open: ann waiting, bo waiting"
+
+    expect team.bo.get("/proposals/2").body == proposal.body
+    listed = team.bo.get("/proposals?waiting_for_me=true")
+    expect listed.text_at("items.0.kind") == "revision"
+      and listed.int_at("items.0.template_id") == 1
+  })
+}
+
+test "a revision that's refused makes no proposal" {
+  with_shared_template(team => {
+    for (reply, code, field) in [
+      (
+        revise(team.cy, [fetch.replace(`{"fixed": "1"}`, `"parameter"`), build]),
+        "new_parameter",
+        "steps[0].settings.depth",
+      ),
+      (revise(team.cy, [fetch, fetch]), "bad_was", "steps[1].was"),
+      (revise(team.cy, [fetch.replace("0", "-1")]), "bad_was", "steps[0].was"),
+      (
+        revise(team.cy, [build.replace("0", "1"), fetch]),
+        "no_earlier_step",
+        "steps[0].settings.in",
+      ),
+      (
+        revise(team.cy, [fetch, scan.replace("0", "-1")]),
+        "no_earlier_step",
+        "steps[1].settings.src",
+      ),
+      (revise(team.cy, []), "no_steps", "steps"),
+      (revise(team.cy, [fetch] + List.filled(500, scan)), "too_large", "steps"),
+    ] {
+      expect reply.status() == 400 and reply.text_at("code") == code
+      expect reply.text_at("field") == field
+    }
+
+    outdated = revise(team.cy, [fetch], version: 2)
+    expect outdated.status() == 409 and outdated.text_at("code") == "old_version"
+    expect revise(team.cy, [fetch], template_id: 2).status() == 404
+    expect revise(team.cy, [fetch.replace("git", `\u0000`)]).status() == 400
+    expect team.cy.get("/proposals").int_at("items.size") == 1
+  })
+}
+
+test "a revision's template is at most 1 MiB, to the byte" {
+  with_shared_template(team => {
+    bare = `{"steps":[{"name":"fetch","action":"git","settings":{"depth":{"fixed":""}}}]}`
+    filler = "x".repeat((1 << 20) - bare.size)
+    expect revise(team.cy, [fetch.replace("1", filler)]).status() == 201
+    expect revise(team.cy, [fetch.replace("1", "{filler}x")]).text_at("code") == "too_large"
+  })
+}
+
+test "a revision is declined by any owner, and withdrawn by its proposer" {
+  with_shared_template(team => {
+    for _ in 0..2 { _ = revise(team.cy, [fetch, build]) }
+    _ = agree(team.ann, 2)
+    expect agree(team.cy, 2).status() == 403 and decline(team.cy, 2).status() == 403
+    expect decline(team.bo, 2).int_at("template_id") == 1
+    expect team.standing(2) == "declined: ann agreed, bo declined"
+    expect agree(team.bo, 2).text_at("code") == "closed"
+
+    expect team.ann.delete("/proposals/3").status() == 403
+    expect team.cy.delete("/proposals/3").status() == 204
+    expect agree(team.ann, 3).status() == 404
+  })
+}
+
+test "dissolving a template closes its revisions, with the owners and answers that they had" {
+  with_shared_template(team => {
+    _ = revise(team.cy, [fetch, build])
+    _ = agree(team.bo, 2)
+    expect broken_rule(["delete from pipeline", "delete from template"])
+      == "open_revision_is_current"
+    expect team.ann.delete("/templates/1").status() == 204
+    expect team.standing(2) == "stale: ann waiting, bo agreed"
+    expect agree(team.ann, 2).text_at("code") == "closed"
+  })
+}
+
+test "revisions count among their proposer's proposals" {
+  with_shared_template(team => {
+    expect is_committed("""
+      insert into proposal (proposer_id, name, is_partial, body)
+      select 4, 'old', false, '[]' from generate_series(1, 999)
+      """)
+
+    expect revise(team.cy, [fetch]).status() == 201
+    expect revise(team.cy, [fetch]).contains("1,000 proposals")
+  })
+}
+
 // ## What an older build stored
 
 // These are the rows of the build before revisions. Ann's web and Bo's api share the template 1,
@@ -811,7 +972,7 @@ test "the database refuses to apply a proposal in part, or with another template
     (agreed, other) = (fetch_and_build(), Template { steps: fetch_and_build().steps.reversed() })
     expect rule_against_applying(agreed, [(1, "fetch")]) == "every_run_is_replaced"
     expect rule_against_applying(agreed, [(1, "fetch"), (2, "pick")]) == "every_run_is_replaced"
-    expect rule_against_applying(other, [(1, "fetch"), (2, "get")]) == "template_is_as_proposed"
+    expect rule_against_applying(other, [(1, "fetch"), (2, "get")]) == "template_is_as_agreed"
     expect rule_against_applying(agreed, [(1, "fetch"), (2, "get")]) is none
   })
 }

@@ -13,6 +13,7 @@ import ./core/entries { Entries, Entry, Use }
 import ./core/rewriting
 import ./core/steps { Name, Step }
 import ./core/templates { Template }
+import ./refusals { invalid }
 
 pub fn add_routes(edit router: http.Router<Text>) {
   router.read("GET /pipelines", list_pipelines)
@@ -278,10 +279,6 @@ fn error_for(refusal: entries.Refusal) -> error.Error {
       code: "no_earlier_step",
     )
   }
-}
-
-fn invalid(field: Str, take reason: error.Sentence, code: error.Sentence) -> error.Error {
-  error.with_field(error.bad_request(reason, code), field)
 }
 
 fn name_taken() -> error.Error {

@@ -1,4 +1,5 @@
-// A proposal is a drafted template, which waits for the owner of each of its runs to agree.
+// A proposal waits for each of its owners to agree. An extraction is a drafted template and the
+// runs that it would replace, and a revision is a change to a template that's already there.
 import error
 import format
 import json { Json }
@@ -11,15 +12,18 @@ import server/row_ids { Id }
 import server/verbs { Verbs }
 import ./access { Proposals }
 import ./core/entries { Use }
+import ./core/revising { ProposedStep }
 import ./core/templates { Binding, Template }
 import ./drafts
 import ./pipelines
+import ./revisions
 
 pub fn add_routes(edit router: http.Router<Text>) {
   router.read("GET /proposals", list_proposals)
   router.change("DELETE /proposals/:id", withdraw)
   router.with(whole_proposal_limits, group => {
     group.change("POST /proposals", propose)
+    group.change("POST /templates/:id/revisions", propose_revision)
     group.query("GET /proposals/:id", show_proposal)
     group.change("POST /proposals/:id/agree", agree)
     group.change("POST /proposals/:id/decline", decline)
@@ -33,7 +37,8 @@ const whole_proposal_limits = http.Options { ..pipelines.bulk_limits, memory: 1 
 type Kind = extraction | revision
 Kind is Json, Row
 
-// Only an open proposal ever changes. A stale one was agreed after one of its runs had changed.
+// Only an open proposal ever changes. An extraction is stale if it was agreed after one of its runs
+// had changed, and a revision is if its template has been revised or dissolved.
 type Status = open | applied | declined | stale
 Status is Json, Row
 
@@ -48,7 +53,8 @@ Bindings is Json { is_saved = true }
 // `steps` is what the pipeline's use of the template will have.
 data ProposedRun is Json, Row { pipeline_id: Int, steps: json.AsText<Bindings> }
 
-// `template_id` is the template that it became, which may since have been deleted.
+// `template_id` is the template that it became, or that it revises. That may since have been
+// deleted.
 data Summary is Json, Row {
   id: Id<Proposals>,
   kind: Kind,
@@ -59,26 +65,34 @@ data Summary is Json, Row {
   template_id: Int?,
 }
 
+// An extraction has a `template` and `runs`, and a revision has `steps`.
 data Proposal is Json {
   summary: format.Flat<Summary>,
   owners: List<Owner>,
-  template: Template,
-  runs: List<ProposedRun>,
+  template: Template? = none,
+  steps: List<ProposedStep>? = none,
+  runs: List<ProposedRun> = [],
 }
 
 Proposal is row_ids.Searchable {
   skip template
+  skip steps
   skip runs
 }
 
 fn load(edit tx: Tx, id: Int) -> Proposal {
   summary = error.found(tx.find<Summary>(access.proposals(), id))
-  template = row.required(
-    tx.one<json.AsText<Template>>("select body from {access.proposals()} where id = {id}")
-  )
-
   owners = tx.all<Owner>(
     "select * from {access.proposal_owners()} where proposal_id = {id} order by owner_id"
+  )
+
+  if summary.kind == :revision {
+    steps = revisions.stored(edit tx, id).as_proposed()
+    return Proposal { summary: format.Flat(summary), owners, steps }
+  }
+
+  template = row.required(
+    tx.one<json.AsText<Template>>("select body from {access.proposals()} where id = {id}")
   )
 
   runs = tx.all<ProposedRun>(
@@ -135,6 +149,16 @@ fn propose(member: SignedIn<Text>, edit tx: Tx, request: drafts.Request) -> Crea
   Created(load(edit tx, id))
 }
 
+fn propose_revision(
+  member: SignedIn<Text>,
+  edit tx: Tx,
+  id: Int,
+  request: revisions.Request,
+) -> Created<Proposal> {
+  proposal_id = revisions.add(edit tx, member, id, request)
+  Created(load(edit tx, proposal_id))
+}
+
 // Deleting a proposal that was applied leaves its template as it is.
 fn withdraw(member: SignedIn<Text>, edit tx: Tx, id: Int) {
   _ = error.found(tx.find<Summary>(access.proposals(), id))
@@ -150,6 +174,7 @@ fn withdraw(member: SignedIn<Text>, edit tx: Tx, id: Int) {
 fn agree(member: SignedIn<Text>, edit tx: Tx, id: Int) -> Attempt<Proposal> {
   record_answer(edit tx, member, id, :agreed)
   proposal = load(edit tx, id)
+  if proposal.summary.value.kind == :revision { return :passed(proposal) }  // None is applied yet.
   if proposal.owners.any(owner => owner.answer != :agreed) { return :passed(proposal) }
 
   template_id = tx.savepoint(same => apply(edit same, proposal)) catch pipelines.RunIsGone(gone) {
@@ -179,9 +204,7 @@ fn record_answer(edit tx: Tx, member: SignedIn<Text>, id: Int, answer: Answer) {
     "update {access.own_answers(member)} set answer = {answer} where proposal_id = {id}"
   )
 
-  if changed == 0 {
-    fail error.forbidden("Only the owners of its runs answer a proposal.")
-  }
+  if changed == 0 { fail error.forbidden("Only its owners answer a proposal.") }
 
   if summary.status != :open {
     fail error.conflict("The proposal is {summary.status}.", code: "closed")
@@ -190,7 +213,8 @@ fn record_answer(edit tx: Tx, member: SignedIn<Text>, id: Int, answer: Answer) {
 
 fn close(edit tx: Tx, id: Int, status: Status, template_id: Int? = none) {
   tx.must_change("""
-    update {access.proposals_to_close()} set status = {status}, template_id = {template_id}
+    update {access.proposals_to_close()}
+    set status = {status}, template_id = coalesce(template_id, {template_id})
     where id = {id}
     """)
 }
@@ -198,9 +222,10 @@ fn close(edit tx: Tx, id: Int, status: Status, template_id: Int? = none) {
 // Returns the new template's id. It belongs to whoever proposed it.
 fn apply(edit tx: Tx, proposal: Proposal) -> Int {
   summary = proposal.summary.value
+  template = proposal.template else panic("an extraction has a template")
   template_id = row.required(tx.execute_one<Int>("""
     insert into {access.templates_to_add()} (owner_id, name, body)
-    values ({summary.proposer_id}, {summary.name}, {json.AsText(proposal.template)}) returning id
+    values ({summary.proposer_id}, {summary.name}, {json.AsText(template)}) returning id
     """))
 
   var uses = Map<Int, List<Use>>()

@@ -9,6 +9,7 @@ import server/verbs { Verbs }
 import ./access
 import ./core/templates { Template }
 import ./pipelines
+import ./revisions
 
 pub fn add_routes(edit router: http.Router<Text>) {
   router.read("GET /templates", list_templates)
@@ -48,6 +49,7 @@ fn dissolve(user: MaybeStaff<Text>, edit tx: Tx, id: Int) {
     fail error.forbidden("Only its owner or staff delete a template.")
   }
 
+  revisions.close_as_stale(edit tx, id)
   pipelines.dissolve(edit tx, id)
   tx.must_change("delete from {deletable} where id = {id}")
 }

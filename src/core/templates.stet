@@ -21,6 +21,8 @@ pub data Template { steps: List<TemplateStep> }
 
 pub Template is Json { is_saved = true }
 
+pub const max_bytes = 1 << 20  // of a template's JSON
+
 // What a user gives for one of the template's steps. If a parameter has no argument, the step
 // doesn't have that setting.
 pub data Binding { name: Name, arguments: Map<Name, Value> = Map() }

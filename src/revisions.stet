@@ -1,0 +1,92 @@
+// A revision is a proposal to change a template. This module stores one, and keeps track of whom it
+// has to ask.
+import error
+import json { Json }
+import sql { Row }
+import server/db { Tx }
+import server/http { SignedIn }
+import server/row
+import ./access
+import ./core/entries
+import ./core/revising { ProposedStep, Revision }
+import ./core/steps { Name }
+import ./core/templates { Template }
+import ./refusals { invalid }
+
+// ## Proposing
+
+// `version` is the template's, as it was last read.
+pub data Request is Json { name: Name, version: Int, steps: List<ProposedStep> }
+
+data Current is Row { id: Int, owner_id: Int, version: Int, body: json.AsText<Template> }
+
+// Returns the new proposal's id.
+pub fn add(edit tx: Tx, member: SignedIn<Text>, template_id: Int, request: Request) -> Int {
+  current = error.found(tx.find<Current>(access.templates(), template_id))
+  if current.version != request.version {
+    fail error.conflict("The template has changed since that version.", code: "old_version")
+  }
+
+  revision = revising.draft(current.body.value, request.steps) catch flaw { fail error_for(flaw) }
+  if json.encode(revision.template).size > templates.max_bytes {
+    fail invalid("steps", "A template is at most 1 MiB of JSON.", code: "too_large")
+  }
+
+  id = row.required(tx.execute_one<Int>("""
+    insert into {access.own_proposals(member)}
+      (kind, proposer_id, name, is_partial, template_id, template_version, body, was)
+    values ('revision', {access.account_id(member)}, {request.name}, false, {template_id},
+      {current.version}, {json.AsText(revision.template)}, {revision.was}::bigint[])
+    returning id
+    """))
+
+  tx.execute("""
+    insert into {access.proposal_owners()} (proposal_id, owner_id)
+    select {id}, owner_id from (
+      select owner_id from {access.users_of(template_id)} union select {current.owner_id}) owners
+    """)
+
+  id
+}
+
+fn error_for(flaw: revising.Flaw) -> error.Error {
+  match flaw {
+    :no_steps => invalid("steps", "A template needs a step.", code: "no_steps")
+    :too_many_steps =>
+      invalid("steps", "A template has at most {entries.max_steps} steps.", code: "too_large")
+    :bad_was(at) => invalid(
+      "steps[{at}].was",
+      "It has to be the position of one of the template's steps, which is only kept once.",
+      code: "bad_was",
+    )
+    :no_earlier_step(at, setting) => invalid(
+      "steps[{at}].settings.{setting}",
+      "An inner position has to be an earlier step's.",
+      code: "no_earlier_step",
+    )
+    :new_parameter(at, setting) => invalid(
+      "steps[{at}].settings.{setting}",
+      "A step can only keep the parameters that it has.",
+      code: "new_parameter",
+    )
+  }
+}
+
+// ## Reading
+
+data Stored is Row { id: Int, body: json.AsText<Template>, was: List<Int?>? }
+
+pub fn stored(edit tx: Tx, id: Int) -> Revision {
+  Stored { body, was, .. } = error.found(tx.find<Stored>(access.revisions(), id))
+  Revision { template: body.value, was: row.required(was) }
+}
+
+// ## Closing
+
+// Call this before the template's users are rewritten, so that each revision keeps the owners and
+// answers that it has now.
+pub fn close_as_stale(edit tx: Tx, template_id: Int) {
+  tx.execute(
+    "update {access.open_revisions()} set status = 'stale' where template_id = {template_id}"
+  )
+}
