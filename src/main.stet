@@ -49,7 +49,7 @@ spec fn is_checked(written: [Entry]) -> Bool {
 
 // A rewrite expands to the same steps as the pipeline that it replaces, and its uses still fit, so
 // it's as sound as that was (rewriting.rewrite_stays_sound).
-claim before pipelines.save_rewritten(_, id, after, template_id, _) inside db.change {
+claim before pipelines.save_rewritten(_, id, _, after, template_id, _) inside db.change {
   last pipelines.find(_, asked) returned some(pipeline)
     and asked == id
     and any pipelines.stored_template(_, stored_id) returned template {

@@ -807,6 +807,107 @@ test "revisions count among their proposer's proposals" {
   })
 }
 
+// ## A revision's owners
+
+fn waits_for(owner: TestClient) -> List<Int> {
+  page = owner.get("/proposals?waiting_for_me=true")
+  List.filled_by(page.int_at("items.size"), i => page.int_at("items.{i}.id"))
+}
+
+fn add_user(owner: TestClient, name: Str) -> Int {
+  post_pipeline(owner, name, [use(1, ["a", "b"])]).int_at("id")
+}
+
+test "an owner is asked again when a pipeline of theirs changes, or another starts to use it" {
+  with_shared_template(team => {
+    _ = revise(team.cy, [fetch, build])
+    _ = agree(team.bo, 2)
+    other = add_pipeline(team.bo, "other", ["lint check"])
+    expect put_pipeline(team.bo, 2, 1, "api", entries_of(team.bo, 2)).status() == 409
+    expect save_again(team.bo, other).status() == 200 and save_again(team.ann, 1).status() == 200
+    expect team.standing(2) == "open: ann waiting, bo agreed" and waits_for(team.bo) == []
+
+    _ = save_again(team.bo, 2)
+    expect team.standing(2) == "open: ann waiting, bo waiting" and waits_for(team.bo) == [2]
+
+    _ = agree(team.bo, 2)
+    _ = put_pipeline(team.bo, other, 2, "other", [use(1, ["a", "b"])])
+    expect waits_for(team.bo) == [2]
+
+    // Undoing the change doesn't bring the agreement back.
+    _ = team.bo.delete("/pipelines/{other}")
+    expect waits_for(team.bo) == [2]
+  })
+}
+
+test "a new user's owner is asked, and drops out with their last use" {
+  with_shared_template(team => {
+    _ = revise(team.cy, [fetch, build])
+    (first, second) = (add_user(team.cy, "first"), add_user(team.cy, "second"))
+    expect team.standing(2) == "open: ann waiting, bo waiting, cy waiting"
+
+    _ = agree(team.cy, 2)
+    _ = put_pipeline(team.cy, first, 1, "first", [])
+    expect team.standing(2) == "open: ann waiting, bo waiting, cy agreed"
+    _ = team.cy.delete("/pipelines/{second}")
+    expect team.standing(2) == "open: ann waiting, bo waiting"
+    expect agree(team.cy, 2).status() == 403 and decline(team.cy, 2).status() == 403
+
+    _ = add_user(team.cy, "third")
+    expect waits_for(team.cy) == [2]
+  })
+}
+
+test "the template's owner stays without a use" {
+  with_shared_template(team => {
+    _ = revise(team.cy, [fetch, build])
+    _ = agree(team.ann, 2)
+    _ = put_pipeline(team.ann, 1, 2, "web", [])
+    _ = put_pipeline(team.bo, 2, 2, "api", [])
+    expect team.standing(2) == "open: ann agreed"
+  })
+}
+
+test "extracting or dissolving another template asks a pipeline's owner again" {
+  with_shared_template(team => {
+    _ = revise(team.cy, [fetch, build])
+    _ = add_pipeline(team.cy, "docs", ["scan audit"])
+    _ = propose(team.cy, selection(2, "scan", "scan"))
+    _ = agree(team.bo, 2)
+    _ = agree(team.bo, 3)
+    expect agree(team.cy, 3).text_at("status") == "applied" and waits_for(team.bo) == [2]
+
+    _ = agree(team.bo, 2)
+    expect team.cy.delete("/templates/2").status() == 204 and waits_for(team.bo) == [2]
+    expect team.standing(2) == "open: ann waiting, bo waiting"
+  })
+}
+
+test "a closed proposal keeps the owners and answers that it closed with" {
+  with_shared_template(team => {
+    _ = revise(team.cy, [fetch, build])
+    _ = agree(team.ann, 2)
+    _ = decline(team.bo, 2)
+    _ = save_again(team.ann, 1)
+    _ = team.bo.delete("/pipelines/2")
+    _ = add_user(team.cy, "late")
+    expect team.standing(2) == "declined: ann agreed, bo declined"
+    expect team.standing(1) == "applied: ann agreed, bo agreed"
+  })
+}
+
+test "an owner who comes or goes as a revision is proposed is asked only if they're a user" {
+  with_shared_template(team => {
+    _ = simulate(only: [], () => tasks.map_index(3, i => match i {
+      0 => revise(team.ann, [fetch, build]).status()
+      1 => add_user(team.cy, "late")
+      else => team.bo.delete("/pipelines/2").status()
+    }))
+
+    expect team.standing(waits_for(team.ann)[0]) == "open: ann waiting, cy waiting"
+  })
+}
+
 // ## What an older build stored
 
 // These are the rows of the build before revisions. Ann's web and Bo's api share the template 1,

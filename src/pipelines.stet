@@ -14,6 +14,7 @@ import ./core/rewriting
 import ./core/steps { Name, Step }
 import ./core/templates { Template }
 import ./refusals { invalid }
+import ./revisions
 
 pub fn add_routes(edit router: http.Router<Text>) {
   router.read("GET /pipelines", list_pipelines)
@@ -84,7 +85,7 @@ fn save_new(edit tx: Tx, member: SignedIn<Text>, name: Name, written: Entries) -
     """)
     else fail name_taken()
 
-  record_uses(edit tx, added.id.value, written.value)
+  record_uses(edit tx, added.id.value, added.owner_id, written.value)
   added
 }
 
@@ -111,7 +112,7 @@ fn save_edited(
   name: Name,
   written: Entries,
 ) -> Pipeline {
-  record_uses(edit tx, id, written.value)
+  record_uses(edit tx, id, access.account_id(member), written.value)
   row.required(tx.execute_one<Pipeline>("""
     update {access.own_pipelines(member)}
     set name = {name}, entries = {json.AsText(written)},
@@ -122,7 +123,8 @@ fn save_edited(
 }
 
 fn delete_pipeline(member: SignedIn<Text>, edit tx: Tx, id: Int) {
-  _ = find_own(edit tx, member, id)
+  owner_id = find_own(edit tx, member, id).owner_id
+  record_uses(edit tx, id, owner_id, [])
   tx.must_change("delete from {access.own_pipelines(member)} where id = {id}")
 }
 
@@ -154,7 +156,7 @@ pub fn extract(
     written = rewriting.extract_all(pipeline.written(), uses, template_id, template)
       else fail RunIsGone { pipeline_id: id }
 
-    save_rewritten(edit tx, id, written, template_id, proposal_id)
+    save_rewritten(edit tx, id, pipeline.owner_id, written, template_id, proposal_id)
   }
 }
 
@@ -166,6 +168,7 @@ pub fn dissolve(edit tx: Tx, template_id: Int) {
     save_rewritten(
       edit tx,
       id,
+      pipeline.owner_id,
       rewriting.dissolve(pipeline.written(), template_id, template),
       template_id,
       none,
@@ -178,11 +181,12 @@ pub fn dissolve(edit tx: Tx, template_id: Int) {
 fn save_rewritten(
   edit tx: Tx,
   id: Int,
+  owner_id: Int,
   take written: List<Entry>,
   template_id: Int,
   proposal_id: Int?,
 ) {
-  record_uses(edit tx, id, written)
+  record_uses(edit tx, id, owner_id, written)
   tx.must_change("""
     update {access.pipelines_to_rewrite()}
     set entries = {json.AsText(Entries(written))}, version = version + 1,
@@ -238,10 +242,20 @@ fn templates_of(edit tx: Tx, written: [Entry]) -> entries.TemplatesById {
   known
 }
 
-// The database refuses to commit a pipeline that uses a template without such a row.
-fn record_uses(edit tx: Tx, id: Int, written: [Entry]) {
+// The database refuses to commit a pipeline that uses a template without such a row. The templates'
+// open revisions go by these rows to know whom to ask.
+fn record_uses(edit tx: Tx, id: Int, owner_id: Int, written: [Entry]) {
   (uses, template_ids) = (access.template_uses(), entries.used_template_ids(written))
-  tx.execute("delete from {uses} where pipeline_id = {id} and template_id <> all({template_ids})")
+  ended = tx.execute_all<Int>("""
+    delete from {uses} where pipeline_id = {id} and template_id <> all({template_ids})
+    returning template_id
+    """)
+
+  for template_id in ended {
+    revisions.drop_if_no_use_is_left(edit tx, owner_id, template_id)
+  }
+
+  revisions.ask_again(edit tx, owner_id, template_ids)
   for template_id in template_ids {
     tx.execute("""
       insert into {uses} (pipeline_id, template_id) values ({id}, {template_id})

@@ -81,6 +81,33 @@ pub fn stored(edit tx: Tx, id: Int) -> Revision {
   Revision { template: body.value, was: row.required(was) }
 }
 
+// ## Following the template's users
+// Every write of a pipeline calls these, so an open revision's owners are always up to date, and a
+// closed one's are left as they were.
+
+// One of the owner's pipelines is new, or has a new version, and uses these templates.
+pub fn ask_again(edit tx: Tx, owner_id: Int, template_ids: [Int]) {
+  if template_ids.is_empty() { return }
+  tx.execute("""
+    insert into {access.proposal_owners()} (proposal_id, owner_id)
+    select id, {owner_id} from {access.open_revisions()} where template_id = any({template_ids})
+    on conflict (proposal_id, owner_id) do update set answer = 'waiting'
+    where proposal_owner.answer <> 'waiting'
+    """)
+}
+
+// One of the owner's pipelines has stopped using this template.
+pub fn drop_if_no_use_is_left(edit tx: Tx, owner_id: Int, template_id: Int) {
+  tx.execute("""
+    delete from {access.proposal_owners()}
+    where owner_id = {owner_id}
+      and proposal_id in (select id from {access.open_revisions()} where template_id = {template_id})
+      and not exists (
+        select 1 from {access.templates()} where id = {template_id} and template.owner_id = {owner_id})
+      and not exists (select 1 from {access.users_of(template_id)} where pipeline.owner_id = {owner_id})
+    """)
+}
+
 // ## Closing
 
 // Call this before the template's users are rewritten, so that each revision keeps the owners and
