@@ -42,8 +42,8 @@ claim before pipelines.save_edited(_, _, _, _, written) inside db.change {
 }
 
 spec fn is_checked(written: [Entry]) -> Bool {
-  any pipelines.templates_of(_, asked) returned known {
-    identical(asked, written) and entries.is_sound(written, known)
+  any pipelines.templates_of(_, asked, given) returned known {
+    given.is_empty() and identical(asked, written) and entries.is_sound(written, known)
   }
 }
 

@@ -908,6 +908,95 @@ test "an owner who comes or goes as a revision is proposed is asked only if they
   })
 }
 
+// ## Previews
+
+const bazel: Str = `{"name": "build", "action": "bazel", "settings": {}}`
+
+fn preview(reader: TestClient, id: Int, proposal_id: Int = 2) -> Reply {
+  reader.get("/pipelines/{id}/steps?proposal={proposal_id}")
+}
+
+fn previewed(reader: TestClient, id: Int) -> List<Step> {
+  json.decode<List<Step>>(preview(reader, id).json_at("steps"))
+}
+
+// Returns where the pipeline would break.
+fn breakage(reply: Reply) -> Text {
+  expect reply.status() == 409 and reply.text_at("code") == "breaks_pipeline"
+  reply.text_at("field")
+}
+
+test "a preview shows a pipeline's steps as the revision would leave them, and changes nothing" {
+  with_shared_template(team => {
+    _ = add_pipeline(team.cy, "docs", ["scan audit"])
+    before = team.expansions()
+    _ = revise(team.cy, [fetch, scan, build])
+    expect previewed(team.cy, 2) == run([
+      "get git depth=1",
+      "scan-2 trivy src=get>tree",
+      "compile make in=get>tree target=api registry=new",
+      "scan audit",
+    ])
+
+    expect preview(team.cy, 3).body == before[2]
+    expect team.expansions() == before and team.versions() == [2, 2, 1]
+  })
+}
+
+test "only an open revision is previewed" {
+  with_shared_template(team => {
+    _ = revise(team.cy, [fetch, build])
+    _ = decline(team.bo, 2)
+    unused = add_pipeline(team.cy, "docs", ["scan audit"])
+    for id in [1, unused] {
+      expect preview(team.cy, id).status() == 409
+        and preview(team.cy, id).text_at("code") == "closed"
+    }
+
+    expect propose(team.cy, selection(2, "scan", "scan")).int_at("id") == 3
+    for other in ["1", "3", "4", "0", "-1", "x", "", "9".repeat(20)] {
+      expect team.cy.get("/pipelines/2/steps?proposal={other}").status() == 404
+    }
+
+    expect preview(team.cy, 9).status() == 404
+  })
+}
+
+test "a preview names the pipeline that would break, and what's wrong" {
+  with_shared_template(team => {
+    _ = revise(team.bo, [fetch, bazel])
+    expect previewed(team.cy, 2) == run(["get git depth=1", "build bazel", "scan audit"])
+    refused = preview(team.cy, 1)
+    expect breakage(refused) == "web.ship.image"
+    expect refused.contains("break pipeline 1. A reference has to name an earlier step.")
+
+    long = "x".repeat(99)
+    _ = revise(team.bo, [fetch, build, scan.replace("scan", long), scan.replace("scan", long)])
+    expect breakage(preview(team.cy, 2, 3)) == "api.{long}"
+
+    _ = revise(team.bo, [fetch, build.replace("new", "x".repeat(256 << 10))])
+    expect breakage(preview(team.cy, 2, 4)) == "api.entries"
+  })
+}
+
+test "a revision can't leave an argument, or another template, without its earlier step" {
+  with_shared_template(team => {
+    id = post_pipeline(team.cy, "own", [use(1, ["a", "b target=a>name"])]).int_at("id")
+    _ = revise(team.cy, [
+      `{"was": 1, "name": "b", "action": "make", "settings": {"target": "parameter"}}`,
+      fetch,
+    ])
+    expect breakage(preview(team.cy, id)) == "own.b.target"
+
+    // Both pipelines spell the reference alike, so it's fixed in the template 2.
+    _ = add_pipeline(team.ann, "twin", ["build sh", "ship push image=build>digest"])
+    _ = propose(team.ann, selection(1, "ship", "ship"))
+    expect agree(team.ann, 3).int_at("template_id") == 2
+    _ = revise(team.cy, [fetch, bazel])
+    expect breakage(preview(team.cy, 1, 4)) == "web.ship.image"
+  })
+}
+
 // ## What an older build stored
 
 // These are the rows of the build before revisions. Ann's web and Bo's api share the template 1,

@@ -63,8 +63,19 @@ fn show_pipeline(_: SignedIn<Text>, edit tx: Tx, id: Int) -> Pipeline {
 
 data Expanded is Json { steps: List<Step> }
 
-fn show_steps(_: SignedIn<Text>, edit tx: Tx, id: Int) -> Expanded {
+// It's text so that anything but a revision's id gets 404. That includes an empty value, which
+// mustn't pass for a preview in which nothing changes.
+data Preview { proposal: Text? = none }
+Preview is http.Query { null_is_none = false }
+
+fn show_steps(_: SignedIn<Text>, edit tx: Tx, id: Int, preview: Preview) -> Expanded {
   pipeline = error.found(find(edit tx, id))
+  if preview.proposal is some(number) {
+    proposed = revisions.stored_if_open(edit tx, error.found(number.to_int()))
+    (written, known) = revised(edit tx, pipeline, proposed)
+    return Expanded { steps: entries.expand(written, known) }
+  }
+
   Expanded { steps: entries.expand(pipeline.written(), templates_of(edit tx, pipeline.written())) }
 }
 
@@ -195,6 +206,25 @@ fn save_rewritten(
     """)
 }
 
+// ## Revising
+
+// The pipeline's entries as the revision would leave them, and the templates that expand those.
+fn revised(
+  edit tx: Tx,
+  pipeline: Pipeline,
+  proposed: revisions.Stored,
+) -> (List<Entry>, entries.TemplatesById) {
+  (id, revision) = (proposed.template_id, proposed.revision)
+  written = revision.applied_to(pipeline.written(), id) catch refusal {
+    fail breaks(pipeline, refusal)
+  }
+
+  part = entries.needed_part(revision.template, id, written)
+  known = templates_of(edit tx, written, Map.of_pairs([(id, part)]))
+  entries.check(written, known) catch refusal { fail breaks(pipeline, refusal) }
+  (written, known)
+}
+
 // ## Uses of templates
 
 pub fn users_of(edit tx: Tx, template_id: Int) -> List<Int> {
@@ -213,17 +243,26 @@ fn find_template(edit tx: Tx, id: Int) -> Template? {
 fn stored_template(edit tx: Tx, id: Int) -> Template { row.required(find_template(edit tx, id)) }
 
 // A pipeline's templates may be far larger than it is, so this reads one at a time, and keeps only
-// the part that it needs. It stops at a use that `entries.check` is sure to refuse.
-fn templates_of(edit tx: Tx, written: [Entry]) -> entries.TemplatesById {
+// the part that it needs. It stops at a use that `entries.check` is sure to refuse. Those that are
+// `given` aren't read.
+fn templates_of(
+  edit tx: Tx,
+  written: [Entry],
+  given: entries.TemplatesById = Map(),
+) -> entries.TemplatesById {
+  claim if succeeds {
+    every id, part in given { identical(result.get(id), some(part)) }
+  }
+
   claim if succeeds {
     every id, part in result {
-      any find_template(_, asked) returned some(whole) {
+      given.has(id) or any find_template(_, asked) returned some(whole) {
         asked == id and entries.stands_for(part, whole, id, written)
       }
     }
   }
 
-  var known = entries.TemplatesById(), step_count = 0, bytes = 0
+  var known = copy given, step_count = 0, bytes = 0
   for entry in written {
     :use(use) = entry else continue
     id = use.template_id
@@ -268,30 +307,43 @@ fn record_uses(edit tx: Tx, id: Int, owner_id: Int, written: [Entry]) {
 
 fn check_entries(edit tx: Tx, written: [Entry]) {
   known = templates_of(edit tx, written)
-  entries.check(written, known) catch refusal { fail error_for(refusal) }
+  entries.check(written, known) catch refusal {
+    (field, reason, code) = explain(refusal)
+    fail invalid(field, reason, code)
+  }
 }
 
-fn error_for(refusal: entries.Refusal) -> error.Error {
+fn breaks(pipeline: Pipeline, refusal: entries.Refusal) -> error.Error {
+  (field, reason, _) = explain(refusal)
+  error.with_field(
+    error.conflict(
+      "The revision would break pipeline {pipeline.id.value}. {reason}",
+      code: "breaks_pipeline",
+    ),
+    "{pipeline.name}.{field}",
+  )
+}
+
+// Returns the field that's at fault, the reason and the code.
+fn explain(refusal: entries.Refusal) -> (Text, error.Sentence, error.Sentence) {
   match refusal {
     :no_such_template(at) =>
-      invalid("entries[{at}]", "There's no template with that id.", code: "no_such_template")
-    :misfit(at) => invalid(
+      ("entries[{at}]", "There's no template with that id.", "no_such_template")
+    :misfit(at) => (
       "entries[{at}]",
       "A use names each of the template's steps, and only has arguments for its parameters.",
-      code: "misfit",
+      "misfit",
     )
-    :too_large => invalid(
+    :too_large => (
       "entries",
       "A pipeline may expand to {entries.max_steps} steps and {entries.max_bytes} bytes of JSON.",
-      code: "too_large",
+      "too_large",
     )
-    :miswired(:repeated_name(step)) =>
-      invalid(step, "Two steps have this name.", code: "repeated_name")
-    :miswired(:no_earlier_step(step, setting)) => invalid(
-      "{step}.{setting}",
-      "A reference has to name an earlier step.",
-      code: "no_earlier_step",
-    )
+    :long_name(label) =>
+      (copy label, "With its number, this step's name would be over 100 characters.", "long_name")
+    :miswired(:repeated_name(step)) => (copy step, "Two steps have this name.", "repeated_name")
+    :miswired(:no_earlier_step(step, setting)) =>
+      ("{step}.{setting}", "A reference has to name an earlier step.", "no_earlier_step")
   }
 }
 

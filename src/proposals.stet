@@ -87,7 +87,7 @@ fn load(edit tx: Tx, id: Int) -> Proposal {
   )
 
   if summary.kind == :revision {
-    steps = revisions.stored(edit tx, id).as_proposed()
+    steps = revisions.stored(edit tx, id).revision.as_proposed()
     return Proposal { summary: format.Flat(summary), owners, steps }
   }
 

@@ -74,11 +74,26 @@ fn error_for(flaw: revising.Flaw) -> error.Error {
 
 // ## Reading
 
-data Stored is Row { id: Int, body: json.AsText<Template>, was: List<Int?>? }
+data Columns is Row { id: Int, template_id: Int?, body: json.AsText<Template>, was: List<Int?>? }
 
-pub fn stored(edit tx: Tx, id: Int) -> Revision {
-  Stored { body, was, .. } = error.found(tx.find<Stored>(access.revisions(), id))
-  Revision { template: body.value, was: row.required(was) }
+// `id` is the proposal's.
+pub data Stored { id: Int, template_id: Int, revision: Revision }
+
+// Fails with 404 unless the proposal is a revision.
+pub fn stored(edit tx: Tx, id: Int) -> Stored {
+  Columns { template_id, body, was, .. } = error.found(tx.find<Columns>(access.revisions(), id))
+  revision = Revision { template: body.value, was: row.required(was) }
+  Stored { id, template_id: row.required(template_id), revision }
+}
+
+// Only an open revision is sure to be for the template as it now is.
+pub fn stored_if_open(edit tx: Tx, id: Int) -> Stored {
+  found = stored(edit tx, id)
+  if tx.one<Int>("select id from {access.open_revisions()} where id = {id}") is none {
+    fail error.conflict("The revision is closed.", code: "closed")
+  }
+
+  found
 }
 
 // ## Following the template's users

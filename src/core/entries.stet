@@ -90,7 +90,13 @@ pub fn needed_part(template: Template, template_id: Int, entries: [Entry]) -> Te
 pub const max_steps = 500
 pub const max_bytes = 256 << 10
 
-pub type Refusal = no_such_template(at: Int) | misfit(at: Int) | too_large | miswired(steps.Fault)
+// Only a revision, which names its new steps, can come to `long_name`.
+pub type Refusal =
+  | no_such_template(at: Int)
+  | misfit(at: Int)
+  | too_large
+  | long_name(label: steps.Name)
+  | miswired(steps.Fault)
 
 // Whether each use is of a template that exists, and fits it. Only then does `expanded` leave
 // nothing out.

@@ -90,9 +90,6 @@ pub fn Revision.as_proposed(self) -> List<ProposedStep> {
 
 // ## What happens to a use
 
-// The new step with this label would need a name of over 100 characters.
-pub data LongName { label: Name }
-
 // The pipeline's entries once the template is revised. They still have to pass `entries.check`.
 pub fn Revision.applied_to(self, written: [Entry], template_id: Int) -> List<Entry> {
   // A few uses can call for a great many new steps, so count those before naming them.
@@ -148,7 +145,7 @@ fn Namer.name_for(edit self, label: Name) -> Name {
   var number = @last_numbers.get(label) else 0
   loop {
     number += 1
-    name = numbered(label, number) else fail LongName { label }
+    name = numbered(label, number) else fail entries.Refusal.long_name(label)
     if not @taken.has(name) {
       @taken.add(name)
       @last_numbers[label] = number

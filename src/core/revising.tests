@@ -78,11 +78,11 @@ test "a new step's name has at most 100 characters" {
   (fits, long) = ("é".repeat(98), "é".repeat(99))
   expect revised([use(7, ["a", long])], ["{fits} x", "{fits} x"]) == [use(7, [fits, "{fits}-2"])]
   expect revised([use(7, ["a", "b"])], ["{long} x"]) == [use(7, [long])]
-  expect revised([use(7, ["a", long])], ["{long} x"]) fails LongName { .. }
+  expect revised([use(7, ["a", long])], ["{long} x"]) fails :long_name(_)
 }
 
 test "no more new steps are named than a pipeline holds" {
   written = List.filled_by(250, i => use(7, ["a{i}", "b{i}"]))
   expect revised(written, ["s x"; 2]).last() == use(7, ["s-499", "s-500"])
-  expect revised(written, ["s x"; 3]) fails entries.Refusal.too_large
+  expect revised(written, ["s x"; 3]) fails :too_large
 }
