@@ -75,8 +75,8 @@ pub fn own_pipelines(member: SignedIn<Text>) -> sql.Writable<Pipelines, sql.Ever
   Pipelines.rows().restrict_to("owner_id = {account_id(member)}")
 }
 
-// Everyone's, for extracting and dissolving templates. A rewrite can't pass as the owner's edit, so
-// the database checks that it was agreed.
+// Everyone's, for extracting, revising and dissolving templates. A rewrite can't pass as the
+// owner's edit, so the database checks that it was agreed.
 pub fn pipelines_to_rewrite() -> sql.Writable<Pipelines, sql.Everyone> {
   Pipelines.rows().restrict_to("true", after_write: "edited_version is distinct from version")
 }
@@ -87,12 +87,14 @@ pub type Templates {}
 
 Templates is tables.Shared {
   name = "template"
-  fixed = ["owner_id", "name", "body"]
+  fixed = ["owner_id", "name"]
 }
 
 pub fn templates() -> sql.Rows<Templates> { Templates.rows().read_only() }
 
 pub fn templates_to_add() -> sql.Writable<Templates, sql.Everyone> { Templates.rows() }
+
+pub fn templates_to_revise() -> sql.Writable<Templates, sql.Everyone> { Templates.rows() }
 
 pub fn templates_to_delete(user: MaybeStaff<Text>) -> sql.Writable<Templates, sql.Everyone> {
   if user.staff is not none { return Templates.rows() }

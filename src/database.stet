@@ -295,5 +295,82 @@ pub Migrations is db.Schema {
           where template.id = proposal.template_id and template.version = proposal.template_version)
         """,
     ),
+
+    // A revised template names its revision, and so does each pipeline that this rewrote. An
+    // owner's agreement has the version of each pipeline that it covers, by id.
+    db.step("add_template_revision", "alter table template add column revision_id bigint"),
+    db.step("add_rewrite_revision", "alter table pipeline add column rewrite_revision_id bigint"),
+    db.step(
+      "index_pipeline_by_revision",
+      """
+        create index concurrently if not exists pipeline_by_revision on pipeline (rewrite_revision_id)
+        where rewrite_revision_id is not null
+        """,
+    ),
+    db.step("add_agreed_versions", "alter table proposal_owner add column agreed_versions jsonb"),
+
+    // This goes by the pipeline's own version, and so doesn't rely on an edit having undone the
+    // agreement.
+    db_rules.on_update(
+      "revision_is_agreed",
+      "pipeline",
+      """
+        new.rewrite_revision_id is null or (
+          exists (
+            select 1 from proposal
+            where proposal.id = new.rewrite_revision_id and proposal.status = 'applied'
+              and proposal.template_id = new.rewrite_template_id)
+          and exists (
+            select 1 from proposal_owner
+            where proposal_owner.proposal_id = new.rewrite_revision_id
+              and proposal_owner.owner_id = new.owner_id and proposal_owner.answer = 'agreed'
+              and proposal_owner.agreed_versions -> new.id::text = to_jsonb(old.version)))
+        """,
+    ),
+    db_rules.on_update(
+      "dissolving_ends_template",
+      "pipeline",
+      """
+        new.rewrite_proposal_id is not null or new.rewrite_revision_id is not null
+          or not exists (select 1 from template where template.id = new.rewrite_template_id)
+        """,
+    ),
+    db_rules.drop("dissolved_template_is_gone"),
+
+    // `template_is_as_agreed` checks its body, as the revision is applied.
+    db_rules.on_update(
+      "template_changes_by_revision",
+      "template",
+      """
+        (new.id, new.owner_id, new.name, new.version) = (old.id, old.owner_id, old.name, old.version + 1)
+        and exists (
+          select 1 from proposal
+          where proposal.id = new.revision_id and proposal.status = 'applied'
+            and proposal.template_id = new.id and proposal.template_version = old.version)
+        """,
+    ),
+    db_rules.drop("template_never_changes"),
+    db_rules.on_update(
+      "revision_is_whole",
+      "proposal",
+      """
+        new.kind <> 'revision' or new.status <> 'applied' or (
+          exists (
+            select 1 from template where template.id = new.template_id and template.revision_id = new.id)
+          and not exists (
+            select pipeline_id from template_use where template_use.template_id = new.template_id
+            except
+            select id from pipeline where pipeline.rewrite_revision_id = new.id))
+        """,
+    ),
+    db_rules.on_update(
+      "nobody_is_waiting",
+      "proposal",
+      """
+        new.kind <> 'revision' or new.status <> 'applied' or not exists (
+          select 1 from proposal_owner
+          where proposal_owner.proposal_id = new.id and proposal_owner.answer <> 'agreed')
+        """,
+    ),
   ]
 }

@@ -31,7 +31,10 @@ claim never uses access.own_pipelines except [
   pipelines.delete_pipeline,
 ]
 
-claim never uses access.pipelines_to_rewrite except [pipelines.save_rewritten]
+claim never uses access.pipelines_to_rewrite except [
+  pipelines.save_rewritten,
+  pipelines.save_revised,
+]
 
 // What an owner saves is sound, given the templates that the same transaction read for it.
 // `templates_of` claims that the parts that it keeps of them stand for the whole.

@@ -997,6 +997,155 @@ test "a revision can't leave an argument, or another template, without its earli
   })
 }
 
+// ## Applying a revision
+
+fn agree_to_apply(id: Int, owners: [TestClient]) {
+  statuses = owners.map(owner => agree(owner, id).text_at("status"))
+  expect statuses.count(status => status == "open") == owners.size - 1
+  expect statuses.last() == "applied"
+}
+
+fn version_at(reader: TestClient, path: Str) -> Int { reader.get(path).int_at("version") }
+
+// The versions of the template, web and api.
+fn Team.shared_versions(self) -> List<Int> {
+  List.filled_by(3, i => version_at(@cy, ["/templates/1", "/pipelines/1", "/pipelines/2"][i]))
+}
+
+fn step_names(reader: TestClient, id: Int) -> Text {
+  steps_of(reader, id).map(one => copy one.name).join(" ")
+}
+
+fn Team.move_to_a_new_registry(self) {
+  first = revise(@cy, [fetch, build]).int_at("id")
+  second = revise(@cy, [fetch, scan, build]).int_at("id")
+  for id in [first, second] {
+    expect @standing(id) == "open: ann waiting, bo waiting" and agree(@cy, id).status() == 403
+  }
+
+  previews = [1, 2].map(id => copy preview(@cy, id, first).body)
+  expect preview(@cy, 2, first).text_at("steps.1.settings.registry") == "new"
+  expect agree(@ann, first).text_at("status") == "open" and @shared_versions() == [1, 2, 2]
+  _ = agree(@ann, second)
+
+  applied = agree(@bo, first)
+  expect applied.text_at("status") == "applied" and applied.int_at("template_id") == 1
+  expect @shared_versions() == [2, 3, 3]
+  expect [1, 2].map(id => copy @cy.get("/pipelines/{id}/steps").body) == previews
+  expect steps_of(@cy, 2)[1] == step("compile make in=get>tree target=api registry=new")
+
+  template = @cy.get("/templates/1")
+  expect template.text_at("name") == "fetch and build" and template.int_at("owner_id") == 2
+  expect @standing(first) == "applied: ann agreed, bo agreed"
+  expect @standing(second) == "stale: ann agreed, bo waiting"
+  expect revise(@cy, [fetch, build]).text_at("code") == "old_version"
+}
+
+test "the last agreement revises the template and its users, as they were previewed" {
+  with_shared_template(team => {
+    team.move_to_a_new_registry()
+    expect put_pipeline(team.ann, 1, 2, "web", []).text_at("code") == "old_version"
+    expect save_again(team.ann, 1).status() == 200
+  })
+}
+
+test "a new step gets a name of its own in each use" {
+  with_shared_template(team => {
+    twice = post_pipeline(team.cy, "twice", [use(1, ["a", "b"]), use(1, ["c", "d"])]).int_at("id")
+    _ = revise(team.cy, [fetch, scan, build])
+    agree_to_apply(2, [team.ann, team.bo, team.cy])
+    expect step_names(team.cy, 1) == "fetch scan build ship"
+    expect step_names(team.cy, 2) == "get scan-2 compile scan"
+    expect step_names(team.cy, twice) == "a scan b c scan-2 d"
+    expect steps_of(team.cy, 2)[1] == step("scan-2 trivy src=get>tree")
+    expect steps_of(team.cy, twice)[4] == step("scan-2 trivy src=c>tree")
+  })
+}
+
+test "a parameter that's fixed loses its arguments" {
+  with_shared_template(team => {
+    _ = revise(team.cy, [fetch, build.replace(`"parameter"`, `{"fixed": "all"}`)])
+    agree_to_apply(2, [team.ann, team.bo])
+    expect entries_of(team.cy, 1)[0] == use(1, ["fetch", "build"])
+    expect entries_of(team.cy, 2)[0] == use(1, ["get", "compile"])
+    revised = [1, 2].map(id => steps_of(team.cy, id))
+    expect revised.all(listed => listed[1].settings["target"] == :text("all"))
+
+    expect team.ann.delete("/templates/1").status() == 204
+    expect [1, 2].map(id => steps_of(team.cy, id)) == revised
+  })
+}
+
+test "an owner can't agree until their pipeline does without a step that's removed" {
+  is_last = each(false, true)
+  with_shared_template(team => {
+    _ = revise(team.bo, [fetch, bazel])
+    if is_last { _ = agree(team.bo, 2) }
+    before = team.standing(2)
+    expect breakage(agree(team.ann, 2)) == "web.ship.image"
+    expect team.standing(2) == before and team.shared_versions() == [1, 2, 2]
+
+    _ = put_pipeline(team.ann, 1, 2, "web", copy entries_of(team.ann, 1)[..1])
+    agree_to_apply(2, if is_last { List.filled(1, team.ann) } else { [team.ann, team.bo] })
+    expect step_names(team.cy, 1) == "fetch build-2" and step_names(team.cy, 2) == "get build scan"
+  })
+}
+
+test "edits don't make a revision stale, and only an agreement applies it" {
+  with_shared_template(team => {
+    _ = revise(team.cy, [fetch, build])
+    _ = agree(team.ann, 2)
+    _ = put_pipeline(team.ann, 1, 2, "site", entries_of(team.ann, 1))
+    late = add_user(team.cy, "late")
+    expect team.standing(2) == "open: ann waiting, bo waiting, cy waiting"
+    expect waits_for(team.ann) == [2]
+
+    for owner in [team.ann, team.bo] { expect agree(owner, 2).text_at("status") == "open" }
+    _ = team.cy.delete("/pipelines/{late}")
+    expect team.standing(2) == "open: ann agreed, bo agreed"
+    expect agree(team.bo, 2).text_at("status") == "applied" and team.shared_versions() == [2, 4, 3]
+  })
+}
+
+test "a full pipeline has no room for a new step, and an unused template only needs its owner" {
+  with_shared_template(team => {
+    full = entries_of(team.bo, 2) + numbered_steps(497)
+    expect put_pipeline(team.bo, 2, 2, "api", full).status() == 200
+    _ = revise(team.cy, [fetch, scan, build])
+    expect breakage(agree(team.bo, 2)) == "api.entries"
+    expect decline(team.bo, 2).text_at("status") == "declined"
+    expect preview(team.bo, 2).text_at("code") == "closed"
+
+    _ = team.ann.delete("/pipelines/1")
+    _ = team.bo.delete("/pipelines/2")
+    _ = revise(team.cy, [fetch, build])
+    expect team.standing(3) == "open: ann waiting"
+    agree_to_apply(3, [team.ann])
+
+    expect revise(team.ann, [fetch], version: 2).status() == 201
+    expect team.ann.delete("/templates/1").status() == 204
+    expect team.standing(4) == "stale: ann waiting"
+  })
+}
+
+test "revising one of a pipeline's templates asks its owner again about the other's revision" {
+  with_shared_template(team => {
+    _ = add_pipeline(team.cy, "docs", ["scan audit"])
+    _ = propose(team.cy, selection(2, "scan", "scan"))
+    agree_to_apply(2, [team.bo, team.cy])
+
+    // Both revisions add a step called lint, so each changes what the other would do to api.
+    lint = `{"name": "lint", "action": "check", "settings": {}}`
+    _ = revise(team.cy, [fetch, build, lint])
+    _ = revise(team.cy, [lint], template_id: 2)
+    _ = agree(team.bo, 3)
+    agree_to_apply(4, [team.bo, team.cy])
+    expect team.standing(3) == "open: ann waiting, bo waiting"
+    agree_to_apply(3, [team.ann, team.bo])
+    expect step_names(team.cy, 2) == "get compile lint-2 lint"
+  })
+}
+
 // ## What an older build stored
 
 // These are the rows of the build before revisions. Ann's web and Bo's api share the template 1,
@@ -1050,6 +1199,13 @@ test "an older build's template is at version 1, and its proposals are extractio
     expect agree(team.cy, 2).text_at("status") == "applied"
     expect entries_of(team.cy, 4) == [use(2, ["b"])]
     expect team.cy.get("/templates/2").int_at("version") == 1
+  })
+}
+
+test "an older build's template can be revised, beside its open proposal" {
+  with_older_catalog(team => {
+    team.move_to_a_new_registry()
+    expect agree(team.cy, 2).text_at("status") == "applied"
   })
 }
 
@@ -1129,7 +1285,7 @@ test "the database refuses a rewrite that isn't what its reason says" {
     expect rule_against_rewrite(1, [], none, 1) == "update_has_a_reason"
     expect rule_against_rewrite(1, shared, 1, 1) == "update_has_a_reason"
     expect rule_against_rewrite(1, [], 9, none) == "update_has_a_reason"
-    expect rule_against_rewrite(1, [], 1, none) == "dissolved_template_is_gone"
+    expect rule_against_rewrite(1, [], 1, none) == "dissolving_ends_template"
 
     // An owner's earlier edit is no reason either.
     expect put_pipeline(team.cy, 3, 1, "docs", []).status() == 200

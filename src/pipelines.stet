@@ -128,7 +128,7 @@ fn save_edited(
     update {access.own_pipelines(member)}
     set name = {name}, entries = {json.AsText(written)},
       version = version + 1, edited_version = version + 1,
-      rewrite_template_id = null, rewrite_proposal_id = null
+      rewrite_template_id = null, rewrite_proposal_id = null, rewrite_revision_id = null
     where id = {id} returning *
     """))
 }
@@ -201,12 +201,31 @@ fn save_rewritten(
   tx.must_change("""
     update {access.pipelines_to_rewrite()}
     set entries = {json.AsText(Entries(written))}, version = version + 1,
-      rewrite_template_id = {template_id}, rewrite_proposal_id = {proposal_id}
+      rewrite_template_id = {template_id}, rewrite_proposal_id = {proposal_id},
+      rewrite_revision_id = null
     where id = {id}
     """)
 }
 
 // ## Revising
+// A preview, an agreement and the change itself all go by `revised`, so they can't differ.
+
+// Fails if the revision would break any of these pipelines.
+pub fn check_revision(edit tx: Tx, proposed: revisions.Stored, ids: [Int]) {
+  for id in ids {
+    pipeline = find(edit tx, id) else panic("this transaction has just seen it")
+    _ = revised(edit tx, pipeline, proposed)
+  }
+}
+
+// Changes every pipeline that uses the template, or fails if one would break.
+pub fn revise(edit tx: Tx, proposed: revisions.Stored) {
+  for id in users_of(edit tx, proposed.template_id) {
+    pipeline = find(edit tx, id) else panic("a use has a foreign key to its pipeline")
+    (written, _) = revised(edit tx, pipeline, proposed)
+    save_revised(edit tx, id, pipeline.owner_id, written, proposed)
+  }
+}
 
 // The pipeline's entries as the revision would leave them, and the templates that expand those.
 fn revised(
@@ -223,6 +242,25 @@ fn revised(
   known = templates_of(edit tx, written, Map.of_pairs([(id, part)]))
   entries.check(written, known) catch refusal { fail breaks(pipeline, refusal) }
   (written, known)
+}
+
+// The pipeline goes on using the same templates. The database checks that its owner agreed to the
+// revision at this version.
+fn save_revised(
+  edit tx: Tx,
+  id: Int,
+  owner_id: Int,
+  take written: List<Entry>,
+  proposed: revisions.Stored,
+) {
+  revisions.ask_again(edit tx, owner_id, entries.used_template_ids(written))
+  tx.must_change("""
+    update {access.pipelines_to_rewrite()}
+    set entries = {json.AsText(Entries(written))}, version = version + 1,
+      rewrite_template_id = {proposed.template_id}, rewrite_proposal_id = null,
+      rewrite_revision_id = {proposed.id}
+    where id = {id}
+    """)
 }
 
 // ## Uses of templates

@@ -170,12 +170,42 @@ fn withdraw(member: SignedIn<Text>, edit tx: Tx, id: Int) {
 
 // ## Answering
 
-// The last agreement replaces every run, or else none of them.
 fn agree(member: SignedIn<Text>, edit tx: Tx, id: Int) -> Attempt<Proposal> {
   record_answer(edit tx, member, id, :agreed)
   proposal = load(edit tx, id)
-  if proposal.summary.value.kind == :revision { return :passed(proposal) }  // None is applied yet.
-  if proposal.owners.any(owner => owner.answer != :agreed) { return :passed(proposal) }
+  match proposal.summary.value.kind {
+    :extraction => agree_to_extract(edit tx, id, proposal)
+    :revision => :passed(agree_to_revise(edit tx, member, id, proposal))
+  }
+}
+
+fn Proposal.is_waiting(self) -> Bool { @owners.any(owner => owner.answer != :agreed) }
+
+// The last agreement changes the template and all its users. If one of this owner's pipelines would
+// break, it fails, which undoes their answer too.
+fn agree_to_revise(
+  edit tx: Tx,
+  member: SignedIn<Text>,
+  id: Int,
+  take proposal: Proposal,
+) -> Proposal {
+  proposed = revisions.stored(edit tx, id)
+  covered = revisions.cover_pipelines(edit tx, member, proposed)
+  if proposal.is_waiting() {
+    pipelines.check_revision(edit tx, proposed, covered)
+    return proposal
+  }
+
+  close(edit tx, id, :applied)
+  revisions.close_as_stale(edit tx, proposed.template_id)
+  revisions.replace_template(edit tx, proposed)
+  pipelines.revise(edit tx, proposed)
+  load(edit tx, id)
+}
+
+// The last agreement replaces every run, or else none of them.
+fn agree_to_extract(edit tx: Tx, id: Int, take proposal: Proposal) -> Attempt<Proposal> {
+  if proposal.is_waiting() { return :passed(proposal) }
 
   template_id = tx.savepoint(same => apply(edit same, proposal)) catch pipelines.RunIsGone(gone) {
     close(edit tx, id, :stale)

@@ -123,7 +123,31 @@ pub fn drop_if_no_use_is_left(edit tx: Tx, owner_id: Int, template_id: Int) {
     """)
 }
 
+// ## Agreeing
+
+// Returns the ids of the member's pipelines that use the template. The database will only let the
+// revision change those, and only at the versions that they have now.
+pub fn cover_pipelines(edit tx: Tx, member: SignedIn<Text>, proposed: Stored) -> List<Int> {
+  covered = access.users_of(proposed.template_id).where("owner_id = {access.account_id(member)}")
+  tx.must_change("""
+    update {access.own_answers(member)}
+    set agreed_versions = (select jsonb_object_agg(id, version) from {covered})
+    where proposal_id = {proposed.id}
+    """)
+
+  tx.all<Int>("select id from {covered} order by id")
+}
+
 // ## Closing
+
+pub fn replace_template(edit tx: Tx, proposed: Stored) {
+  tx.must_change("""
+    update {access.templates_to_revise()}
+    set body = {json.AsText(proposed.revision.template)}, version = version + 1,
+      revision_id = {proposed.id}
+    where id = {proposed.template_id}
+    """)
+}
 
 // Call this before the template's users are rewritten, so that each revision keeps the owners and
 // answers that it has now.

@@ -1,4 +1,4 @@
-// The routes for templates. One is only ever made by a proposal, and never changes.
+// The routes for templates. One is only ever made or changed by a proposal.
 import error
 import json { Json }
 import sql { Row }
