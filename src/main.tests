@@ -689,7 +689,10 @@ fn revise(engineer: TestClient, listed: [Str], version: Int = 1, template_id: In
   body = json.object()
     .text("name", "revised")
     .int("version", version)
-    .put("steps", listed.map(one => json.decode<json.RawJson>(one)))
+    .put(
+      "steps",
+      listed.map(one => json.try_decode<json.RawJson>(one) else panic("a step is JSON")),
+    )
   engineer.post("/templates/{template_id}/revisions", body.finish())
 }
 
@@ -1146,6 +1149,103 @@ test "revising one of a pipeline's templates asks its owner again about the othe
   })
 }
 
+// ## Revisions that race or fail
+
+test "when a revision's owners agree at once, it's applied once" {
+  with_shared_template(team => {
+    _ = revise(team.cy, [fetch, build])
+    statuses = simulate(only: [], () => {
+      tasks.map([team.ann, team.bo], owner => agree(owner, 2).text_at("status"))
+    })
+
+    expect statuses.sorted() == ["applied", "open"] and team.shared_versions() == [2, 3, 3]
+  })
+}
+
+test "an edit that races a revision's last agreement either holds it up or is refused" {
+  with_shared_template(team => {
+    _ = revise(team.cy, [fetch, build])
+    _ = agree(team.bo, 2)
+    statuses = simulate(only: [], () => tasks.map_index(2, i => {
+      if i == 0 { return agree(team.ann, 2).status() }
+      put_pipeline(team.bo, 2, 2, "api", [use(1, ["a", "b"])]).status()
+    }))
+
+    if statuses == [200, 200] {
+      expect team.standing(2) == "open: ann agreed, bo waiting"
+      expect team.shared_versions() == [1, 2, 3] and step_names(team.cy, 2) == "a b"
+    } else {
+      expect statuses == [200, 409] and team.standing(2) == "applied: ann agreed, bo agreed"
+      expect team.shared_versions() == [2, 3, 3] and step_names(team.cy, 2) == "get compile scan"
+    }
+  })
+}
+
+test "a new user that races a revision's last agreement is asked, or has to fit the new template" {
+  with_shared_template(team => {
+    _ = revise(team.cy, [fetch, scan, build])
+    _ = agree(team.bo, 2)
+    statuses = simulate(only: [], () => tasks.map_index(2, i => {
+      if i == 0 { return agree(team.ann, 2).status() }
+      post_pipeline(team.cy, "late", [use(1, ["a", "b"])]).status()
+    }))
+
+    if statuses == [200, 201] {
+      expect team.standing(2) == "open: ann agreed, bo agreed, cy waiting"
+      expect team.shared_versions() == [1, 2, 2]
+    } else {
+      expect statuses == [200, 400] and team.shared_versions() == [2, 3, 3]
+    }
+  })
+}
+
+test "of two revisions that are agreed at once, one is applied and one is stale" {
+  with_shared_template(team => {
+    _ = agree(team.bo, revise(team.cy, [fetch, build]).int_at("id"))
+    _ = agree(team.bo, revise(team.cy, [fetch, scan, build]).int_at("id"))
+    previews = [2, 3].map(id => copy preview(team.cy, 2, id).body)
+    statuses = simulate(only: [], () => tasks.map_index(2, i => agree(team.ann, i + 2).status()))
+    expect statuses.sorted() == [200, 409] and team.shared_versions() == [2, 3, 3]
+
+    winner = if statuses[0] == 200 { 0 } else { 1 }
+    expect team.cy.get("/pipelines/2/steps").body == previews[winner]
+    expect team.standing(3 - winner) == "stale: ann waiting, bo agreed"
+  })
+}
+
+test "a revision that races a dissolving comes first, or is stale" {
+  with_shared_template(team => {
+    _ = revise(team.cy, [fetch, build])
+    _ = agree(team.ann, 2)
+    statuses = simulate(only: [], () => tasks.map_index(2, i => {
+      if i == 0 { agree(team.bo, 2).status() } else { team.ann.delete("/templates/1").status() }
+    }))
+
+    registry = team.cy.get("/pipelines/2").text_at("entries.1.settings.registry")
+    if statuses == [200, 204] {
+      expect registry == "new" and team.standing(2) == "applied: ann agreed, bo agreed"
+    } else {
+      expect statuses == [409, 204]
+      expect registry == "old" and team.standing(2) == "stale: ann agreed, bo waiting"
+    }
+  })
+}
+
+test "whatever fails, a revision is applied once and whole" {
+  set_time_limit(5m)
+  with_shared_template(team => {
+    _ = revise(team.cy, [fetch, scan, build])
+    _ = agree(team.ann, 2)
+    previews = [1, 2].map(id => previewed(team.cy, id))
+
+    bo = team.bo.with_header("idempotency-key", "k")
+    _ = simulate(() => agree(bo, 2))
+    expect team.shared_versions() == [1, 2, 2] or team.shared_versions() == [2, 3, 3]
+    expect agree(bo, 2).text_at("status") == "applied" and team.shared_versions() == [2, 3, 3]
+    expect [1, 2].map(id => steps_of(team.cy, id)) == previews
+  })
+}
+
 // ## What an older build stored
 
 // These are the rows of the build before revisions. Ann's web and Bo's api share the template 1,
@@ -1323,6 +1423,73 @@ test "the database refuses to apply a proposal in part, or with another template
   })
 }
 
+// What it takes to apply the revision 2 past the routes, once Bo has agreed.
+type Part = agreement | status | template | web | api
+
+fn statement_for(part: Part) -> sql.Statement {
+  match part {
+    :agreement => """
+      update proposal_owner set answer = 'agreed', agreed_versions = jsonb_build_object('1', 2)
+      where proposal_id = 2 and owner_id = 2
+      """
+    :status => "update proposal set status = 'applied' where id = 2"
+    :template => """
+      update template set version = 2, revision_id = 2, body = (select body from proposal where id = 2)
+      """
+    :web | :api => """
+      update pipeline set version = version + 1,
+        rewrite_template_id = 1, rewrite_proposal_id = null, rewrite_revision_id = 2
+      where name = {part.name}
+      """
+  }
+}
+
+fn rule_against(parts: [Part]) -> Text? { broken_rule(parts.map(part => statement_for(part))) }
+
+test "the database refuses to apply a revision in part" {
+  with_shared_template(team => {
+    _ = revise(team.cy, [fetch, build])
+    _ = agree(team.bo, 2)
+    expect rule_against([:status, :template, :web, :api]) == "revision_is_agreed"
+    expect rule_against([:agreement, :status, :template, :web]) == "revision_is_whole"
+    expect rule_against([:agreement, :status, :web, :api]) == "template_is_as_agreed"
+    expect rule_against([:agreement, :web, :api]) == "revision_is_agreed"
+    expect rule_against(Part.all) is none
+
+    // Nor can it be applied again.
+    expect rule_against([:api]) == "revision_is_agreed"
+    expect broken_rule(["update template set version = 3, body = '[]'"])
+      == "template_changes_by_revision"
+  })
+}
+
+test "the database refuses to revise a template without its owner, though they don't use it" {
+  with_shared_template(team => {
+    _ = revise(team.cy, [fetch, build])
+    _ = agree(team.bo, 2)
+    _ = team.ann.delete("/pipelines/1")
+    expect rule_against([:status, :template, :api]) == "nobody_is_waiting"
+  })
+}
+
+test "the database refuses to revise a pipeline that has changed since its owner agreed" {
+  change = each("edited", "added")
+  with_shared_template(team => {
+    _ = revise(team.cy, [fetch, build])
+    _ = agree(team.bo, 2)
+    if change == "added" {
+      _ = team.bo.delete("/pipelines/2")
+      _ = add_user(team.bo, "api")
+    } else {
+      _ = save_again(team.bo, 2)
+    }
+
+    // This is how a write that forgot to ask again would leave it.
+    expect is_committed("update proposal_owner set answer = 'agreed' where owner_id = 3")
+    expect rule_against(Part.all) == "revision_is_agreed"
+  })
+}
+
 test "the database refuses a proposal or an answer that's added ready-made" {
   with_server(() => {
     _ = propose(set_up_team().ann)
@@ -1469,6 +1636,8 @@ fn set_up_member(name: Str) -> Customer {
   _ = member.post("/proposals/{proposals[1]}/decline", "")
   template_id = agree(member, proposals[0]).int_at("template_id")
   _ = post_pipeline(member, "{name}'s user", [use(template_id, ["a"])])
+  kept = ProposedStep { was: 0, name, action: name, settings: Map() }
+  _ = revise(member, [json.encode(kept), scan], 1, template_id)
   Customer { people: [member], staff: [admin()], staff_only: ["/accounts/*"] }
 }
 
@@ -1482,6 +1651,7 @@ test "members read the whole catalog, and change only their own part" {
     :shared_input("POST /proposals", "pipeline_id"),
     :shared_input("POST /proposals", "pipelines"),
     :shared_reply("POST /proposals"),
+    :shared_input("POST /templates/:id/revisions", "id"),  // Anyone may propose a revision.
     :shared_input("POST /pipelines", "template_id"),
     :shared_input("PUT /pipelines/:id", "template_id"),
     :shared_input("POST /pipelines", "name"),  // Anyone may copy a step's name and action.
