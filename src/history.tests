@@ -4,10 +4,11 @@ import json { Json }
 import random
 import server/scenarios { Reply, TestClient }
 import ./core/entries { Entry, Use }
+import ./core/revising { ProposedStep }
 import ./core/steps { Name, Reference, Step, Value }
-import ./core/templates { Binding, Template }
+import ./core/templates { Binding, InnerReference, Slot, Template }
 import ./drafts { Request }
-import ./model { Catalog, Pipeline, Proposal, Run }
+import ./model { Catalog, Pipeline, Proposal, Revision, Run }
 
 // `clients` has the admin, and then the members, in order of account id. `seen` has each kind of
 // outcome so far.
@@ -26,6 +27,7 @@ pub fn check_history(clients: List<TestClient>, seed: u32, length: Size) -> Set<
   var history = History { clients, rng: random.new(seed) }
   for _ in 0..length {
     history.take_step()
+    history.catalog.recount_owners()
     history.compare()
   }
 
@@ -34,14 +36,20 @@ pub fn check_history(clients: List<TestClient>, seed: u32, length: Size) -> Set<
 
 fn History.take_step(edit self) {
   if @catalog.pipelines.size < 4 { return @add_pipeline() }
-  match @rng.below(40) {
+  if @catalog.revisions.size > 4 { return @withdraw_revision() }  // Each is read after every step.
+  match @rng.below(60) {
     0..=9 => @edit_pipeline()
     10 => @delete_pipeline()
     11..=19 => @propose()
     20..=32 => @answer("agree")
     33 => @answer("decline")
     34 | 35 => @withdraw()
-    else => @delete_template()
+    36..=39 => @delete_template()
+    40..=45 => @propose_revision()
+    46..=48 => @preview()
+    49..=57 => @answer_revision("agree")
+    58 => @answer_revision("decline")
+    else => @withdraw_revision()
   }
 }
 
@@ -62,17 +70,26 @@ fn History.compare(edit self) {
   for id, shared in @catalog.templates {
     shown = reader.get("/templates/{id}")
     expect json.decode<Template>(shown.json_at("template")) == shared.template
+    expect (shown.int_at("owner_id"), shown.int_at("version")) == (shared.owner_id, shared.version)
     expect json.decode<List<Int>>(shown.json_at("used_by")) == @catalog.users_of(id)
   }
 
   listed = reader.get("/proposals?limit=100")
-  expect listed.int_at("items.size") == @catalog.proposals.size
-  for at, id in @catalog.proposals.keys().sorted() {
-    expect listed.text_at("items.{at}.status") == @catalog.proposals[id].status
+  statuses = @catalog.proposals.map((id, proposal) => (id, copy proposal.status))
+    + @catalog.revisions.map((id, revision) => (id, copy revision.status))
+  expect listed.int_at("items.size") == statuses.size
+  for at, (_, status) in statuses.sorted() { expect listed.text_at("items.{at}.status") == status }
+
+  for id, revision in @catalog.revisions {
+    owners = json.decode<List<ShownOwner>>(reader.get("/proposals/{id}").json_at("owners"))
+    expect Map.of(owners, owner => (owner.owner_id, copy owner.answer)) == revision.answers
+    if revision.status == "stale" { @seen.add("stale revision") }
   }
 
   if @catalog.templates.size >= 2 and @open_proposals().size >= 2 { @seen.add("several at once") }
 }
+
+data ShownOwner is Json { owner_id: Int, answer: Text }
 
 fn listed_ids(reader: TestClient, path: Str) -> List<Int> {
   page = reader.get("{path}?limit=100")
@@ -275,15 +292,17 @@ fn History.open_proposals(self) -> List<Int> {
   @catalog.proposals.filter((_, proposal) => proposal.status == "open").keys()
 }
 
+fn History.next_to_answer(edit self, answers: Map<Int, Text>) -> Int {
+  waiting = answers.filter((_, answer) => answer == "waiting").keys()
+  @caller(@one_of(if waiting.is_empty() or @is_rare() { answers.keys() } else { waiting }))
+}
+
 fn History.answer(edit self, verb: Str) {
   ids = if @is_rare() { @catalog.proposals.keys() } else { @open_proposals() }
   if ids.is_empty() { return @propose() }
   id = @one_of(ids)
   var proposal = copy @catalog.proposals[id]
-  waiting = proposal.answers.filter((_, answer) => answer == "waiting").keys()
-  caller = @caller(
-    @one_of(if waiting.is_empty() or @is_rare() { proposal.answers.keys() } else { waiting })
-  )
+  caller = @next_to_answer(proposal.answers)
   reply = @client(caller).post("/proposals/{id}/{verb}", "")
   if not proposal.answers.has(caller) or proposal.status != "open" {
     _ = @expect_status("answer", reply, if proposal.answers.has(caller) { 409 } else { 403 })
@@ -326,4 +345,121 @@ fn History.delete_template(edit self) {
   if @expect_status("dissolve", reply, if [owner_id, admin_id].has(caller) { 204 } else { 403 }) {
     @catalog.dissolve(id)
   }
+}
+
+// ## Revisions
+
+// The labels are like the pipelines' names for their steps, so that new steps often need a number.
+// The result isn't always valid.
+fn History.draw_revision(edit self, current: Template) -> List<ProposedStep> {
+  var positions = List<Int?>()
+  for was in 0..current.steps.size {
+    if not @is_rare() { positions.push(was) }
+  }
+
+  for _ in 0..@rng.below(3) { positions.insert(@rng.below(positions.size + 1), none) }
+  if @is_rare() { positions.reverse() }
+  if @is_rare() { positions.push(@rng.below(current.steps.size + 2) - 1) }
+
+  List.filled_by(positions.size, at => {
+    kept = if positions[at] is some(was) { current.steps.get(was) } else { none }
+    var settings = copy kept?.settings else Map()
+    if @rng.below(2) == 0 { settings[@one_of<Name>(["in", "x"])] = @draw_slot(at) }
+    ProposedStep { was: positions[at], name: "s{@rng.below(3)}", action: "make", settings }
+  })
+}
+
+fn History.draw_slot(edit self, at: Int) -> Slot {
+  match @rng.below(8) {
+    0 => :parameter
+    1 => :fixed(:reference(Reference { step: "s{@rng.below(3)}", output: "out" }))
+    2 | 3 => :inner(InnerReference { position: at - 1, output: "out" })
+    else => :fixed(:text("{@rng.below(2)}"))
+  }
+}
+
+fn History.propose_revision(edit self) {
+  if @catalog.templates.is_empty() { return @answer("agree") }
+  template_id = @one_of(@catalog.templates.keys())
+  shared = copy @catalog.templates[template_id]
+  (proposer_id, proposed) = (1 + @rng.below(@clients.size), @draw_revision(shared.template))
+  version = if @is_rare() { shared.version - 1 } else { shared.version }
+  body = json.object().text("name", "revised").int("version", version).put("steps", proposed)
+  reply = @client(proposer_id).post("/templates/{template_id}/revisions", body.finish())
+
+  flaws = model.flaws(shared.template, proposed)
+  status = if version != shared.version { 409 } else if flaws.is_empty() { 201 } else { 400 }
+  if @expect_status("revise", reply, status) {
+    expect json.decode<List<ProposedStep>>(reply.json_at("steps")) == proposed
+    @catalog.revisions[reply.int_at("id")] = Revision { proposer_id, template_id, steps: proposed }
+  } else if status == 400 {
+    expect flaws.has(reply.text_at("code"))
+  }
+}
+
+fn History.draw_revision_id(edit self) -> Int? {
+  ids = if @is_rare() { @catalog.revisions.keys() } else { @catalog.open_revisions() }
+  if ids.is_empty() { none } else { @one_of(ids) }
+}
+
+fn History.preview(edit self) {
+  id = @draw_revision_id() else return @propose_revision()
+  for pipeline_id in @catalog.pipelines.keys() {
+    reply = @clients[1].get("/pipelines/{pipeline_id}/steps?proposal={id}")
+    if @catalog.revisions[id].status != "open" {
+      _ = @expect_status("closed preview", reply, 409)
+      expect reply.text_at("code") == "closed"
+    } else if @catalog.revised(pipeline_id, @catalog.revisions[id]) is some(pipeline) {
+      _ = @expect_status("preview", reply, 200)
+      expect json.decode<List<Step>>(reply.json_at("steps")) == pipeline.steps
+    } else {
+      _ = @expect_status("preview", reply, 409)
+      expect reply.text_at("code") == "breaks_pipeline"
+    }
+  }
+}
+
+fn History.answer_revision(edit self, verb: Str) {
+  id = @draw_revision_id() else return @propose_revision()
+  var revision = copy @catalog.revisions[id]
+  caller = @next_to_answer(revision.answers)
+  reply = @client(caller).post("/proposals/{id}/{verb}", "")
+  if not revision.answers.has(caller) or revision.status != "open" {
+    _ = @expect_status(
+      "revision answer",
+      reply,
+      if revision.answers.has(caller) { 409 } else { 403 },
+    )
+    return
+  }
+
+  own = @catalog.users_of(revision.template_id)
+    .filter(user => @catalog.pipelines[user].owner_id == caller)
+  if verb == "agree" and own.any(user => @catalog.revised(user, revision) is none) {
+    _ = @expect_status("breaks", reply, 409)
+    expect reply.text_at("code") == "breaks_pipeline"
+    return
+  }
+
+  revision.answers[caller] = "{verb}d"
+  for user in own { revision.covered[user] = @catalog.pipelines[user].version }
+  if verb == "decline" {
+    revision.status = "declined"
+  } else if revision.answers.all((_, answer) => answer == "agreed") {
+    revision.status = "applied"
+    @catalog.revise(revision)
+    @past_templates.push(
+      (revision.template_id, copy @catalog.templates[revision.template_id].template)
+    )
+  }
+
+  _ = @expect_status("revision {revision.status}", reply, 200)
+  @catalog.revisions[id] = revision
+}
+
+fn History.withdraw_revision(edit self) {
+  if @catalog.revisions.is_empty() { return @propose_revision() }
+  id = @one_of(@catalog.revisions.keys())
+  expect @client(@catalog.revisions[id].proposer_id).delete("/proposals/{id}").status() == 204
+  _ = @catalog.revisions.swap_remove(id)
 }

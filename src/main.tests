@@ -1317,18 +1317,47 @@ fn four_clients() -> List<TestClient> {
 
 test "the server agrees with a plain catalog after each request of a history" (seed: u32) {
   set_time_limit(5m)
-  with_server(() => _ = history.check_history(four_clients(), seed, 60))
+  with_server(() => _ = history.check_history(four_clients(), seed, 90))
 }
 
 // This also shows that the histories above can reach each outcome.
 test "the server agrees with a plain catalog through a history that has every outcome" {
   set_time_limit(5m)
   with_server(() => {
-    seen = history.check_history(four_clients(), 1, 300)
+    seen = history.check_history(four_clients(), 6, 450)
     expect seen.keys().sorted() == [
-      "answer 403", "answer 409", "applied 200", "declined 200", "delete 204", "delete 403",
-      "dissolve 204", "dissolve 403", "edit 200", "edit 400", "edit 403", "edit 409", "open 200",
-      "propose 201", "propose 400", "propose 409", "several at once", "stale 409", "withdraw 204",
+      "answer 403",
+      "answer 409",
+      "applied 200",
+      "breaks 409",
+      "closed preview 409",
+      "declined 200",
+      "delete 204",
+      "delete 403",
+      "dissolve 204",
+      "dissolve 403",
+      "edit 200",
+      "edit 400",
+      "edit 403",
+      "edit 409",
+      "open 200",
+      "preview 200",
+      "preview 409",
+      "propose 201",
+      "propose 400",
+      "propose 409",
+      "revise 201",
+      "revise 400",
+      "revise 409",
+      "revision answer 403",
+      "revision answer 409",
+      "revision applied 200",
+      "revision declined 200",
+      "revision open 200",
+      "several at once",
+      "stale 409",
+      "stale revision",
+      "withdraw 204",
       "withdraw 403",
     ]
   })

@@ -1,10 +1,12 @@
 // A slow, plain catalog, written from SPEC.md and NOTES.md. It shares the server's types, and none
 // of its functions. history.tests compares the two.
 import ./core/entries { Entry, Use }
+import ./core/revising { ProposedStep }
 import ./core/steps { Name, Reference, Step, Value }
-import ./core/templates { Binding, Template }
+import ./core/templates { Binding, Template, TemplateStep }
 
-// Only an owner's edit sets `steps`, so a rewrite that changed them would be seen.
+// Only an owner's edit or a revision sets `steps`, so another rewrite that changed them would be
+// seen.
 pub data Pipeline { owner_id: Int, version: Int, entries: List<Entry>, steps: List<Step> }
 
 pub data Run { pipeline_id: Int, steps: List<Step> }
@@ -19,11 +21,22 @@ pub data Proposal {
   status: Text = "open",
 }
 
-pub data Shared { owner_id: Int, template: Template }
+// `covered` has each pipeline's version when its owner last agreed.
+pub data Revision {
+  proposer_id: Int,
+  template_id: Int,
+  steps: List<ProposedStep>,
+  answers: Map<Int, Text> = Map(),
+  covered: Map<Int, Int> = Map(),
+  status: Text = "open",
+}
+
+pub data Shared { owner_id: Int, template: Template, version: Int = 1 }
 
 pub data Catalog {
   pipelines: Map<Int, Pipeline> = Map(),
   proposals: Map<Int, Proposal> = Map(),
+  revisions: Map<Int, Revision> = Map(),
   templates: Map<Int, Shared> = Map(),
 }
 
@@ -188,4 +201,121 @@ pub fn Catalog.dissolve(edit self, template_id: Int) {
   }
 
   _ = @templates.swap_remove(template_id)
+  @close_revisions(template_id)
+}
+
+// ## Revising
+
+// The code of each refusal that these steps call for.
+pub fn flaws(current: Template, proposed: [ProposedStep]) -> List<Text> {
+  var codes: List<Text> = if proposed.is_empty() { ["no_steps"] } else { [] }
+  for at, step in proposed {
+    kept = if step.was is some(was) { current.steps.get(was) } else { none }
+    if step.was is not none and (kept is none or proposed.count(one => one.was == step.was) > 1) {
+      codes.push("bad_was")
+    }
+
+    for setting, slot in step.settings {
+      if slot is :inner(inner) and (inner.position < 0 or inner.position >= at) {
+        codes.push("no_earlier_step")
+      }
+
+      if slot is :parameter
+          and not (kept is some(before) and before.settings.get(setting) == slot) {
+        codes.push("new_parameter")
+      }
+    }
+  }
+
+  codes
+}
+
+fn Revision.template(self) -> Template {
+  Template {
+    steps: @steps.map(one => TemplateStep {
+      name: one.name,
+      action: one.action,
+      settings: one.settings,
+    }),
+  }
+}
+
+// The pipeline as the revision would leave it, or none if it would break.
+pub fn Catalog.revised(self, id: Int, revision: Revision) -> Pipeline? {
+  var pipeline = copy @pipelines[id]
+  var names = pipeline.steps.map(step => copy step.name)
+  for edit entry in pipeline.entries {
+    if edit entry is :use(use) and use.template_id == revision.template_id {
+      use.steps = revised_bindings(use.steps, revision.steps, edit names)
+    }
+  }
+
+  var after = Catalog { templates: @templates }
+  after.templates[revision.template_id].template = revision.template()
+  pipeline.steps = try after.steps_if_valid(pipeline.entries)
+  pipeline.version += 1
+  pipeline
+}
+
+fn revised_bindings(
+  before: [Binding],
+  proposed: [ProposedStep],
+  edit names: List<Name>,
+) -> List<Binding> {
+  var after = List<Binding>()
+  for step in proposed {
+    if step.was is some(was) {
+      var kept = copy before[was]
+      kept.arguments.retain((setting, _) => step.settings.get(setting) is some(:parameter))
+      after.push(kept)
+    } else {
+      var name = copy step.name, number = 1
+      while names.has(name) {
+        number += 1
+        name = "{step.name}-{number}"
+      }
+
+      names.push(name)
+      after.push(Binding { name })
+    }
+  }
+
+  after
+}
+
+pub fn Catalog.revise(edit self, revision: Revision) {
+  for id in @users_of(revision.template_id) {
+    @pipelines[id] = @revised(id, revision) else panic("its owner agreed to it as it stands")
+  }
+
+  @templates[revision.template_id].template = revision.template()
+  @templates[revision.template_id].version += 1
+  @close_revisions(revision.template_id)
+}
+
+fn Catalog.close_revisions(edit self, template_id: Int) {
+  for id in @open_revisions() {
+    if @revisions[id].template_id == template_id { @revisions[id].status = "stale" }
+  }
+}
+
+pub fn Catalog.open_revisions(self) -> List<Int> {
+  @revisions.filter((_, revision) => revision.status == "open").keys()
+}
+
+// Works out each open revision's owners afresh. Call it after every request.
+pub fn Catalog.recount_owners(edit self) {
+  for id in @open_revisions() {
+    revision = copy @revisions[id]
+    users = @users_of(revision.template_id)
+    owners =
+      [@templates[revision.template_id].owner_id] + users.map(user => @pipelines[user].owner_id)
+    var answers = Map.of(owners, owner => (owner, copy revision.answers.get(owner) else "waiting"))
+    for user in users {
+      pipeline = @pipelines[user]
+      if revision.covered.get(user) != pipeline.version { answers[pipeline.owner_id] = "waiting" }
+    }
+
+    @revisions[id].answers = answers
+  }
 }
