@@ -27,8 +27,8 @@ def compact(value):
     return json.dumps(value, separators=(",", ":")).encode()
 
 
-def send(method, path, body=None, status=200):
-    headers = {"authorization": f"Bearer {TOKEN}", "content-type": "application/json"}
+def send(method, path, body=None, status=200, token=TOKEN):
+    headers = {"authorization": f"Bearer {token}", "content-type": "application/json"}
     data = None if body is None else compact(body)
     request = urllib.request.Request(os.environ["URL"] + path, data, headers, method=method)
     try:

@@ -1,0 +1,135 @@
+#!/usr/bin/env python3
+"""Revises templates that have the most users, the most steps and the most parameters.
+
+An argument sets how many users the larger pipelines have, which slow/full-revision.sh raises to the
+limit.
+"""
+import json
+import sys
+from concurrent.futures import ThreadPoolExecutor
+
+from harness import MAX_BYTES, MAX_STEPS, NAMES
+from harness import add_pipeline, agree, compact, expansions, propose, send, server, timed
+
+MAX_USERS = 1000
+USERS = int(sys.argv[1]) if len(sys.argv) > 1 else 40
+
+# As many settings as one step holds, twice over.
+WIDE = [dict.fromkeys(NAMES[4000 + start : 4000 + start + 28000], "") for start in (0, 28000)]
+
+
+def call(*request, **options):
+    return json.loads(send(*request, **options))
+
+
+def at_once(work, items):
+    with ThreadPoolExecutor(8) as pool:
+        return list(pool.map(work, items))
+
+
+def add_template(what, *settings):
+    """It has one step, and no users."""
+    steps = [{"name": "s0", "action": what, "settings": one} for one in settings]
+    ids = [add_pipeline(f"{what} {n}", [step]) for n, step in enumerate(steps)]
+    template_id = agree(what, propose(what, ids[0], "s0", max_differences=MAX_BYTES))
+    for id in ids:
+        send("DELETE", f"/pipelines/{id}", status=204)
+    return template_id
+
+
+def use(template_id, name, arguments={}):
+    binding = {"name": name, "arguments": arguments}
+    return {"type": "use", "template_id": template_id, "steps": [binding]}
+
+
+def add_user(name, entries, **options):
+    return call("POST", "/pipelines", {"name": name, "entries": entries}, 201, **options)["id"]
+
+
+def propose_revision(what, template_id, added):
+    """Keeps the template's step with another action, and adds these after it."""
+    shown = call("GET", f"/templates/{template_id}")
+    steps = [{**shown["template"]["steps"][0], "was": 0, "action": "revised"}] + added
+    body = {"name": what, "version": shown["version"], "steps": steps}
+    proposal = timed(f"{what}, proposed", "POST", f"/templates/{template_id}/revisions", body, 201)
+    assert proposal["steps"] == steps
+    return proposal["id"]
+
+
+def previews(ids, proposal_id):
+    return at_once(lambda id: hash(send("GET", f"/pipelines/{id}/steps?proposal={proposal_id}")), ids)
+
+
+def revise(what, template_id, ids, added=[]):
+    proposal_id = propose_revision(what, template_id, added)
+    sample = ids[:: max(len(ids) // 20, 1)]
+    before, previewed = expansions(sample), previews(sample, proposal_id)
+    assert timed(f"{what}, applied", "POST", f"/proposals/{proposal_id}/agree")["status"] == "applied"
+    assert expansions(sample) == previewed != before
+
+
+def most_owners():
+    """Each user has its own owner, and several of them act at a time."""
+    what = "most owners"
+    template_id = add_template(what, {"x": "1"}, {"x": "2"})
+
+    def add_member(n):
+        account = call("POST", "/accounts", {"name": f"member {n}", "role": "member"}, 201)
+        return call("POST", f"/accounts/{account['id']}/token", status=201)["token"]
+
+    tokens = [add_member(n) for n in range(MAX_USERS)]
+    entries = [use(template_id, "s0", {"x": "3"})]
+    ids = [add_user(f"{what} {n}", entries, token=token) for n, token in enumerate(tokens)]
+    proposal_id, other_id = (propose_revision(what, template_id, []) for _ in range(2))
+    path = f"/proposals/{proposal_id}"
+
+    def edit_and_agree(n):
+        edit = {"version": 1, "name": f"edited {n}", "entries": entries}
+        send("PUT", f"/pipelines/{ids[n]}", edit, token=tokens[n])
+        return call("POST", f"{path}/agree", token=tokens[n])["status"]
+
+    assert at_once(edit_and_agree, range(MAX_USERS)) == ["open"] * MAX_USERS
+    previewed = previews(ids, proposal_id)
+    applied = timed(f"{what}, applied", "POST", f"{path}/agree")
+    assert applied["status"] == "applied" and len(applied["owners"]) == MAX_USERS + 1
+    assert expansions(ids) == previewed
+    assert call("GET", f"/proposals/{other_id}")["status"] == "stale"
+
+
+def most_new_steps():
+    """They all have one label, and between them they fill each pipeline."""
+    what = "most new steps"
+    template_id = add_template(what, {}, {})
+    ids = [add_user(f"{what} {n}", [use(template_id, "s-250")]) for n in range(USERS)]
+    settings = {f"k{n}": {"fixed": "v"} for n in range(48)}
+    revise(what, template_id, ids, [{"name": "s", "action": "a", "settings": settings}] * 499)
+
+    steps = call("GET", f"/pipelines/{ids[0]}/steps")["steps"]
+    assert len(steps) == MAX_STEPS and steps[-1]["name"] == "s-500"
+    assert 0.95 * MAX_BYTES < sum(len(compact(step)) for step in steps)
+
+
+def fullest_pipelines():
+    """The template has the most parameters, and its users' other steps fill them."""
+    what = "fullest pipelines"
+    template_id = add_template(what, *WIDE)
+    step = {"type": "step", "action": "a", "settings": {f"k{n}": "v" for n in range(48)}}
+    entries = [use(template_id, "s0")] + [{**step, "name": f"s{at}"} for at in range(1, MAX_STEPS)]
+    revise(what, template_id, [add_user(f"{what} {n}", entries) for n in range(USERS)])
+
+
+def beside_wide_templates():
+    """The users also use other templates, which are far larger than they are."""
+    what = "beside wide templates"
+    template_id = add_template(what, {}, {})
+    others = [add_template(f"wide {n}", *WIDE) for n in range(10)]
+    names = list(WIDE[0])
+    entries_of = lambda n: [use(template_id, "s")] + [use(id, f"s{id}", {names[n]: "v"}) for id in others]
+    revise(what, template_id, [add_user(f"{what} {n}", entries_of(n)) for n in range(USERS)])
+
+
+with server():
+    most_owners()
+    most_new_steps()
+    fullest_pipelines()
+    beside_wide_templates()
