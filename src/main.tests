@@ -997,6 +997,7 @@ test "a revision can't leave an argument, or another template, without its earli
     expect agree(team.ann, 3).int_at("template_id") == 2
     _ = revise(team.cy, [fetch, bazel])
     expect breakage(preview(team.cy, 1, 4)) == "web.ship.image"
+    expect breakage(agree(team.ann, 4)) == "web.ship.image"
   })
 }
 
@@ -1146,6 +1147,31 @@ test "revising one of a pipeline's templates asks its owner again about the othe
     expect team.standing(3) == "open: ann waiting, bo waiting"
     agree_to_apply(3, [team.ann, team.bo])
     expect step_names(team.cy, 2) == "get compile lint-2 lint"
+  })
+}
+
+test "a revision may fill a pipeline to the byte, counting its own arguments for other templates" {
+  excess = each(0, 1)
+  with_shared_template(team => {
+    id = add_pipeline(team.cy, "docs", ["a sh x=1", "b sh y=1"])
+    _ = propose(team.cy, Request { ..selection(id, "a", "a"), max_differences: 2 })
+    agree_to_apply(2, [team.cy])
+    _ = revise(team.cy, [fetch, scan, build])
+
+    // Bo's first pipeline uses the template 2 with another of its parameters.
+    _ = put_pipeline(team.bo, 2, 2, "api", [use(1, ["a", "b"]), use(2, ["c x=1"])])
+    full = post_pipeline(team.bo, "full", [use(1, ["a", "b"]), use(2, ["c y="])]).int_at("id")
+    shown = json.decode<List<Step>>(preview(team.bo, full, 3).json_at("steps"))
+    filler = "y".repeat((256 << 10) - shown.sum(one => json.encode(one).size) + excess)
+    saved = put_pipeline(team.bo, full, 1, "full", [use(1, ["a", "b"]), use(2, ["c y={filler}"])])
+    expect saved.status() == 200
+
+    if excess == 0 {
+      agree_to_apply(3, [team.ann, team.bo])
+      expect save_again(team.bo, full).status() == 200
+    } else {
+      expect breakage(agree(team.bo, 3)) == "full.entries"
+    }
   })
 }
 

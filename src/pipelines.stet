@@ -212,34 +212,40 @@ fn save_rewritten(
 
 // Fails if the revision would break any of these pipelines.
 pub fn check_revision(edit tx: Tx, proposed: revisions.Stored, ids: [Int]) {
+  var others = OtherTemplates { revised_id: proposed.template_id }
   for id in ids {
     pipeline = find(edit tx, id) else panic("this transaction has just seen it")
-    _ = revised(edit tx, pipeline, proposed)
+    given = others.parts_for(edit tx, pipeline.written())
+    _ = revised(edit tx, pipeline, proposed, given)
   }
 }
 
 // Changes every pipeline that uses the template, or fails if one would break.
 pub fn revise(edit tx: Tx, proposed: revisions.Stored) {
+  var others = OtherTemplates { revised_id: proposed.template_id }
   for id in users_of(edit tx, proposed.template_id) {
     pipeline = find(edit tx, id) else panic("a use has a foreign key to its pipeline")
-    (written, _) = revised(edit tx, pipeline, proposed)
+    given = others.parts_for(edit tx, pipeline.written())
+    (written, _) = revised(edit tx, pipeline, proposed, given)
     save_revised(edit tx, id, pipeline.owner_id, written, proposed)
   }
 }
 
-// The pipeline's entries as the revision would leave them, and the templates that expand those.
+// The pipeline's entries as the revision would leave them, and the templates that expand those. It
+// reads any of its other templates that aren't `given`.
 fn revised(
   edit tx: Tx,
   pipeline: Pipeline,
   proposed: revisions.Stored,
+  take given: entries.TemplatesById = Map(),
 ) -> (List<Entry>, entries.TemplatesById) {
   (id, revision) = (proposed.template_id, proposed.revision)
   written = revision.applied_to(pipeline.written(), id) catch refusal {
     fail breaks(pipeline, refusal)
   }
 
-  part = entries.needed_part(revision.template, id, written)
-  known = templates_of(edit tx, written, Map.of_pairs([(id, part)]))
+  given[id] = entries.needed_part(revision.template, id, written)
+  known = templates_of(edit tx, written, given)
   entries.check(written, known) catch refusal { fail breaks(pipeline, refusal) }
   (written, known)
 }
@@ -261,6 +267,31 @@ fn save_revised(
       rewrite_revision_id = {proposed.id}
     where id = {id}
     """)
+}
+
+// A template's users often share other templates, which may be far larger than they are. This keeps
+// those without their parameters, so that they aren't read again for each user.
+type OtherTemplates { revised_id: Int, bare: entries.TemplatesById = Map(), bytes: Int = 0 }
+
+const max_cached_bytes = 8 << 20
+
+// A stored pipeline's uses fit, so each of its arguments is for a parameter. The parts have their
+// settings in another order than the templates do, so they suit a check and not a preview.
+fn OtherTemplates.parts_for(edit self, edit tx: Tx, stored: [Entry]) -> entries.TemplatesById {
+  if @bytes > max_cached_bytes { self = OtherTemplates { revised_id: @revised_id } }
+
+  var parts = entries.TemplatesById()
+  for id in entries.used_template_ids(stored) {
+    if id == @revised_id { continue }
+    if not @bare.has(id) {
+      @bare[id] = stored_template(edit tx, id).narrowed_to([])
+      @bytes += json.encode(@bare[id]).size
+    }
+
+    parts[id] = @bare[id].widened_to(entries.uses_of(stored, id))
+  }
+
+  parts
 }
 
 // ## Uses of templates

@@ -6,6 +6,7 @@ limit.
 """
 import json
 import sys
+import time
 from concurrent.futures import ThreadPoolExecutor
 
 from harness import MAX_BYTES, MAX_STEPS, NAMES
@@ -57,15 +58,20 @@ def propose_revision(what, template_id, added):
 
 
 def previews(ids, proposal_id):
-    return at_once(lambda id: hash(send("GET", f"/pipelines/{id}/steps?proposal={proposal_id}")), ids)
+    query = f"?proposal={proposal_id}"
+    return at_once(lambda id: hash(send("GET", f"/pipelines/{id}/steps{query}")), ids)
 
 
 def revise(what, template_id, ids, added=[]):
+    """Returns how many seconds it took to apply."""
     proposal_id = propose_revision(what, template_id, added)
-    sample = ids[:: max(len(ids) // 20, 1)]
+    sample = ids[:: max(len(ids) // 10, 1)]
     before, previewed = expansions(sample), previews(sample, proposal_id)
-    assert timed(f"{what}, applied", "POST", f"/proposals/{proposal_id}/agree")["status"] == "applied"
-    assert expansions(sample) == previewed != before
+    start = time.monotonic()
+    applied = timed(f"{what}, revised", "POST", f"/proposals/{proposal_id}/agree")
+    seconds = time.monotonic() - start
+    assert applied["status"] == "applied" and expansions(sample) == previewed != before
+    return seconds
 
 
 def most_owners():
@@ -90,7 +96,7 @@ def most_owners():
 
     assert at_once(edit_and_agree, range(MAX_USERS)) == ["open"] * MAX_USERS
     previewed = previews(ids, proposal_id)
-    applied = timed(f"{what}, applied", "POST", f"{path}/agree")
+    applied = timed(f"{what}, revised", "POST", f"{path}/agree")
     assert applied["status"] == "applied" and len(applied["owners"]) == MAX_USERS + 1
     assert expansions(ids) == previewed
     assert call("GET", f"/proposals/{other_id}")["status"] == "stale"
@@ -118,18 +124,38 @@ def fullest_pipelines():
     revise(what, template_id, [add_user(f"{what} {n}", entries) for n in range(USERS)])
 
 
-def beside_wide_templates():
-    """The users also use other templates, which are far larger than they are."""
-    what = "beside wide templates"
+def seconds_beside(what, *settings):
+    """The users also use ten other templates, each with an argument of its own."""
     template_id = add_template(what, {}, {})
-    others = [add_template(f"wide {n}", *WIDE) for n in range(10)]
-    names = list(WIDE[0])
-    entries_of = lambda n: [use(template_id, "s")] + [use(id, f"s{id}", {names[n]: "v"}) for id in others]
-    revise(what, template_id, [add_user(f"{what} {n}", entries_of(n)) for n in range(USERS)])
+    others = [add_template(f"{what} {n}", *settings) for n in range(10)]
+    names = list(settings[0])
+
+    def entries_of(n):
+        return [use(template_id, "s")] + [use(id, f"s{id}", {names[n]: "v"}) for id in others]
+
+    ids = [add_user(f"{what}, user {n}", entries_of(n)) for n in range(USERS)]
+    return revise(what, template_id, ids)
+
+
+def beside_other_templates():
+    """The parameters that the users don't need hardly slow a revision."""
+    narrow = seconds_beside("beside narrow", dict.fromkeys(NAMES[:USERS], ""), {})
+    wide = seconds_beside("beside wide", *WIDE)
+    assert wide < 3 * narrow + 2, f"it took {wide:.1f} s, and {narrow:.1f} s beside narrow ones"
+
+
+def beside_full_templates():
+    """Each user has another template that nearly fills it, and those are too many to keep."""
+    what = "beside full"
+    template_id = add_template(what, {}, {})
+    others = [add_template(f"{what} {n}", WIDE[0], WIDE[0]) for n in range(min(USERS, 200))]
+    ids = [add_user(f"{what}, user {id}", [use(template_id, "a"), use(id, "b")]) for id in others]
+    revise(what, template_id, ids)
 
 
 with server():
     most_owners()
     most_new_steps()
     fullest_pipelines()
-    beside_wide_templates()
+    beside_other_templates()
+    beside_full_templates()

@@ -79,9 +79,13 @@ pub spec fn stands_for(
 pub fn needed_part(template: Template, template_id: Int, entries: [Entry]) -> Template {
   claim stands_for(result, template, template_id, entries)
 
-  template.narrowed_to(entries.filter_map(entry => {
+  template.narrowed_to(uses_of(entries, template_id))
+}
+
+pub fn uses_of(entries: [Entry], template_id: Int) -> List<List<Binding>> {
+  entries.filter_map(entry => {
     if entry is :use(use) and use.template_id == template_id { copy use.steps } else { none }
-  }))
+  })
 }
 
 // ## What a pipeline may hold

@@ -111,6 +111,11 @@ pub fn Template.narrowed_to(self, uses: [List<Binding>]) -> Template {
   Template { steps: List.filled_by(@steps.size, at => @steps[at].narrowed_to(argued(uses, at))) }
 }
 
+// Puts back the parameters that these uses have arguments for, in a template that was narrowed.
+pub fn Template.widened_to(self, uses: [List<Binding>]) -> Template {
+  Template { steps: List.filled_by(@steps.size, at => @steps[at].widened_to(argued(uses, at))) }
+}
+
 // The settings that any of the uses has an argument for, in its step `at`.
 fn argued(uses: [List<Binding>], at: Size) -> Set<Name> {
   claim every bindings in uses {
@@ -130,5 +135,14 @@ fn argued(uses: [List<Binding>], at: Size) -> Set<Name> {
 fn TemplateStep.narrowed_to(self, argued_names: Set<Name>) -> TemplateStep {
   settings =
     @settings.filter((setting, slot) => slot is not :parameter or argued_names.has(setting))
+  TemplateStep { name: @name, action: @action, settings }
+}
+
+fn TemplateStep.widened_to(self, argued_names: Set<Name>) -> TemplateStep {
+  var settings = copy @settings
+  for setting in argued_names {
+    if not settings.has(setting) { settings[setting] = :parameter }
+  }
+
   TemplateStep { name: @name, action: @action, settings }
 }

@@ -25,3 +25,9 @@ test "narrowing keeps only the parameters that have arguments" {
   expect template.narrowed_to([copy bare[..]]).steps.map(step => step.settings.keys())
     == [["depth"], ["in"]]
 }
+
+test "widening puts back the parameters that have arguments, and leaves other settings alone" {
+  bare = fetch_and_build().narrowed_to([])
+  expect bare.widened_to([[binding("a"), binding("b")]]) == bare
+  expect bare.widened_to([[binding("a depth=2"), binding("b target=x")]]) == fetch_and_build()
+}
