@@ -62,6 +62,18 @@ claim before pipelines.save_rewritten(_, id, _, after, template_id, _) inside db
     }
 }
 
+// A revision only changes the template's uses, in the pipeline that it has just read. What it saves
+// is sound, given the new template and the others as that transaction has them.
+claim before pipelines.save_revised(_, id, _, after, proposed) inside db.change {
+  last pipelines.find(_, asked) returned some(pipeline)
+    and asked == id
+    and proposed.revision.leads_to(pipeline.written(), proposed.template_id, after)
+    and last pipelines.revised(_, _, _, _) returned checked
+    and entries.is_sound(after, checked.1)
+    and checked.1.get(proposed.template_id) is some(part)
+    and entries.stands_for(part, proposed.revision.template, proposed.template_id, after)
+}
+
 // Nothing in a pipeline is ever executed.
 claim never uses programs
 

@@ -239,6 +239,16 @@ fn revised(
   proposed: revisions.Stored,
   take given: entries.TemplatesById = Map(),
 ) -> (List<Entry>, entries.TemplatesById) {
+  claim if succeeds {
+    proposed.revision.leads_to(pipeline.written(), proposed.template_id, result.0)
+  }
+
+  claim if succeeds { entries.is_sound(result.0, result.1) }
+  claim if succeeds {
+    result.1.get(proposed.template_id) is some(part)
+      and entries.stands_for(part, proposed.revision.template, proposed.template_id, result.0)
+  }
+
   (id, revision) = (proposed.template_id, proposed.revision)
   written = revision.applied_to(pipeline.written(), id) catch refusal {
     fail breaks(pipeline, refusal)

@@ -90,8 +90,63 @@ pub fn Revision.as_proposed(self) -> List<ProposedStep> {
 
 // ## What happens to a use
 
+// Whether `after` is `before` with each use of the template revised, and nothing else changed.
+pub spec fn Revision.leads_to(self, before: [Entry], template_id: Int, after: [Entry]) -> Bool {
+  after.size == before.size
+    and every at in 0..before.size { @changes(before, template_id, before[at], after[at]) }
+}
+
+// The same for one of the pipeline's entries. No new step has a name that the pipeline had, so no
+// reference passes to a step that it wasn't meant for.
+spec fn Revision.changes(
+  self,
+  pipeline: [Entry],
+  template_id: Int,
+  before: Entry,
+  after: Entry,
+) -> Bool {
+  if before is :use(use) and use.template_id == template_id {
+    after is :use(now)
+      and now.template_id == template_id
+      and @keeps(use.steps, now.steps)
+      and every at in 0..now.steps.size {
+        if @was[at] is none { not has_name(pipeline, now.steps[at].name) }
+      }
+  } else {
+    identical(after, before)
+  }
+}
+
+// Whether each kept step has its old name, and its old arguments for just the settings that are
+// still parameters. A new step has no arguments.
+spec fn Revision.keeps(self, before: [Binding], after: [Binding]) -> Bool {
+  after.size == @was.size and every at in 0..after.size {
+    if @was[at] is some(was) {
+      0 <= was < before.size and after[at].name == before[was].name and every setting: Name {
+        after[at].arguments.get(setting) == match @template.steps[at].settings.get(setting) {
+          some(:parameter) => before[was].arguments.get(setting)
+          else => none
+        }
+      }
+    } else {
+      after[at].arguments.is_empty()
+    }
+  }
+}
+
+spec fn has_name(written: [Entry], name: Name) -> Bool {
+  any entry in written {
+    match entry {
+      :step(step) => step.name == name
+      :use(use) => any binding in use.steps { binding.name == name }
+    }
+  }
+}
+
 // The pipeline's entries once the template is revised. They still have to pass `entries.check`.
 pub fn Revision.applied_to(self, written: [Entry], template_id: Int) -> List<Entry> {
+  claim if succeeds { @leads_to(written, template_id, result) }
+
   // A few uses can call for a great many new steps, so count those before naming them.
   use_count = written.count(entry => entry is :use(use) and use.template_id == template_id)
   if use_count * @was.count(was => was is none) > entries.max_steps {
@@ -99,7 +154,13 @@ pub fn Revision.applied_to(self, written: [Entry], template_id: Int) -> List<Ent
   }
 
   var namer = Namer { taken: step_names(written) }, after = List<Entry>()
-  for entry in written {
+  for done, entry in written {
+    invariant after.size == done
+    invariant every at in 0..done { @changes(written, template_id, written[at], after[at]) }
+    invariant every name: Name {
+      if has_name(written, name) { namer.taken.has(name) }
+    }
+
     if entry is :use(use) and use.template_id == template_id {
       after.push(:use(Use { template_id, steps: @rebind(use.steps, edit namer) }))
     } else {
@@ -111,6 +172,15 @@ pub fn Revision.applied_to(self, written: [Entry], template_id: Int) -> List<Ent
 }
 
 fn Revision.rebind(self, bindings: [Binding], edit namer: Namer) -> List<Binding> {
+  claim if succeeds { @keeps(bindings, result) }
+  claim if succeeds {
+    every at in 0..result.size {
+      if @was[at] is none { not (old namer).taken.has(result[at].name) }
+    }
+  }
+
+  claim every name in (old namer).taken { namer.taken.has(name) }
+
   var after = List<Binding>()
   for at, step in @template.steps {
     if @was[at] is some(was) {
@@ -125,6 +195,8 @@ fn Revision.rebind(self, bindings: [Binding], edit namer: Namer) -> List<Binding
 }
 
 fn step_names(written: [Entry]) -> Set<Name> {
+  claim every name: Name { result.has(name) == has_name(written, name) }
+
   var names = Set<Name>()
   for entry in written {
     match entry {
@@ -142,6 +214,9 @@ type Namer { taken: Set<Name>, last_numbers: Map<Name, Int> = Map() }
 
 // Takes the first of label, label-2, label-3 and so on that's free.
 fn Namer.name_for(edit self, label: Name) -> Name {
+  claim if succeeds { not (old @taken).has(result) and @taken.has(result) }
+  claim every name in old @taken { @taken.has(name) }
+
   var number = @last_numbers.get(label) else 0
   loop {
     number += 1
