@@ -211,11 +211,24 @@ fn step_names(written: [Entry]) -> Set<Name> {
 // `taken` includes the names of removed steps, so that a reference to one can't pass to a new step.
 // `last_numbers` lets hundreds of steps share a label without each trying all the others' names.
 type Namer { taken: Set<Name>, last_numbers: Map<Name, Int> = Map() }
+  claim every label, last in @last_numbers { last >= 1 and are_taken(@taken, label, last) }
+
+// Whether the label's names up to this number are all taken.
+spec fn are_taken(taken: Set<Name>, label: Name, last: Int) -> Bool {
+  every number: Int {
+    if 1 <= number <= last { numbered(label, number) is some(name) and taken.has(name) }
+  }
+}
 
 // Takes the first of label, label-2, label-3 and so on that's free.
 fn Namer.name_for(edit self, label: Name) -> Name {
   claim if succeeds { not (old @taken).has(result) and @taken.has(result) }
   claim every name in old @taken { @taken.has(name) }
+  claim if succeeds {
+    @last_numbers.get(label) is some(last)
+      and numbered(label, last) == some(result)
+      and are_taken(old @taken, label, last - 1)
+  }
 
   var number = @last_numbers.get(label) else 0
   loop {
