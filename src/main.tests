@@ -768,6 +768,10 @@ test "a revision's template is at most 1 MiB, to the byte" {
     filler = "x".repeat((1 << 20) - bare.size)
     expect revise(team.cy, [fetch.replace("1", filler)]).status() == 201
     expect revise(team.cy, [fetch.replace("1", "{filler}x")]).text_at("code") == "too_large"
+
+    // It's the template that's measured, and not the request.
+    escaped = `\u0078`.repeat(filler.size)
+    expect revise(team.cy, [fetch.replace("1", escaped)]).status() == 201
   })
 }
 

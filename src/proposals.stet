@@ -23,16 +23,23 @@ pub fn add_routes(edit router: http.Router<Text>) {
   router.change("DELETE /proposals/:id", withdraw)
   router.with(whole_proposal_limits, group => {
     group.change("POST /proposals", propose)
-    group.change("POST /templates/:id/revisions", propose_revision)
     group.query("GET /proposals/:id", show_proposal)
     group.change("POST /proposals/:id/agree", agree)
     group.change("POST /proposals/:id/decline", decline)
   })
+
+  router.with(
+    revision_limits,
+    group => group.change("POST /templates/:id/revisions", propose_revision),
+  )
 }
 
 // For a route that holds all of a proposal's runs. Their 8 MiB of JSON may be a million settings,
 // which take up to 600 MB to merge.
 const whole_proposal_limits = http.Options { ..pipelines.bulk_limits, memory: 1 << 30 }
+
+// A template of 1 MiB is several times as long if it's sent with indents, or with its text escaped.
+const revision_limits = http.Options { ..whole_proposal_limits, max_body: 8 << 20 }
 
 type Kind = extraction | revision
 Kind is Json, Row
