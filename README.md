@@ -1,9 +1,10 @@
 # Pipeline catalog
 
-An HTTP service on Postgres that stores a team's build pipelines. Select a run of steps, and it finds
-the nearly identical runs in the catalog, and proposes one template with their differences as
-parameters. Once each owner agrees, the template replaces the runs. Deleting the template writes its
-steps back into every user. Nothing is ever executed.
+An HTTP service on Postgres that stores a team's build pipelines. Select a run of steps, and it
+finds the nearly identical runs in the catalog, and proposes one template with their differences as
+parameters. Once each owner agrees, the template replaces the runs. A template can be revised in one
+place, again with each owner's agreement, and deleting it writes its steps back into every user.
+Nothing is ever executed.
 
 ## Running it
 
@@ -13,8 +14,8 @@ that it works on at once. `stet build` writes the server to tmp/main.
     export ADMIN_TOKEN=$(openssl rand -hex 16)
     kit/bin/with-database tmp/main &    # on a development database, unless DATABASE_URL is set
 
-When you upgrade from a build that lacks the migration `add_update_reasons`, stop that build first.
-The database refuses its updates of pipelines from then on.
+When you upgrade from a build that lacks the migration `add_revisions`, stop that build first. It
+doesn't know about revisions, and it can't be started again afterward.
 
 It listens on 127.0.0.1:8080, or on `HOST` and `PORT`. The admin adds accounts and hands out tokens:
 
@@ -54,6 +55,19 @@ also write one by hand. Bo's was:
 In a template, a setting is `{"fixed": value}`, `"parameter"`, or `{"inner": {"position", "output"}}`
 for an output of one of the template's own steps, counting from 0.
 
+To change a template, send its whole new list of steps, with the `version` that you last read. A
+step that's kept has `was`, its old position. This one fetches deeper and adds a scan, and would go
+before the deletion above. Each owner can look at their own pipelines first.
+
+    api $BO POST /templates/1/revisions '{"name": "scan too", "version": 1, "steps": [
+      {"was": 0, "name": "fetch", "action": "git", "settings": {"depth": {"fixed": "9"}}},
+      {"name": "scan", "action": "trivy", "settings": {}},
+      {"was": 1, "name": "build", "action": "make", "settings": {"target": "parameter",
+       "in": {"inner": {"position": 0, "output": "tree"}}}}]}'
+    api $ANN GET '/pipelines/1/steps?proposal=2'
+    api $ANN POST /proposals/2/agree
+    api $BO POST /proposals/2/agree
+
 ## Routes
 
 Anyone who's signed in can read everything.
@@ -62,14 +76,15 @@ Anyone who's signed in can read everything.
 |-|-|-|
 | `POST /accounts`, `POST /accounts/:id/token` | Staff | Adds an account, or replaces its token |
 | `GET /pipelines`, `GET /pipelines/:id` | | Lists pipelines, or shows one as it's written |
-| `GET /pipelines/:id/steps` | | Shows its fully expanded steps |
+| `GET /pipelines/:id/steps` | | Shows its fully expanded steps, or with `?proposal=N`, those that revision N would leave |
 | `POST /pipelines` | | Adds one, from `name` and `entries` |
 | `PUT /pipelines/:id` | Its owner | Replaces those, given the `version` that was last read |
 | `DELETE /pipelines/:id` | Its owner | Deletes it |
 | `POST /proposals` | | Finds a run's counterparts and drafts their template. No pipeline changes yet. `max_differences` sets how many settings may differ, and `pipelines` lists the ids to search |
-| `GET /proposals`, `GET /proposals/:id` | | Lists proposals (`?waiting_for_me=true`), or shows one's template, runs and answers |
-| `POST /proposals/:id/agree` | Each run's owner | The last agreement replaces the runs |
-| `POST /proposals/:id/decline` | Any run's owner | Ends the proposal |
+| `POST /templates/:id/revisions` | | Proposes new `steps` for a template, given a `name` for the proposal and the `version` that was last read |
+| `GET /proposals`, `GET /proposals/:id` | | Lists proposals (`?waiting_for_me=true`), or shows one with its `owners`. If its `kind` is `extraction` it has a `template` and `runs`, and a `revision` has `steps` |
+| `POST /proposals/:id/agree` | Each of its owners | The last agreement replaces the runs, or revises the template and its users |
+| `POST /proposals/:id/decline` | Any of its owners | Ends the proposal |
 | `DELETE /proposals/:id` | Its proposer | Withdraws it, or forgets a closed one |
 | `GET /templates`, `GET /templates/:id` | | Lists templates, or shows one and its users |
 | `DELETE /templates/:id` | Its proposer, or staff | Writes its steps back into every user |
@@ -90,6 +105,11 @@ to earlier ones.
 - What an owner saves is sound, given the templates that were read for it in that transaction (3, 5).
 - What an extraction or a dissolving saves expands to the same steps as the pipeline that it has
   just read, and is sound if that was (1, 3).
+- What a revision saves is the pipeline that it has just read, with only that template's uses
+  changed. A kept step has its old name, and its old arguments for just the settings that are still
+  parameters. A new step has no arguments, and a name that the pipeline didn't have. The result is
+  sound, given the revision's template and what it was handed for the others (3). That those stand
+  for the stored ones is only tested, since they come from a cache.
 - No other code gets the rows for writing a pipeline from src/access.stet, except to delete one.
 - The server starts no program (7). The limits in package.stet also deny that at run time.
 
@@ -105,39 +125,53 @@ src/access.stet that gives out pipelines to write would need a claim of its own.
 - Extracting puts in all of a pipeline's uses, or none. It's refused if a run isn't there exactly,
   and succeeds if they all are and no two share a step's name.
 - Dissolving leaves no use of that template behind.
+- Apart from the size of their JSON, a revision's steps are accepted just if there are 1 to 500, each
+  `was` is in range and used once, each `inner` is an earlier step's, and no parameter is new. The
+  revision has exactly those steps.
+- A new step is given the first of its label's numbered names that's free. How those are spelled,
+  and that they're given in the pipeline's order, is only tested.
 - A pipeline is checked and expanded with only the parameters that it has arguments for. Each of its
   uses fits and expands just as it would with the whole template.
 - Adding or deleting a template changes nothing for a pipeline that doesn't use it.
 
-So an owner can save a rewritten pipeline again as it stands, provided that its steps' JSON is as
-long as before. That part is only tested, with a pipeline at the exact limit. That a proposal's uses
-still fit its template when they're read back is checked on every call.
+So an owner can save an extracted or dissolved pipeline again as it stands, provided that its steps'
+JSON is as long as before. That part is only tested, with a pipeline at the exact limit. That a
+proposal's uses still fit its template when they're read back is checked on every call.
 
 **Checked by the database at every commit,** and tested by statements that break the rules:
-- A proposal is applied only if the owner of each run has agreed, its template is the one that was
-  proposed, and each run has a use of it. A closed proposal stays closed (4).
+- An extraction is applied only if the owner of each run has agreed, its template is the one that
+  was proposed, and each run has a use of it. A closed proposal stays closed (4).
+- A revision is applied only if none of its owners is waiting, the template becomes the one that was
+  proposed, and each of its users is rewritten too (9). An open one is for the template's current
+  version.
 - An update of a pipeline is marked as its owner's edit, or else it brings in the template of an
   applied proposal that has a run there and that owner's agreement, or it dissolves a template that
-  is then gone (4). The database doesn't know who's calling, so it trusts that mark.
-  src/access.stet refuses a rewrite that sets it. The database would also let that template be put
-  back after its owner had edited it out, which no route does.
+  is then gone (4), or it's for an applied revision that its owner agreed to at the version that it
+  replaces (8). The database doesn't know who's calling, so it trusts the mark of an edit.
+  src/access.stet refuses a rewrite that sets it. The database would also let an extracted template
+  be put back after its owner had edited it out, which no route does.
 - Each update raises a pipeline's version by one, and keeps its owner (6).
-- A template is never changed, or deleted while it's in use (5).
+- A template only changes as its revision is applied, and keeps its id, name and owner (9). It's
+  never deleted while it's in use (5).
 - The quotas on pipelines, templates, proposals and a template's users.
 
 **Only tested:**
 - Finding the counterparts, that a proposal holds what merging gave (2), and what the routes send.
 - Who may do what, and that an edit of an old version is refused (6). An access test finds each
   route by itself and tries it as another member.
-- That fair requests are accepted, and so that all of a good pipeline's templates are read. Random
-  histories of edits, proposals, answers and deletions run on the server and on a plain model
+- That a revision leaves exactly the steps that were previewed (8), and who its owners are and which
+  of them are waiting as pipelines change.
+- That fair requests are accepted, and so that all of a good pipeline's templates are read, and that
+  a revision is only said to break a pipeline if it would. Random histories of edits, proposals,
+  revisions, previews, answers and deletions run on the server and on a plain model
   (src/model.tests), which are compared after each request.
-- That an extraction or a dissolving is done once and whole through races, crashes and lost replies.
-  The gate tries a sample of the faults, and of the orders in a race.
+- That an extraction, a revision or a dissolving is done once and whole through races, crashes and
+  lost replies. The gate tries a sample of the faults, and of the orders in a race.
 - The limits on a proposal's runs and on its template's size.
 
 The proofs say nothing of time or memory. The scripts in test/ run the built server on the largest
-pipelines, proposals, templates and selections. slow/full-catalog.sh dissolves a template in 1,000
-of the largest pipelines, which has taken 30 to 80 seconds, depending on the machine, and under
-200 MB. slow/most-templates.sh expands a pipeline that uses 500 of the largest templates, which
-takes a few seconds.
+pipelines, proposals, templates, revisions and selections. slow/full-catalog.sh dissolves a template
+in 1,000 of the largest pipelines, which has taken 30 to 80 seconds, depending on the machine, and
+under 200 MB. slow/most-templates.sh expands a pipeline that uses 500 of the largest templates,
+which takes a few seconds. slow/full-revision.sh revises templates that have 1,000 users, which
+takes about a second if those are small, and 15 to 20 seconds if they're the largest.
