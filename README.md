@@ -174,4 +174,4 @@ pipelines, proposals, templates, revisions and selections. slow/full-catalog.sh 
 in 1,000 of the largest pipelines, which has taken 30 to 80 seconds, depending on the machine, and
 under 200 MB. slow/most-templates.sh expands a pipeline that uses 500 of the largest templates,
 which takes a few seconds. slow/full-revision.sh revises templates that have 1,000 users, which
-takes about a second if those are small, and 15 to 20 seconds if they're the largest.
+takes about a second if those are small, and 15 to 35 seconds if they're the largest.
