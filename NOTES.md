@@ -1,13 +1,15 @@
 # Notes
 
 ## Open questions
-The owner has settled those about SPEC.md, and the answers are among the rules below. These came up
-with revisions, and this is what was decided.
+The owner has settled those about SPEC.md and revisions, and the answers are among the rules below.
+These came up with leaving, and this is what was decided.
 
-- **Does an agreement come back if its owner undoes what ended it?** No. Say that Bo agrees, adds a
-  second pipeline that uses the template, and deletes that again. He's waiting until he agrees again.
-- **What if a new step's name would be over 100 characters,** as when a long label needs `-2`? That
-  breaks the pipeline, like any other limit. The alternative is to cut the label short.
+- **May leaving change the template that the others agreed to?** Yes, since rule 2 calls for it. If
+  only the leaver had another `depth`, that stops being a parameter. Their answers stand, and their
+  expanded steps are the same either way.
+- **What if that takes the template over 1 MiB,** as when a long argument becomes a fixed value? The
+  owner still leaves, and the template may be larger by up to one run's size. A revision of it has
+  to fit in 1 MiB. The alternative is to refuse, so that they could only decline.
 
 ## Rules that must always hold
 1. Extracting or dissolving a template leaves my pipeline's fully expanded steps exactly the same.
@@ -21,6 +23,8 @@ with revisions, and this is what was decided.
 8. A revision changes my pipeline only if I agreed to it with that pipeline as it stands, and leaves
    exactly the steps that I could preview.
 9. A revision changes the template and all its users together, or changes nothing.
+10. Once my runs have been taken out of a proposal, it never changes my pipelines.
+11. My leaving never changes the answer of an owner who stays.
 
 ## Other rules
 - Pipelines' names are unique in the catalog, and steps' names in their pipeline, counting the steps
@@ -45,10 +49,11 @@ with revisions, and this is what was decided.
   owner can save it again as it then stands.
 - A template's users aren't asked before it's deleted, since their expanded steps stay the same.
 - A template stays when its last user leaves. A proposal keeps its copy of the runs until its
-  proposer deletes it, even if their pipelines are deleted.
+  proposer deletes it, even if their pipelines are deleted, unless an owner's leaving takes them out.
 - A pipeline expands to at most 500 steps, whose JSON totals at most 256 KiB.
 - A proposal holds at most 500 runs and 8 MiB of them, taken in order of pipeline id after the
-  selected one. If there were more, it says `is_partial`. Its template is at most 1 MiB.
+  selected one. If there were more, it says `is_partial`. Its template is at most 1 MiB when it's
+  proposed.
 - A template has at most 1,000 users. An account has at most 10,000 pipelines, 10,000 templates and
   1,000 proposals. If the proposer has no room for its template, the last agreement gets 409 and
   isn't recorded, and the proposal stays open.
@@ -58,6 +63,21 @@ with revisions, and this is what was decided.
 - Staff hand out every token, so they can take one for any account, and edit or agree with it. One
   for the admin's account outlasts a change of `ADMIN_TOKEN`.
 - Members are trusted, and have the quotas above but no rate limit.
+
+### Leaving
+- An owner may leave an open extraction, whether or not they've agreed, and can't come back. As with
+  declining, anyone else gets 403, and an owner gets 409 `closed` if it's closed. An owner of an open
+  revision gets 409 `is_revision`.
+- Every run in their pipelines is taken out, even the selected run or one that has been edited. So
+  are the runs of any deleted pipelines, whoever owned them. The rest keep their order, and none is
+  added. The owners are then those of the runs that are left.
+- The template and the arguments are worked out again from the runs that are left, as they were
+  proposed. The labels of its steps are then the first run's names.
+- The proposal keeps its id, name, proposer and `is_partial`. A proposer who leaves can still
+  withdraw it, and will own its template.
+- If fewer than two runs would be left, nothing is taken out, and it's as if the owner had declined.
+- Leaving never applies a proposal. Any agreement that leaves nobody waiting does, even a repeated
+  one.
 
 ### Revisions
 - A template only changes by a revision. It keeps its id, name and owner, and its `version`, which
@@ -70,7 +90,7 @@ with revisions, and this is what was decided.
 - A kept step keeps the pipeline's own name for it, and its arguments for settings that are still
   parameters. Other arguments go. A new step takes the first of its label, label-2, label-3 and so on
   that the pipeline didn't have before the revision and hasn't yet been given, in the pipeline's
-  order. Nothing outside the uses changes.
+  order. If that's over 100 characters, it breaks the pipeline. Nothing outside the uses changes.
 - A preview gets 409 `breaks_pipeline` if the steps would break any rule or limit on pipelines, 409
   `closed` if the revision is closed, and 404 for anything but a revision's id. A pipeline that
   doesn't use the template is shown unchanged.
@@ -78,6 +98,7 @@ with revisions, and this is what was decided.
   the moment. An owner with no use left drops out, unless they own the template.
 - Edits never make a revision stale. But an owner is `waiting` again if one of their pipelines gets
   a new version for any reason and still uses the template, or another of theirs starts to use it.
+  Undoing that doesn't bring their agreement back.
 - An owner with a pipeline that would break gets 409 `breaks_pipeline` on agreeing, and nothing is
   recorded.
 - Only an agreement applies a revision: any, even a repeated one, that leaves nobody waiting. So it
