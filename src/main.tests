@@ -444,15 +444,23 @@ test "an edit that races the last agreement either comes first or is refused" {
   })
 }
 
+// Ann agrees, and `lag` later Bo sends this. Returns the two statuses.
+fn Team.race_agreement(self, id: Int, verb: Str, lag: Duration) -> List<Int> {
+  tasks.map_index(2, i => {
+    if i == 0 { return agree(@ann, id).status() }
+    _ = tasks.sleep(lag)
+    @bo.post("/proposals/{id}/{verb}", "").status()
+  })
+}
+
+// A decline is much the shorter of the two, so it seldom loses unless it starts late.
 test "an owner who backs out as the last one agrees either stops it or is told that it's too late" {
+  lag = each(0s, 60ms, 120ms)
   with_server(() => {
     team = set_up_team()
     _ = propose(team.ann)
     _ = agree(team.bo)
-    statuses = simulate(only: [], () => tasks.map_index(2, i => {
-      if i == 0 { return agree(team.ann).status() }
-      team.bo.post("/proposals/1/decline", "").status()
-    }))
+    statuses = simulate(only: [], () => team.race_agreement(1, "decline", lag))
 
     status = team.cy.get("/proposals/1").text_at("status")
     if statuses == [409, 200] {
@@ -460,6 +468,32 @@ test "an owner who backs out as the last one agrees either stops it or is told t
     } else {
       expect statuses == [200, 409] and status == "applied" and team.versions() == [2, 2, 1]
     }
+  })
+}
+
+// Races Bo against the last agreement of one new proposal after another, starting later each time.
+// Each has a run of Ann's, Bo's and Cy's. Returns how they ended, in order and without repeats.
+fn Team.outcomes_of_racing(self, verb: Str) -> List<Text> {
+  var outcomes = List<Text>()
+  for n in 0..30 {
+    ids = List.filled_by(3, i => add_pipeline([@ann, @bo, @cy][i], "{n}.{i}", ["s action{n}"]))
+    id = propose(@ann, selection(ids[0], "s", "s")).int_at("id")
+    for owner in [@bo, @cy] { _ = agree(owner, id) }
+
+    statuses = @race_agreement(id, verb, 5ms * n)
+    status = @cy.get("/proposals/{id}").text_at("status")
+    versions = ids.map(one => @cy.get("/pipelines/{one}").int_at("version"))
+    outcomes.push_unique("{statuses} {status} {versions}")
+  }
+
+  outcomes
+}
+
+// Unlike a sample of orders, this fails if it stops reaching one of the outcomes.
+test "a decline wins a race with the last agreement if it's early, and loses if it's late" {
+  with_server(() => {
+    expect set_up_team().outcomes_of_racing("decline")
+      == ["[409, 200] declined [1, 1, 1]", "[200, 409] applied [2, 2, 2]"]
   })
 }
 
