@@ -33,6 +33,30 @@ pub fn merge(runs: [Run]) -> Merged {
   Merged { template, bindings }
 }
 
+// Merges just these uses of a template, which may need fewer parameters than it has.
+pub fn merge_again(template: Template, uses: [List<Binding>]) -> Merged {
+  require uses.size > 0, every bindings in uses { bindings.size == template.steps.size }
+
+  // Each use means the same steps as it did, and fits the new template.
+  claim result.bindings.size == uses.size
+  claim every i in 0..uses.size {
+    result.template.is_bound_by(result.bindings[i])
+      and result.template.expand(result.bindings[i]) == template.expand(uses[i])
+  }
+
+  // A setting is a parameter only if two of these uses differ in it.
+  claim result.template.steps.size == template.steps.size
+  claim every at in 0..template.steps.size {
+    every setting, slot in result.template.steps[at].settings {
+      if slot is :parameter {
+        differs(uses.map(bindings => template.expand(bindings)), at, setting)
+      }
+    }
+  }
+
+  merge(uses.map(bindings => template.expand(bindings)))
+}
+
 pub fn have_same_actions(runs: [Run]) -> Bool {
   runs.size > 0 and runs.all(run => steps.have_same_actions(runs[0], run))
 }

@@ -47,3 +47,21 @@ test "a reference is a parameter if two counterparts differ, though each is like
   expect parameters(merge([selected, swapped]).template) == []
   expect parameters(merge([selected, renamed, swapped]).template) == ["c.in"]
 }
+
+test "without the one run that differed, a parameter is fixed, wired inside or dropped" {
+  whole = merge([
+    run(["pull git depth=9 key=k", "make make in=cache>tree target=docs"]),
+    run(["fetch git depth=1", "build make in=fetch>tree target=web"]),
+    run(["get git depth=1", "compile make in=get>tree target=api"]),
+  ])
+
+  expect parameters(whole.template) == ["pull.depth", "pull.key", "make.in", "make.target"]
+  rest = merge_again(whole.template, whole.bindings[1..])
+  expect rest.template == fetch_and_build()
+  expect rest.bindings[1] == [binding("get"), binding("compile target=api")]
+}
+
+test "merging all the same runs again changes nothing" {
+  whole = merge([run(["a git x=1", "b make in=a>tree"]), run(["c git y=2", "d make in=c>tree"])])
+  expect merge_again(whole.template, whole.bindings) == whole
+}

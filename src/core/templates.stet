@@ -9,7 +9,7 @@ pub data InnerReference { position: Int, output: Name }
 // Where a setting gets its value.
 pub type Slot = fixed(Value) | inner(InnerReference) | parameter
 
-// `name` is only a label, taken from the run that was selected.
+// `name` is only a label, taken from the first of the runs that were merged.
 pub data TemplateStep { name: Name, action: Name, settings: Map<Name, Slot> }
 
 pub data Template { steps: List<TemplateStep> }
