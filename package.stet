@@ -13,6 +13,6 @@ limits src/main.stet
   only src/pipelines may use src/access.pipelines_to_rewrite, src/access.template_uses
   only src/proposals may use src/pipelines.extract, src/pipelines.revise, src/revisions.replace_template
   only src/proposals may use src/access.templates_to_add, src/access.proposals_to_close
-  only src/proposals may use src/access.proposal_runs
+  only src/proposals may use src/access.proposal_runs, src/access.open_extractions
   only src/proposals, src/revisions may use src/access.proposal_owners
   only src/revisions may use src/access.open_revisions, src/access.templates_to_revise

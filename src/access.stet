@@ -118,7 +118,7 @@ pub type Proposals {}
 
 Proposals is tables.Shared {
   name = "proposal"
-  fixed = ["kind", "proposer_id", "name", "body", "template_version", "was"]
+  fixed = ["kind", "proposer_id", "name", "is_partial", "template_version", "was"]
 }
 
 pub Proposals is row_ids.Table {
@@ -135,6 +135,11 @@ pub fn own_proposals(member: SignedIn<Text>) -> sql.Writable<Proposals, sql.Ever
 // Any owner's answer may close a proposal.
 pub fn proposals_to_close() -> sql.Writable<Proposals, sql.Everyone> { Proposals.rows() }
 
+// An extraction's template is worked out again when an owner leaves.
+pub fn open_extractions() -> sql.Writable<Proposals, sql.Everyone> {
+  Proposals.rows().where("kind = 'extraction' and status = 'open'")
+}
+
 pub fn revisions() -> sql.Rows<Proposals> { proposals().where("kind = 'revision'") }
 
 pub fn open_revisions() -> sql.Writable<Proposals, sql.Everyone> {
@@ -145,7 +150,7 @@ pub type ProposalRuns {}
 
 ProposalRuns is tables.Shared {
   name = "proposal_run"
-  fixed = ["pipeline_id", "steps"]
+  fixed = ["proposal_id", "position", "pipeline_id"]
 }
 
 pub fn proposal_runs() -> sql.Writable<ProposalRuns, sql.Everyone> { ProposalRuns.rows() }

@@ -372,5 +372,22 @@ pub Migrations is db.Schema {
           where proposal_owner.proposal_id = new.id and proposal_owner.answer <> 'agreed')
         """,
     ),
+
+    // Leaving rewrites an extraction's template and its runs' arguments. Those can't change in the
+    // transaction that applies it or afterward, and a revision's template never does.
+    db_rules.on_update(
+      "body_changes_in_open_extraction",
+      "proposal",
+      """
+        new.body = old.body or exists (
+          select 1 from proposal
+          where proposal.id = new.id and proposal.kind = 'extraction' and proposal.status = 'open')
+        """,
+    ),
+    db_rules.on_update(
+      "run_changes_while_open",
+      "proposal_run",
+      "exists (select 1 from proposal where proposal.id = new.proposal_id and proposal.status = 'open')",
+    ),
   ]
 }

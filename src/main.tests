@@ -1310,6 +1310,164 @@ test "whatever fails, a revision is applied once and whole" {
   })
 }
 
+// ## Leaving
+
+fn leave(owner: TestClient, id: Int = 1) -> Reply { owner.post("/proposals/{id}/leave", "") }
+
+fn service_steps(target: Str) -> List<Step> {
+  run(["fetch git depth=1", "build make in=fetch>tree target={target}"])
+}
+
+// Ann's web, Bo's api, and Cy's docs and blog are the pipelines 1 to 4. Ann has made the proposal
+// 1, which has a run in each.
+fn with_four_runs(scene: fn(Team)) {
+  with_server(() => {
+    team = Team { ann: add_member("ann"), bo: add_member("bo"), cy: add_member("cy") }
+    for (owner, name) in [
+      (team.ann, "web"),
+      (team.bo, "api"),
+      (team.cy, "docs"),
+      (team.cy, "blog"),
+    ] {
+      _ = post_pipeline(owner, name, plain(service_steps(name)))
+    }
+
+    expect proposed_pipelines(propose(team.ann)) == [1, 2, 3, 4]
+    scene(team)
+  })
+}
+
+fn Team.four_versions(self) -> List<Int> {
+  @versions() + [@cy.get("/pipelines/4").int_at("version")]
+}
+
+// Ann has agreed already.
+fn Team.go_on_without_cy(self) {
+  before = @expansions()
+  left = leave(@cy)
+  expect left.status() == 200 and left.body == @cy.get("/proposals/1").body
+  expect proposed_pipelines(left) == [1, 2] and @standing(1) == "open: ann agreed, bo waiting"
+  expect waits_for(@cy) == [] and waits_for(@bo) == [1]
+  for reply in [agree(@cy), decline(@cy, 1), leave(@cy)] { expect reply.status() == 403 }
+
+  expect agree(@bo).text_at("status") == "applied"
+  expect @cy.get("/templates/1").json_at("used_by") == "[1,2]"
+  expect @expansions() == before and @four_versions() == [2, 2, 1, 1]
+}
+
+test "one team stays out, and the rest go on" {
+  with_four_runs(team => {
+    _ = agree(team.ann)
+    team.go_on_without_cy()
+  })
+}
+
+test "when the last one who's waiting leaves, it takes another agreement to apply it" {
+  with_four_runs(team => {
+    for owner in [team.ann, team.bo] { _ = agree(owner) }
+    expect leave(team.cy).status() == 200 and team.standing(1) == "open: ann agreed, bo agreed"
+    expect team.four_versions() == [1, 1, 1, 1]
+    expect agree(team.bo).text_at("status") == "applied" and team.four_versions() == [2, 2, 1, 1]
+  })
+}
+
+test "a proposer who leaves still owns the template" {
+  with_four_runs(team => {
+    _ = agree(team.ann)
+    left = leave(team.ann)
+    expect (left.int_at("id"), left.int_at("proposer_id")) == (1, 2)
+    expect left.text_at("name") == "fetch and build" and left.json_at("is_partial") == "false"
+
+    _ = agree(team.bo)
+    expect agree(team.cy).text_at("status") == "applied" and team.four_versions() == [1, 2, 2, 2]
+    shown = team.cy.get("/templates/1")
+    expect shown.int_at("owner_id") == 2 and shown.json_at("used_by") == "[2,3,4]"
+  })
+}
+
+test "a proposer who leaves can still withdraw it" {
+  with_four_runs(team => {
+    _ = leave(team.ann)
+    expect team.ann.delete("/proposals/1").status() == 204 and agree(team.bo).status() == 404
+  })
+}
+
+test "leaving is declining if it would leave fewer than two runs" {
+  with_four_runs(team => {
+    _ = leave(team.cy)
+    left = leave(team.bo)
+    expect left.status() == 200 and proposed_pipelines(left) == [1, 2]
+    expect team.standing(1) == "declined: ann waiting, bo declined"
+
+    refused = leave(team.ann)
+    expect refused.status() == 409 and refused.text_at("code") == "closed"
+    expect leave(team.cy).status() == 403 and team.cy.get("/proposals/1").body == left.body
+  })
+}
+
+test "one owner's two runs are enough" {
+  with_four_runs(team => {
+    for owner in [team.ann, team.bo] { _ = leave(owner) }
+    expect agree(team.cy).text_at("status") == "applied" and team.four_versions() == [1, 1, 2, 2]
+  })
+}
+
+test "a leaver's runs go, even if they've been edited or deleted" {
+  with_four_runs(team => {
+    expect put_pipeline(team.cy, 3, 1, "docs", plain(service_steps("site"))).status() == 200
+    expect team.cy.delete("/pipelines/4").status() == 204
+    expect proposed_pipelines(leave(team.cy)) == [1, 2]
+    _ = agree(team.ann)
+    expect agree(team.bo).text_at("status") == "applied"
+    expect entries_of(team.cy, 3) == plain(service_steps("site"))
+  })
+}
+
+test "a deleted pipeline's run goes when anyone leaves, and so does an owner who has no other" {
+  with_four_runs(team => {
+    _ = team.bo.delete("/pipelines/2")
+    expect proposed_pipelines(leave(team.ann)) == [3, 4] and team.standing(1) == "open: cy waiting"
+  })
+}
+
+test "only an owner leaves, and nobody leaves a revision" {
+  with_four_runs(team => {
+    di = add_member("di")
+    before = di.get("/proposals/1").body
+    expect leave(di).status() == 403 and leave(admin()).status() == 403
+    expect leave(team.ann, 999).status() == 404 and di.get("/proposals/1").body == before
+
+    for owner in [team.ann, team.bo, team.cy] { _ = agree(owner) }
+    expect revise(di, [fetch.replace(`"1"`, `"9"`), build]).int_at("id") == 2
+    _ = agree(team.bo, 2)
+    refused = leave(team.bo, 2)
+    expect refused.status() == 409 and refused.text_at("code") == "is_revision"
+    expect leave(di, 2).status() == 403
+    expect team.standing(2) == "open: ann waiting, bo agreed, cy waiting"
+
+    _ = decline(team.cy, 2)
+    for id in [1, 2] { expect leave(team.bo, id).text_at("code") == "closed" }
+    expect team.standing(1) == "applied: ann agreed, bo agreed, cy agreed"
+  })
+}
+
+test "a setting that only differed for whoever left is no longer a parameter" {
+  with_server(() => {
+    team = set_up_team()
+    before = team.expansions()
+    proposal = propose(team.cy, Request { ..selection(3), max_differences: 9 })
+    expect proposal.text_at("template.steps.0.settings.depth") == "parameter"
+    _ = agree(team.ann)
+
+    left = leave(team.cy)
+    expect json.decode<Template>(left.json_at("template")) == fetch_and_build()
+    expect left.json_at("runs.0.steps.0") == `{"name":"fetch","arguments":{}}`
+    expect agree(team.bo).text_at("status") == "applied" and team.expansions() == before
+    expect json.decode<Template>(team.cy.get("/templates/1").json_at("template"))
+      == fetch_and_build()
+  })
+}
+
 // ## What an older build stored
 
 // These are the rows of the build before revisions. Ann's web and Bo's api share the template 1,
@@ -1597,6 +1755,24 @@ test "the database refuses a proposal or an answer that's added ready-made" {
   })
 }
 
+test "the database only lets an open extraction's template and runs change" {
+  with_shared_template(team => {
+    _ = revise(team.cy, [fetch, build])
+    expect broken_rule(["update proposal set body = '[]' where id = 1"])
+      == "closed_proposal_is_final"
+    expect broken_rule(["update proposal set body = '[]' where id = 2"])
+      == "body_changes_in_open_extraction"
+    expect broken_rule(["update proposal_run set steps = '[]'"]) == "run_changes_while_open"
+
+    _ = add_pipeline(team.cy, "docs", ["scan audit"])
+    expect propose(team.cy, selection(2, "scan", "scan")).int_at("id") == 3
+    expect broken_rule([
+      "update proposal set body = '[]' where id = 3",
+      "update proposal set status = 'declined' where id = 3",
+    ]) == "body_changes_in_open_extraction"
+  })
+}
+
 test "a rewrite can't pass as the owner's edit" {
   with_server(() => {
     _ = set_up_team()
@@ -1722,11 +1898,12 @@ fn set_up_member(name: Str) -> Customer {
   written = plain([step("a {name}"), step("b {name}"), step("c {name}2"), step("d {name}2")])
   id = post_pipeline(member, name, written).int_at("id")
   _ = add_pipeline(member, "{name}'s other", [])
-  proposals = ["a", "c", "c"].map(first => {
+  proposals = ["a", "c", "c", "c"].map(first => {
     propose(member, Request { ..selection(id, first, first), name }).int_at("id")
   })
 
   _ = member.post("/proposals/{proposals[1]}/decline", "")
+  _ = leave(member, proposals[2])
   template_id = agree(member, proposals[0]).int_at("template_id")
   _ = post_pipeline(member, "{name}'s user", [use(template_id, ["a"])])
   kept = ProposedStep { was: 0, name, action: name, settings: Map() }

@@ -12,6 +12,7 @@ import server/row_ids { Id }
 import server/verbs { Verbs }
 import ./access { Proposals }
 import ./core/entries { Use }
+import ./core/merging
 import ./core/revising { ProposedStep }
 import ./core/templates { Binding, Template }
 import ./drafts
@@ -26,6 +27,7 @@ pub fn add_routes(edit router: http.Router<Text>) {
     group.query("GET /proposals/:id", show_proposal)
     group.change("POST /proposals/:id/agree", agree)
     group.change("POST /proposals/:id/decline", decline)
+    group.change("POST /proposals/:id/leave", leave)
   })
 
   router.with(
@@ -98,15 +100,17 @@ fn load(edit tx: Tx, id: Int) -> Proposal {
     return Proposal { summary: format.Flat(summary), owners, steps }
   }
 
-  template = row.required(
-    tx.one<json.AsText<Template>>("select body from {access.proposals()} where id = {id}")
-  )
-
+  template = template_of(edit tx, id)
   runs = tx.all<ProposedRun>(
     "select * from {access.proposal_runs()} where proposal_id = {id} order by position"
   )
 
-  Proposal { summary: format.Flat(summary), owners, template: template.value, runs }
+  Proposal { summary: format.Flat(summary), owners, template, runs }
+}
+
+fn template_of(edit tx: Tx, id: Int) -> Template {
+  body = tx.one<json.AsText<Template>>("select body from {access.proposals()} where id = {id}")
+  row.required(body).value
 }
 
 fn show_proposal(_: SignedIn<Text>, edit tx: Tx, id: Int) -> Proposal { load(edit tx, id) }
@@ -272,4 +276,54 @@ fn apply(edit tx: Tx, proposal: Proposal) -> Int {
 
   pipelines.extract(edit tx, summary.id.value, template_id, uses)
   template_id
+}
+
+// ## Leaving
+
+data KeptRun is Row { position: Int, pipeline_id: Int, steps: json.AsText<Bindings> }
+
+// It starts as a decline, and stays one unless there are enough runs to go on with.
+fn leave(member: SignedIn<Text>, edit tx: Tx, id: Int) -> Proposal {
+  record_answer(edit tx, member, id, :declined)
+  if tx.find<Summary>(access.revisions(), id) is not none {
+    fail error.conflict("A revision changes every user of its template.", code: "is_revision")
+  }
+
+  // A deleted pipeline is nobody's, so its runs go too.
+  others = access.pipelines().where("owner_id <> {access.account_id(member)}")
+  kept = tx.all<KeptRun>("""
+    select * from {access.proposal_runs()}
+    where proposal_id = {id} and pipeline_id in (select id from {others}) order by position
+    """)
+
+  if kept.size < 2 { close(edit tx, id, :declined) } else { keep_only(edit tx, id, kept) }
+  load(edit tx, id)
+}
+
+// A setting may only have differed in a run that goes, so the rest are merged again. That's from
+// the proposal's own copies, since their pipelines may have been edited since the owners agreed.
+fn keep_only(edit tx: Tx, id: Int, take kept: List<KeptRun>) {
+  (positions, pipeline_ids) = (kept.map(run => run.position), kept.map(run => run.pipeline_id))
+  tx.execute("""
+    delete from {access.proposal_runs()} where proposal_id = {id} and position <> all({positions})
+    """)
+
+  tx.execute("""
+    delete from {access.proposal_owners()}
+    where proposal_id = {id} and owner_id not in (
+      select pipeline.owner_id from {access.pipelines()} where pipeline.id = any({pipeline_ids}))
+    """)
+
+  merged =
+    merging.merge_again(template_of(edit tx, id), kept.map(run => copy run.steps.value.value))
+  tx.must_change(
+    "update {access.open_extractions()} set body = {json.AsText(merged.template)} where id = {id}"
+  )
+
+  for at, bindings in merged.bindings {
+    tx.must_change("""
+      update {access.proposal_runs()} set steps = {json.AsText(Bindings(bindings))}
+      where proposal_id = {id} and position = {positions[at]}
+      """)
+  }
 }
