@@ -1468,6 +1468,104 @@ test "a setting that only differed for whoever left is no longer a parameter" {
   })
 }
 
+test "leaving goes by the runs as they were proposed, and adds none" {
+  with_four_runs(team => {
+    _ = agree(team.bo)
+    _ = put_pipeline(team.bo, 2, 1, "api", plain(service_steps("web")))
+    _ = post_pipeline(team.ann, "late", plain(service_steps("late")))
+    left = leave(team.cy)
+    expect proposed_pipelines(left) == [1, 2]
+    expect left.text_at("runs.1.steps.1.arguments.target") == "api"
+    expect team.standing(1) == "open: ann waiting, bo agreed"
+    expect agree(team.ann).text_at("code") == "stale"
+  })
+}
+
+test "an owner whose only pipeline is deleted can leave, and its run doesn't count for another" {
+  with_four_runs(team => {
+    _ = propose(team.ann)
+    _ = team.bo.delete("/pipelines/2")
+    expect proposed_pipelines(leave(team.bo)) == [1, 3, 4]
+    expect team.standing(1) == "open: ann waiting, cy waiting"
+
+    expect proposed_pipelines(leave(team.cy, 2)) == [1, 2, 3, 4]
+    expect team.standing(2) == "declined: ann waiting, bo waiting, cy declined"
+  })
+}
+
+test "a partial proposal stays partial, and isn't filled up again" {
+  with_server(() => {
+    (ann, bo) = (add_member("ann"), add_member("bo"))
+    _ = post_pipeline(ann, "many", numbered_steps(498))
+    _ = post_pipeline(bo, "few", numbered_steps(3))
+    _ = propose(ann, selection(1, "s7", "s7"))
+    left = leave(ann)
+    expect left.json_at("is_partial") == "true" and proposed_pipelines(left) == [2, 2]
+  })
+}
+
+test "the database refuses to rewrite the pipeline of someone who agreed and then left" {
+  with_four_runs(team => {
+    _ = agree(team.cy)
+    _ = leave(team.cy)
+    _ = agree(team.ann)
+    expect agree(team.bo).text_at("status") == "applied"
+    expect rule_against_rewrite(3, [use(1, ["a", "b"])], 1, 1) == "extraction_is_agreed"
+  })
+}
+
+// ## Leaving that races or fails
+
+test "an owner who leaves as the last one agrees is left alone, or is told that it's too late" {
+  with_server(() => {
+    expect set_up_team().outcomes_of_racing("leave")
+      == ["[200, 200] applied [2, 1, 2]", "[200, 409] applied [2, 2, 2]"]
+  })
+}
+
+test "an agreement that races a leaving is kept" {
+  with_four_runs(team => {
+    statuses = simulate(only: [], () => tasks.map_index(2, i => {
+      if i == 0 { agree(team.ann).status() } else { leave(team.cy).status() }
+    }))
+
+    expect statuses == [200, 200] and team.standing(1) == "open: ann agreed, bo waiting"
+  })
+}
+
+test "when two owners leave at once, and only one can, the other declines" {
+  with_four_runs(team => {
+    statuses =
+      simulate(only: [], () => tasks.map([team.bo, team.cy], one => leave(one).text_at("status")))
+    expect statuses.sorted() == ["declined", "open"]
+
+    runs = proposed_pipelines(team.ann.get("/proposals/1"))
+    expect (team.standing(1), runs)
+      == if statuses[0] == "open" {
+        ("declined: ann waiting, cy declined", [1, 3, 4])
+      } else {
+        ("declined: ann waiting, bo declined", [1, 2])
+      }
+  })
+}
+
+test "whatever fails, an owner leaves wholly or not at all" {
+  set_time_limit(5m)
+  with_server(() => {
+    team = set_up_team()
+    _ = propose(team.ann, Request { ..selection(), max_differences: 4 })
+    before = agree(team.ann).body
+
+    cy = team.cy.with_header("idempotency-key", "k")
+    _ = simulate(() => leave(cy))
+    shown = team.cy.get("/proposals/1").body
+    left = leave(cy)
+    expect shown == before or shown == left.body
+    expect json.decode<Template>(left.json_at("template")) == fetch_and_build()
+    expect proposed_pipelines(left) == [1, 2] and team.standing(1) == "open: ann agreed, bo waiting"
+  })
+}
+
 // ## What an older build stored
 
 // These are the rows of the build before revisions. Ann's web and Bo's api share the template 1,
@@ -1504,8 +1602,8 @@ fn member_with_id(name: Str, id: Int) -> TestClient {
 }
 
 // The rows go in once their tables exist, and before the rules that refuse a ready-made proposal.
-fn with_older_catalog(scene: fn(Team)) {
-  test_db.run(main, database.Migrations.steps[..9], inserts: [older_rows], () => scene(Team {
+fn with_older_catalog(rows: Sql, scene: fn(Team)) {
+  test_db.run(main, database.Migrations.steps[..9], inserts: [rows], () => scene(Team {
     ann: member_with_id("ann", 2),
     bo: member_with_id("bo", 3),
     cy: member_with_id("cy", 4),
@@ -1513,7 +1611,7 @@ fn with_older_catalog(scene: fn(Team)) {
 }
 
 test "an older build's template is at version 1, and its proposals are extractions" {
-  with_older_catalog(team => {
+  with_older_catalog(older_rows, team => {
     expect team.cy.get("/templates/1").int_at("version") == 1
     expect team.cy.get("/templates").int_at("items.0.version") == 1
     expect team.cy.get("/proposals").text_at("items.0.kind") == "extraction"
@@ -1525,10 +1623,34 @@ test "an older build's template is at version 1, and its proposals are extractio
 }
 
 test "an older build's template can be revised, beside its open proposal" {
-  with_older_catalog(team => {
+  with_older_catalog(older_rows, team => {
     team.move_to_a_new_registry()
     expect agree(team.cy, 2).text_at("status") == "applied"
   })
+}
+
+// What `with_four_runs` and Ann's agreement left, in the build before leaving.
+const rows_before_leaving: Sql = `
+  insert into account (name, role) values ('ann', 'member'), ('bo', 'member'), ('cy', 'member');
+  insert into pipeline (owner_id, name, entries)
+    select owner_id, name, replace('[
+      {"type": "step", "name": "fetch", "action": "git", "settings": {"depth": "1"}},
+      {"type": "step", "name": "build", "action": "make",
+        "settings": {"in": {"step": "fetch", "output": "tree"}, "target": "NAME"}}]', 'NAME', name)::jsonb
+    from (values (2, 'web'), (3, 'api'), (4, 'docs'), (4, 'blog')) added (owner_id, name);
+  insert into proposal (proposer_id, name, is_partial, body) values (2, 'fetch and build', false,
+    '{"steps": [{"name": "fetch", "action": "git", "settings": {"depth": {"fixed": "1"}}},
+      {"name": "build", "action": "make", "settings": {"target": "parameter",
+        "in": {"inner": {"position": 0, "output": "tree"}}}}]}');
+  insert into proposal_run
+    select 1, id - 1, id, replace('[{"name": "fetch", "arguments": {}},
+      {"name": "build", "arguments": {"target": "NAME"}}]', 'NAME', name)::jsonb
+    from pipeline;
+  insert into proposal_owner values (1, 2, 'agreed'), (1, 3, 'waiting'), (1, 4, 'waiting')
+  `
+
+test "an owner can leave a proposal that an older build stored" {
+  with_older_catalog(rows_before_leaving, team => team.go_on_without_cy())
 }
 
 // ## Long histories
@@ -1876,6 +1998,28 @@ test "a proposal's template is at most 1 MiB, to the byte" {
     _ = put_pipeline(ann, id, 1, "last", plain([step("a make {name}x=")]))
     expect propose(ann, request).text_at("code") == "too_large"
     expect ann.get("/proposals").int_at("items.size") == 2
+  })
+}
+
+test "an owner can leave though that takes the template over 1 MiB" {
+  set_time_limit(2m)
+  with_server(() => {
+    (ann, bo) = (add_member("ann"), add_member("bo"))
+    script = Entry.step(step("b sh script={"x".repeat(60_000)}"))
+    for prefix in ["p", "q", "r", "s", "t", "u"] {
+      _ = post_pipeline(ann, prefix, [step_with_settings(prefix, 1500), script])
+    }
+
+    _ = add_pipeline(bo, "other", ["a make", "b sh script=other"])
+    proposal = propose(ann, Request { ..selection(1, "a", "b"), max_differences: 5000 })
+    expect proposal.json_at("template").size <= 1 << 20
+    before = steps_of(ann, 1)
+
+    left = leave(bo)
+    expect proposed_pipelines(left) == [1, 2, 3, 4, 5, 6]
+    expect left.json_at("template").size > 1 << 20
+    expect agree(ann).text_at("status") == "applied" and steps_of(ann, 1) == before
+    expect save_again(ann, 1).status() == 200
   })
 }
 
