@@ -37,7 +37,7 @@ pub fn check_history(clients: List<TestClient>, seed: u32, length: Size) -> Set<
 fn History.take_step(edit self) {
   if @catalog.pipelines.size < 4 { return @add_pipeline() }
   if @catalog.revisions.size > 4 { return @withdraw_revision() }  // Each is read after every step.
-  match @rng.below(60) {
+  match @rng.below(66) {
     0..=9 => @edit_pipeline()
     10 => @delete_pipeline()
     11..=19 => @propose()
@@ -49,7 +49,9 @@ fn History.take_step(edit self) {
     46..=48 => @preview()
     49..=57 => @answer_revision("agree")
     58 => @answer_revision("decline")
-    else => @withdraw_revision()
+    59 => @withdraw_revision()
+    60..=64 => @answer("leave")
+    else => @answer_revision("leave")
   }
 }
 
@@ -81,8 +83,7 @@ fn History.compare(edit self) {
   for at, (_, status) in statuses.sorted() { expect listed.text_at("items.{at}.status") == status }
 
   for id, revision in @catalog.revisions {
-    owners = json.decode<List<ShownOwner>>(reader.get("/proposals/{id}").json_at("owners"))
-    expect Map.of(owners, owner => (owner.owner_id, copy owner.answer)) == revision.answers
+    expect shown_answers(reader.get("/proposals/{id}")) == revision.answers
     if revision.status == "stale" { @seen.add("stale revision") }
   }
 
@@ -90,6 +91,11 @@ fn History.compare(edit self) {
 }
 
 data ShownOwner is Json { owner_id: Int, answer: Text }
+
+fn shown_answers(proposal: Reply) -> Map<Int, Text> {
+  owners = json.decode<List<ShownOwner>>(proposal.json_at("owners"))
+  Map.of(owners, owner => (owner.owner_id, copy owner.answer))
+}
 
 fn listed_ids(reader: TestClient, path: Str) -> List<Int> {
   page = reader.get("{path}?limit=100")
@@ -233,7 +239,11 @@ fn History.delete_pipeline(edit self) {
 
 // ## Proposals and templates
 
-data ShownRun is Json { steps: List<Binding> }
+data ShownRun is Json { pipeline_id: Int, steps: List<Binding> }
+
+fn shown_runs(proposal: Reply) -> List<ShownRun> {
+  json.decode<List<ShownRun>>(proposal.json_at("runs"))
+}
 
 fn History.propose(edit self) {
   pipeline_id = @one_of(@catalog.pipelines.keys())
@@ -265,10 +275,7 @@ fn History.propose(edit self) {
     proposer_id,
     template: json.decode<Template>(reply.json_at("template")),
     runs,
-    bindings: List.filled_by(
-      reply.int_at("runs.size"),
-      i => json.decode<ShownRun>(reply.json_at("runs.{i}")).steps,
-    ),
+    bindings: shown_runs(reply).map(run => copy run.steps),
     answers: Map.of(runs, run => (@catalog.pipelines[run.pipeline_id].owner_id, "waiting")),
   }
 
@@ -309,6 +316,8 @@ fn History.answer(edit self, verb: Str) {
     return
   }
 
+  if verb == "leave" { return @check_leaving(id, caller, reply) }
+
   proposal.answers[caller] = "{verb}d"
   if verb == "decline" {
     proposal.status = "declined"
@@ -323,6 +332,27 @@ fn History.answer(edit self, verb: Str) {
   }
 
   @catalog.proposals[id] = proposal
+}
+
+fn History.check_leaving(edit self, id: Int, caller: Int, reply: Reply) {
+  before = copy @catalog.proposals[id]
+  var after = @catalog.after_leaving(before, caller)
+  _ = @expect_status("left {after.status}", reply, 200)
+  expect reply.text_at("status") == after.status and shown_answers(reply) == after.answers
+  expect shown_runs(reply).map(run => run.pipeline_id) == after.runs.map(run => run.pipeline_id)
+
+  after.template = json.decode<Template>(reply.json_at("template"))
+  after.bindings = shown_runs(reply).map(run => copy run.steps)
+  check_draft(after)
+  if count_parameters(after.template) < count_parameters(before.template) {
+    @seen.add("left fewer parameters")
+  }
+
+  @catalog.proposals[id] = after
+}
+
+fn count_parameters(template: Template) -> Int {
+  template.steps.sum(step => step.settings.count((_, slot) => slot is :parameter))
 }
 
 fn History.withdraw(edit self) {
@@ -430,6 +460,12 @@ fn History.answer_revision(edit self, verb: Str) {
       reply,
       if revision.answers.has(caller) { 409 } else { 403 },
     )
+    return
+  }
+
+  if verb == "leave" {
+    _ = @expect_status("revision left", reply, 409)
+    expect reply.text_at("code") == "is_revision"
     return
   }
 

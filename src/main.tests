@@ -1668,7 +1668,7 @@ test "the server agrees with a plain catalog after each request of a history" (s
 test "the server agrees with a plain catalog through a history that has every outcome" {
   set_time_limit(5m)
   with_server(() => {
-    seen = history.check_history(four_clients(), 6, 450)
+    seen = history.check_history(four_clients(), 7, 450)
     expect seen.keys().sorted() == [
       "answer 403",
       "answer 409",
@@ -1684,6 +1684,9 @@ test "the server agrees with a plain catalog through a history that has every ou
       "edit 400",
       "edit 403",
       "edit 409",
+      "left declined 200",
+      "left fewer parameters",
+      "left open 200",
       "open 200",
       "preview 200",
       "preview 409",
@@ -1697,6 +1700,7 @@ test "the server agrees with a plain catalog through a history that has every ou
       "revision answer 409",
       "revision applied 200",
       "revision declined 200",
+      "revision left 409",
       "revision open 200",
       "several at once",
       "stale 409",

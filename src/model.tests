@@ -154,6 +154,23 @@ pub fn Catalog.runs_like(self, selected: Run, selected_at: Int, limit: Int?) -> 
   runs
 }
 
+// ## Leaving
+
+// The proposal once this owner has left. Its template and bindings are for the caller to replace.
+pub fn Catalog.after_leaving(self, take proposal: Proposal, owner_id: Int) -> Proposal {
+  var runs = List<Run>(), answers = Map<Int, Text>()
+  for run in proposal.runs {
+    pipeline = @pipelines.get(run.pipeline_id) else continue
+    if pipeline.owner_id == owner_id { continue }
+    runs.push(run)
+    answers[pipeline.owner_id] = copy proposal.answers[pipeline.owner_id]
+  }
+
+  if runs.size >= 2 { return Proposal { ..proposal, runs, answers } }
+  proposal.answers[owner_id] = "declined"
+  Proposal { ..proposal, status: "declined" }
+}
+
 // ## Rewriting
 
 fn Catalog.start_of(self, run: Run) -> Int? {
