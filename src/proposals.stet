@@ -100,17 +100,15 @@ fn load(edit tx: Tx, id: Int) -> Proposal {
     return Proposal { summary: format.Flat(summary), owners, steps }
   }
 
-  template = template_of(edit tx, id)
+  template = row.required(
+    tx.one<json.AsText<Template>>("select body from {access.proposals()} where id = {id}")
+  )
+
   runs = tx.all<ProposedRun>(
     "select * from {access.proposal_runs()} where proposal_id = {id} order by position"
   )
 
-  Proposal { summary: format.Flat(summary), owners, template, runs }
-}
-
-fn template_of(edit tx: Tx, id: Int) -> Template {
-  body = tx.one<json.AsText<Template>>("select body from {access.proposals()} where id = {id}")
-  row.required(body).value
+  Proposal { summary: format.Flat(summary), owners, template: template.value, runs }
 }
 
 fn show_proposal(_: SignedIn<Text>, edit tx: Tx, id: Int) -> Proposal { load(edit tx, id) }
@@ -280,7 +278,7 @@ fn apply(edit tx: Tx, proposal: Proposal) -> Int {
 
 // ## Leaving
 
-data KeptRun is Row { position: Int, pipeline_id: Int, steps: json.AsText<Bindings> }
+data KeptRun is Row { position: Int, pipeline_id: Int }
 
 // It starts as a decline, and stays one unless there are enough runs to go on with.
 fn leave(member: SignedIn<Text>, edit tx: Tx, id: Int) -> Proposal {
@@ -292,7 +290,7 @@ fn leave(member: SignedIn<Text>, edit tx: Tx, id: Int) -> Proposal {
   // A deleted pipeline is nobody's, so its runs go too.
   others = access.pipelines().where("owner_id <> {access.account_id(member)}")
   kept = tx.all<KeptRun>("""
-    select * from {access.proposal_runs()}
+    select position, pipeline_id from {access.proposal_runs()}
     where proposal_id = {id} and pipeline_id in (select id from {others}) order by position
     """)
 
@@ -300,9 +298,7 @@ fn leave(member: SignedIn<Text>, edit tx: Tx, id: Int) -> Proposal {
   load(edit tx, id)
 }
 
-// A setting may only have differed in a run that goes, so the rest are merged again. That's from
-// the proposal's own copies, since their pipelines may have been edited since the owners agreed.
-fn keep_only(edit tx: Tx, id: Int, take kept: List<KeptRun>) {
+fn keep_only(edit tx: Tx, id: Int, kept: [KeptRun]) {
   (positions, pipeline_ids) = (kept.map(run => run.position), kept.map(run => run.pipeline_id))
   tx.execute("""
     delete from {access.proposal_runs()} where proposal_id = {id} and position <> all({positions})
@@ -314,8 +310,7 @@ fn keep_only(edit tx: Tx, id: Int, take kept: List<KeptRun>) {
       select pipeline.owner_id from {access.pipelines()} where pipeline.id = any({pipeline_ids}))
     """)
 
-  merged =
-    merging.merge_again(template_of(edit tx, id), kept.map(run => copy run.steps.value.value))
+  merged = merge_what_is_left(edit tx, id)
   tx.must_change(
     "update {access.open_extractions()} set body = {json.AsText(merged.template)} where id = {id}"
   )
@@ -326,4 +321,13 @@ fn keep_only(edit tx: Tx, id: Int, take kept: List<KeptRun>) {
       where proposal_id = {id} and position = {positions[at]}
       """)
   }
+}
+
+// A setting may only have differed in a run that has gone. This goes by the proposal's own copies
+// of the runs, which are what the owners agreed to, and not by their pipelines as they are now.
+fn merge_what_is_left(edit tx: Tx, id: Int) -> merging.Merged {
+  Proposal { template, runs, .. } = load(edit tx, id)
+  var uses = List<List<Binding>>()
+  for run in take runs { uses.push(take run.steps.value.value) }  // They're too large to copy.
+  merging.merge_again(template else panic("an extraction has a template"), uses)
 }

@@ -1,15 +1,7 @@
 #!/usr/bin/env python3
 """Each route of a proposal works at its limit in bytes, however those are split into settings."""
-from harness import MAX_BYTES, MAX_STEPS, NAMES
-from harness import add_pipeline, agree, compact, dissolve, expansions, propose, server, timed
-
-MAX_RUN_BYTES = 8 << 20
-
-
-def fill(action, settings):
-    """As many steps with these settings as a pipeline holds."""
-    steps = [{"name": f"s{at}", "action": action, "settings": settings} for at in range(MAX_STEPS)]
-    return steps[: MAX_BYTES // len(compact(steps[-1]))]
+from harness import MAX_BYTES, MAX_RUN_BYTES, NAMES
+from harness import add_pipeline, agree, compact, dissolve, expansions, fill, propose, server, timed
 
 
 def add_runs(what, steps_of):

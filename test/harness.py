@@ -12,7 +12,7 @@ import urllib.request
 from concurrent.futures import ThreadPoolExecutor
 from contextlib import contextmanager
 
-MAX_STEPS, MAX_BYTES, MAX_RUNS = 500, 256 << 10, 500
+MAX_STEPS, MAX_BYTES, MAX_RUNS, MAX_RUN_BYTES = 500, 256 << 10, 500, 8 << 20
 TOKEN = secrets.token_hex(16)
 
 # The shortest come first, since many small settings take the most memory for their JSON.
@@ -47,9 +47,21 @@ def timed(what, *request, **options):
     return json.loads(text or "null")
 
 
-def add_pipeline(name, steps):
-    entries = [{"type": "step", **step} for step in steps]
-    return json.loads(send("POST", "/pipelines", {"name": name, "entries": entries}, 201))["id"]
+def add_member(name):
+    """Returns their token."""
+    account = json.loads(send("POST", "/accounts", {"name": name, "role": "member"}, 201))
+    return json.loads(send("POST", f"/accounts/{account['id']}/token", status=201))["token"]
+
+
+def add_pipeline(name, steps, token=TOKEN):
+    body = {"name": name, "entries": [{"type": "step", **step} for step in steps]}
+    return json.loads(send("POST", "/pipelines", body, 201, token))["id"]
+
+
+def fill(action, settings):
+    """As many steps with these settings as a pipeline holds."""
+    steps = [{"name": f"s{at}", "action": action, "settings": settings} for at in range(MAX_STEPS)]
+    return steps[: MAX_BYTES // len(compact(steps[-1]))]
 
 
 def expansions(ids):

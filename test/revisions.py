@@ -10,7 +10,8 @@ import time
 from concurrent.futures import ThreadPoolExecutor
 
 from harness import MAX_BYTES, MAX_STEPS, NAMES
-from harness import add_pipeline, agree, compact, expansions, propose, send, server, timed
+from harness import add_member, add_pipeline, agree, compact, expansions, propose, send, server
+from harness import timed
 
 MAX_USERS = 1000
 USERS = int(sys.argv[1]) if len(sys.argv) > 1 else 40
@@ -78,12 +79,7 @@ def most_owners():
     """Each user has its own owner, and several of them act at a time."""
     what = "most owners"
     template_id = add_template(what, {"x": "1"}, {"x": "2"})
-
-    def add_member(n):
-        account = call("POST", "/accounts", {"name": f"member {n}", "role": "member"}, 201)
-        return call("POST", f"/accounts/{account['id']}/token", status=201)["token"]
-
-    tokens = [add_member(n) for n in range(MAX_USERS)]
+    tokens = [add_member(f"member {n}") for n in range(MAX_USERS)]
     entries = [use(template_id, "s0", {"x": "3"})]
     ids = [add_user(f"{what} {n}", entries, token=token) for n, token in enumerate(tokens)]
     proposal_id, other_id = (propose_revision(what, template_id, []) for _ in range(2))

@@ -34,7 +34,7 @@ pub fn merge(runs: [Run]) -> Merged {
 }
 
 // Merges just these uses of a template, which may need fewer parameters than it has.
-pub fn merge_again(template: Template, uses: [List<Binding>]) -> Merged {
+pub fn merge_again(template: Template, take uses: List<List<Binding>>) -> Merged {
   require uses.size > 0, every bindings in uses { bindings.size == template.steps.size }
 
   // Each use means the same steps as it did, and fits the new template.
@@ -54,7 +54,10 @@ pub fn merge_again(template: Template, uses: [List<Binding>]) -> Merged {
     }
   }
 
-  merge(uses.map(bindings => template.expand(bindings)))
+  // Each use is freed as it's expanded, since they may take hundreds of megabytes.
+  var runs = List<Run>()
+  for bindings in take uses { runs.push(template.expand(bindings)) }
+  merge(runs)
 }
 
 pub fn have_same_actions(runs: [Run]) -> Bool {
