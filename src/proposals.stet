@@ -282,6 +282,11 @@ data KeptRun is Row { position: Int, pipeline_id: Int }
 
 // It starts as a decline, and stays one unless there are enough runs to go on with.
 fn leave(member: SignedIn<Text>, edit tx: Tx, id: Int) -> Proposal {
+  // It never applies the proposal or rewrites a pipeline, and only answers for the caller.
+  claim before close(_, _, status, _) { status == :declined }
+  claim never uses access.pipelines_to_rewrite
+  claim before access.own_answers(answerer) { answerer.id == member.id }
+
   record_answer(edit tx, member, id, :declined)
   if tx.find<Summary>(access.revisions(), id) is not none {
     fail error.conflict("A revision changes every user of its template.", code: "is_revision")
