@@ -46,6 +46,10 @@ Ann selects her run, and both owners agree. Later she deletes the template.
     api $BO GET /pipelines/2/steps    # the same steps as before
     api $ANN DELETE /templates/1
 
+An owner who wants to keep their own steps can send `POST /proposals/1/leave` in place of agreeing.
+Their runs are taken out, the template is worked out again from the rest, and the other owners go on
+with the answers that they had. Here that would leave just one run, so it would count as declining.
+
 A use has the pipeline's own name for each of the template's steps, and its arguments. An owner can
 also write one by hand. Bo's was:
 
@@ -85,6 +89,7 @@ Anyone who's signed in can read everything.
 | `GET /proposals`, `GET /proposals/:id` | | Lists proposals (`?waiting_for_me=true`), or shows one with its `owners`. If its `kind` is `extraction` it has a `template` and `runs`, and a `revision` has `steps` |
 | `POST /proposals/:id/agree` | Each of its owners | The last agreement replaces the runs, or revises the template and its users |
 | `POST /proposals/:id/decline` | Any of its owners | Ends the proposal |
+| `POST /proposals/:id/leave` | Any owner of an extraction | Takes out their runs, and those of deleted pipelines. If that would leave fewer than two, it declines |
 | `DELETE /proposals/:id` | Its proposer | Withdraws it, or forgets a closed one |
 | `GET /templates`, `GET /templates/:id` | | Lists templates, or shows one and its users |
 | `DELETE /templates/:id` | Its proposer, or staff | Writes its steps back into every user |
@@ -113,6 +118,9 @@ to earlier ones.
 - No other code gets the rows for writing a pipeline from src/access.stet, except to delete one.
 - The server starts no program (7). The limits in package.stet also deny that at run time.
 
+Of leaving, it's also proved that it never gets the rows for rewriting a pipeline, and never calls
+for a proposal to be closed except as declined.
+
 These proofs stop at the SQL. That each statement reads or writes the row that it's meant to, and
 that a pipeline comes back from JSON and Postgres as it was, is only tested. A new function in
 src/access.stet that gives out pipelines to write would need a claim of its own.
@@ -122,6 +130,8 @@ src/access.stet that gives out pipelines to write would need a claim of its own.
   other.
 - A merged template expands back to each of its runs, by a use that fits it. It has a parameter only
   where two runs differ, and the same output of each run's own nth step isn't a difference (2).
+- When the runs that are left after a leaving are merged again, each expands to the same steps as it
+  did, and there's a parameter only where two of those runs differ (1, 2).
 - Extracting puts in all of a pipeline's uses, or none. It's refused if a run isn't there exactly,
   and succeeds if they all are and no two share a step's name.
 - Dissolving leaves no use of that template behind.
@@ -141,6 +151,7 @@ proposal's uses still fit its template when they're read back is checked on ever
 **Checked by the database at every commit,** and tested by statements that break the rules:
 - An extraction is applied only if the owner of each run has agreed, its template is the one that
   was proposed, and each run has a use of it. A closed proposal stays closed (4).
+- A proposal's template and its runs' arguments only change in an extraction that stays open.
 - A revision is applied only if none of its owners is waiting, the template becomes the one that was
   proposed, and each of its users is rewritten too (9). An open one is for the template's current
   version.
@@ -159,19 +170,23 @@ proposal's uses still fit its template when they're read back is checked on ever
 - Finding the counterparts, that a proposal holds what merging gave (2), and what the routes send.
 - Who may do what, and that an edit of an old version is refused (6). An access test finds each
   route by itself and tries it as another member.
+- Which runs and owners a leaving takes out, that none comes back (10), and that the others keep
+  their answers (11). Once a run is out, the database's check of each update, above, keeps that
+  proposal from rewriting its pipeline.
 - That a revision leaves exactly the steps that were previewed (8), and who its owners are and which
   of them are waiting as pipelines change.
 - That fair requests are accepted, and so that all of a good pipeline's templates are read, and that
   a revision is only said to break a pipeline if it would. Random histories of edits, proposals,
-  revisions, previews, answers and deletions run on the server and on a plain model
+  revisions, previews, answers, leavings and deletions run on the server and on a plain model
   (src/model.tests), which are compared after each request.
-- That an extraction, a revision or a dissolving is done once and whole through races, crashes and
-  lost replies. The gate tries a sample of the faults, and of the orders in a race.
+- That an extraction, a revision, a leaving or a dissolving is done once and whole through races,
+  crashes and lost replies. The gate tries a sample of the faults, and of the orders in a race.
 - The limits on a proposal's runs and on its template's size.
 
 The proofs say nothing of time or memory. The scripts in test/ run the built server on the largest
-pipelines, proposals, templates, revisions and selections. slow/full-catalog.sh dissolves a template
-in 1,000 of the largest pipelines, which has taken 30 to 80 seconds, depending on the machine, and
-under 200 MB. slow/most-templates.sh expands a pipeline that uses 500 of the largest templates,
-which takes a few seconds. slow/full-revision.sh revises templates that have 1,000 users, which
-takes about a second if those are small, and 15 to 35 seconds if they're the largest.
+pipelines, proposals, templates, revisions and selections. Leaving one of the largest proposals
+takes about a second. slow/full-catalog.sh dissolves a template in 1,000 of the largest pipelines,
+which has taken 30 to 80 seconds, depending on the machine, and under 200 MB. slow/most-templates.sh
+expands a pipeline that uses 500 of the largest templates, which takes a few seconds.
+slow/full-revision.sh revises templates that have 1,000 users, which takes about a second if those
+are small, and 15 to 35 seconds if they're the largest.
