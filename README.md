@@ -151,7 +151,7 @@ proposal's uses still fit its template when they're read back is checked on ever
 **Checked by the database at every commit,** and tested by statements that break the rules:
 - An extraction is applied only if the owner of each run has agreed, its template is the one that
   was proposed, and each run has a use of it. A closed proposal stays closed (4).
-- A proposal's template and its runs' arguments only change in an extraction that stays open.
+- A proposal's template and its runs' arguments only change in an open extraction.
 - A revision is applied only if none of its owners is waiting, the template becomes the one that was
   proposed, and each of its users is rewritten too (9). An open one is for the template's current
   version.

@@ -373,16 +373,12 @@ pub Migrations is db.Schema {
         """,
     ),
 
-    // Leaving rewrites an extraction's template and its runs' arguments. Those can't change in the
-    // transaction that applies it or afterward, and a revision's template never does.
+    // Leaving rewrites an open extraction's template and its runs' arguments. The first rule has no
+    // subquery, since both bodies would be copied as text for it at each update.
     db_rules.on_update(
       "body_changes_in_open_extraction",
       "proposal",
-      """
-        new.body = old.body or exists (
-          select 1 from proposal
-          where proposal.id = new.id and proposal.kind = 'extraction' and proposal.status = 'open')
-        """,
+      "(new.kind = 'extraction' and new.status = 'open') or new.body = old.body",
     ),
     db_rules.on_update(
       "run_changes_while_open",

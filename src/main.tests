@@ -1892,10 +1892,8 @@ test "the database only lets an open extraction's template and runs change" {
 
     _ = add_pipeline(team.cy, "docs", ["scan audit"])
     expect propose(team.cy, selection(2, "scan", "scan")).int_at("id") == 3
-    expect broken_rule([
-      "update proposal set body = '[]' where id = 3",
-      "update proposal set status = 'declined' where id = 3",
-    ]) == "body_changes_in_open_extraction"
+    expect broken_rule(["update proposal set body = '[]', status = 'declined' where id = 3"])
+      == "body_changes_in_open_extraction"
   })
 }
 
