@@ -49,7 +49,7 @@ These came up with leaving, and this is what was decided.
   owner can save it again as it then stands.
 - A template's users aren't asked before it's deleted, since their expanded steps stay the same.
 - A template stays when its last user leaves. A proposal keeps its copy of the runs until its
-  proposer deletes it, even if their pipelines are deleted, unless an owner's leaving takes them out.
+  proposer deletes it, even if their pipelines are deleted, unless a leaving takes them out.
 - A pipeline expands to at most 500 steps, whose JSON totals at most 256 KiB.
 - A proposal holds at most 500 runs and 8 MiB of them, taken in order of pipeline id after the
   selected one. If there were more, it says `is_partial`. Its template is at most 1 MiB when it's
@@ -66,8 +66,8 @@ These came up with leaving, and this is what was decided.
 
 ### Leaving
 - An owner may leave an open extraction, whether or not they've agreed, and can't come back. As with
-  declining, anyone else gets 403, and an owner gets 409 `closed` if it's closed. An owner of an open
-  revision gets 409 `is_revision`.
+  declining, anyone else gets 403, and an owner gets 409 `closed` if it's closed. An owner of an
+  open revision gets 409 `is_revision`.
 - Every run in their pipelines is taken out, even the selected run or one that has been edited. So
   are the runs of any deleted pipelines, whoever owned them. The rest keep their order, and none is
   added. The owners are then those of the runs that are left.
