@@ -106,47 +106,44 @@ The numbers are those of the rules in NOTES.md. A pipeline is *sound* if each of
 template that exists, and it expands to at most 500 steps, which have different names and refer only
 to earlier ones.
 
+Every proof stops at the SQL. That each statement reads or writes the row that it's meant to, and
+that pipelines and templates come back from JSON and Postgres as they were, is only tested.
+
 **Proved of every route,** including any that's added later (src/main.stet):
-- What an owner saves is sound, given the templates that were read for it in that transaction (3, 5).
-- What an extraction or a dissolving saves expands to the same steps as the pipeline that it has
-  just read, and is sound if that was (1, 3).
-- What a revision saves is the pipeline that it has just read, with only that template's uses
-  changed. A kept step has its old name, and its old arguments for just the settings that are still
-  parameters. A new step has no arguments, and a name that the pipeline didn't have. The result is
-  sound, given the revision's template and what it was handed for the others (3). That those stand
-  for the stored ones is only tested, since they come from a cache.
-- No other code gets the rows for writing a pipeline from src/access.stet, except to delete one.
+- A pipeline that its owner saves is sound (3, 5).
+- Extracting or dissolving a template leaves a pipeline's expanded steps the same, and a sound
+  pipeline stays sound (1, 3).
+- A revision leaves a pipeline's steps alone, outside the uses of its template. A kept step keeps
+  its name, and its arguments for just the settings that are still parameters. A new step has no
+  arguments, and a name that the pipeline didn't have.
+- A revised pipeline is sound (3). Its other templates come from a cache, and that the cache matches
+  what's stored is only tested.
+- No other code writes a pipeline, except to delete it. This covers the two functions in
+  src/access.stet that give out pipelines to write, so a third would need a claim of its own.
 - The server starts no program (7). The limits in package.stet also deny that at run time.
 
-Of leaving, it's also proved that it never gets the rows for rewriting a pipeline, and never calls
-for a proposal to be closed except as declined.
-
-These proofs stop at the SQL. That each statement reads or writes the row that it's meant to, and
-that a pipeline comes back from JSON and Postgres as it was, is only tested. A new function in
-src/access.stet that gives out pipelines to write would need a claim of its own.
+**Proved of leaving:** it never rewrites a pipeline, and it only ever asks for the proposal to be
+closed as declined.
 
 **Proved for every input,** of the functions in src/core, whenever they return:
-- The check passes a pipeline if it's sound and its steps' JSON is within 256 KiB, and refuses any
-  other.
-- A merged template expands back to each of its runs, by a use that fits it. It has a parameter only
-  where two runs differ, and the same output of each run's own nth step isn't a difference (2).
-- When the runs that are left after a leaving are merged again, each expands to the same steps as it
-  did, and there's a parameter only where two of those runs differ (1, 2).
-- Extracting puts in all of a pipeline's uses, or none. It's refused if a run isn't there exactly,
-  and succeeds if they all are and no two share a step's name.
-- Dissolving leaves no use of that template behind.
-- Apart from the size of their JSON, a revision's steps are accepted just if there are 1 to 500, each
-  `was` is in range and used once, each `inner` is an earlier step's, and no parameter is new. The
-  revision has exactly those steps.
-- A new step is given the first of its label's numbered names that's free. How those are spelled,
-  and that they're given in the pipeline's order, is only tested.
-- A pipeline is checked and expanded with only the parameters that it has arguments for. Each of its
-  uses fits and expands just as it would with the whole template.
-- Adding or deleting a template changes nothing for a pipeline that doesn't use it.
+- The check on a pipeline passes it if it's sound and its steps' JSON is within 256 KiB, and refuses
+  it otherwise.
+- Merging runs gives a template, and for each run a use that fits it and expands back to that run. A
+  setting is a parameter only if two of the runs differ in it (1, 2). References to the same output
+  of each run's own nth step don't count as differing.
+- The same holds when the runs that are left after a leaving are merged again.
+- Extracting replaces all of a pipeline's proposed runs, or none. It's refused if one isn't there
+  exactly, and succeeds if they all are and no two share a step's name.
+- Dissolving leaves no use of that template in the pipeline.
+- A revision needs 1 to 500 steps, each `was` in range and used once, each `inner` an earlier
+  step's, and no new parameter. Steps like that are accepted as they were sent, and any others are
+  refused. The limit of 1 MiB is a separate check.
+- Leaving out the parameters that a pipeline has no arguments for, as the server does to save
+  memory, doesn't change whether its uses fit or how they expand.
+- Adding or deleting a template doesn't change the expanded steps of a pipeline that doesn't use it,
+  or whether that pipeline is sound.
 
-So an owner can save an extracted or dissolved pipeline again as it stands, provided that its steps'
-JSON is as long as before. That part is only tested, with a pipeline at the exact limit. That a
-proposal's uses still fit its template when they're read back is checked on every call.
+That a proposal's uses still fit its template when they're read back is checked on every call.
 
 **Checked by the database at every commit,** and tested by statements that break the rules:
 - An extraction is applied only if the owner of each run has agreed, its template is the one that
@@ -155,12 +152,14 @@ proposal's uses still fit its template when they're read back is checked on ever
 - A revision is applied only if none of its owners is waiting, the template becomes the one that was
   proposed, and each of its users is rewritten too (9). An open one is for the template's current
   version.
-- An update of a pipeline is marked as its owner's edit, or else it brings in the template of an
-  applied proposal that has a run there and that owner's agreement, or it dissolves a template that
-  is then gone (4), or it's for an applied revision that its owner agreed to at the version that it
-  replaces (8). The database doesn't know who's calling, so it trusts the mark of an edit.
-  src/access.stet refuses a rewrite that sets it. The database would also let an extracted template
-  be put back after its owner had edited it out, which no route does.
+- Each update of a pipeline has one of four reasons:
+  - It's marked as its owner's edit. The database doesn't know who's calling, so it trusts the mark.
+    src/access.stet refuses a rewrite that sets it.
+  - It brings in the template of an applied proposal that has a run there, and that owner's
+    agreement (4). This would also let the template be put back after the owner had edited it out,
+    which no route does.
+  - It dissolves a template that is then gone.
+  - It's for an applied revision, which the owner agreed to at the version that it replaces (8).
 - Each update raises a pipeline's version by one, and keeps its owner (6).
 - A template only changes as its revision is applied, and keeps its id, name and owner (9). It's
   never deleted while it's in use (5).
@@ -175,13 +174,17 @@ proposal's uses still fit its template when they're read back is checked on ever
   proposal from rewriting its pipeline.
 - That a revision leaves exactly the steps that were previewed (8), and who its owners are and which
   of them are waiting as pipelines change.
+- That a revision's new step is named after its label, with the first number that's free, in the
+  pipeline's order. Only the search for a free number is proved.
+- That an owner can save an extracted or dissolved pipeline again, even one at the exact limits.
 - That fair requests are accepted, and so that all of a good pipeline's templates are read, and that
   a revision is only said to break a pipeline if it would. Random histories of edits, proposals,
   revisions, previews, answers, leavings and deletions run on the server and on a plain model
   (src/model.tests), which are compared after each request.
 - That an extraction, a revision, a leaving or a dissolving is done once and whole through races,
   crashes and lost replies. The gate tries a sample of the faults, and of the orders in a race.
-- The limits on a proposal's runs and on its template's size.
+- The limits on a proposal's runs and on a template's size, and that the routes keep a pipeline
+  within 256 KiB.
 
 The proofs say nothing of time or memory. The scripts in test/ run the built server on the largest
 pipelines, proposals, templates, revisions and selections. Leaving one of the largest proposals
