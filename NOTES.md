@@ -1,15 +1,7 @@
 # Notes
 
 ## Open questions
-The owner has settled those about SPEC.md and revisions, and the answers are among the rules below.
-These came up with leaving, and this is what was decided.
-
-- **May leaving change the template that the others agreed to?** Yes, since rule 2 calls for it. If
-  only the leaver had another `depth`, that stops being a parameter. Their answers stand, and their
-  expanded steps are the same either way.
-- **What if that takes the template over 1 MiB,** as when a long argument becomes a fixed value? The
-  owner still leaves, and the template may be larger by up to one run's size. A revision of it has
-  to fit in 1 MiB. The alternative is to refuse, so that they could only decline.
+None. The owner has settled those so far, and the answers are among the rules below.
 
 ## Rules that must always hold
 1. Extracting or dissolving a template leaves my pipeline's fully expanded steps exactly the same.
@@ -72,7 +64,10 @@ These came up with leaving, and this is what was decided.
   are the runs of any deleted pipelines, whoever owned them. The rest keep their order, and none is
   added. The owners are then those of the runs that are left.
 - The template and the arguments are worked out again from the runs that are left, as they were
-  proposed. The labels of its steps are then the first run's names.
+  proposed. The labels of its steps are then the first run's names. A setting that only differed for
+  the leaver stops being a parameter, and the others' answers still stand.
+- That may take the template over 1 MiB, by up to one run's size, as when a long argument becomes a
+  fixed value. The owner still leaves. A revision of the template has to fit in 1 MiB.
 - The proposal keeps its id, name, proposer and `is_partial`. A proposer who leaves can still
   withdraw it, and will own its template.
 - If fewer than two runs would be left, nothing is taken out, and it's as if the owner had declined.
