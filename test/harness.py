@@ -6,9 +6,11 @@ import secrets
 import string
 import subprocess
 import sys
+import threading
 import time
 import urllib.error
 import urllib.request
+from collections import Counter, namedtuple
 from concurrent.futures import ThreadPoolExecutor
 from contextlib import contextmanager
 
@@ -27,17 +29,37 @@ def compact(value):
     return json.dumps(value, separators=(",", ":")).encode()
 
 
-def send(method, path, body=None, status=200, token=TOKEN):
+Reply = namedtuple("Reply", "status text seconds")
+
+
+def attempt(method, path, body=None, token=TOKEN):
     headers = {"authorization": f"Bearer {token}", "content-type": "application/json"}
     data = None if body is None else compact(body)
     request = urllib.request.Request(os.environ["URL"] + path, data, headers, method=method)
+    start = time.monotonic()
     try:
         reply = urllib.request.urlopen(request, timeout=300)
     except urllib.error.HTTPError as refusal:
         reply = refusal
-    text = reply.read()
-    assert reply.status == status, f"{method} {path}: {reply.status} {text[:300]}"
-    return text
+    return Reply(reply.status, reply.read(), time.monotonic() - start)
+
+
+def send(method, path, body=None, status=200, token=TOKEN):
+    reply = attempt(method, path, body, token)
+    assert reply.status == status, f"{method} {path}: {reply.status} {reply.text[:300]}"
+    return reply.text
+
+
+def all_at_once(work, items):
+    with ThreadPoolExecutor(len(items)) as pool:
+        return list(pool.map(work, items))
+
+
+def expect_replies(what, replies, statuses, seconds):
+    """Each has one of these statuses, and came within that many seconds."""
+    seen, slowest = Counter(one.status for one in replies), max(one.seconds for one in replies)
+    print(f"{what}: {dict(seen)}, the slowest in {slowest:.2f} s", flush=True)
+    assert set(seen) <= set(statuses) and slowest <= seconds, what
 
 
 def timed(what, *request, **options):
@@ -56,6 +78,35 @@ def add_member(name):
 def add_pipeline(name, steps, token=TOKEN):
     body = {"name": name, "entries": [{"type": "step", **step} for step in steps]}
     return json.loads(send("POST", "/pipelines", body, 201, token))["id"]
+
+
+def fetch_and_build(target):
+    settings = {"in": {"step": "fetch", "output": "tree"}, "target": target}
+    return [
+        {"name": "fetch", "action": "git", "settings": {"depth": "1"}},
+        {"name": "build", "action": "make", "settings": settings},
+    ]
+
+
+@contextmanager
+def steady_edits(id, token, per_second):
+    """Keeps saving the pipeline as it stands, and gives a list that collects the replies."""
+    shown = json.loads(send("GET", f"/pipelines/{id}"))
+    body = {field: shown[field] for field in ("version", "name", "entries")}
+    replies, ended = [], threading.Event()
+
+    def keep_saving():
+        while not replies or not ended.wait(1 / per_second):
+            replies.append(attempt("PUT", f"/pipelines/{id}", body, token))
+            body["version"] += replies[-1].status == 200
+
+    editor = threading.Thread(target=keep_saving)
+    editor.start()
+    try:
+        yield replies
+    finally:
+        ended.set()
+        editor.join()
 
 
 def fill(action, settings):
