@@ -92,7 +92,7 @@ fn History.compare(edit self) {
 
 data ShownOwner is Json { owner_id: Int, answer: Text }
 
-fn shown_answers(proposal: Reply) -> Map<Int, Text> {
+pub fn shown_answers(proposal: Reply) -> Map<Int, Text> {
   owners = json.decode<List<ShownOwner>>(proposal.json_at("owners"))
   Map.of(owners, owner => (owner.owner_id, copy owner.answer))
 }

@@ -2,6 +2,7 @@
 import error
 import json
 import keys { FakeKeys }
+import random
 import sql
 import tasks
 import server/access_test { Customer }
@@ -16,6 +17,7 @@ import ./core/steps { Name, Step, Value }
 import ./core/templates as core_templates { Template }
 import ./drafts { Request }
 import ./history
+import ./orders
 
 with scenarios
 
@@ -1563,6 +1565,71 @@ test "whatever fails, an owner leaves wholly or not at all" {
     expect shown == before or shown == left.body
     expect json.decode<Template>(left.json_at("template")) == fetch_and_build()
     expect proposed_pipelines(left) == [1, 2] and team.standing(1) == "open: ann agreed, bo waiting"
+  })
+}
+
+// ## Many answers at once
+
+// Returns the reply, and how long it took.
+fn timed(request: fn() -> Reply) -> (Reply, Duration) {
+  start = Clock.monotonic()
+  reply = request()
+  (reply, Clock.monotonic() - start)
+}
+
+// Each of these members has a run in the proposal 1. The nth has the account n + 2 and the pipeline
+// n + 1.
+fn add_owners_of_runs(count: Size) -> List<TestClient> {
+  owners = List.filled_by(count, n => add_member("member {n}"))
+  for n, owner in owners {
+    _ = post_pipeline(owner, "p{n}", plain(service_steps("p{n}")))
+  }
+
+  expect propose(owners[0]).int_at("runs.size") == count
+  owners
+}
+
+fn standing_in(proposal: Reply) -> orders.Standing {
+  orders.Standing { status: proposal.text_at("status"), answers: history.shown_answers(proposal) }
+}
+
+fn outcome_of(reply: Reply) -> orders.Outcome {
+  match reply.status() {
+    200 => :shown(standing_in(reply))
+    409 => :refused(409, reply.text_at("code"))
+    else => :refused(reply.status(), "")
+  }
+}
+
+// Every owner answers, and a few answer twice.
+test "answers sent at once end as in some order, and take about as long as one after another" (
+  seed: u32,
+) {
+  set_time_limit(5m)
+  with_server(() => {
+    var rng = random.new(seed)
+    count = 2 + rng.below(19)
+    owners = add_owners_of_runs(count + 1)
+    (left, one_answer) = timed(() => leave(owners[count]))
+
+    sent = List.filled_by(count + 3, at => {
+      verb = match rng.below(30) {
+        0 => "decline"
+        1..=12 => "agree"
+        else => "leave"
+      }
+
+      (if at < count { at } else { rng.below(count) }, verb)
+    })
+
+    answers = tasks.map(sent, ((n, verb)) => {
+      (reply, time) = timed(() => owners[n].post("/proposals/1/{verb}", ""))
+      expect reply.status() < 500 and time <= one_answer * 2 * sent.size
+      orders.Answer { owner_id: n + 2, verb, outcome: outcome_of(reply) }
+    })
+
+    after = standing_in(admin().get("/proposals/1"))
+    expect orders.fit_some_order(standing_in(left), answers, after)
   })
 }
 
