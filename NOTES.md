@@ -17,6 +17,7 @@ None. The owner has settled those so far, and the answers are among the rules be
 9. A revision changes the template and all its users together, or changes nothing.
 10. Once my runs have been taken out of a proposal, it never changes my pipelines.
 11. My leaving never changes the answer of an owner who stays.
+12. Answers sent at the same time end as they would have in some order, one after another.
 
 ## Other rules
 - Pipelines' names are unique in the catalog, and steps' names in their pipeline, counting the steps
@@ -34,6 +35,7 @@ None. The owner has settled those so far, and the answers are among the rules be
 - Anyone may propose from any pipeline, and a proposal needs at least one counterpart. The proposer
   has to agree too, if they own one of the runs.
 - One owner's refusal ends a proposal. One who has agreed may still decline while it's open.
+- Answers that are sent together take about as long as they would one after another.
 - An edit outside a proposed run doesn't affect the proposal. If a run itself has been changed,
   deleted or extracted by the time of the last agreement, that gets 409 `stale`, the proposal closes
   as `stale`, and no pipeline changes.

@@ -5,6 +5,7 @@ import json { Json }
 import keys
 import sql { Row }
 import server/auth
+import server/db { Tx }
 import server/http { MaybeStaff, SignedIn, Staff }
 import server/row_ids { Id }
 import server/tables
@@ -130,6 +131,12 @@ pub fn proposals() -> sql.Rows<Proposals> { Proposals.rows().read_only() }
 
 pub fn own_proposals(member: SignedIn<Text>) -> sql.Writable<Proposals, sql.Everyone> {
   Proposals.rows().restrict_to("proposer_id = {account_id(member)}")
+}
+
+// Locks it until the commit. Returns false at once if another change has it.
+pub fn try_lock_proposal(edit tx: Tx, id: Int) -> Bool {
+  tx.one<Int>("select id from {Proposals.rows()} where id = {id} for no key update skip locked")
+    is not none
 }
 
 // Any owner's answer may close a proposal.

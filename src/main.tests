@@ -446,18 +446,18 @@ test "an edit that races the last agreement either comes first or is refused" {
   })
 }
 
-// Ann agrees, and `lag` later Bo sends this. Returns the two statuses.
+// Ann agrees, and `lag` later Bo sends this, or earlier if that's negative. Returns the two
+// statuses.
 fn Team.race_agreement(self, id: Int, verb: Str, lag: Duration) -> List<Int> {
   tasks.map_index(2, i => {
+    _ = tasks.sleep(max(if i == 0 { 0s - lag } else { lag }, 0s))
     if i == 0 { return agree(@ann, id).status() }
-    _ = tasks.sleep(lag)
     @bo.post("/proposals/{id}/{verb}", "").status()
   })
 }
 
-// A decline is much the shorter of the two, so it seldom loses unless it starts late.
 test "an owner who backs out as the last one agrees either stops it or is told that it's too late" {
-  lag = each(0s, 60ms, 120ms)
+  lag = each(-60ms, 0s, 60ms, 120ms)
   with_server(() => {
     team = set_up_team()
     _ = propose(team.ann)
@@ -477,7 +477,7 @@ test "an owner who backs out as the last one agrees either stops it or is told t
 // Each has a run of Ann's, Bo's and Cy's. Returns how they ended, in order and without repeats.
 fn Team.outcomes_of_racing(self, verb: Str) -> List<Text> {
   var outcomes = List<Text>()
-  for n in 0..30 {
+  for n in -5..30 {
     ids = List.filled_by(3, i => add_pipeline([@ann, @bo, @cy][i], "{n}.{i}", ["s action{n}"]))
     id = propose(@ann, selection(ids[0], "s", "s")).int_at("id")
     for owner in [@bo, @cy] { _ = agree(owner, id) }
@@ -1630,6 +1630,16 @@ test "answers sent at once end as in some order, and take about as long as one a
 
     after = standing_in(admin().get("/proposals/1"))
     expect orders.fit_some_order(standing_in(left), answers, after)
+  })
+}
+
+test "answers that wait their turn are each done once, however often they're sent with one key" {
+  with_server(() => {
+    owners = add_owners_of_runs(6).map(owner => owner.with_header("idempotency-key", "k"))
+    replies = tasks.map_index(8, i => leave(owners[i / 2]))
+    expect replies.all(reply => reply.status() == 200)
+    expect replies.chunks(2).all(twins => twins[0].body == twins[1].body)
+    expect proposed_pipelines(admin().get("/proposals/1")) == [5, 6]
   })
 }
 

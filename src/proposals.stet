@@ -18,6 +18,7 @@ import ./core/templates { Binding, Template }
 import ./drafts
 import ./pipelines
 import ./revisions
+import ./waiting
 
 pub fn add_routes(edit router: http.Router<Text>) {
   router.read("GET /proposals", list_proposals)
@@ -25,9 +26,9 @@ pub fn add_routes(edit router: http.Router<Text>) {
   router.with(whole_proposal_limits, group => {
     group.change("POST /proposals", propose)
     group.query("GET /proposals/:id", show_proposal)
-    group.change("POST /proposals/:id/agree", agree)
-    group.change("POST /proposals/:id/decline", decline)
-    group.change("POST /proposals/:id/leave", leave)
+    waiting.change(edit group, "POST /proposals/:id/agree", agree)
+    waiting.change(edit group, "POST /proposals/:id/decline", decline)
+    waiting.change(edit group, "POST /proposals/:id/leave", leave)
   })
 
   router.with(
@@ -237,17 +238,21 @@ fn decline(member: SignedIn<Text>, edit tx: Tx, id: Int) -> Proposal {
   load(edit tx, id)
 }
 
+// A proposal's answers take turns. Each goes on to read or write the rows of the others, so any
+// that overlapped would deadlock or have to be done again.
 fn record_answer(edit tx: Tx, member: SignedIn<Text>, id: Int, answer: Answer) {
   summary = error.found(tx.find<Summary>(access.proposals(), id))
-  changed = tx.execute_and_count(
-    "update {access.own_answers(member)} set answer = {answer} where proposal_id = {id}"
-  )
-
-  if changed == 0 { fail error.forbidden("Only its owners answer a proposal.") }
+  own = access.own_answers(member).where("proposal_id = {id}")
+  if tx.one<Int>("select owner_id from {own}") is none {
+    fail error.forbidden("Only its owners answer a proposal.")
+  }
 
   if summary.status != :open {
     fail error.conflict("The proposal is {summary.status}.", code: "closed")
   }
+
+  if not access.try_lock_proposal(edit tx, id) { fail waiting.busy() }
+  tx.must_change("update {own} set answer = {answer}")
 }
 
 fn close(edit tx: Tx, id: Int, status: Status, template_id: Int? = none) {
