@@ -129,6 +129,14 @@ def agree(what, proposal):
     return timed(f"{what}, applied", "POST", f"/proposals/{proposal['id']}/agree")["template_id"]
 
 
+def add_unused_template(name):
+    """It has one step, and the admin owns it. Returns a use of it."""
+    id = add_pipeline(name, [{"name": step, "action": name} for step in ("s0", "s1")])
+    template_id = agree(name, propose(name, id, "s0"))
+    send("DELETE", f"/pipelines/{id}", status=204)
+    return {"type": "use", "template_id": template_id, "steps": [{"name": name}]}
+
+
 def dissolve(what, template_id, ids, before):
     assert expansions(ids) == before
     timed(f"{what}, dissolved", "DELETE", f"/templates/{template_id}", status=204)
