@@ -1643,6 +1643,81 @@ test "answers that wait their turn are each done once, however often they're sen
   })
 }
 
+// ## Proposing beside edits
+
+// Runs `work` while `edit_nth` is called five times a second. Returns its reply and its time.
+fn beside_edits(edit_nth: concurrent fn(Int), work: fn() -> Reply) -> (Reply, Duration) {
+  raced = tasks.race(
+    () => timed(work),
+    () => {
+      var n = 0
+      while tasks.sleep(200ms) == :woke {
+        tasks.uncanceled(1m, () => edit_nth(n))
+        n += 1
+      }
+    },
+  )
+
+  raced.0
+}
+
+// Bo's part in the template 1, which has the open revision 2.
+type Churn = saving | changing_uses | adding | deleting | agreeing_and_saving
+
+fn Team.churn(self, kind: Churn, n: Int) {
+  (shared, spare) = ([use(1, ["a", "b"])], 3 + n)
+  if kind == :agreeing_and_saving { expect agree(@bo, 2).status() == 200 }
+  reply = match kind {
+    :saving | :agreeing_and_saving => put_pipeline(@bo, 2, 2 + n, "api", shared)
+    :changing_uses => put_pipeline(@bo, 2, 2 + n, "api", if n % 2 == 0 { [] } else { shared })
+    :adding => post_pipeline(@bo, "new {n}", shared)
+    :deleting => @bo.delete("/pipelines/{spare}")
+  }
+
+  expect reply.status() < 300
+}
+
+// With two runs, most of its time goes in searching, and with many, half goes in storing them.
+test "no kind of edit makes proposing fail, or take twice as long" {
+  set_time_limit(5m)
+  (kind, run_count) = (each(Churn.all), each(2, 120))
+  with_shared_template(team => {
+    _ = revise(team.cy, [fetch, build])
+    for n in 0..30 { _ = add_user(team.bo, "spare {n}") }
+    ids = List.filled_by(120, n => {
+      add_pipeline(team.cy, "p{n}", ["s lint x={if n < run_count { 0 } else { n }}"])
+    })
+
+    request = Request { ..selection(ids[0], "s", "s"), max_differences: 0 }
+    (quiet, alone) = timed(() => propose(team.cy, request))
+    (reply, time) = beside_edits(n => team.churn(kind, n), () => propose(team.cy, request))
+    expect reply.status() == 201 and time <= alone * 2
+    expect reply.json_at("runs") == quiet.json_at("runs") and reply.int_at("runs.size") == run_count
+  })
+}
+
+// The first pipeline is always edited ahead of the last, which is searched much later.
+test "a proposal's runs are those of one moment, though they're edited during the search" {
+  with_server(() => {
+    ann = add_member("ann")
+    for n in 0..120 { _ = add_pipeline(ann, "p{n}", ["s lint turn=0"]) }
+    (reply, _) = beside_edits(
+      n => for id in [1, 120] {
+        edited = plain([step("s lint turn={n + 1}")])
+        expect put_pipeline(ann, id, n + 1, "p{id - 1}", edited).status() == 200
+      },
+      () => {
+        _ = tasks.sleep(1s)
+        propose(ann, selection(1, "s", "s"))
+      },
+    )
+
+    turns = [0, 119].map(at => reply.text_at("runs.{at}.steps.0.arguments.turn").to_int() else 0)
+    expect turns[1] > 0 and 0 <= turns[0] - turns[1] <= 1
+    expect version_at(ann, "/pipelines/120") > turns[0] + 1
+  })
+}
+
 // ## What an older build stored
 
 // These are the rows of the build before revisions. Ann's web and Bo's api share the template 1,
