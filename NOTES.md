@@ -34,6 +34,8 @@ None. The owner has settled those so far, and the answers are among the rules be
   Rule 2 holds when the template is made, and a parameter needn't go on differing.
 - Anyone may propose from any pipeline, and a proposal needs at least one counterpart. The proposer
   has to agree too, if they own one of the runs.
+- A proposal's runs are those of the catalog at one moment during the request. Edits that are made
+  meanwhile don't hold it up, and count as made just after it.
 - One owner's refusal ends a proposal. One who has agreed may still decline while it's open.
 - Answers that are sent together take about as long as they would one after another.
 - An edit outside a proposed run doesn't affect the proposal. If a run itself has been changed,

@@ -22,18 +22,14 @@ pub data Request is Json {
 pub data DraftRun { pipeline_id: Int, owner_id: Int, bindings: List<Binding> }
 
 // The selected run comes first. If `is_partial`, there were more counterparts than a draft holds.
-pub data Draft { template: Template, runs: List<DraftRun>, is_partial: Bool }
+pub data Draft { name: Name, template: Template, runs: List<DraftRun>, is_partial: Bool }
 
 const max_runs = 500
 const max_run_bytes = 8 << 20  // of all the runs together
 
-pub fn draft(edit tx: Tx, request: Request) -> Draft {
-  source = error.found(pipelines.find(edit tx, request.pipeline_id))
-  selection = search.select(source.written(), request.first_step, request.last_step) catch bad {
-    fail error_for(bad)
-  }
-
-  found = find_runs(edit tx, request, source, selection)
+// The runs are those of the catalog at one moment.
+pub fn draft(request: Request) -> Draft {
+  found = db.snapshot(tx => find_runs(edit tx, request))
   if found.runs.size < 2 {
     fail error.conflict("No other run is enough like this one.", code: "no_counterparts")
   }
@@ -49,7 +45,7 @@ pub fn draft(edit tx: Tx, request: Request) -> Draft {
     bindings: merged.bindings[i],
   })
 
-  Draft { template: merged.template, runs, is_partial: found.is_partial }
+  Draft { name: request.name, template: merged.template, runs, is_partial: found.is_partial }
 }
 
 fn error_for(bad: search.BadSelection) -> error.Error {
@@ -85,7 +81,12 @@ fn Found.add(edit self, pipeline: Pipeline, take runs: List<Run>) {
   }
 }
 
-fn find_runs(edit tx: Tx, request: Request, source: Pipeline, selection: Selection) -> Found {
+fn find_runs(edit tx: Tx, request: Request) -> Found {
+  source = error.found(pipelines.find(edit tx, request.pipeline_id))
+  selection = search.select(source.written(), request.first_step, request.last_step) catch bad {
+    fail error_for(bad)
+  }
+
   max_differences = request.max_differences else selection.usual_max_differences()
   var found = Found {}
   found.add(source, [selection.run])

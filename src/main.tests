@@ -1677,7 +1677,6 @@ fn Team.churn(self, kind: Churn, n: Int) {
   expect reply.status() < 300
 }
 
-// With two runs, most of its time goes in searching, and with many, half goes in storing them.
 test "no kind of edit makes proposing fail, or take twice as long" {
   set_time_limit(5m)
   (kind, run_count) = (each(Churn.all), each(2, 120))

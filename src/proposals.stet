@@ -24,7 +24,7 @@ pub fn add_routes(edit router: http.Router<Text>) {
   router.read("GET /proposals", list_proposals)
   router.change("DELETE /proposals/:id", withdraw)
   router.with(whole_proposal_limits, group => {
-    group.change("POST /proposals", propose)
+    group.change_after("POST /proposals", search, propose)
     group.query("GET /proposals/:id", show_proposal)
     waiting.change(edit group, "POST /proposals/:id/agree", agree)
     waiting.change(edit group, "POST /proposals/:id/decline", decline)
@@ -134,11 +134,16 @@ fn list_proposals(
 
 // ## Proposing
 
-fn propose(member: SignedIn<Text>, edit tx: Tx, request: drafts.Request) -> Created<Proposal> {
-  draft = drafts.draft(edit tx, request)
+// The search comes before the change, which would otherwise conflict with any edit of what it had
+// read. A run that's edited in between is like one that's edited just after it's proposed.
+fn search(_: SignedIn<Text>, take _key: http.CallKey, request: drafts.Request) -> drafts.Draft {
+  drafts.draft(request)
+}
+
+fn propose(member: SignedIn<Text>, edit tx: Tx, draft: drafts.Draft) -> Created<Proposal> {
   id = row.required(tx.execute_one<Int>("""
     insert into {access.own_proposals(member)} (proposer_id, name, is_partial, body)
-    values ({access.account_id(member)}, {request.name}, {draft.is_partial}, {json.AsText(draft.template)})
+    values ({access.account_id(member)}, {draft.name}, {draft.is_partial}, {json.AsText(draft.template)})
     returning id
     """))
 
