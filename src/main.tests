@@ -1695,6 +1695,29 @@ test "no kind of edit makes proposing fail, or take twice as long" {
   })
 }
 
+// In a scene a proposal is stored too quickly for an edit to land in the middle, as one does in the
+// second that the largest takes. So this holds a transaction open, and gives it only one try.
+test "no kind of edit spoils an unrelated proposal's storing, answer or leaving, by overlapping it" {
+  kind = each(Churn.all)
+  statement: sql.Statement = match each("storing", "answer", "leaving") {
+    "storing" => "insert into proposal_run values (3, 2, 99, '[]')"
+    "answer" => "update proposal_owner set answer = 'agreed' where (proposal_id, owner_id) = (3, 4)"
+    else => "update proposal set body = body where id = 3"
+  }
+
+  with_shared_template(team => {
+    _ = revise(team.cy, [fetch, build])
+    _ = add_user(team.bo, "spare")
+    _ = propose(team.cy, selection(add_pipeline(team.cy, "docs", ["a lint", "b lint"]), "a", "a"))
+    with db.Pool = db.new_pool(), Db = test_db.of_scene() {
+      db.transaction_no_retry(tx => {
+        expect tx.execute_and_count(statement) == 1
+        team.churn(kind, 0)
+      })
+    }
+  })
+}
+
 // The first pipeline is always edited ahead of the last, which is searched much later.
 test "a proposal's runs are those of one moment, though they're edited during the search" {
   with_server(() => {
