@@ -212,7 +212,7 @@ pub Migrations is db.Schema {
         """,
     ),
 
-    // `every_owner_has_agreed` only looks at updates, so nothing may be added ready-made.
+    // The rules about agreement only look at updates, so nothing may be added ready-made.
     db_rules.on_insert("proposal_starts_open", "proposal", "new.status = 'open'"),
     db_rules.on_insert("answer_starts_waiting", "proposal_owner", "new.answer = 'waiting'"),
 
@@ -385,5 +385,36 @@ pub Migrations is db.Schema {
       "proposal_run",
       "exists (select 1 from proposal where proposal.id = new.proposal_id and proposal.status = 'open')",
     ),
+
+    // These say what `every_owner_has_agreed` and `revision_is_whole` did, with every table tied to
+    // one id. `every_run_is_replaced` has each run's pipeline name the proposal, and
+    // `revision_is_agreed` has a revised pipeline name the template.
+    db_rules.on_update(
+      "each_owner_has_agreed",
+      "proposal",
+      """
+        new.status <> 'applied' or not exists (
+          select owner_id from pipeline where pipeline.rewrite_proposal_id = new.id
+          except
+          select owner_id from proposal_owner
+          where proposal_owner.proposal_id = new.id and proposal_owner.answer = 'agreed')
+        """,
+    ),
+    db_rules.drop("every_owner_has_agreed"),
+    db_rules.on_update(
+      "every_user_is_revised",
+      "proposal",
+      """
+        new.kind <> 'revision' or new.status <> 'applied' or (
+          exists (
+            select 1 from template where template.id = new.template_id and template.revision_id = new.id)
+          and not exists (
+            select pipeline_id from template_use where template_use.template_id = new.template_id
+            except
+            select id from pipeline
+            where pipeline.rewrite_template_id = new.template_id and pipeline.rewrite_revision_id = new.id))
+        """,
+    ),
+    db_rules.drop("revision_is_whole"),
   ]
 }

@@ -537,7 +537,35 @@ test "the database refuses to apply a proposal that lacks an agreement, or to re
     _ = propose(team.ann)
     _ = agree(team.ann)
     expect broken_rule(["update proposal set status = 'applied', template_id = 1"])
-      == "every_owner_has_agreed"
+      == "every_run_is_replaced"
+
+    // It's refused even if both runs are replaced, whether by updates or by new rows.
+    add_sample_template()
+    written = ["fetch", "get"].map(first => json.encode([use(1, [first, "b"])]))
+    replacing: List<sql.Statement> = [
+      "insert into template_use values (1, 1), (2, 1)",
+      "update proposal set status = 'applied', template_id = 1",
+    ]
+
+    updating: List<sql.Statement> = [
+      """
+        update pipeline set version = 2, entries = ({written}::text[]::jsonb[])[id],
+          rewrite_template_id = 1, rewrite_proposal_id = 1
+        where id < 3
+        """,
+    ]
+
+    adding: List<sql.Statement> = [
+      "delete from pipeline",
+      """
+        insert into pipeline (id, owner_id, name, entries, rewrite_proposal_id)
+        select n, n + 1, n, ({written}::text[]::jsonb[])[n], 1 from generate_series(1, 2) n
+        """,
+    ]
+
+    expect broken_rule(updating + replacing) == "extraction_is_agreed"
+    expect broken_rule(adding + replacing) == "each_owner_has_agreed"
+
     expect is_committed("update proposal set status = 'declined'")
     expect not is_committed("update proposal set status = 'open'")
   })
@@ -2002,7 +2030,7 @@ test "the database refuses to apply a revision in part" {
     _ = revise(team.cy, [fetch, build])
     _ = agree(team.bo, 2)
     expect rule_against([:status, :template, :web, :api]) == "revision_is_agreed"
-    expect rule_against([:agreement, :status, :template, :web]) == "revision_is_whole"
+    expect rule_against([:agreement, :status, :template, :web]) == "every_user_is_revised"
     expect rule_against([:agreement, :status, :web, :api]) == "template_is_as_agreed"
     expect rule_against([:agreement, :web, :api]) == "revision_is_agreed"
     expect rule_against(Part.all) is none
