@@ -409,8 +409,7 @@ test "if one run has gone, none is replaced" {
 
     templates_before = test_db.rows("select id from template")
     refused = agree(team.ann)
-    expect refused.status() == 409 and refused.text_at("code") == "stale"
-    expect team.ann.get("/proposals/1").text_at("status") == "stale"
+    expect changed_pipeline(refused) == 2 and team.standing(1) == "open: ann waiting, bo agreed"
     expect entries_of(team.ann, 1) == plain(run(web_steps))
     expect test_db.rows("select id from template") == templates_before
   })
@@ -499,7 +498,7 @@ test "a decline wins a race with the last agreement if it's early, and loses if 
   })
 }
 
-test "of two proposals for one run that are agreed at once, one is applied and one is stale" {
+test "of two proposals for one run that are agreed at once, one is applied and one stays open" {
   with_server(() => {
     team = set_up_team()
     before = team.expansions()
@@ -508,9 +507,9 @@ test "of two proposals for one run that are agreed at once, one is applied and o
       _ = agree(team.bo, id)
     }
 
-    _ = simulate(only: [], () => tasks.map_index(2, i => agree(team.ann, i + 1).status()))
-    statuses = [1, 2].map(id => team.cy.get("/proposals/{id}").text_at("status"))
-    expect statuses.sorted() == ["applied", "stale"]
+    statuses = simulate(only: [], () => tasks.map_index(2, i => agree(team.ann, i + 1).status()))
+    expect [(statuses[0], team.standing(1)), (statuses[1], team.standing(2))].sorted()
+      == [(200, "applied: ann agreed, bo agreed"), (409, "open: ann waiting, bo agreed")]
     expect team.cy.get("/templates").int_at("items.size") == 1
     expect team.expansions() == before and team.versions() == [2, 2, 1]
   })
@@ -1507,7 +1506,7 @@ test "leaving goes by the runs as they were proposed, and adds none" {
     expect proposed_pipelines(left) == [1, 2]
     expect left.text_at("runs.1.steps.1.arguments.target") == "api"
     expect team.standing(1) == "open: ann waiting, bo agreed"
-    expect agree(team.ann).text_at("code") == "stale"
+    expect changed_pipeline(agree(team.ann)) == 2
   })
 }
 
@@ -1541,6 +1540,80 @@ test "the database refuses to rewrite the pipeline of someone who agreed and the
     _ = agree(team.ann)
     expect agree(team.bo).text_at("status") == "applied"
     expect rule_against_rewrite(3, [use(1, ["a", "b"])], 1, 1) == "extraction_is_agreed"
+  })
+}
+
+// ## Runs that have changed
+
+// Returns the id of the pipeline that the refusal gives.
+fn changed_pipeline(reply: Reply) -> Int {
+  expect reply.status() == 409 and reply.text_at("code") == "run_changed"
+  reply.text_at("error").words().filter_map(word => word.to_int())[0]
+}
+
+fn Team.set_target_of_docs(self, target: Str) {
+  version = version_at(@cy, "/pipelines/3")
+  expect put_pipeline(@cy, 3, version, "docs", plain(service_steps(target))).status() == 200
+}
+
+test "an owner who has edited their run can't agree, and the rest go on once they leave" {
+  with_four_runs(team => {
+    team.set_target_of_docs("site")
+    expect changed_pipeline(agree(team.cy)) == 3 and waits_for(team.cy) == [1]
+    expect agree(team.bo).status() == 200 and agree(team.ann).status() == 200
+    expect leave(team.cy).status() == 200
+    expect agree(team.ann).text_at("status") == "applied" and team.four_versions() == [2, 2, 2, 1]
+    expect team.cy.get("/templates/1").json_at("used_by") == "[1,2]"
+  })
+}
+
+test "a run that's edited after its owner agreed holds up the proposal until it's put back" {
+  with_four_runs(team => {
+    for owner in [team.cy, team.bo] { _ = agree(owner) }
+    team.set_target_of_docs("site")
+    ann = team.ann.with_header("idempotency-key", "k")
+    expect changed_pipeline(agree(ann)) == 3 and changed_pipeline(agree(team.cy)) == 3
+    expect team.standing(1) == "open: ann waiting, bo agreed, cy agreed"
+    expect team.cy.get("/templates").int_at("items.size") == 0
+    expect team.four_versions() == [1, 1, 2, 1]
+
+    // The refusal didn't use up her key.
+    team.set_target_of_docs("docs")
+    expect agree(ann).text_at("status") == "applied" and team.four_versions() == [2, 2, 4, 2]
+  })
+}
+
+test "a deleted pipeline only stops the agreement that would apply the proposal" {
+  with_four_runs(team => {
+    _ = agree(team.bo)
+    expect team.bo.delete("/pipelines/2").status() == 204
+    expect agree(team.bo).status() == 200 and agree(team.cy).status() == 200
+    expect changed_pipeline(agree(team.ann)) == 2
+    expect leave(team.bo).status() == 200
+    template_id = agree(team.ann).int_at("template_id")
+    expect team.cy.get("/templates/{template_id}").json_at("used_by") == "[1,3,4]"
+  })
+}
+
+test "an owner whose run has been extracted can't agree, and can still decline" {
+  with_four_runs(team => {
+    expect propose(add_member("di")).int_at("id") == 2
+    agree_to_apply(2, [team.ann, team.bo, team.cy])
+    expect changed_pipeline(agree(team.bo)) == 2
+    expect decline(team.bo, 1).text_at("status") == "declined"
+  })
+}
+
+test "an owner can't agree if any of a pipeline's runs has changed, but can after other edits" {
+  with_server(() => {
+    (ann, bo) = (add_member("ann"), add_member("bo"))
+    _ = add_pipeline(ann, "web", ["a lint"])
+    _ = add_pipeline(bo, "api", ["a lint", "b lint"])
+    _ = propose(ann, selection(1, "a", "a"))
+    _ = put_pipeline(bo, 2, 1, "api", plain(run(["a lint", "c lint"])))
+    expect changed_pipeline(agree(bo)) == 2
+    _ = put_pipeline(bo, 2, 2, "site", plain(run(["b lint", "x make", "a lint"])))
+    agree_to_apply(1, [bo, ann])
   })
 }
 
@@ -1853,6 +1926,17 @@ const rows_before_leaving: Sql = `
 
 test "an owner can leave a proposal that an older build stored" {
   with_older_catalog(rows_before_leaving, team => team.go_on_without_cy())
+}
+
+test "an extraction that an older build closed as stale stays closed" {
+  with_older_catalog(rows_before_leaving, team => {
+    expect is_committed("update proposal set status = 'stale'")
+    for reply in [agree(team.bo), leave(team.bo), decline(team.bo, 1)] {
+      expect reply.text_at("code") == "closed"
+    }
+
+    expect team.standing(1) == "stale: ann agreed, bo waiting, cy waiting"
+  })
 }
 
 // ## Long histories
