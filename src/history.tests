@@ -97,6 +97,12 @@ pub fn shown_answers(proposal: Reply) -> Map<Int, Text> {
   Map.of(owners, owner => (owner.owner_id, copy owner.answer))
 }
 
+// Returns the id of the pipeline that the refusal gives.
+pub fn changed_pipeline(reply: Reply) -> Int {
+  expect reply.status() == 409 and reply.text_at("code") == "run_changed"
+  reply.text_at("error").words().filter_map(word => word.to_int())[0]
+}
+
 fn listed_ids(reader: TestClient, path: Str) -> List<Int> {
   page = reader.get("{path}?limit=100")
   List.filled_by(page.int_at("items.size"), at => page.int_at("items.{at}.id"))
@@ -318,14 +324,24 @@ fn History.answer(edit self, verb: Str) {
 
   if verb == "leave" { return @check_leaving(id, caller, reply) }
 
+  changed = @catalog.changed_runs(proposal, caller)
+  if verb == "agree" and not changed.is_empty() {
+    named = changed_pipeline(reply)
+    expect changed.has(named)
+    expect shown_answers(@clients[1].get("/proposals/{id}")) == proposal.answers
+    is_own = @catalog.pipelines.get(named)?.owner_id == caller
+    @seen.add(if is_own { "own run changed" } else { "other run changed" })
+    return
+  }
+
   proposal.answers[caller] = "{verb}d"
   if verb == "decline" {
     proposal.status = "declined"
   } else if proposal.answers.all((_, answer) => answer == "agreed") {
-    proposal.status = if @catalog.is_stale(proposal) { "stale" } else { "applied" }
+    proposal.status = "applied"
   }
 
-  _ = @expect_status(proposal.status, reply, if proposal.status == "stale" { 409 } else { 200 })
+  _ = @expect_status(proposal.status, reply, 200)
   if proposal.status == "applied" {
     @catalog.apply(proposal, reply.int_at("template_id"))
     @past_templates.push((reply.int_at("template_id"), copy proposal.template))

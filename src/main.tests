@@ -16,7 +16,7 @@ import ./core/samples { fetch_and_build, plain, run, step, use }
 import ./core/steps { Name, Step, Value }
 import ./core/templates as core_templates { Template }
 import ./drafts { Request }
-import ./history
+import ./history { changed_pipeline }
 import ./orders
 
 with scenarios
@@ -1545,12 +1545,6 @@ test "the database refuses to rewrite the pipeline of someone who agreed and the
 
 // ## Runs that have changed
 
-// Returns the id of the pipeline that the refusal gives.
-fn changed_pipeline(reply: Reply) -> Int {
-  expect reply.status() == 409 and reply.text_at("code") == "run_changed"
-  reply.text_at("error").words().filter_map(word => word.to_int())[0]
-}
-
 fn Team.set_target_of_docs(self, target: Str) {
   version = version_at(@cy, "/pipelines/3")
   expect put_pipeline(@cy, 3, version, "docs", plain(service_steps(target))).status() == 200
@@ -1702,7 +1696,7 @@ fn outcome_of(reply: Reply) -> orders.Outcome {
   }
 }
 
-// Every owner answers, and a few answer twice.
+// Every owner answers, and a few answer twice. Some have edited their runs first.
 test "answers sent at once end as in some order, and take about as long as one after another" (
   seed: u32,
 ) {
@@ -1712,6 +1706,12 @@ test "answers sent at once end as in some order, and take about as long as one a
     count = 2 + rng.below(19)
     owners = add_owners_of_runs(count + 1)
     (left, one_answer) = timed(() => leave(owners[count]))
+    var edited = Set<Int>()
+    for n in 0..count {
+      if rng.below(6) != 0 { continue }
+      expect put_pipeline(owners[n], n + 1, 1, "p{n}", []).status() == 200
+      edited.add(n + 2)
+    }
 
     sent = List.filled_by(count + 3, at => {
       verb = match rng.below(30) {
@@ -1730,7 +1730,7 @@ test "answers sent at once end as in some order, and take about as long as one a
     })
 
     after = standing_in(admin().get("/proposals/1"))
-    expect orders.fit_some_order(standing_in(left), answers, after)
+    expect orders.fit_some_order(standing_in(left), answers, after, edited)
   })
 }
 
@@ -1974,6 +1974,8 @@ test "the server agrees with a plain catalog through a history that has every ou
       "left fewer parameters",
       "left open 200",
       "open 200",
+      "other run changed",
+      "own run changed",
       "preview 200",
       "preview 409",
       "propose 201",
@@ -1989,7 +1991,6 @@ test "the server agrees with a plain catalog through a history that has every ou
       "revision left 409",
       "revision open 200",
       "several at once",
-      "stale 409",
       "stale revision",
       "withdraw 204",
       "withdraw 403",

@@ -182,8 +182,13 @@ fn Catalog.start_of(self, run: Run) -> Int? {
   none
 }
 
-pub fn Catalog.is_stale(self, proposal: Proposal) -> Bool {
-  proposal.runs.any(run => @start_of(run) is none)
+// The pipelines whose runs stand in the way of this owner's agreement.
+pub fn Catalog.changed_runs(self, proposal: Proposal, owner_id: Int) -> List<Int> {
+  would_apply = proposal.answers.all((id, answer) => id == owner_id or answer == "agreed")
+  proposal.runs
+    .filter(run => @start_of(run) is none)
+    .map(run => run.pipeline_id)
+    .filter(id => would_apply or @pipelines.get(id)?.owner_id == owner_id)
 }
 
 pub fn Catalog.apply(edit self, proposal: Proposal, template_id: Int) {

@@ -9,13 +9,19 @@ pub type Outcome = shown(Standing) | refused(Int, Text)
 
 pub data Answer { owner_id: Int, verb: Text, outcome: Outcome }
 
-fn Standing.take_answer(edit self, owner_id: Int, verb: Str) -> Outcome {
+// `edited` has the owners whose runs have changed.
+fn Standing.take_answer(edit self, owner_id: Int, verb: Str, edited: Set<Int> = Set()) -> Outcome {
   if not @answers.has(owner_id) { return :refused(403, "") }
   if @status != "open" { return :refused(409, "closed") }
 
   if verb == "agree" {
+    would_apply = @answers.all((id, answer) => id == owner_id or answer == "agreed")
+    if edited.has(owner_id) or (would_apply and @answers.any((id, _) => edited.has(id))) {
+      return :refused(409, "run_changed")
+    }
+
     @answers[owner_id] = "agreed"
-    if @answers.all((_, answer) => answer == "agreed") { @status = "applied" }
+    if would_apply { @status = "applied" }
   } else if verb == "leave" and @answers.size > 2 {
     _ = @answers.swap_remove(owner_id)
   } else {
@@ -26,18 +32,23 @@ fn Standing.take_answer(edit self, owner_id: Int, verb: Str) -> Outcome {
   :shown(self)
 }
 
-pub fn fit_some_order(before: Standing, answers: [Answer], after: Standing) -> Bool {
+pub fn fit_some_order(
+  before: Standing,
+  answers: [Answer],
+  after: Standing,
+  edited: Set<Int> = Set(),
+) -> Bool {
   // One that changes nothing, and fits here, may as well come first.
   rest = answers.filter(one => {
     var next = copy before
-    next.take_answer(one.owner_id, one.verb) != one.outcome or next != before
+    next.take_answer(one.owner_id, one.verb, edited) != one.outcome or next != before
   })
 
   if rest.is_empty() { return before == after }
   for at, one in rest {
     var next = copy before
-    if next.take_answer(one.owner_id, one.verb) == one.outcome
-        and fit_some_order(next, rest[..at] + rest[at + 1..], after) {
+    if next.take_answer(one.owner_id, one.verb, edited) == one.outcome
+        and fit_some_order(next, rest[..at] + rest[at + 1..], after, edited) {
       return true
     }
   }

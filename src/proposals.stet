@@ -186,6 +186,9 @@ fn withdraw(member: SignedIn<Text>, edit tx: Tx, id: Int) {
 // ## Answering
 
 fn agree(member: SignedIn<Text>, edit tx: Tx, id: Int) -> Attempt<Proposal> {
+  // The only way that an agreement ends a proposal is by applying it.
+  claim before close(_, _, status, _) { status == :applied }
+
   record_answer(edit tx, member, id, :agreed)
   proposal = load(edit tx, id)
   match proposal.summary.value.kind {
