@@ -18,6 +18,7 @@ None. The owner has settled those so far, and the answers are among the rules be
 10. Once my runs have been taken out of a proposal, it never changes my pipelines.
 11. My leaving never changes the answer of an owner who stays.
 12. Answers sent at the same time end as they would have in some order, one after another.
+13. A refused agreement to an extraction changes nothing, and costs nobody their answer.
 
 ## Other rules
 - Pipelines' names are unique in the catalog, and steps' names in their pipeline, counting the steps
@@ -38,9 +39,11 @@ None. The owner has settled those so far, and the answers are among the rules be
   meanwhile don't hold it up, and count as made just after it.
 - One owner's refusal ends a proposal. One who has agreed may still decline while it's open.
 - Answers that are sent together take about as long as they would one after another.
-- An edit outside a proposed run doesn't affect the proposal. If a run itself has been changed,
-  deleted or extracted by the time of the last agreement, that gets 409 `stale`, the proposal closes
-  as `stale`, and no pipeline changes.
+- An edit outside a proposed run doesn't affect the proposal. An agreement gets 409 `run_changed` if
+  a run in a pipeline that the caller still has was changed or extracted, or if it would apply the
+  proposal and anybody's run was changed, deleted or extracted. The error's message has the id of
+  one such pipeline. The proposal stays open, and that owner can leave, decline or put the run back.
+- An extraction never closes as `stale`. Those that an older build closed so stay closed.
 - Extracting, revising and dissolving raise the `version` of each pipeline that they rewrite. Its
   owner can save it again as it then stands.
 - A template's users aren't asked before it's deleted, since their expanded steps stay the same.

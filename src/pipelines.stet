@@ -152,8 +152,6 @@ fn find_own(edit tx: Tx, member: SignedIn<Text>, id: Int) -> Summary {
 // These change a pipeline for someone other than its owner, and leave its expanded steps as they
 // are.
 
-pub data RunIsGone { pipeline_id: Int }
-
 // Puts each use in place of its run. An owner may have edited the rest of their pipeline.
 pub fn extract(
   edit tx: Tx,
@@ -163,9 +161,9 @@ pub fn extract(
 ) {
   template = stored_template(edit tx, template_id)
   for id, uses in uses_by_pipeline {
-    pipeline = find(edit tx, id) else fail RunIsGone { pipeline_id: id }
+    pipeline = find(edit tx, id) else fail run_changed(id)
     written = rewriting.extract_all(pipeline.written(), uses, template_id, template)
-      else fail RunIsGone { pipeline_id: id }
+      else fail run_changed(id)
 
     save_rewritten(edit tx, id, pipeline.owner_id, written, template_id, proposal_id)
   }
@@ -424,6 +422,13 @@ fn explain(refusal: entries.Refusal) -> (Text, error.Sentence, error.Sentence) {
     :miswired(:no_earlier_step(step, setting)) =>
       ("{step}.{setting}", "A reference has to name an earlier step.", "no_earlier_step")
   }
+}
+
+pub fn run_changed(id: Int) -> error.Error {
+  error.conflict(
+    "The run in pipeline {id} has changed since this was proposed.",
+    code: "run_changed",
+  )
 }
 
 fn name_taken() -> error.Error {

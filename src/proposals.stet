@@ -5,7 +5,7 @@ import format
 import json { Json }
 import sql { Row }
 import server/db { Page, Tx }
-import server/http { Attempt, Created, SignedIn }
+import server/http { Created, SignedIn }
 import server/owned
 import server/row
 import server/row_ids { Id }
@@ -14,6 +14,7 @@ import ./access { Proposals }
 import ./core/entries { Use }
 import ./core/merging
 import ./core/revising { ProposedStep }
+import ./core/rewriting
 import ./core/templates { Binding, Template }
 import ./drafts
 import ./pipelines
@@ -47,8 +48,8 @@ const revision_limits = http.Options { ..whole_proposal_limits, max_body: 8 << 2
 type Kind = extraction | revision
 Kind is Json, Row
 
-// Only an open proposal ever changes. An extraction is stale if it was agreed after one of its runs
-// had changed, and a revision is if its template has been revised or dissolved.
+// Only an open proposal ever changes. A revision is stale if its template has been revised or
+// dissolved. Only older builds closed an extraction as stale.
 type Status = open | applied | declined | stale
 Status is Json, Row
 
@@ -185,15 +186,15 @@ fn withdraw(member: SignedIn<Text>, edit tx: Tx, id: Int) {
 
 // ## Answering
 
-fn agree(member: SignedIn<Text>, edit tx: Tx, id: Int) -> Attempt<Proposal> {
+fn agree(member: SignedIn<Text>, edit tx: Tx, id: Int) -> Proposal {
   // The only way that an agreement ends a proposal is by applying it.
   claim before close(_, _, status, _) { status == :applied }
 
   record_answer(edit tx, member, id, :agreed)
   proposal = load(edit tx, id)
   match proposal.summary.value.kind {
-    :extraction => agree_to_extract(edit tx, id, proposal)
-    :revision => :passed(agree_to_revise(edit tx, member, id, proposal))
+    :extraction => agree_to_extract(edit tx, member, id, proposal)
+    :revision => agree_to_revise(edit tx, member, id, proposal)
   }
 }
 
@@ -221,22 +222,41 @@ fn agree_to_revise(
   load(edit tx, id)
 }
 
-// The last agreement replaces every run, or else none of them.
-fn agree_to_extract(edit tx: Tx, id: Int, take proposal: Proposal) -> Attempt<Proposal> {
-  if proposal.is_waiting() { return :passed(proposal) }
-
-  template_id = tx.savepoint(same => apply(edit same, proposal)) catch pipelines.RunIsGone(gone) {
-    close(edit tx, id, :stale)
-    return :refused(
-      error.conflict(
-        "The run in pipeline {gone.pipeline_id} has changed since this was proposed.",
-        code: "stale",
-      )
-    )
+// The last agreement replaces every run, and an earlier one checks this owner's. If one of those
+// has changed, it fails, which undoes their answer too.
+fn agree_to_extract(
+  edit tx: Tx,
+  member: SignedIn<Text>,
+  id: Int,
+  take proposal: Proposal,
+) -> Proposal {
+  if proposal.is_waiting() {
+    check_own_runs(edit tx, member, proposal)
+    return proposal
   }
 
+  template_id = apply(edit tx, proposal)
   close(edit tx, id, :applied, template_id)
-  :passed(load(edit tx, id))
+  load(edit tx, id)
+}
+
+// A deleted pipeline is nobody's, so only the last agreement finds that its runs have gone.
+fn check_own_runs(edit tx: Tx, member: SignedIn<Text>, proposal: Proposal) {
+  template = proposal.template else panic("an extraction has a template")
+  own = tx.all<Int>("""
+    select id from {access.pipelines()}
+    where id = any({proposal.runs.map(run => run.pipeline_id)}) and owner_id = {access.account_id(member)}
+    order by id
+    """)
+
+  for id in own {
+    pipeline = pipelines.find(edit tx, id) else panic("this transaction has just seen it")
+    for run in proposal.runs {
+      if run.pipeline_id != id { continue }
+      proposed = template.expand(run.steps.value.value)
+      if not rewriting.includes(pipeline.written(), proposed) { fail pipelines.run_changed(id) }
+    }
+  }
 }
 
 // An owner who has agreed may still decline, for as long as the proposal is open.

@@ -166,6 +166,13 @@ pub fn extract_all(
   after
 }
 
+// Whether the run is still there to extract.
+pub fn includes(written: [Entry], run: [Step]) -> Bool {
+  claim result == has_run(written, run)
+
+  any start in 0..written.size { has_run_at(written, start, run) }
+}
+
 fn has_run_at(written: [Entry], start: Size, run: [Step]) -> Bool {
   claim result == is_run_at(written, start, run)
 
