@@ -35,8 +35,8 @@ fn with_token(name: Str, token: Str) -> TestClient {
 
 fn admin() -> TestClient { with_token("admin", admin_token) }
 
-fn add_member(name: Str) -> TestClient {
-  body = json.object().text("name", name).text("role", "member").finish()
+fn add_member(name: Str, role: Str = "member") -> TestClient {
+  body = json.object().text("name", name).text("role", role).finish()
   id = admin().post("/accounts", body).int_at("id")
   with_token(name, admin().post("/accounts/{id}/token", "").text_at("token"))
 }
@@ -584,7 +584,7 @@ test "an owner can list the proposals that wait for them" {
   })
 }
 
-test "only its proposer withdraws a proposal" {
+test "of the members, only its proposer withdraws a proposal" {
   with_server(() => {
     team = set_up_team()
     _ = propose(team.cy)
@@ -1608,6 +1608,37 @@ test "an owner can't agree if any of a pipeline's runs has changed, but can afte
     expect changed_pipeline(agree(bo)) == 2
     _ = put_pipeline(bo, 2, 2, "site", plain(run(["b lint", "x make", "a lint"])))
     agree_to_apply(1, [bo, ann])
+  })
+}
+
+// ## Deleting a proposal as staff
+
+test "staff delete a closed proposal, and its copy of a setting goes with it" {
+  with_four_runs(team => {
+    _ = decline(team.bo, 1)
+    for member in [team.cy, add_member("di")] {
+      expect member.delete("/proposals/1").status() == 403
+    }
+
+    expect team.cy.get("/proposals/1").contains("docs")
+
+    expect admin().delete("/proposals/1").status() == 204
+    expect team.cy.get("/proposals/1").status() == 404
+    expect test_db.rows("select position from proposal_run").is_empty()
+  })
+}
+
+test "staff delete an applied extraction and an open revision, and the template stays as it is" {
+  with_four_runs(team => {
+    agree_to_apply(1, [team.ann, team.bo, team.cy])
+    expect revise(add_member("di"), [fetch.replace(`"1"`, `"9"`), build]).int_at("id") == 2
+    before = team.cy.get("/templates/1")
+    expect before.int_at("version") == 1 and before.json_at("used_by") == "[1,2,3,4]"
+
+    staff = add_member("eve", role: "staff")
+    for id in [1, 2] { expect staff.delete("/proposals/{id}").status() == 204 }
+    expect team.cy.get("/templates/1").body == before.body and team.four_versions() == [2, 2, 2, 2]
+    expect staff.delete("/proposals/999").status() == 404
   })
 }
 
