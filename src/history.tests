@@ -374,12 +374,17 @@ fn count_parameters(template: Template) -> Int {
 fn History.withdraw(edit self) {
   if @catalog.proposals.is_empty() { return @propose() }
   id = @one_of(@catalog.proposals.keys())
-  proposer_id = @catalog.proposals[id].proposer_id
-  caller = @one_of([proposer_id] + @catalog.proposals[id].answers.keys())
-  reply = @client(caller).delete("/proposals/{id}")
-  if @expect_status("withdraw", reply, if caller == proposer_id { 204 } else { 403 }) {
+  if @is_withdrawn(id, @catalog.proposals[id].proposer_id) {
     _ = @catalog.proposals.swap_remove(id)
   }
+}
+
+// Has anyone try to delete the proposal.
+fn History.is_withdrawn(edit self, id: Int, proposer_id: Int) -> Bool {
+  caller = 1 + @rng.below(@clients.size)
+  reply = @client(caller).delete("/proposals/{id}")
+  what = if caller == admin_id and caller != proposer_id { "staff withdraw" } else { "withdraw" }
+  @expect_status(what, reply, if [proposer_id, admin_id].has(caller) { 204 } else { 403 })
 }
 
 fn History.delete_template(edit self) {
@@ -512,6 +517,7 @@ fn History.answer_revision(edit self, verb: Str) {
 fn History.withdraw_revision(edit self) {
   if @catalog.revisions.is_empty() { return @propose_revision() }
   id = @one_of(@catalog.revisions.keys())
-  expect @client(@catalog.revisions[id].proposer_id).delete("/proposals/{id}").status() == 204
-  _ = @catalog.revisions.swap_remove(id)
+  if @is_withdrawn(id, @catalog.revisions[id].proposer_id) {
+    _ = @catalog.revisions.swap_remove(id)
+  }
 }

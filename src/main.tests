@@ -2022,6 +2022,7 @@ test "the server agrees with a plain catalog through a history that has every ou
       "revision left 409",
       "revision open 200",
       "several at once",
+      "staff withdraw 204",
       "stale revision",
       "withdraw 204",
       "withdraw 403",

@@ -177,6 +177,12 @@ fn propose_revision(
 
 // Deleting a proposal that was applied leaves its template as it is.
 fn withdraw(member: SignedIn<Text>, edit tx: Tx, id: Int) {
+  claim never uses access.own_pipelines
+  claim never uses access.pipelines_to_rewrite
+  claim never uses access.templates_to_add
+  claim never uses access.templates_to_revise
+  claim never uses access.templates_to_delete
+
   _ = error.found(tx.find<Summary>(access.proposals(), id))
   deleted = tx.execute_and_count("delete from {access.own_proposals(member)} where id = {id}")
   if deleted == 0 {
