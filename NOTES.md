@@ -19,6 +19,7 @@ None. The owner has settled those so far, and the answers are among the rules be
 11. My leaving never changes the answer of an owner who stays.
 12. Answers sent at the same time end as they would have in some order, one after another.
 13. A refused agreement to an extraction changes nothing, and costs nobody their answer.
+14. Only its proposer or staff delete a proposal, and that changes no pipeline or template.
 
 ## Other rules
 - Pipelines' names are unique in the catalog, and steps' names in their pipeline, counting the steps
@@ -47,8 +48,7 @@ None. The owner has settled those so far, and the answers are among the rules be
 - Extracting, revising and dissolving raise the `version` of each pipeline that they rewrite. Its
   owner can save it again as it then stands.
 - A template's users aren't asked before it's deleted, since their expanded steps stay the same.
-- A template stays when its last user leaves. A proposal keeps its copy of the runs until its
-  proposer deletes it, even if their pipelines are deleted, unless a leaving takes them out.
+- A template stays when its last user leaves.
 - A pipeline expands to at most 500 steps, whose JSON totals at most 256 KiB.
 - A proposal holds at most 500 runs and 8 MiB of them, taken in order of pipeline id after the
   selected one. If there were more, it says `is_partial`. Its template is at most 1 MiB when it's

@@ -50,6 +50,11 @@ An owner who wants to keep their own steps can send `POST /proposals/1/leave` in
 Their runs are taken out, the template is worked out again from the rest, and the other owners go on
 with the answers that they had. Here that would leave just one run, so it would count as declining.
 
+A proposal keeps its copy of the runs and their settings until it's deleted, even once it's closed
+or their pipelines have been edited or deleted, and every member can read it. Only a leaving takes
+runs out. So if a setting held something like a password, ask the proposer or any staff member to
+delete the proposal.
+
 A use has the pipeline's own name for each of the template's steps, and its arguments. An owner can
 also write one by hand. Bo's was:
 
@@ -90,7 +95,7 @@ Anyone who's signed in can read everything.
 | `POST /proposals/:id/agree` | Each of its owners | The last agreement replaces the runs, or revises the template and its users |
 | `POST /proposals/:id/decline` | Any of its owners | Ends the proposal |
 | `POST /proposals/:id/leave` | Any owner of an extraction | Takes out their runs, and those of deleted pipelines. If that would leave fewer than two, it declines |
-| `DELETE /proposals/:id` | Its proposer | Withdraws it, or forgets a closed one |
+| `DELETE /proposals/:id` | Its proposer, or staff | Withdraws it, or forgets a closed one |
 | `GET /templates`, `GET /templates/:id` | | Lists templates, or shows one and its users |
 | `DELETE /templates/:id` | Its proposer, or staff | Writes its steps back into every user |
 | `GET /healthz` | No sign-in | Says that the server is up |

@@ -133,6 +133,11 @@ pub fn own_proposals(member: SignedIn<Text>) -> sql.Writable<Proposals, sql.Ever
   Proposals.rows().restrict_to("proposer_id = {account_id(member)}")
 }
 
+pub fn proposals_to_delete(user: MaybeStaff<Text>) -> sql.Writable<Proposals, sql.Everyone> {
+  if user.staff is not none { return Proposals.rows() }
+  own_proposals(user.caller)
+}
+
 // Locks it until the commit. Returns false at once if another change has it.
 pub fn try_lock_proposal(edit tx: Tx, id: Int) -> Bool {
   tx.one<Int>("select id from {Proposals.rows()} where id = {id} for no key update skip locked")

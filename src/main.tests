@@ -1985,7 +1985,7 @@ test "the server agrees with a plain catalog after each request of a history" (s
 test "the server agrees with a plain catalog through a history that has every outcome" {
   set_time_limit(5m)
   with_server(() => {
-    seen = history.check_history(four_clients(), 2, 450)
+    seen = history.check_history(four_clients(), 12, 450)
     expect seen.keys().sorted() == [
       "answer 403",
       "answer 409",

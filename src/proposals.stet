@@ -5,7 +5,7 @@ import format
 import json { Json }
 import sql { Row }
 import server/db { Page, Tx }
-import server/http { Created, SignedIn }
+import server/http { Created, MaybeStaff, SignedIn }
 import server/owned
 import server/row
 import server/row_ids { Id }
@@ -176,7 +176,7 @@ fn propose_revision(
 }
 
 // Deleting a proposal that was applied leaves its template as it is.
-fn withdraw(member: SignedIn<Text>, edit tx: Tx, id: Int) {
+fn withdraw(user: MaybeStaff<Text>, edit tx: Tx, id: Int) {
   claim never uses access.own_pipelines
   claim never uses access.pipelines_to_rewrite
   claim never uses access.templates_to_add
@@ -184,9 +184,9 @@ fn withdraw(member: SignedIn<Text>, edit tx: Tx, id: Int) {
   claim never uses access.templates_to_delete
 
   _ = error.found(tx.find<Summary>(access.proposals(), id))
-  deleted = tx.execute_and_count("delete from {access.own_proposals(member)} where id = {id}")
+  deleted = tx.execute_and_count("delete from {access.proposals_to_delete(user)} where id = {id}")
   if deleted == 0 {
-    fail error.forbidden("Only whoever made a proposal deletes it.")
+    fail error.forbidden("Only its proposer or staff delete a proposal.")
   }
 }
 
