@@ -1,0 +1,46 @@
+#!/usr/bin/env python3
+"""Twenty owners edit their pipelines while a template is dissolved in 500 large ones.
+
+Like the scripts in test/, it needs PROGRAM, PORT, URL and an empty database in DATABASE_URL.
+"""
+import json
+import os
+import sys
+import time
+from concurrent.futures import ThreadPoolExecutor
+
+sys.path.insert(0, os.path.join(os.path.dirname(os.path.abspath(__file__)), "../test"))
+from harness import add_member, add_pipeline, add_unused_template, all_at_once, attempt
+from harness import expect_replies, send, server
+
+SETTINGS = {f"k{n}": f"{n}" * 44 for n in range(8)}
+STEPS = [{"type": "step", "name": f"s{at}", "action": "a", "settings": SETTINGS} for at in range(450)]
+
+with server(), ThreadPoolExecutor(3) as pool:
+    owners, other = [add_member(f"member {n}") for n in range(20)], add_member("other")
+    use, unrelated = add_unused_template("shared"), add_pipeline("unrelated", [], other)
+
+    def add_user(n):
+        body = {"name": f"user {n}", "entries": [use] + STEPS}
+        return json.loads(send("POST", "/pipelines", body, 201, owners[n % 20]))["id"]
+
+    def save(n):
+        body = {"version": 1, "name": f"edited {n}", "entries": [use] + STEPS}
+        return attempt("PUT", f"/pipelines/{ids[n]}", body, owners[n])
+
+    ids = [add_user(n) for n in range(500)]
+    dissolving = pool.submit(attempt, "DELETE", f"/templates/{use['template_id']}")
+    time.sleep(1.5)
+    saving = pool.submit(all_at_once, save, range(20))
+    time.sleep(1)
+    path, edit = f"/pipelines/{unrelated}", {"version": 1, "name": "renamed", "entries": []}
+    replies = [attempt("GET", path, token=other), attempt("PUT", path, edit, other)]
+
+    expect_replies("the unrelated read and edit", replies, [200], 3)
+    expect_replies("the twenty edits", saving.result(), [200, 409, 503], 3)
+    expect_replies("the dissolving", [dissolving.result()], [204], 300)
+    for n, reply in enumerate(saving.result()):
+        assert reply.status != 409 or json.loads(reply.text)["code"] == "old_version"
+        shown = json.loads(send("GET", f"/pipelines/{ids[n]}"))
+        stored = (f"edited {n}", 3) if reply.status == 200 else (f"user {n}", 2)
+        assert (shown["name"], shown["version"]) == stored
