@@ -56,9 +56,12 @@ None. The owner has settled those so far, and the answers are among the rules be
 - A template has at most 1,000 users. An account has at most 10,000 pipelines, 10,000 templates and
   1,000 proposals. If the proposer has no room for its template, the last agreement gets 409 and
   isn't recorded, and the proposal stays open.
-- Edits wait 2 seconds at most for a large rewrite. One that takes longer, as with a hundred
-  full-size pipelines, can lose to a steady stream of edits, even of other pipelines. It then gets
-  503, changes nothing, and can be sent again.
+- An edit, deletion or read of a pipeline waits about 2 seconds at most for an extraction, revision
+  or dissolving. An edit or deletion of one that's still being rewritten then gets 503, changes
+  nothing, and can be sent again. So does a write that needs something else of the rewrite's, such
+  as a new pipeline with the name of one of those.
+- A rewrite that takes over 1.5 seconds, as with a hundred full-size pipelines, can lose to a steady
+  stream of edits, even of other pipelines. It then gets 503, changes nothing, and can be sent again.
 - Staff hand out every token, so they can take one for any account, and edit or agree with it. One
   for the admin's account outlasts a change of `ADMIN_TOKEN`.
 - Members are trusted, and have the quotas above but no rate limit.

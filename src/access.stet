@@ -138,12 +138,6 @@ pub fn proposals_to_delete(user: MaybeStaff<Text>) -> sql.Writable<Proposals, sq
   own_proposals(user.caller)
 }
 
-// Locks it until the commit. Returns false at once if another change has it.
-pub fn try_lock_proposal(edit tx: Tx, id: Int) -> Bool {
-  tx.one<Int>("select id from {Proposals.rows()} where id = {id} for no key update skip locked")
-    is not none
-}
-
 // Any owner's answer may close a proposal.
 pub fn proposals_to_close() -> sql.Writable<Proposals, sql.Everyone> { Proposals.rows() }
 
@@ -178,4 +172,23 @@ pub fn proposal_owners() -> sql.Writable<ProposalOwners, sql.Everyone> { Proposa
 
 pub fn own_answers(member: SignedIn<Text>) -> sql.Writable<ProposalOwners, sql.Everyone> {
   ProposalOwners.rows().restrict_to("owner_id = {account_id(member)}")
+}
+
+// ## Locks
+// Each locks a row that the transaction has seen, until it commits, or returns false at once if
+// another change has it.
+
+pub fn try_lock_pipeline(edit tx: Tx, id: Int) -> Bool {
+  tx.one<Int>("select id from {Pipelines.rows()} where id = {id} for no key update skip locked")
+    is not none
+}
+
+pub fn try_lock_template(edit tx: Tx, id: Int) -> Bool {
+  tx.one<Int>("select id from {Templates.rows()} where id = {id} for no key update skip locked")
+    is not none
+}
+
+pub fn try_lock_proposal(edit tx: Tx, id: Int) -> Bool {
+  tx.one<Int>("select id from {Proposals.rows()} where id = {id} for no key update skip locked")
+    is not none
 }

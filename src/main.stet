@@ -20,6 +20,7 @@ import ./database
 import ./pipelines
 import ./proposals
 import ./templates
+import ./waiting
 
 // ## What's proved of every route, including any that's added later
 // A proof can't see what a statement does, so the SQL in the functions named here is only tested.
@@ -64,7 +65,7 @@ claim before pipelines.save_rewritten(_, id, _, after, template_id, _) inside db
 
 // A revision only changes the template's uses, in the pipeline that it has just read. What it saves
 // is sound, given the new template and the others as that transaction has them.
-claim before pipelines.save_revised(_, id, _, after, proposed) inside db.change {
+claim before pipelines.save_revised(_, id, after, proposed) inside db.change {
   last pipelines.find(_, asked) returned some(pipeline)
     and asked == id
     and proposed.revision.leads_to(pipeline.written(), proposed.template_id, after)
@@ -105,6 +106,7 @@ fn main() {
   // Transactions behave as if they ran one at a time, across all copies of the server. So what a
   // handler has checked is still true when it commits.
   var opened = db.open_from_settings(db.all_serializable())
+  opened.max_write_pause = waiting.max_for_edits  // while one that keeps conflicting runs alone
   opened.migrate<database.Migrations>()
 
   // Up to four cores serve requests. They share what's created above, and the database's

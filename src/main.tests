@@ -1876,17 +1876,17 @@ test "a proposal's runs are those of one moment, though they're edited during th
 
 type Rewrite = extraction | revision | dissolving
 
-// Twenty owners have the pipelines 3 to 362 in turn, so that rewriting them takes several seconds.
-// Each of those also uses the template 1, and so does the pipeline 363, which is the second owner's
-// and isn't rewritten. They've all agreed to that template's revision 2. `start` is the request by
-// which the first owner sets off the rewrite.
-data Crowd { owners: List<TestClient>, start: (Text, Text) }
+// Twenty owners have the pipelines 3 to 502 in turn, so that rewriting them takes several seconds.
+// Each of those also uses the template 1, and so does the one that's `unrelated`, which is the
+// second owner's and isn't rewritten. They've all agreed to that template's revision 2. `start` is
+// the request by which the first owner sets off the rewrite.
+data Crowd { owners: List<TestClient>, unrelated: Int, start: (Text, Text) }
 
 fn Team.gather_crowd(self, rewrite: Rewrite) -> Crowd {
   owners = List.filled_by(20, n => add_member("member {n}"))
   written = [use(1, ["a", "b"]), :step(step("s lint"))]
-  for n in 0..360 { _ = post_pipeline(owners[n % 20], "p{n}", written) }
-  _ = add_user(owners[1], "unrelated")
+  for n in 0..500 { _ = post_pipeline(owners[n % 20], "p{n}", written) }
+  unrelated = add_user(owners[1], "unrelated")
   _ = revise(@cy, [fetch, build])
   var id = propose(owners[0], selection(3, "s", "s")).int_at("id")
   if rewrite != :extraction { agree_to_apply(id, owners) }
@@ -1896,9 +1896,12 @@ fn Team.gather_crowd(self, rewrite: Rewrite) -> Crowd {
   }
 
   for owner in owners { expect agree(owner, 2).status() == 200 }
-  if rewrite == :dissolving { return Crowd { owners, start: ("DELETE", "/templates/2") } }
+  if rewrite == :dissolving {
+    return Crowd { owners, unrelated, start: ("DELETE", "/templates/2") }
+  }
+
   for owner in owners[1..] { expect agree(owner, id).status() == 200 }
-  Crowd { owners, start: ("POST", "/proposals/{id}/agree") }
+  Crowd { owners, unrelated, start: ("POST", "/proposals/{id}/agree") }
 }
 
 fn Crowd.send_start(self, n: Size) -> Reply { @owners[n].call(@start.0, @start.1, "") }
@@ -1956,7 +1959,7 @@ test "a pipeline that isn't being rewritten is read, edited and deleted meanwhil
   rewrite = each(Rewrite.all)
   with_shared_template(team => {
     crowd = team.gather_crowd(rewrite)
-    owner = crowd.owners[1]
+    (owner, id) = (crowd.owners[1], crowd.unrelated)
     _ = crowd.during_rewrite(() => _ = tasks.map_index(21, i => {
       if i < 20 {
         expect crowd.send_start(if rewrite == :dissolving { 0 } else { i }).status() < 500
@@ -1965,13 +1968,13 @@ test "a pipeline that isn't being rewritten is read, edited and deleted meanwhil
 
       _ = tasks.sleep(200ms)
       written = [use(1, ["a", "b"])]
-      expect in_time(() => owner.get("/pipelines/363")).status() == 200
-      expect in_time(() => put_pipeline(owner, 363, 1, "edited", written)).status() == 200
+      expect in_time(() => owner.get("/pipelines/{id}")).status() == 200
+      expect in_time(() => put_pipeline(owner, id, 1, "edited", written)).status() == 200
       expect in_time(() => post_pipeline(owner, "new", written)).status() == 201
-      expect in_time(() => owner.delete("/pipelines/363")).status() == 204
+      expect in_time(() => owner.delete("/pipelines/{id}")).status() == 204
     }))
 
-    expect version_at(owner, "/pipelines/362") == if rewrite == :extraction { 2 } else { 3 }
+    expect version_at(owner, "/pipelines/502") == if rewrite == :extraction { 2 } else { 3 }
   })
 }
 

@@ -15,15 +15,16 @@ import ./core/steps { Name, Step }
 import ./core/templates { Template }
 import ./refusals { invalid }
 import ./revisions
+import ./waiting { max_for_edits }
 
 pub fn add_routes(edit router: http.Router<Text>) {
   router.read("GET /pipelines", list_pipelines)
   router.query("GET /pipelines/:id", show_pipeline)
-  router.change("DELETE /pipelines/:id", delete_pipeline)
+  waiting.change(edit router, "DELETE /pipelines/:id", delete_pipeline, max_for_edits)
   router.with(expanding_limits, group => {
-    group.change("POST /pipelines", add_pipeline)
+    waiting.change(edit group, "POST /pipelines", add_pipeline, max_for_edits)
     group.query("GET /pipelines/:id/steps", show_steps)
-    group.change("PUT /pipelines/:id", replace_pipeline)
+    waiting.change(edit group, "PUT /pipelines/:id", replace_pipeline, max_for_edits)
   })
 }
 
@@ -96,7 +97,7 @@ fn save_new(edit tx: Tx, member: SignedIn<Text>, name: Name, written: Entries) -
     """)
     else fail name_taken()
 
-  record_uses(edit tx, added.id.value, added.owner_id, written.value)
+  record_edit(edit tx, added.id.value, added.owner_id, written.value)
   added
 }
 
@@ -104,7 +105,7 @@ fn save_new(edit tx: Tx, member: SignedIn<Text>, name: Name, written: Entries) -
 data Replacement is Json { version: Int, name: Name, entries: Entries }
 
 fn replace_pipeline(member: SignedIn<Text>, edit tx: Tx, id: Int, new: Replacement) -> Pipeline {
-  if find_own(edit tx, member, id).version != new.version {
+  if lock_own(edit tx, member, id).version != new.version {
     fail error.conflict("The pipeline has changed since that version.", code: "old_version")
   }
 
@@ -123,7 +124,7 @@ fn save_edited(
   name: Name,
   written: Entries,
 ) -> Pipeline {
-  record_uses(edit tx, id, access.account_id(member), written.value)
+  record_edit(edit tx, id, access.account_id(member), written.value)
   row.required(tx.execute_one<Pipeline>("""
     update {access.own_pipelines(member)}
     set name = {name}, entries = {json.AsText(written)},
@@ -134,17 +135,19 @@ fn save_edited(
 }
 
 fn delete_pipeline(member: SignedIn<Text>, edit tx: Tx, id: Int) {
-  owner_id = find_own(edit tx, member, id).owner_id
-  record_uses(edit tx, id, owner_id, [])
+  owner_id = lock_own(edit tx, member, id).owner_id
+  record_edit(edit tx, id, owner_id, [])
   tx.must_change("delete from {access.own_pipelines(member)} where id = {id}")
 }
 
-fn find_own(edit tx: Tx, member: SignedIn<Text>, id: Int) -> Summary {
+// It's busy if the pipeline is being rewritten.
+fn lock_own(edit tx: Tx, member: SignedIn<Text>, id: Int) -> Summary {
   found = error.found(tx.find<Summary>(access.pipelines(), id))
   if found.owner_id != access.account_id(member) {
     fail error.forbidden("Only its owner changes a pipeline.")
   }
 
+  if not access.try_lock_pipeline(edit tx, id) { fail waiting.busy() }
   found
 }
 
@@ -160,29 +163,31 @@ pub fn extract(
   uses_by_pipeline: Map<Int, List<Use>>,
 ) {
   template = stored_template(edit tx, template_id)
+  var rewritten = revisions.Rewritten {}
   for id, uses in uses_by_pipeline {
     pipeline = find(edit tx, id) else fail run_changed(id)
     written = rewriting.extract_all(pipeline.written(), uses, template_id, template)
       else fail run_changed(id)
 
+    rewritten.add(pipeline.owner_id, written)
     save_rewritten(edit tx, id, pipeline.owner_id, written, template_id, proposal_id)
   }
+
+  rewritten.ask_again(edit tx)
 }
 
 // Writes the template's steps back into every pipeline that uses it.
 pub fn dissolve(edit tx: Tx, template_id: Int) {
   template = stored_template(edit tx, template_id)
+  var rewritten = revisions.Rewritten {}
   for id in users_of(edit tx, template_id) {
     pipeline = find(edit tx, id) else panic("a use has a foreign key to its pipeline")
-    save_rewritten(
-      edit tx,
-      id,
-      pipeline.owner_id,
-      rewriting.dissolve(pipeline.written(), template_id, template),
-      template_id,
-      none,
-    )
+    written = rewriting.dissolve(pipeline.written(), template_id, template)
+    rewritten.add(pipeline.owner_id, written)
+    save_rewritten(edit tx, id, pipeline.owner_id, written, template_id, none)
   }
+
+  rewritten.ask_again(edit tx)
 }
 
 // The new version keeps an edit that began before the rewrite from undoing it. The database
@@ -221,12 +226,16 @@ pub fn check_revision(edit tx: Tx, proposed: revisions.Stored, ids: [Int]) {
 // Changes every pipeline that uses the template, or fails if one would break.
 pub fn revise(edit tx: Tx, proposed: revisions.Stored) {
   var others = OtherTemplates { revised_id: proposed.template_id }
+  var rewritten = revisions.Rewritten {}
   for id in users_of(edit tx, proposed.template_id) {
     pipeline = find(edit tx, id) else panic("a use has a foreign key to its pipeline")
     given = others.parts_for(edit tx, pipeline.written())
     (written, _) = revised(edit tx, pipeline, proposed, given)
-    save_revised(edit tx, id, pipeline.owner_id, written, proposed)
+    rewritten.add(pipeline.owner_id, written)
+    save_revised(edit tx, id, written, proposed)
   }
+
+  rewritten.ask_again(edit tx)
 }
 
 // The pipeline's entries as the revision would leave them, and the templates that expand those. It
@@ -260,14 +269,7 @@ fn revised(
 
 // The pipeline goes on using the same templates. The database checks that its owner agreed to the
 // revision at this version.
-fn save_revised(
-  edit tx: Tx,
-  id: Int,
-  owner_id: Int,
-  take written: List<Entry>,
-  proposed: revisions.Stored,
-) {
-  revisions.ask_again(edit tx, owner_id, entries.used_template_ids(written))
+fn save_revised(edit tx: Tx, id: Int, take written: List<Entry>, proposed: revisions.Stored) {
   tx.must_change("""
     update {access.pipelines_to_rewrite()}
     set entries = {json.AsText(Entries(written))}, version = version + 1,
@@ -358,6 +360,11 @@ fn templates_of(
   known
 }
 
+fn record_edit(edit tx: Tx, id: Int, owner_id: Int, written: [Entry]) {
+  record_uses(edit tx, id, owner_id, written)
+  revisions.ask_again(edit tx, owner_id, entries.used_template_ids(written))
+}
+
 // The database refuses to commit a pipeline that uses a template without such a row. The templates'
 // open revisions go by these rows to know whom to ask.
 fn record_uses(edit tx: Tx, id: Int, owner_id: Int, written: [Entry]) {
@@ -371,7 +378,6 @@ fn record_uses(edit tx: Tx, id: Int, owner_id: Int, written: [Entry]) {
     revisions.drop_if_no_use_is_left(edit tx, owner_id, template_id)
   }
 
-  revisions.ask_again(edit tx, owner_id, template_ids)
   for template_id in template_ids {
     tx.execute("""
       insert into {uses} (pipeline_id, template_id) values ({id}, {template_id})

@@ -23,7 +23,7 @@ import ./waiting
 
 pub fn add_routes(edit router: http.Router<Text>) {
   router.read("GET /proposals", list_proposals)
-  router.change("DELETE /proposals/:id", withdraw)
+  waiting.change(edit router, "DELETE /proposals/:id", withdraw)
   router.with(whole_proposal_limits, group => {
     group.change_after("POST /proposals", search, propose)
     group.query("GET /proposals/:id", show_proposal)

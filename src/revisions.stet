@@ -7,7 +7,7 @@ import server/db { Tx }
 import server/http { SignedIn }
 import server/row
 import ./access
-import ./core/entries
+import ./core/entries { Entry }
 import ./core/revising { ProposedStep, Revision }
 import ./core/steps { Name }
 import ./core/templates { Template }
@@ -109,6 +109,18 @@ pub fn ask_again(edit tx: Tx, owner_id: Int, template_ids: [Int]) {
     on conflict (proposal_id, owner_id) do update set answer = 'waiting'
     where proposal_owner.answer <> 'waiting'
     """)
+}
+
+// The templates that a rewrite's pipelines use, by owner. It asks those owners again at its very
+// end, since that locks their answers, which an edit of their other pipelines may need.
+pub data Rewritten { template_ids: Map<Int, Set<Int>> = Map() }
+
+pub fn Rewritten.add(edit self, owner_id: Int, written: [Entry]) {
+  @template_ids.get_or_insert(owner_id, Set()).extend(entries.used_template_ids(written))
+}
+
+pub fn Rewritten.ask_again(self, edit tx: Tx) {
+  for owner_id, ids in @template_ids { ask_again(edit tx, owner_id, ids.keys()) }
 }
 
 // One of the owner's pipelines has stopped using this template.

@@ -10,11 +10,15 @@ import ./access
 import ./core/templates { Template }
 import ./pipelines
 import ./revisions
+import ./waiting
 
 pub fn add_routes(edit router: http.Router<Text>) {
   router.read("GET /templates", list_templates)
   router.query("GET /templates/:id", show_template)
-  router.with(pipelines.bulk_limits, group => group.change("DELETE /templates/:id", dissolve))
+  router.with(
+    pipelines.bulk_limits,
+    group => waiting.change(edit group, "DELETE /templates/:id", dissolve),
+  )
 }
 
 data Summary is Json, Row { id: Int, owner_id: Int, name: Text, version: Int }
@@ -49,6 +53,7 @@ fn dissolve(user: MaybeStaff<Text>, edit tx: Tx, id: Int) {
     fail error.forbidden("Only its owner or staff delete a template.")
   }
 
+  if not access.try_lock_template(edit tx, id) { fail waiting.busy() }
   revisions.close_as_stale(edit tx, id)
   pipelines.dissolve(edit tx, id)
   tx.must_change("delete from {deletable} where id = {id}")

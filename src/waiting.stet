@@ -3,6 +3,7 @@
 import backoff
 import error
 import json
+import tasks
 import type_parts
 import server/db { Tx }
 import server/http { Input }
@@ -11,38 +12,61 @@ import server/repeats
 import server/row_ids { Searchable }
 import server/verbs { Caller, Outcome }
 
+// How long a rewrite may hold up an edit. That leaves half a second of the 2 s in NOTES.md for the
+// edits that then have to catch up.
+pub const max_for_edits = 1500ms
+
 // A handler fails with this if another change has locked a row that it needs.
 pub fn busy() -> error.Error {
   error.unavailable("another change has locked its rows", code: "busy")
 }
 
-fn is_busy(failure: error.Error) -> Bool { failure.code == "busy" }
-
-// Like `router.change`, but it's tried again for as long as it's `busy` and the route has time.
+// Like `router.change`, but it's tried again while it's `busy`, until it has waited for `patience`
+// or the route is out of time.
 pub inline fn change<W: Caller<Text>, A: record of Input, O: Searchable + Outcome of db.Recorded>(
   edit router: http.Router<Text>,
   route: Route<W, A>,
   handler: pure fn(W, edit Tx, ..A) -> O fails error.Error | json.Error allowing marks.InTx,
+  patience: Duration = 5m,
 ) {
   from handler
 
   router.writes(route.planned, call => {
     key = repeats.key_sent(call)
-    until_free(() => {
+    until_free(patience, () => {
       verbs.change_once<http.Router<Text>, W, A, O>(call, key, :optional, (caller, tx) => {
+        // So it's also busy if it runs into a lock that the handler didn't try for.
+        tx.execute("set local lock_timeout = '250ms'")
         handler(caller, edit tx, ..call.inputs<A>())
       })
     })
   })
 }
 
-fn until_free(attempt: fn() -> http.Response fails error.Error | json.Error) -> http.Response {
+type Attempt = fn() -> http.Response fails error.Error | json.Error
+
+// A try can also be held up inside server/db, where those that conflict queue behind a rewrite
+// that's run again. So the later tries have a deadline. The first doesn't, as it may just be slow.
+fn until_free(patience: Duration, attempt: Attempt) -> http.Response {
+  deadline = Clock.monotonic() + patience
+  if unless_busy(attempt) is some(response) { return response }
+
   var pauses = backoff.Backoff.new(Int.max_value(), first_delay: 5ms, max_delay: 100ms)
-  loop {
-    return attempt() catch error.Error(failure) {
-      if is_busy(failure) and pauses.wait() { continue }
-      fail failure
+  tasks.limit_waits(deadline - Clock.monotonic(), () => {
+    while pauses.wait() {
+      if unless_busy(attempt) is some(response) { return response }
     }
+
+    fail busy()
+  })
+}
+
+const lock_timed_out: Str = "55P03"  // as Postgres puts it
+
+fn unless_busy(attempt: Attempt) -> http.Response? {
+  attempt() catch error.Error(failure) {
+    if failure.had_no_effect() and ["busy", lock_timed_out].has(failure.code) { return none }
+    fail failure
   }
 }
 
