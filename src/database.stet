@@ -416,5 +416,19 @@ pub Migrations is db.Schema {
         """,
     ),
     db_rules.drop("revision_is_whole"),
+
+    // This is `uses_are_recorded`, with the entries read in a subquery so that they aren't copied.
+    // Some edits of other pipelines have to wait while a rewrite's rules are checked.
+    db_rules.always(
+      "each_use_is_recorded",
+      "pipeline",
+      """
+        (select jsonb_path_query_array(stored.entries, '$[*].template_id') from pipeline stored
+          where stored.id = pipeline.id)
+        <@ (select coalesce(jsonb_agg(template_id), '[]') from template_use
+          where pipeline_id = pipeline.id)
+        """,
+    ),
+    db_rules.drop("uses_are_recorded"),
   ]
 }

@@ -225,7 +225,12 @@ test "the database keeps a template as it is, for as long as it's used" {
     id = post_pipeline(ann, "web", [use(1, ["a", "b"])]).int_at("id")
     expect not is_committed("update template set body = '[]'")
     expect not is_committed("delete from template")
-    expect not is_committed("delete from template_use")
+    expect broken_rule(["delete from template_use"]) == "each_use_is_recorded"
+    other = json.AsText(Entries([use(2, ["a"])]))
+    expect broken_rule(["update pipeline set entries = {other}, version = 2, edited_version = 2"])
+      == "each_use_is_recorded"
+    expect broken_rule(["insert into pipeline (owner_id, name, entries) values (1, 'b', {other})"])
+      == "each_use_is_recorded"
 
     expect put_pipeline(ann, id, 1, "web", []).status() == 200
     expect is_committed("delete from template")
