@@ -32,12 +32,14 @@ with server(), ThreadPoolExecutor(3) as pool:
     dissolving = pool.submit(attempt, "DELETE", f"/templates/{use['template_id']}")
     time.sleep(1.5)
     saving = pool.submit(all_at_once, save, range(20))
+    namesake = pool.submit(attempt, "POST", "/pipelines", {"name": "user 20", "entries": []}, other)
     time.sleep(1)
     path, edit = f"/pipelines/{unrelated}", {"version": 1, "name": "renamed", "entries": []}
     replies = [attempt("GET", path, token=other), attempt("PUT", path, edit, other)]
 
     expect_replies("the unrelated read and edit", replies, [200], 3)
     expect_replies("the twenty edits", saving.result(), [200, 409, 503], 3)
+    expect_replies("a new pipeline with a user's name", [namesake.result()], [409, 503], 3)
     expect_replies("the dissolving", [dissolving.result()], [204], 300)
     for n, reply in enumerate(saving.result()):
         assert reply.status != 409 or json.loads(reply.text)["code"] == "old_version"
