@@ -92,7 +92,7 @@ Anyone who's signed in can read everything.
 | `POST /proposals` | | Finds a run's counterparts and drafts their template. No pipeline changes yet. `max_differences` sets how many settings may differ, and `pipelines` lists the ids to search |
 | `POST /templates/:id/revisions` | | Proposes new `steps` for a template, given a `name` for the proposal and the `version` that was last read |
 | `GET /proposals`, `GET /proposals/:id` | | Lists proposals (`?waiting_for_me=true`), or shows one with its `owners`. If its `kind` is `extraction` it has a `template` and `runs`, and a `revision` has `steps` |
-| `POST /proposals/:id/agree` | Each of its owners | The last agreement replaces the runs, or revises the template and its users |
+| `POST /proposals/:id/agree` | Each of its owners | The last agreement replaces the runs, or revises the template and its users. It gets 409 `run_changed`, and isn't recorded, if one of the caller's runs has changed, or if it's the last and anybody's has |
 | `POST /proposals/:id/decline` | Any of its owners | Ends the proposal |
 | `POST /proposals/:id/leave` | Any owner of an extraction | Takes out their runs, and those of deleted pipelines. If that would leave fewer than two, it declines |
 | `DELETE /proposals/:id` | Its proposer, or staff | Withdraws it, or forgets a closed one |
@@ -103,7 +103,8 @@ Anyone who's signed in can read everything.
 A list takes `limit`, and `after` from the last page's `next`. An error is `{"error", "code",
 "field"}`, with the last two where they apply. A write that's sent again with the same
 `idempotency-key` header isn't done twice, apart from replacing a token. It gets the first reply, or
-409 `already_done` if that was over 1 MiB.
+409 `already_done` if that was over 1 MiB. An edit of a pipeline that's in the middle of a long
+rewrite gets 503 within about 2 seconds, and can be sent again.
 
 ## What's proved, and what isn't
 
@@ -130,6 +131,12 @@ that pipelines and templates come back from JSON and Postgres as they were, is o
 **Proved of leaving:** it never rewrites a pipeline, and it only ever asks for the proposal to be
 closed as declined.
 
+**Proved of agreeing:** it only ever asks for its proposal to be closed as applied, so a changed run
+doesn't end an extraction.
+
+**Proved of deleting a proposal:** it takes none of the rows that src/access.stet gives out for
+writing pipelines or templates (14).
+
 **Proved for every input,** of the functions in src/core, whenever they return:
 - The check on a pipeline passes it if it's sound and its steps' JSON is within 256 KiB, and refuses
   it otherwise.
@@ -139,6 +146,7 @@ closed as declined.
 - The same holds when the runs that are left after a leaving are merged again.
 - Extracting replaces all of a pipeline's proposed runs, or none. It's refused if one isn't there
   exactly, and succeeds if they all are and no two share a step's name.
+- The check that an earlier agreement makes of one run passes just if it's there exactly.
 - Dissolving leaves no use of that template in the pipeline.
 - A revision needs 1 to 500 steps, each `was` in range and used once, each `inner` an earlier
   step's, and no new parameter. Steps like that are accepted as they were sent, and any others are
@@ -172,8 +180,13 @@ That a proposal's uses still fit its template when they're read back is checked 
 
 **Only tested:**
 - Finding the counterparts, that a proposal holds what merging gave (2), and what the routes send.
-- Who may do what, and that an edit of an old version is refused (6). An access test finds each
+- Who may do what (14), and that an edit of an old version is refused (6). An access test finds each
   route by itself and tries it as another member.
+- Which runs an agreement checks, and that one that's refused changes nothing (13).
+- That answers sent together end as they would in some order (12). The tests draw mixes of them for
+  an extraction of up to twenty owners, and race a revision's in pairs.
+- How long requests take beside each other: answers sent together, proposing beside edits, and edits
+  and reads beside a long rewrite.
 - Which runs and owners a leaving takes out, that none comes back (10), and that the others keep
   their answers (11). Once a run is out, the database's check of each update, above, keeps that
   proposal from rewriting its pipeline.
@@ -194,7 +207,9 @@ That a proposal's uses still fit its template when they're read back is checked 
 The proofs say nothing of time or memory. The scripts in test/ run the built server on the largest
 pipelines, proposals, templates, revisions and selections. Leaving one of the largest proposals
 takes about a second. slow/full-catalog.sh dissolves a template in 1,000 of the largest pipelines,
-which has taken 30 to 80 seconds, depending on the machine, and under 200 MB. slow/most-templates.sh
+which has taken about 15 seconds, and under 200 MB. slow/most-templates.sh
 expands a pipeline that uses 500 of the largest templates, which takes a few seconds.
 slow/full-revision.sh revises templates that have 1,000 users, which takes about a second if those
-are small, and 15 to 35 seconds if they're the largest.
+are small, and 15 to 35 seconds if they're the largest. slow/proposing_beside_edits.py searches 10,000
+pipelines while one is being edited, which takes 3 to 5 seconds either way, and
+slow/edits_beside_rewrites.py has twenty owners edit while 500 large pipelines are rewritten.
