@@ -431,6 +431,7 @@ test "when both owners agree at once, the template is made once" {
 }
 
 test "an edit that races the last agreement either comes first or is refused" {
+  lag = each(0s, 120ms)
   with_server(() => {
     team = set_up_team()
     _ = propose(team.ann)
@@ -438,6 +439,7 @@ test "an edit that races the last agreement either comes first or is refused" {
     edited = run([api_steps[0], "get git depth=2", api_steps[2]])
     statuses = simulate(only: [], () => tasks.map_index(2, i => {
       if i == 0 { return agree(team.ann).status() }
+      _ = tasks.sleep(lag)
       put_pipeline(team.bo, 2, 1, "api", plain(edited)).status()
     }))
 
