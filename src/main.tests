@@ -304,6 +304,20 @@ test "an engineer can widen or narrow the search" {
   })
 }
 
+test "a proposal that's sent again with its key is made once, and isn't searched for again" {
+  with_server(() => {
+    team = set_up_team()
+    ann = team.ann.with_header("idempotency-key", "k")
+    expect propose(ann, selection(9)).status() == 404
+
+    twins = tasks.map_index(2, _ => propose(ann))
+    expect twins[0].status() == 201 and twins[1].body == twins[0].body
+    expect team.bo.delete("/pipelines/2").status() == 204
+    expect propose(ann).body == twins[0].body
+    expect ann.get("/proposals").int_at("items.size") == 1
+  })
+}
+
 test "a selection has to be a run of a pipeline" {
   with_server(() => {
     ann = set_up_team().ann
