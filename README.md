@@ -131,8 +131,8 @@ that pipelines and templates come back from JSON and Postgres as they were, is o
 **Proved of leaving:** it never rewrites a pipeline, and it only ever asks for the proposal to be
 closed as declined.
 
-**Proved of agreeing:** it only ever asks for its proposal to be closed as applied, so a changed run
-doesn't end an extraction.
+**Proved of agreeing to an extraction:** it only ever asks for the proposal to be closed as applied,
+and never as stale.
 
 **Proved of deleting a proposal:** it takes none of the rows that src/access.stet gives out for
 writing pipelines or templates (14).
