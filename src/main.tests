@@ -239,7 +239,7 @@ test "the database keeps a template as it is, for as long as it's used" {
 
 // ## Proposals
 
-// Ann, Bo and Cy own the pipelines 1, 2 and 3. The first two have nearly the same run.
+// They have the accounts 2, 3 and 4.
 data Team { ann: TestClient, bo: TestClient, cy: TestClient }
 
 const web_steps: [Str] = [
@@ -254,12 +254,58 @@ const api_steps: [Str] = [
   "compile make target=pick>name in=get>tree",
 ]
 
-fn set_up_team() -> Team {
-  team = Team { ann: add_member("ann"), bo: add_member("bo"), cy: add_member("cy") }
-  _ = add_pipeline(team.ann, "web", web_steps)
-  _ = add_pipeline(team.bo, "api", api_steps)
-  _ = add_pipeline(team.cy, "docs", ["fetch git depth=9", "build make site=yes"])
-  team
+fn service_steps(target: Str) -> List<Step> {
+  run(["fetch git depth=1", "build make in=fetch>tree target={target}"])
+}
+
+// What the team starts with. Pipelines have their ids in the order that they're named here.
+type Catalog =
+  // Ann's web and Bo's api have nearly the same run, and Cy's docs has one that's less alike.
+  | similar_runs
+  // Ann's web and Bo's api, both at version 2, share her template 1. It came from the proposal 1.
+  | shared_template
+  // Ann has made the proposal 1, which has a run in her web, Bo's api, and Cy's docs and blog.
+  | four_runs
+
+fn with_team(catalog: Catalog, scene: fn(Team)) {
+  with_server(() => {
+    team = Team { ann: add_member("ann"), bo: add_member("bo"), cy: add_member("cy") }
+    team.fill(catalog)
+    scene(team)
+  })
+}
+
+fn Team.fill(self, catalog: Catalog) {
+  match catalog {
+    :similar_runs => {
+      _ = add_pipeline(@ann, "web", web_steps)
+      _ = add_pipeline(@bo, "api", api_steps)
+      _ = add_pipeline(@cy, "docs", ["fetch git depth=9", "build make site=yes"])
+    }
+    :shared_template => {
+      _ = add_pipeline(@ann, "web", [
+        "fetch git depth=1",
+        "build make in=fetch>tree target=web registry=old",
+        "ship push image=build>digest",
+      ])
+
+      _ = add_pipeline(@bo, "api", [
+        "get git depth=1",
+        "compile make in=get>tree target=api registry=old",
+        "scan audit",
+      ])
+
+      _ = propose(@ann)
+      agree_to_apply(1, [@ann, @bo])
+    }
+    :four_runs => {
+      for (owner, name) in [(@ann, "web"), (@bo, "api"), (@cy, "docs"), (@cy, "blog")] {
+        _ = post_pipeline(owner, name, plain(service_steps(name)))
+      }
+
+      expect proposed_pipelines(propose(@ann)) == [1, 2, 3, 4]
+    }
+  }
 }
 
 fn selection(
@@ -279,8 +325,7 @@ fn proposed_pipelines(proposal: Reply) -> List<Int> {
 }
 
 test "a proposal shows the template, each run's arguments and who has to agree" {
-  with_server(() => {
-    team = set_up_team()
+  with_team(:similar_runs, team => {
     proposal = propose(team.cy)
     expect proposal.status() == 201 and proposal.text_at("status") == "open"
     expect json.decode<Template>(proposal.json_at("template")) == fetch_and_build()
@@ -294,8 +339,8 @@ test "a proposal shows the template, each run's arguments and who has to agree" 
 }
 
 test "an engineer can widen or narrow the search" {
-  with_server(() => {
-    ann = set_up_team().ann
+  with_team(:similar_runs, team => {
+    ann = team.ann
     loose = Request { ..selection(), max_differences: 4 }
     expect proposed_pipelines(propose(ann, loose)) == [1, 2, 3]
     expect proposed_pipelines(propose(ann, Request { ..loose, pipelines: [3] })) == [1, 3]
@@ -305,8 +350,7 @@ test "an engineer can widen or narrow the search" {
 }
 
 test "a proposal that's sent again with its key is made once, and isn't searched for again" {
-  with_server(() => {
-    team = set_up_team()
+  with_team(:similar_runs, team => {
     ann = team.ann.with_header("idempotency-key", "k")
     expect propose(ann, selection(9)).status() == 404
 
@@ -319,8 +363,8 @@ test "a proposal that's sent again with its key is made once, and isn't searched
 }
 
 test "a selection has to be a run of a pipeline" {
-  with_server(() => {
-    ann = set_up_team().ann
+  with_team(:similar_runs, team => {
+    ann = team.ann
     expect propose(ann, selection(9)).status() == 404
     expect propose(ann, selection(1, "get")).text_at("code") == "no_such_step"
     expect propose(ann, selection(1, "pack")).text_at("code") == "backward"
@@ -343,13 +387,19 @@ test "a proposal says when there were more counterparts than it holds" {
 
 fn agree(owner: TestClient, id: Int = 1) -> Reply { owner.post("/proposals/{id}/agree", "") }
 
-// The exact bytes of the three pipelines' expanded steps.
-fn Team.expansions(self) -> List<Text> {
-  [1, 2, 3].map(id => copy @cy.get("/pipelines/{id}/steps").body)
+fn listed_ids(reader: TestClient, path: Str) -> List<Int> {
+  page = reader.get(path)
+  List.filled_by(page.int_at("items.size"), at => page.int_at("items.{at}.id"))
 }
 
+// The exact bytes of each pipeline's expanded steps, in order of id.
+fn Team.expansions(self) -> List<Text> {
+  listed_ids(@cy, "/pipelines").map(id => copy @cy.get("/pipelines/{id}/steps").body)
+}
+
+// Each pipeline's version, in order of id.
 fn Team.versions(self) -> List<Int> {
-  List.filled_by(3, i => @cy.get("/pipelines/{i + 1}").int_at("version"))
+  listed_ids(@cy, "/pipelines").map(id => version_at(@cy, "/pipelines/{id}"))
 }
 
 fn entries_of(reader: TestClient, id: Int) -> List<Entry> {
@@ -357,8 +407,7 @@ fn entries_of(reader: TestClient, id: Int) -> List<Entry> {
 }
 
 test "the runs are replaced once each owner agrees, and expand as they did" {
-  with_server(() => {
-    team = set_up_team()
+  with_team(:similar_runs, team => {
     before = team.expansions()
     _ = propose(team.cy)
     expect agree(team.cy).status() == 403 and agree(admin()).status() == 403
@@ -380,8 +429,7 @@ test "the runs are replaced once each owner agrees, and expand as they did" {
 }
 
 test "one owner's refusal ends a proposal, even after they had agreed" {
-  with_server(() => {
-    team = set_up_team()
+  with_team(:similar_runs, team => {
     _ = propose(team.ann)
     _ = agree(team.bo)
     expect team.cy.post("/proposals/1/decline", "").status() == 403
@@ -394,8 +442,7 @@ test "one owner's refusal ends a proposal, even after they had agreed" {
 }
 
 test "an edit outside the run is kept, and doesn't stop the proposal" {
-  with_server(() => {
-    team = set_up_team()
+  with_team(:similar_runs, team => {
     _ = propose(team.ann)
     _ = agree(team.bo)
     edited = [step("lint check")] + run(api_steps)
@@ -409,8 +456,7 @@ type Upset = edited | deleted | extracted
 
 test "if one run has gone, none is replaced" {
   upset = each(Upset.all)
-  with_server(() => {
-    team = set_up_team()
+  with_team(:similar_runs, team => {
     _ = propose(team.ann)
     _ = agree(team.bo)
     match upset {
@@ -435,8 +481,7 @@ test "if one run has gone, none is replaced" {
 }
 
 test "when both owners agree at once, the template is made once" {
-  with_server(() => {
-    team = set_up_team()
+  with_team(:similar_runs, team => {
     _ = propose(team.ann)
     statuses = tasks.map([team.ann, team.bo], owner => agree(owner).text_at("status"))
     expect statuses.sorted() == ["applied", "open"]
@@ -446,8 +491,7 @@ test "when both owners agree at once, the template is made once" {
 
 test "an edit that races the last agreement either comes first or is refused" {
   lag = each(0s, 120ms)
-  with_server(() => {
-    team = set_up_team()
+  with_team(:similar_runs, team => {
     _ = propose(team.ann)
     _ = agree(team.bo)
     edited = run([api_steps[0], "get git depth=2", api_steps[2]])
@@ -478,8 +522,7 @@ fn Team.race_agreement(self, id: Int, verb: Str, lag: Duration) -> List<Int> {
 
 test "an owner who backs out as the last one agrees either stops it or is told that it's too late" {
   lag = each(-60ms, 0s, 60ms, 120ms)
-  with_server(() => {
-    team = set_up_team()
+  with_team(:similar_runs, team => {
     _ = propose(team.ann)
     _ = agree(team.bo)
     statuses = simulate(only: [], () => team.race_agreement(1, "decline", lag))
@@ -513,15 +556,14 @@ fn Team.outcomes_of_racing(self, verb: Str) -> List<Text> {
 
 // Unlike a sample of orders, this fails if it stops reaching one of the outcomes.
 test "a decline wins a race with the last agreement if it's early, and loses if it's late" {
-  with_server(() => {
-    expect set_up_team().outcomes_of_racing("decline")
+  with_team(:similar_runs, team => {
+    expect team.outcomes_of_racing("decline")
       == ["[409, 200] declined [1, 1, 1]", "[200, 409] applied [2, 2, 2]"]
   })
 }
 
 test "of two proposals for one run that are agreed at once, one is applied and one stays open" {
-  with_server(() => {
-    team = set_up_team()
+  with_team(:similar_runs, team => {
     before = team.expansions()
     for id in [1, 2] {
       _ = propose(team.cy)
@@ -552,8 +594,7 @@ test "odd text is found and kept exactly, and a NUL is refused" {
 }
 
 test "the database refuses to apply a proposal that lacks an agreement, or to reopen one" {
-  with_server(() => {
-    team = set_up_team()
+  with_team(:similar_runs, team => {
     _ = propose(team.ann)
     _ = agree(team.ann)
     expect broken_rule(["update proposal set status = 'applied', template_id = 1"])
@@ -592,8 +633,7 @@ test "the database refuses to apply a proposal that lacks an agreement, or to re
 }
 
 test "an owner can list the proposals that wait for them" {
-  with_server(() => {
-    team = set_up_team()
+  with_team(:similar_runs, team => {
     for _ in 0..3 { _ = propose(team.cy) }
     _ = agree(team.ann, 1)
     _ = team.bo.post("/proposals/2/decline", "")
@@ -606,8 +646,7 @@ test "an owner can list the proposals that wait for them" {
 }
 
 test "of the members, only its proposer withdraws a proposal" {
-  with_server(() => {
-    team = set_up_team()
+  with_team(:similar_runs, team => {
     _ = propose(team.cy)
     _ = agree(team.ann)
     expect team.ann.delete("/proposals/1").status() == 403
@@ -621,14 +660,12 @@ test "of the members, only its proposer withdraws a proposal" {
 // Cy proposes the template 1, which Ann and Bo then use.
 fn Team.share_template(self) {
   _ = propose(@cy)
-  _ = agree(@ann)
-  expect agree(@bo).text_at("status") == "applied"
+  agree_to_apply(1, [@ann, @bo])
 }
 
 test "deleting a template writes its steps back into every user" {
   deleter = each("proposer", "staff")
-  with_server(() => {
-    team = set_up_team()
+  with_team(:similar_runs, team => {
     before = team.expansions()
     team.share_template()
     late = post_pipeline(team.cy, "late", [use(1, ["a", "b"]), use(1, ["c", "d target=b>name"])])
@@ -644,7 +681,7 @@ test "deleting a template writes its steps back into every user" {
     expect entries_of(team.ann, 1) == plain(run(web_steps))
     expect entries_of(team.bo, 2) == plain(run(api_steps))
     expect entries_of(team.cy, 4) == plain(late_steps)
-    expect team.expansions() == before and team.versions() == [3, 3, 1]
+    expect team.expansions()[..3] == before and team.versions() == [3, 3, 1, 2]
   })
 }
 
@@ -672,8 +709,7 @@ test "a pipeline at both limits can be saved again after each rewrite" {
 }
 
 test "a pipeline that starts to use a template as it's deleted gets its steps, or is refused" {
-  with_server(() => {
-    team = set_up_team()
+  with_team(:similar_runs, team => {
     team.share_template()
     statuses = simulate(only: [], () => tasks.map_index(2, i => {
       if i == 0 { return team.cy.delete("/templates/1").status() }
@@ -691,8 +727,7 @@ test "a pipeline that starts to use a template as it's deleted gets its steps, o
 }
 
 test "an edit that races a dissolving is either kept or refused" {
-  with_server(() => {
-    team = set_up_team()
+  with_team(:similar_runs, team => {
     team.share_template()
     statuses = simulate(only: [], () => tasks.map_index(2, i => {
       if i == 0 { return team.cy.delete("/templates/1").status() }
@@ -711,8 +746,7 @@ test "an edit that races a dissolving is either kept or refused" {
 
 test "whatever fails, an extraction and a dissolving are each done once and whole" {
   set_time_limit(5m)
-  with_server(() => {
-    team = set_up_team()
+  with_team(:similar_runs, team => {
     before = team.expansions()
     _ = propose(team.cy)
     _ = agree(team.ann)
@@ -732,29 +766,6 @@ test "whatever fails, an extraction and a dissolving are each done once and whol
 }
 
 // ## Proposing a revision
-
-// Ann's web and Bo's api, both at version 2, share her template 1. It came from the proposal 1.
-fn with_shared_template(scene: fn(Team)) {
-  with_server(() => {
-    team = Team { ann: add_member("ann"), bo: add_member("bo"), cy: add_member("cy") }
-    _ = add_pipeline(team.ann, "web", [
-      "fetch git depth=1",
-      "build make in=fetch>tree target=web registry=old",
-      "ship push image=build>digest",
-    ])
-
-    _ = add_pipeline(team.bo, "api", [
-      "get git depth=1",
-      "compile make in=get>tree target=api registry=old",
-      "scan audit",
-    ])
-
-    _ = propose(team.ann)
-    _ = agree(team.ann)
-    expect agree(team.bo).text_at("status") == "applied"
-    scene(team)
-  })
-}
 
 const fetch: Str =
   `{"was": 0, "name": "fetch", "action": "git", "settings": {"depth": {"fixed": "1"}}}`
@@ -794,7 +805,7 @@ fn Team.standing(self, id: Int) -> Text {
 }
 
 test "anyone proposes a revision, which shows its template, its steps and who has to agree" {
-  with_shared_template(team => {
+  with_team(:shared_template, team => {
     proposal = revise(team.cy, [fetch, scan, build])
     expect proposal.status() == 201 and proposal.text_at("kind") == "revision"
     expect proposal.text_at("name") == "revised" and proposal.int_at("proposer_id") == 4
@@ -812,7 +823,7 @@ test "anyone proposes a revision, which shows its template, its steps and who ha
 }
 
 test "a revision that's refused makes no proposal" {
-  with_shared_template(team => {
+  with_team(:shared_template, team => {
     for (reply, code, field) in [
       (
         revise(team.cy, [fetch.replace(`{"fixed": "1"}`, `"parameter"`), build]),
@@ -847,7 +858,7 @@ test "a revision that's refused makes no proposal" {
 }
 
 test "a revision's template is at most 1 MiB, to the byte" {
-  with_shared_template(team => {
+  with_team(:shared_template, team => {
     bare = `{"steps":[{"name":"fetch","action":"git","settings":{"depth":{"fixed":""}}}]}`
     filler = "x".repeat((1 << 20) - bare.size)
     expect revise(team.cy, [fetch.replace("1", filler)]).status() == 201
@@ -860,7 +871,7 @@ test "a revision's template is at most 1 MiB, to the byte" {
 }
 
 test "a revision is declined by any owner, and withdrawn by its proposer" {
-  with_shared_template(team => {
+  with_team(:shared_template, team => {
     for _ in 0..2 { _ = revise(team.cy, [fetch, build]) }
     _ = agree(team.ann, 2)
     expect agree(team.cy, 2).status() == 403 and decline(team.cy, 2).status() == 403
@@ -875,7 +886,7 @@ test "a revision is declined by any owner, and withdrawn by its proposer" {
 }
 
 test "dissolving a template closes its revisions, with the owners and answers that they had" {
-  with_shared_template(team => {
+  with_team(:shared_template, team => {
     _ = revise(team.cy, [fetch, build])
     _ = agree(team.bo, 2)
     expect broken_rule(["delete from pipeline", "delete from template"])
@@ -887,7 +898,7 @@ test "dissolving a template closes its revisions, with the owners and answers th
 }
 
 test "revisions count among their proposer's proposals" {
-  with_shared_template(team => {
+  with_team(:shared_template, team => {
     expect is_committed("""
       insert into proposal (proposer_id, name, is_partial, body)
       select 4, 'old', false, '[]' from generate_series(1, 999)
@@ -900,17 +911,14 @@ test "revisions count among their proposer's proposals" {
 
 // ## A revision's owners
 
-fn waits_for(owner: TestClient) -> List<Int> {
-  page = owner.get("/proposals?waiting_for_me=true")
-  List.filled_by(page.int_at("items.size"), i => page.int_at("items.{i}.id"))
-}
+fn waits_for(owner: TestClient) -> List<Int> { listed_ids(owner, "/proposals?waiting_for_me=true") }
 
 fn add_user(owner: TestClient, name: Str) -> Int {
   post_pipeline(owner, name, [use(1, ["a", "b"])]).int_at("id")
 }
 
 test "an owner is asked again when a pipeline of theirs changes, or another starts to use it" {
-  with_shared_template(team => {
+  with_team(:shared_template, team => {
     _ = revise(team.cy, [fetch, build])
     _ = agree(team.bo, 2)
     other = add_pipeline(team.bo, "other", ["lint check"])
@@ -932,7 +940,7 @@ test "an owner is asked again when a pipeline of theirs changes, or another star
 }
 
 test "a new user's owner is asked, and drops out with their last use" {
-  with_shared_template(team => {
+  with_team(:shared_template, team => {
     _ = revise(team.cy, [fetch, build])
     (first, second) = (add_user(team.cy, "first"), add_user(team.cy, "second"))
     expect team.standing(2) == "open: ann waiting, bo waiting, cy waiting"
@@ -950,7 +958,7 @@ test "a new user's owner is asked, and drops out with their last use" {
 }
 
 test "the template's owner stays without a use" {
-  with_shared_template(team => {
+  with_team(:shared_template, team => {
     _ = revise(team.cy, [fetch, build])
     _ = agree(team.ann, 2)
     _ = put_pipeline(team.ann, 1, 2, "web", [])
@@ -960,7 +968,7 @@ test "the template's owner stays without a use" {
 }
 
 test "extracting or dissolving another template asks a pipeline's owner again" {
-  with_shared_template(team => {
+  with_team(:shared_template, team => {
     _ = revise(team.cy, [fetch, build])
     _ = add_pipeline(team.cy, "docs", ["scan audit"])
     _ = propose(team.cy, selection(2, "scan", "scan"))
@@ -975,7 +983,7 @@ test "extracting or dissolving another template asks a pipeline's owner again" {
 }
 
 test "a closed proposal keeps the owners and answers that it closed with" {
-  with_shared_template(team => {
+  with_team(:shared_template, team => {
     _ = revise(team.cy, [fetch, build])
     _ = agree(team.ann, 2)
     _ = decline(team.bo, 2)
@@ -988,7 +996,7 @@ test "a closed proposal keeps the owners and answers that it closed with" {
 }
 
 test "an owner who comes or goes as a revision is proposed is asked only if they're a user" {
-  with_shared_template(team => {
+  with_team(:shared_template, team => {
     _ = simulate(only: [], () => tasks.map_index(3, i => match i {
       0 => revise(team.ann, [fetch, build]).status()
       1 => add_user(team.cy, "late")
@@ -1018,7 +1026,7 @@ fn breakage(reply: Reply) -> Text {
 }
 
 test "a preview shows a pipeline's steps as the revision would leave them, and changes nothing" {
-  with_shared_template(team => {
+  with_team(:shared_template, team => {
     _ = add_pipeline(team.cy, "docs", ["scan audit"])
     before = team.expansions()
     _ = revise(team.cy, [fetch, scan, build])
@@ -1035,7 +1043,7 @@ test "a preview shows a pipeline's steps as the revision would leave them, and c
 }
 
 test "only an open revision is previewed" {
-  with_shared_template(team => {
+  with_team(:shared_template, team => {
     _ = revise(team.cy, [fetch, build])
     _ = decline(team.bo, 2)
     unused = add_pipeline(team.cy, "docs", ["scan audit"])
@@ -1054,7 +1062,7 @@ test "only an open revision is previewed" {
 }
 
 test "a preview names the pipeline that would break, and what's wrong" {
-  with_shared_template(team => {
+  with_team(:shared_template, team => {
     _ = revise(team.bo, [fetch, bazel])
     expect previewed(team.cy, 2) == run(["get git depth=1", "build bazel", "scan audit"])
     refused = preview(team.cy, 1)
@@ -1071,7 +1079,7 @@ test "a preview names the pipeline that would break, and what's wrong" {
 }
 
 test "a revision can't leave an argument, or another template, without its earlier step" {
-  with_shared_template(team => {
+  with_team(:shared_template, team => {
     id = post_pipeline(team.cy, "own", [use(1, ["a", "b target=a>name"])]).int_at("id")
     _ = revise(team.cy, [
       `{"was": 1, "name": "b", "action": "make", "settings": {"target": "parameter"}}`,
@@ -1099,10 +1107,7 @@ fn agree_to_apply(id: Int, owners: [TestClient]) {
 
 fn version_at(reader: TestClient, path: Str) -> Int { reader.get(path).int_at("version") }
 
-// The versions of the template, web and api.
-fn Team.shared_versions(self) -> List<Int> {
-  List.filled_by(3, i => version_at(@cy, ["/templates/1", "/pipelines/1", "/pipelines/2"][i]))
-}
+fn Team.template_version(self) -> Int { version_at(@cy, "/templates/1") }
 
 fn step_names(reader: TestClient, id: Int) -> Text {
   steps_of(reader, id).map(one => copy one.name).join(" ")
@@ -1117,12 +1122,13 @@ fn Team.move_to_a_new_registry(self) {
 
   previews = [1, 2].map(id => copy preview(@cy, id, first).body)
   expect preview(@cy, 2, first).text_at("steps.1.settings.registry") == "new"
-  expect agree(@ann, first).text_at("status") == "open" and @shared_versions() == [1, 2, 2]
+  expect agree(@ann, first).text_at("status") == "open"
+  expect @template_version() == 1 and @versions()[..2] == [2, 2]
   _ = agree(@ann, second)
 
   applied = agree(@bo, first)
   expect applied.text_at("status") == "applied" and applied.int_at("template_id") == 1
-  expect @shared_versions() == [2, 3, 3]
+  expect @template_version() == 2 and @versions()[..2] == [3, 3]
   expect [1, 2].map(id => copy @cy.get("/pipelines/{id}/steps").body) == previews
   expect steps_of(@cy, 2)[1] == step("compile make in=get>tree target=api registry=new")
 
@@ -1134,7 +1140,7 @@ fn Team.move_to_a_new_registry(self) {
 }
 
 test "the last agreement revises the template and its users, as they were previewed" {
-  with_shared_template(team => {
+  with_team(:shared_template, team => {
     team.move_to_a_new_registry()
     expect put_pipeline(team.ann, 1, 2, "web", []).text_at("code") == "old_version"
     expect save_again(team.ann, 1).status() == 200
@@ -1142,7 +1148,7 @@ test "the last agreement revises the template and its users, as they were previe
 }
 
 test "a new step gets a name of its own in each use" {
-  with_shared_template(team => {
+  with_team(:shared_template, team => {
     twice = post_pipeline(team.cy, "twice", [use(1, ["a", "b"]), use(1, ["c", "d"])]).int_at("id")
     _ = revise(team.cy, [fetch, scan, build])
     agree_to_apply(2, [team.ann, team.bo, team.cy])
@@ -1155,7 +1161,7 @@ test "a new step gets a name of its own in each use" {
 }
 
 test "a parameter that's fixed loses its arguments" {
-  with_shared_template(team => {
+  with_team(:shared_template, team => {
     _ = revise(team.cy, [fetch, build.replace(`"parameter"`, `{"fixed": "all"}`)])
     agree_to_apply(2, [team.ann, team.bo])
     expect entries_of(team.cy, 1)[0] == use(1, ["fetch", "build"])
@@ -1170,12 +1176,13 @@ test "a parameter that's fixed loses its arguments" {
 
 test "an owner can't agree until their pipeline does without a step that's removed" {
   is_last = each(false, true)
-  with_shared_template(team => {
+  with_team(:shared_template, team => {
     _ = revise(team.bo, [fetch, bazel])
     if is_last { _ = agree(team.bo, 2) }
     before = team.standing(2)
     expect breakage(agree(team.ann, 2)) == "web.ship.image"
-    expect team.standing(2) == before and team.shared_versions() == [1, 2, 2]
+    expect team.standing(2) == before
+    expect team.template_version() == 1 and team.versions() == [2, 2]
 
     _ = put_pipeline(team.ann, 1, 2, "web", copy entries_of(team.ann, 1)[..1])
     agree_to_apply(2, if is_last { List.filled(1, team.ann) } else { [team.ann, team.bo] })
@@ -1184,7 +1191,7 @@ test "an owner can't agree until their pipeline does without a step that's remov
 }
 
 test "edits don't make a revision stale, and only an agreement applies it" {
-  with_shared_template(team => {
+  with_team(:shared_template, team => {
     _ = revise(team.cy, [fetch, build])
     _ = agree(team.ann, 2)
     _ = put_pipeline(team.ann, 1, 2, "site", entries_of(team.ann, 1))
@@ -1195,12 +1202,13 @@ test "edits don't make a revision stale, and only an agreement applies it" {
     for owner in [team.ann, team.bo] { expect agree(owner, 2).text_at("status") == "open" }
     _ = team.cy.delete("/pipelines/{late}")
     expect team.standing(2) == "open: ann agreed, bo agreed"
-    expect agree(team.bo, 2).text_at("status") == "applied" and team.shared_versions() == [2, 4, 3]
+    expect agree(team.bo, 2).text_at("status") == "applied"
+    expect team.template_version() == 2 and team.versions() == [4, 3]
   })
 }
 
 test "a full pipeline has no room for a new step, and an unused template only needs its owner" {
-  with_shared_template(team => {
+  with_team(:shared_template, team => {
     full = entries_of(team.bo, 2) + numbered_steps(497)
     expect put_pipeline(team.bo, 2, 2, "api", full).status() == 200
     _ = revise(team.cy, [fetch, scan, build])
@@ -1221,7 +1229,7 @@ test "a full pipeline has no room for a new step, and an unused template only ne
 }
 
 test "revising one of a pipeline's templates asks its owner again about the other's revision" {
-  with_shared_template(team => {
+  with_team(:shared_template, team => {
     _ = add_pipeline(team.cy, "docs", ["scan audit"])
     _ = propose(team.cy, selection(2, "scan", "scan"))
     agree_to_apply(2, [team.bo, team.cy])
@@ -1240,7 +1248,7 @@ test "revising one of a pipeline's templates asks its owner again about the othe
 
 test "a revision may fill a pipeline to the byte, counting its own arguments for other templates" {
   excess = each(0, 1)
-  with_shared_template(team => {
+  with_team(:shared_template, team => {
     id = add_pipeline(team.cy, "docs", ["a sh x=1", "b sh y=1"])
     _ = propose(team.cy, Request { ..selection(id, "a", "a"), max_differences: 2 })
     agree_to_apply(2, [team.cy])
@@ -1266,18 +1274,19 @@ test "a revision may fill a pipeline to the byte, counting its own arguments for
 // ## Revisions that race or fail
 
 test "when a revision's owners agree at once, it's applied once" {
-  with_shared_template(team => {
+  with_team(:shared_template, team => {
     _ = revise(team.cy, [fetch, build])
     statuses = simulate(only: [], () => {
       tasks.map([team.ann, team.bo], owner => agree(owner, 2).text_at("status"))
     })
 
-    expect statuses.sorted() == ["applied", "open"] and team.shared_versions() == [2, 3, 3]
+    expect statuses.sorted() == ["applied", "open"]
+    expect team.template_version() == 2 and team.versions() == [3, 3]
   })
 }
 
 test "an edit that races a revision's last agreement either holds it up or is refused" {
-  with_shared_template(team => {
+  with_team(:shared_template, team => {
     _ = revise(team.cy, [fetch, build])
     _ = agree(team.bo, 2)
     statuses = simulate(only: [], () => tasks.map_index(2, i => {
@@ -1287,16 +1296,18 @@ test "an edit that races a revision's last agreement either holds it up or is re
 
     if statuses == [200, 200] {
       expect team.standing(2) == "open: ann agreed, bo waiting"
-      expect team.shared_versions() == [1, 2, 3] and step_names(team.cy, 2) == "a b"
+      expect team.template_version() == 1 and team.versions() == [2, 3]
+      expect step_names(team.cy, 2) == "a b"
     } else {
       expect statuses == [200, 409] and team.standing(2) == "applied: ann agreed, bo agreed"
-      expect team.shared_versions() == [2, 3, 3] and step_names(team.cy, 2) == "get compile scan"
+      expect team.template_version() == 2 and team.versions() == [3, 3]
+      expect step_names(team.cy, 2) == "get compile scan"
     }
   })
 }
 
 test "a new user that races a revision's last agreement is asked, or has to fit the new template" {
-  with_shared_template(team => {
+  with_team(:shared_template, team => {
     _ = revise(team.cy, [fetch, scan, build])
     _ = agree(team.bo, 2)
     statuses = simulate(only: [], () => tasks.map_index(2, i => {
@@ -1306,20 +1317,22 @@ test "a new user that races a revision's last agreement is asked, or has to fit 
 
     if statuses == [200, 201] {
       expect team.standing(2) == "open: ann agreed, bo agreed, cy waiting"
-      expect team.shared_versions() == [1, 2, 2]
+      expect team.template_version() == 1 and team.versions() == [2, 2, 1]
     } else {
-      expect statuses == [200, 400] and team.shared_versions() == [2, 3, 3]
+      expect statuses == [200, 400]
+      expect team.template_version() == 2 and team.versions() == [3, 3]
     }
   })
 }
 
 test "of two revisions that are agreed at once, one is applied and one is stale" {
-  with_shared_template(team => {
+  with_team(:shared_template, team => {
     _ = agree(team.bo, revise(team.cy, [fetch, build]).int_at("id"))
     _ = agree(team.bo, revise(team.cy, [fetch, scan, build]).int_at("id"))
     previews = [2, 3].map(id => copy preview(team.cy, 2, id).body)
     statuses = simulate(only: [], () => tasks.map_index(2, i => agree(team.ann, i + 2).status()))
-    expect statuses.sorted() == [200, 409] and team.shared_versions() == [2, 3, 3]
+    expect statuses.sorted() == [200, 409]
+    expect team.template_version() == 2 and team.versions() == [3, 3]
 
     winner = if statuses[0] == 200 { 0 } else { 1 }
     expect team.cy.get("/pipelines/2/steps").body == previews[winner]
@@ -1328,7 +1341,7 @@ test "of two revisions that are agreed at once, one is applied and one is stale"
 }
 
 test "a revision that races a dissolving comes first, or is stale" {
-  with_shared_template(team => {
+  with_team(:shared_template, team => {
     _ = revise(team.cy, [fetch, build])
     _ = agree(team.ann, 2)
     statuses = simulate(only: [], () => tasks.map_index(2, i => {
@@ -1347,15 +1360,17 @@ test "a revision that races a dissolving comes first, or is stale" {
 
 test "whatever fails, a revision is applied once and whole" {
   set_time_limit(5m)
-  with_shared_template(team => {
+  with_team(:shared_template, team => {
     _ = revise(team.cy, [fetch, scan, build])
     _ = agree(team.ann, 2)
     previews = [1, 2].map(id => previewed(team.cy, id))
 
     bo = team.bo.with_header("idempotency-key", "k")
     _ = simulate(() => agree(bo, 2))
-    expect team.shared_versions() == [1, 2, 2] or team.shared_versions() == [2, 3, 3]
-    expect agree(bo, 2).text_at("status") == "applied" and team.shared_versions() == [2, 3, 3]
+    after = (team.template_version(), team.versions())
+    expect after == (1, [2, 2]) or after == (2, [3, 3])
+    expect agree(bo, 2).text_at("status") == "applied"
+    expect team.template_version() == 2 and team.versions() == [3, 3]
     expect [1, 2].map(id => steps_of(team.cy, id)) == previews
   })
 }
@@ -1363,33 +1378,6 @@ test "whatever fails, a revision is applied once and whole" {
 // ## Leaving
 
 fn leave(owner: TestClient, id: Int = 1) -> Reply { owner.post("/proposals/{id}/leave", "") }
-
-fn service_steps(target: Str) -> List<Step> {
-  run(["fetch git depth=1", "build make in=fetch>tree target={target}"])
-}
-
-// Ann's web, Bo's api, and Cy's docs and blog are the pipelines 1 to 4. Ann has made the proposal
-// 1, which has a run in each.
-fn with_four_runs(scene: fn(Team)) {
-  with_server(() => {
-    team = Team { ann: add_member("ann"), bo: add_member("bo"), cy: add_member("cy") }
-    for (owner, name) in [
-      (team.ann, "web"),
-      (team.bo, "api"),
-      (team.cy, "docs"),
-      (team.cy, "blog"),
-    ] {
-      _ = post_pipeline(owner, name, plain(service_steps(name)))
-    }
-
-    expect proposed_pipelines(propose(team.ann)) == [1, 2, 3, 4]
-    scene(team)
-  })
-}
-
-fn Team.four_versions(self) -> List<Int> {
-  @versions() + [@cy.get("/pipelines/4").int_at("version")]
-}
 
 // Ann has agreed already.
 fn Team.go_on_without_cy(self) {
@@ -1402,48 +1390,48 @@ fn Team.go_on_without_cy(self) {
 
   expect agree(@bo).text_at("status") == "applied"
   expect @cy.get("/templates/1").json_at("used_by") == "[1,2]"
-  expect @expansions() == before and @four_versions() == [2, 2, 1, 1]
+  expect @expansions() == before and @versions() == [2, 2, 1, 1]
 }
 
 test "one team stays out, and the rest go on" {
-  with_four_runs(team => {
+  with_team(:four_runs, team => {
     _ = agree(team.ann)
     team.go_on_without_cy()
   })
 }
 
 test "when the last one who's waiting leaves, it takes another agreement to apply it" {
-  with_four_runs(team => {
+  with_team(:four_runs, team => {
     for owner in [team.ann, team.bo] { _ = agree(owner) }
     expect leave(team.cy).status() == 200 and team.standing(1) == "open: ann agreed, bo agreed"
-    expect team.four_versions() == [1, 1, 1, 1]
-    expect agree(team.bo).text_at("status") == "applied" and team.four_versions() == [2, 2, 1, 1]
+    expect team.versions() == [1, 1, 1, 1]
+    expect agree(team.bo).text_at("status") == "applied" and team.versions() == [2, 2, 1, 1]
   })
 }
 
 test "a proposer who leaves still owns the template" {
-  with_four_runs(team => {
+  with_team(:four_runs, team => {
     _ = agree(team.ann)
     left = leave(team.ann)
     expect (left.int_at("id"), left.int_at("proposer_id")) == (1, 2)
     expect left.text_at("name") == "fetch and build" and left.json_at("is_partial") == "false"
 
     _ = agree(team.bo)
-    expect agree(team.cy).text_at("status") == "applied" and team.four_versions() == [1, 2, 2, 2]
+    expect agree(team.cy).text_at("status") == "applied" and team.versions() == [1, 2, 2, 2]
     shown = team.cy.get("/templates/1")
     expect shown.int_at("owner_id") == 2 and shown.json_at("used_by") == "[2,3,4]"
   })
 }
 
 test "a proposer who leaves can still withdraw it" {
-  with_four_runs(team => {
+  with_team(:four_runs, team => {
     _ = leave(team.ann)
     expect team.ann.delete("/proposals/1").status() == 204 and agree(team.bo).status() == 404
   })
 }
 
 test "leaving is declining if it would leave fewer than two runs" {
-  with_four_runs(team => {
+  with_team(:four_runs, team => {
     _ = leave(team.cy)
     left = leave(team.bo)
     expect left.status() == 200 and proposed_pipelines(left) == [1, 2]
@@ -1456,14 +1444,14 @@ test "leaving is declining if it would leave fewer than two runs" {
 }
 
 test "one owner's two runs are enough" {
-  with_four_runs(team => {
+  with_team(:four_runs, team => {
     for owner in [team.ann, team.bo] { _ = leave(owner) }
-    expect agree(team.cy).text_at("status") == "applied" and team.four_versions() == [1, 1, 2, 2]
+    expect agree(team.cy).text_at("status") == "applied" and team.versions() == [1, 1, 2, 2]
   })
 }
 
 test "a leaver's runs go, even if they've been edited or deleted" {
-  with_four_runs(team => {
+  with_team(:four_runs, team => {
     expect put_pipeline(team.cy, 3, 1, "docs", plain(service_steps("site"))).status() == 200
     expect team.cy.delete("/pipelines/4").status() == 204
     expect proposed_pipelines(leave(team.cy)) == [1, 2]
@@ -1474,14 +1462,14 @@ test "a leaver's runs go, even if they've been edited or deleted" {
 }
 
 test "a deleted pipeline's run goes when anyone leaves, and so does an owner who has no other" {
-  with_four_runs(team => {
+  with_team(:four_runs, team => {
     _ = team.bo.delete("/pipelines/2")
     expect proposed_pipelines(leave(team.ann)) == [3, 4] and team.standing(1) == "open: cy waiting"
   })
 }
 
 test "only an owner leaves, and nobody leaves a revision" {
-  with_four_runs(team => {
+  with_team(:four_runs, team => {
     di = add_member("di")
     before = di.get("/proposals/1").body
     expect leave(di).status() == 403 and leave(admin()).status() == 403
@@ -1502,8 +1490,7 @@ test "only an owner leaves, and nobody leaves a revision" {
 }
 
 test "a setting that only differed for whoever left is no longer a parameter" {
-  with_server(() => {
-    team = set_up_team()
+  with_team(:similar_runs, team => {
     before = team.expansions()
     proposal = propose(team.cy, Request { ..selection(3), max_differences: 9 })
     expect proposal.text_at("template.steps.0.settings.depth") == "parameter"
@@ -1519,7 +1506,7 @@ test "a setting that only differed for whoever left is no longer a parameter" {
 }
 
 test "leaving goes by the runs as they were proposed, and adds none" {
-  with_four_runs(team => {
+  with_team(:four_runs, team => {
     _ = agree(team.bo)
     _ = put_pipeline(team.bo, 2, 1, "api", plain(service_steps("web")))
     _ = post_pipeline(team.ann, "late", plain(service_steps("late")))
@@ -1532,7 +1519,7 @@ test "leaving goes by the runs as they were proposed, and adds none" {
 }
 
 test "an owner whose only pipeline is deleted can leave, and its run doesn't count for another" {
-  with_four_runs(team => {
+  with_team(:four_runs, team => {
     _ = propose(team.ann)
     _ = team.bo.delete("/pipelines/2")
     expect proposed_pipelines(leave(team.bo)) == [1, 3, 4]
@@ -1555,7 +1542,7 @@ test "a partial proposal stays partial, and isn't filled up again" {
 }
 
 test "the database refuses to rewrite the pipeline of someone who agreed and then left" {
-  with_four_runs(team => {
+  with_team(:four_runs, team => {
     _ = agree(team.cy)
     _ = leave(team.cy)
     _ = agree(team.ann)
@@ -1572,34 +1559,34 @@ fn Team.set_target_of_docs(self, target: Str) {
 }
 
 test "an owner who has edited their run can't agree, and the rest go on once they leave" {
-  with_four_runs(team => {
+  with_team(:four_runs, team => {
     team.set_target_of_docs("site")
     expect changed_pipeline(agree(team.cy)) == 3 and waits_for(team.cy) == [1]
     expect agree(team.bo).status() == 200 and agree(team.ann).status() == 200
     expect leave(team.cy).status() == 200
-    expect agree(team.ann).text_at("status") == "applied" and team.four_versions() == [2, 2, 2, 1]
+    expect agree(team.ann).text_at("status") == "applied" and team.versions() == [2, 2, 2, 1]
     expect team.cy.get("/templates/1").json_at("used_by") == "[1,2]"
   })
 }
 
 test "a run that's edited after its owner agreed holds up the proposal until it's put back" {
-  with_four_runs(team => {
+  with_team(:four_runs, team => {
     for owner in [team.cy, team.bo] { _ = agree(owner) }
     team.set_target_of_docs("site")
     ann = team.ann.with_header("idempotency-key", "k")
     expect changed_pipeline(agree(ann)) == 3 and changed_pipeline(agree(team.cy)) == 3
     expect team.standing(1) == "open: ann waiting, bo agreed, cy agreed"
     expect team.cy.get("/templates").int_at("items.size") == 0
-    expect team.four_versions() == [1, 1, 2, 1]
+    expect team.versions() == [1, 1, 2, 1]
 
     // The refusal didn't use up her key.
     team.set_target_of_docs("docs")
-    expect agree(ann).text_at("status") == "applied" and team.four_versions() == [2, 2, 4, 2]
+    expect agree(ann).text_at("status") == "applied" and team.versions() == [2, 2, 4, 2]
   })
 }
 
 test "a deleted pipeline only stops the agreement that would apply the proposal" {
-  with_four_runs(team => {
+  with_team(:four_runs, team => {
     _ = agree(team.bo)
     expect team.bo.delete("/pipelines/2").status() == 204
     expect agree(team.bo).status() == 200 and agree(team.cy).status() == 200
@@ -1611,7 +1598,7 @@ test "a deleted pipeline only stops the agreement that would apply the proposal"
 }
 
 test "an owner whose run has been extracted can't agree, and can still decline" {
-  with_four_runs(team => {
+  with_team(:four_runs, team => {
     expect propose(add_member("di")).int_at("id") == 2
     agree_to_apply(2, [team.ann, team.bo, team.cy])
     expect changed_pipeline(agree(team.bo)) == 2
@@ -1635,7 +1622,7 @@ test "an owner can't agree if any of a pipeline's runs has changed, but can afte
 // ## Deleting a proposal as staff
 
 test "staff delete a closed proposal, and its copy of a setting goes with it" {
-  with_four_runs(team => {
+  with_team(:four_runs, team => {
     _ = decline(team.bo, 1)
     for member in [team.cy, add_member("di")] {
       expect member.delete("/proposals/1").status() == 403
@@ -1650,7 +1637,7 @@ test "staff delete a closed proposal, and its copy of a setting goes with it" {
 }
 
 test "staff delete an applied extraction and an open revision, and the template stays as it is" {
-  with_four_runs(team => {
+  with_team(:four_runs, team => {
     agree_to_apply(1, [team.ann, team.bo, team.cy])
     expect revise(add_member("di"), [fetch.replace(`"1"`, `"9"`), build]).int_at("id") == 2
     before = team.cy.get("/templates/1")
@@ -1658,7 +1645,7 @@ test "staff delete an applied extraction and an open revision, and the template 
 
     staff = add_member("eve", role: "staff")
     for id in [1, 2] { expect staff.delete("/proposals/{id}").status() == 204 }
-    expect team.cy.get("/templates/1").body == before.body and team.four_versions() == [2, 2, 2, 2]
+    expect team.cy.get("/templates/1").body == before.body and team.versions() == [2, 2, 2, 2]
     expect staff.delete("/proposals/999").status() == 404
   })
 }
@@ -1666,14 +1653,14 @@ test "staff delete an applied extraction and an open revision, and the template 
 // ## Leaving that races or fails
 
 test "an owner who leaves as the last one agrees is left alone, or is told that it's too late" {
-  with_server(() => {
-    expect set_up_team().outcomes_of_racing("leave")
+  with_team(:similar_runs, team => {
+    expect team.outcomes_of_racing("leave")
       == ["[200, 200] applied [2, 1, 2]", "[200, 409] applied [2, 2, 2]"]
   })
 }
 
 test "an agreement that races a leaving is kept" {
-  with_four_runs(team => {
+  with_team(:four_runs, team => {
     statuses = simulate(only: [], () => tasks.map_index(2, i => {
       if i == 0 { agree(team.ann).status() } else { leave(team.cy).status() }
     }))
@@ -1683,7 +1670,7 @@ test "an agreement that races a leaving is kept" {
 }
 
 test "when two owners leave at once, and only one can, the other declines" {
-  with_four_runs(team => {
+  with_team(:four_runs, team => {
     statuses =
       simulate(only: [], () => tasks.map([team.bo, team.cy], one => leave(one).text_at("status")))
     expect statuses.sorted() == ["declined", "open"]
@@ -1700,8 +1687,7 @@ test "when two owners leave at once, and only one can, the other declines" {
 
 test "whatever fails, an owner leaves wholly or not at all" {
   set_time_limit(5m)
-  with_server(() => {
-    team = set_up_team()
+  with_team(:similar_runs, team => {
     _ = propose(team.ann, Request { ..selection(), max_differences: 4 })
     before = agree(team.ann).body
 
@@ -1833,7 +1819,7 @@ fn Team.churn(self, kind: Churn, n: Int) {
 test "no kind of edit makes proposing fail, or take twice as long" {
   set_time_limit(5m)
   (kind, run_count) = (each(Churn.all), each(2, 120))
-  with_shared_template(team => {
+  with_team(:shared_template, team => {
     _ = revise(team.cy, [fetch, build])
     for n in 0..30 { _ = add_user(team.bo, "spare {n}") }
     ids = List.filled_by(120, n => {
@@ -1858,7 +1844,7 @@ test "no kind of edit spoils an unrelated proposal's storing, answer or leaving,
     else => "update proposal set body = body where id = 3"
   }
 
-  with_shared_template(team => {
+  with_team(:shared_template, team => {
     _ = revise(team.cy, [fetch, build])
     _ = add_user(team.bo, "spare")
     _ = propose(team.cy, selection(add_pipeline(team.cy, "docs", ["a lint", "b lint"]), "a", "a"))
@@ -1950,7 +1936,7 @@ fn Crowd.during_rewrite(self, meanwhile: fn()) -> Int {
 test "an edit or deletion of a pipeline that's still being rewritten gets 503, and changes nothing" {
   set_time_limit(5m)
   rewrite = each(Rewrite.all)
-  with_shared_template(team => {
+  with_team(:shared_template, team => {
     crowd = team.gather_crowd(rewrite)
     (version, written) = (version_at(team.cy, "/pipelines/3"), entries_of(team.cy, 3))
     status = crowd.during_rewrite(() => _ = tasks.map_index(40, i => {
@@ -1978,7 +1964,7 @@ test "an edit or deletion of a pipeline that's still being rewritten gets 503, a
 test "a pipeline that isn't being rewritten is read, edited and deleted meanwhile" {
   set_time_limit(5m)
   rewrite = each(Rewrite.all)
-  with_shared_template(team => {
+  with_team(:shared_template, team => {
     crowd = team.gather_crowd(rewrite)
     (owner, id) = (crowd.owners[1], crowd.unrelated)
     _ = crowd.during_rewrite(() => _ = tasks.map_index(21, i => {
@@ -2062,7 +2048,7 @@ test "an older build's template can be revised, beside its open proposal" {
   })
 }
 
-// What `with_four_runs` and Ann's agreement left, in the build before leaving.
+// What the catalog `four_runs` and Ann's agreement left, in the build before leaving.
 const rows_before_leaving: Sql = `
   insert into account (name, role) values ('ann', 'member'), ('bo', 'member'), ('cy', 'member');
   insert into pipeline (owner_id, name, entries)
@@ -2178,8 +2164,7 @@ fn rule_against_rewrite(
 }
 
 test "the database refuses to rewrite a pipeline for a proposal that's still open" {
-  with_server(() => {
-    team = set_up_team()
+  with_team(:similar_runs, team => {
     add_sample_template()
     _ = propose(team.cy)
     _ = agree(team.ann)
@@ -2190,8 +2175,7 @@ test "the database refuses to rewrite a pipeline for a proposal that's still ope
 }
 
 test "an agreement lets nobody rewrite a pipeline that had no run in the proposal" {
-  with_server(() => {
-    team = set_up_team()
+  with_team(:similar_runs, team => {
     team.share_template()
     for id in [3, add_pipeline(team.ann, "other", web_steps)] {
       expect rule_against_rewrite(id, [use(1, ["a", "b"])], 1, 1) == "extraction_is_agreed"
@@ -2200,8 +2184,7 @@ test "an agreement lets nobody rewrite a pipeline that had no run in the proposa
 }
 
 test "the database refuses a rewrite that isn't what its reason says" {
-  with_server(() => {
-    team = set_up_team()
+  with_team(:similar_runs, team => {
     team.share_template()
     shared = [use(1, ["a", "b"])]
     expect rule_against_rewrite(3, shared, none, none) == "update_has_a_reason"
@@ -2236,8 +2219,8 @@ fn rule_against_applying(template: Template, rewritten: [(Int, Str)]) -> Text? {
 }
 
 test "the database refuses to apply a proposal in part, or with another template" {
-  with_server(() => {
-    _ = propose(set_up_team().cy)
+  with_team(:similar_runs, team => {
+    _ = propose(team.cy)
     (agreed, other) = (fetch_and_build(), Template { steps: fetch_and_build().steps.reversed() })
     expect rule_against_applying(agreed, [(1, "fetch")]) == "every_run_is_replaced"
     expect rule_against_applying(agreed, [(1, "fetch"), (2, "pick")]) == "every_run_is_replaced"
@@ -2270,7 +2253,7 @@ fn statement_for(part: Part) -> sql.Statement {
 fn rule_against(parts: [Part]) -> Text? { broken_rule(parts.map(part => statement_for(part))) }
 
 test "the database refuses to apply a revision in part" {
-  with_shared_template(team => {
+  with_team(:shared_template, team => {
     _ = revise(team.cy, [fetch, build])
     _ = agree(team.bo, 2)
     expect rule_against([:status, :template, :web, :api]) == "revision_is_agreed"
@@ -2287,7 +2270,7 @@ test "the database refuses to apply a revision in part" {
 }
 
 test "the database refuses to revise a template without its owner, though they don't use it" {
-  with_shared_template(team => {
+  with_team(:shared_template, team => {
     _ = revise(team.cy, [fetch, build])
     _ = agree(team.bo, 2)
     _ = team.ann.delete("/pipelines/1")
@@ -2297,7 +2280,7 @@ test "the database refuses to revise a template without its owner, though they d
 
 test "the database refuses to revise a pipeline that has changed since its owner agreed" {
   change = each("edited", "added")
-  with_shared_template(team => {
+  with_team(:shared_template, team => {
     _ = revise(team.cy, [fetch, build])
     _ = agree(team.bo, 2)
     if change == "added" {
@@ -2314,8 +2297,8 @@ test "the database refuses to revise a pipeline that has changed since its owner
 }
 
 test "the database refuses a proposal or an answer that's added ready-made" {
-  with_server(() => {
-    _ = propose(set_up_team().ann)
+  with_team(:similar_runs, team => {
+    _ = propose(team.ann)
     expect broken_rule(["insert into proposal_owner values (1, 4, 'agreed')"])
       == "answer_starts_waiting"
     expect broken_rule([
@@ -2328,7 +2311,7 @@ test "the database refuses a proposal or an answer that's added ready-made" {
 }
 
 test "the database only lets an open extraction's template and runs change" {
-  with_shared_template(team => {
+  with_team(:shared_template, team => {
     _ = revise(team.cy, [fetch, build])
     expect broken_rule(["update proposal set body = '[]' where id = 1"])
       == "closed_proposal_is_final"
@@ -2344,8 +2327,7 @@ test "the database only lets an open extraction's template and runs change" {
 }
 
 test "a rewrite can't pass as the owner's edit" {
-  with_server(() => {
-    _ = set_up_team()
+  with_team(:similar_runs, _ => {
     with db.Pool = db.new_pool(), Db = test_db.of_scene() {
       expect db.transaction(tx => tx.must_change("""
         update {access.pipelines_to_rewrite()}
@@ -2358,8 +2340,7 @@ test "a rewrite can't pass as the owner's edit" {
 // ## Quotas and access
 
 test "a proposer's quota is full until they delete a proposal" {
-  with_server(() => {
-    team = set_up_team()
+  with_team(:similar_runs, team => {
     expect is_committed("""
       insert into proposal (proposer_id, name, is_partial, body)
       select 2, 'old', false, '[]' from generate_series(1, 1000)
@@ -2472,8 +2453,7 @@ test "an owner can leave though that takes the template over 1 MiB" {
 }
 
 test "a template's users are limited, and one that it has can still be edited" {
-  with_server(() => {
-    team = set_up_team()
+  with_team(:similar_runs, team => {
     team.share_template()
     expect is_committed("""
       insert into pipeline (owner_id, name, entries)
