@@ -36,22 +36,7 @@ pub Migrations is db.Schema {
         create index pipeline_by_owner on pipeline (owner_id, id)
         """,
     ),
-    db.step(
-      "create_template",
-      """
-        create table template (
-          id bigserial primary key,
-          owner_id bigint not null references account,
-          name text not null,
-          body jsonb not null);
-        create index template_by_owner on template (owner_id);
-        create table template_use (
-          pipeline_id bigint not null references pipeline on delete cascade,
-          template_id bigint not null references template,
-          primary key (pipeline_id, template_id));
-        create index use_by_template on template_use (template_id, pipeline_id)
-        """,
-    ),
+    create_template,
 
     // With template_use's foreign key, this keeps a template for as long as any pipeline uses it.
     db_rules.always(
@@ -72,34 +57,7 @@ pub Migrations is db.Schema {
         """,
     ),
 
-    // A proposal outlives its pipelines and its template, so those ids have no foreign keys.
-    db.step(
-      "create_proposal",
-      """
-        create table proposal (
-          id bigserial primary key,
-          proposer_id bigint not null references account,
-          name text not null,
-          status text not null default 'open',
-          is_partial boolean not null,
-          body jsonb not null,
-          template_id bigint,
-          check ((status = 'applied') = (template_id is not null)));
-        create index proposal_by_proposer on proposal (proposer_id);
-        create table proposal_run (
-          proposal_id bigint not null references proposal on delete cascade,
-          position bigint not null,
-          pipeline_id bigint not null,
-          steps jsonb not null,
-          primary key (proposal_id, position));
-        create table proposal_owner (
-          proposal_id bigint not null references proposal on delete cascade,
-          owner_id bigint not null references account,
-          answer text not null default 'waiting',
-          primary key (proposal_id, owner_id));
-        create index proposal_by_owner on proposal_owner (owner_id, proposal_id)
-        """,
-    ),
+    create_proposal,
     db_rules.on_update("closed_proposal_is_final", "proposal", "old.status = 'open'"),
 
     // This goes by who owns the pipelines, and not by whom the proposal asked.
@@ -432,3 +390,49 @@ pub Migrations is db.Schema {
     db_rules.drop("uses_are_recorded"),
   ]
 }
+
+pub const create_template = db.step(
+  "create_template",
+  """
+    create table template (
+      id bigserial primary key,
+      owner_id bigint not null references account,
+      name text not null,
+      body jsonb not null);
+    create index template_by_owner on template (owner_id);
+    create table template_use (
+      pipeline_id bigint not null references pipeline on delete cascade,
+      template_id bigint not null references template,
+      primary key (pipeline_id, template_id));
+    create index use_by_template on template_use (template_id, pipeline_id)
+    """,
+)
+
+// A proposal outlives its pipelines and its template, so those ids have no foreign keys.
+pub const create_proposal = db.step(
+  "create_proposal",
+  """
+    create table proposal (
+      id bigserial primary key,
+      proposer_id bigint not null references account,
+      name text not null,
+      status text not null default 'open',
+      is_partial boolean not null,
+      body jsonb not null,
+      template_id bigint,
+      check ((status = 'applied') = (template_id is not null)));
+    create index proposal_by_proposer on proposal (proposer_id);
+    create table proposal_run (
+      proposal_id bigint not null references proposal on delete cascade,
+      position bigint not null,
+      pipeline_id bigint not null,
+      steps jsonb not null,
+      primary key (proposal_id, position));
+    create table proposal_owner (
+      proposal_id bigint not null references proposal on delete cascade,
+      owner_id bigint not null references account,
+      answer text not null default 'waiting',
+      primary key (proposal_id, owner_id));
+    create index proposal_by_owner on proposal_owner (owner_id, proposal_id)
+    """,
+)

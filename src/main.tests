@@ -29,16 +29,28 @@ with Keys, KeyChecks =
 
 fn with_server(scene: fn()) { test_db.run(main, database.Migrations.steps, scene) }
 
+// Like `with_server`, on a database that had these rows when `last_run` was its newest migration.
+// The server runs the rest as it starts, so their rules don't see the rows go in.
+fn with_old_rows(last_run: db.Step, rows: Sql, scene: fn()) {
+  history = database.Migrations.steps
+  at = history.find_where(one => one.statement() == last_run.statement())
+    else panic("it isn't a migration")
+  test_db.run(main, history[..at + 1], inserts: [rows], scene)
+}
+
 fn with_token(name: Str, token: Str) -> TestClient {
   as_user(name).with_header("authorization", "Bearer {token}")
 }
 
 fn admin() -> TestClient { with_token("admin", admin_token) }
 
+fn member_with_id(name: Str, id: Int) -> TestClient {
+  with_token(name, admin().post("/accounts/{id}/token", "").text_at("token"))
+}
+
 fn add_member(name: Str, role: Str = "member") -> TestClient {
   body = json.object().text("name", name).text("role", role).finish()
-  id = admin().post("/accounts", body).int_at("id")
-  with_token(name, admin().post("/accounts/{id}/token", "").text_at("token"))
+  member_with_id(name, admin().post("/accounts", body).int_at("id"))
 }
 
 fn post_pipeline(owner: TestClient, name: Str, written: List<Entry>) -> Reply {
@@ -147,6 +159,28 @@ test "an edit is checked as a new pipeline is" {
   })
 }
 
+// Starts `second` `lag` after `first`, or before it if that's negative. Returns their two results.
+fn overlap<T>(
+  first: concurrent fn() -> T,
+  second: concurrent fn() -> T,
+  lag: Duration = 0s,
+) -> List<T> {
+  tasks.map_index(2, i => {
+    delay = if i == 0 { 0s - lag } else { lag }
+    if delay > 0s { _ = tasks.sleep(delay) }
+    if i == 0 { first() } else { second() }
+  })
+}
+
+// The same, and the test is run again with the server's tasks in other orders.
+fn race<T>(
+  first: concurrent fn() -> T,
+  second: concurrent fn() -> T,
+  lag: Duration = 0s,
+) -> List<T> {
+  simulate(only: [], () => overlap(first, second, lag))
+}
+
 test "of two edits of one version, only one is saved" {
   with_server(() => {
     ann = add_member("ann")
@@ -160,17 +194,8 @@ test "of two edits of one version, only one is saved" {
 
 // ## Using a template
 
-// Sends a statement past the routes, as another program would. Returns false if it's refused.
-fn is_committed(statement: sql.Statement) -> Bool {
-  with db.Pool = db.new_pool(), Db = test_db.of_scene() {
-    db.transaction(tx => tx.execute(statement)) catch _ { return false }
-  }
-
-  true
-}
-
-// The same for several statements in one transaction. Returns the name of the rule that refuses
-// them, so that a test doesn't pass by breaking some other rule.
+// Sends the statements past the routes in one transaction, as another program would. Returns the
+// name of the rule that refuses them, so that a test doesn't pass by breaking some other rule.
 fn broken_rule(statements: [sql.Statement]) -> Text? {
   with db.Pool = db.new_pool(), Db = test_db.of_scene() {
     db.transaction(tx => for statement in statements { tx.execute(statement) }) catch e {
@@ -193,7 +218,8 @@ test "the database refuses an edit that keeps its version, or gives the pipeline
 // Its id is 1.
 fn add_sample_template() {
   body = json.AsText(fetch_and_build())
-  expect is_committed("insert into template (owner_id, name, body) values (1, 'make', {body})")
+  expect broken_rule(["insert into template (owner_id, name, body) values (1, 'make', {body})"])
+    is none
 }
 
 fn steps_of(reader: TestClient, id: Int) -> List<Step> {
@@ -223,8 +249,8 @@ test "the database keeps a template as it is, for as long as it's used" {
     ann = add_member("ann")
     add_sample_template()
     id = post_pipeline(ann, "web", [use(1, ["a", "b"])]).int_at("id")
-    expect not is_committed("update template set body = '[]'")
-    expect not is_committed("delete from template")
+    expect broken_rule(["update template set body = '[]'"]) == "template_changes_by_revision"
+    expect broken_rule(["delete from template"]) == "foreign_key"
     expect broken_rule(["delete from template_use"]) == "each_use_is_recorded"
     other = json.AsText(Entries([use(2, ["a"])]))
     expect broken_rule(["update pipeline set entries = {other}, version = 2, edited_version = 2"])
@@ -233,7 +259,7 @@ test "the database keeps a template as it is, for as long as it's used" {
       == "each_use_is_recorded"
 
     expect put_pipeline(ann, id, 1, "web", []).status() == 200
-    expect is_committed("delete from template")
+    expect broken_rule(["delete from template"]) is none
   })
 }
 
@@ -385,7 +411,15 @@ test "a proposal says when there were more counterparts than it holds" {
 
 // ## Agreeing
 
-fn agree(owner: TestClient, id: Int = 1) -> Reply { owner.post("/proposals/{id}/agree", "") }
+fn answer(owner: TestClient, id: Int, verb: Str) -> Reply {
+  owner.post("/proposals/{id}/{verb}", "")
+}
+
+fn agree(owner: TestClient, id: Int = 1) -> Reply { answer(owner, id, "agree") }
+
+fn decline(owner: TestClient, id: Int = 1) -> Reply { answer(owner, id, "decline") }
+
+fn leave(owner: TestClient, id: Int = 1) -> Reply { answer(owner, id, "leave") }
 
 fn listed_ids(reader: TestClient, path: Str) -> List<Int> {
   page = reader.get(path)
@@ -432,8 +466,8 @@ test "one owner's refusal ends a proposal, even after they had agreed" {
   with_team(:similar_runs, team => {
     _ = propose(team.ann)
     _ = agree(team.bo)
-    expect team.cy.post("/proposals/1/decline", "").status() == 403
-    expect team.bo.post("/proposals/1/decline", "").text_at("status") == "declined"
+    expect decline(team.cy).status() == 403
+    expect decline(team.bo).text_at("status") == "declined"
     expect agree(team.ann).text_at("code") == "closed"
       and agree(team.bo).text_at("code") == "closed"
     expect team.ann.get("/proposals/1").text_at("owners.1.answer") == "declined"
@@ -483,7 +517,7 @@ test "if one run has gone, none is replaced" {
 test "when both owners agree at once, the template is made once" {
   with_team(:similar_runs, team => {
     _ = propose(team.ann)
-    statuses = tasks.map([team.ann, team.bo], owner => agree(owner).text_at("status"))
+    statuses = race(() => agree(team.ann).text_at("status"), () => agree(team.bo).text_at("status"))
     expect statuses.sorted() == ["applied", "open"]
     expect team.versions() == [2, 2, 1]
   })
@@ -495,11 +529,11 @@ test "an edit that races the last agreement either comes first or is refused" {
     _ = propose(team.ann)
     _ = agree(team.bo)
     edited = run([api_steps[0], "get git depth=2", api_steps[2]])
-    statuses = simulate(only: [], () => tasks.map_index(2, i => {
-      if i == 0 { return agree(team.ann).status() }
-      _ = tasks.sleep(lag)
-      put_pipeline(team.bo, 2, 1, "api", plain(edited)).status()
-    }))
+    statuses = race(
+      () => agree(team.ann).status(),
+      () => put_pipeline(team.bo, 2, 1, "api", plain(edited)).status(),
+      lag,
+    )
 
     if statuses == [409, 200] {
       expect steps_of(team.bo, 2) == edited and team.versions() == [1, 2, 1]
@@ -510,22 +544,12 @@ test "an edit that races the last agreement either comes first or is refused" {
   })
 }
 
-// Ann agrees, and `lag` later Bo sends this, or earlier if that's negative. Returns the two
-// statuses.
-fn Team.race_agreement(self, id: Int, verb: Str, lag: Duration) -> List<Int> {
-  tasks.map_index(2, i => {
-    _ = tasks.sleep(max(if i == 0 { 0s - lag } else { lag }, 0s))
-    if i == 0 { return agree(@ann, id).status() }
-    @bo.post("/proposals/{id}/{verb}", "").status()
-  })
-}
-
 test "an owner who backs out as the last one agrees either stops it or is told that it's too late" {
   lag = each(-60ms, 0s, 60ms, 120ms)
   with_team(:similar_runs, team => {
     _ = propose(team.ann)
     _ = agree(team.bo)
-    statuses = simulate(only: [], () => team.race_agreement(1, "decline", lag))
+    statuses = race(() => agree(team.ann).status(), () => decline(team.bo).status(), lag)
 
     status = team.cy.get("/proposals/1").text_at("status")
     if statuses == [409, 200] {
@@ -545,7 +569,8 @@ fn Team.outcomes_of_racing(self, verb: Str) -> List<Text> {
     id = propose(@ann, selection(ids[0], "s", "s")).int_at("id")
     for owner in [@bo, @cy] { _ = agree(owner, id) }
 
-    statuses = @race_agreement(id, verb, 5ms * n)
+    statuses =
+      overlap(() => agree(@ann, id).status(), () => answer(@bo, id, verb).status(), 5ms * n)
     status = @cy.get("/proposals/{id}").text_at("status")
     versions = ids.map(one => @cy.get("/pipelines/{one}").int_at("version"))
     outcomes.push_unique("{statuses} {status} {versions}")
@@ -570,7 +595,7 @@ test "of two proposals for one run that are agreed at once, one is applied and o
       _ = agree(team.bo, id)
     }
 
-    statuses = simulate(only: [], () => tasks.map_index(2, i => agree(team.ann, i + 1).status()))
+    statuses = race(() => agree(team.ann, 1).status(), () => agree(team.ann, 2).status())
     expect [(statuses[0], team.standing(1)), (statuses[1], team.standing(2))].sorted()
       == [(200, "applied: ann agreed, bo agreed"), (409, "open: ann waiting, bo agreed")]
     expect team.cy.get("/templates").int_at("items.size") == 1
@@ -627,8 +652,8 @@ test "the database refuses to apply a proposal that lacks an agreement, or to re
     expect broken_rule(updating + replacing) == "extraction_is_agreed"
     expect broken_rule(adding + replacing) == "each_owner_has_agreed"
 
-    expect is_committed("update proposal set status = 'declined'")
-    expect not is_committed("update proposal set status = 'open'")
+    expect broken_rule(["update proposal set status = 'declined'"]) is none
+    expect broken_rule(["update proposal set status = 'open'"]) == "closed_proposal_is_final"
   })
 }
 
@@ -636,7 +661,7 @@ test "an owner can list the proposals that wait for them" {
   with_team(:similar_runs, team => {
     for _ in 0..3 { _ = propose(team.cy) }
     _ = agree(team.ann, 1)
-    _ = team.bo.post("/proposals/2/decline", "")
+    _ = decline(team.bo, 2)
 
     waiting = team.ann.get("/proposals?waiting_for_me=true")
     expect waiting.int_at("items.size") == 1 and waiting.int_at("items.0.id") == 3
@@ -711,10 +736,10 @@ test "a pipeline at both limits can be saved again after each rewrite" {
 test "a pipeline that starts to use a template as it's deleted gets its steps, or is refused" {
   with_team(:similar_runs, team => {
     team.share_template()
-    statuses = simulate(only: [], () => tasks.map_index(2, i => {
-      if i == 0 { return team.cy.delete("/templates/1").status() }
-      post_pipeline(team.ann, "late", [use(1, ["a", "b"])]).status()
-    }))
+    statuses = race(
+      () => team.cy.delete("/templates/1").status(),
+      () => post_pipeline(team.ann, "late", [use(1, ["a", "b"])]).status(),
+    )
 
     expect statuses == [204, 201] or statuses == [204, 400]
     late = team.ann.get("/pipelines").int_at("items.size") == 4
@@ -729,10 +754,10 @@ test "a pipeline that starts to use a template as it's deleted gets its steps, o
 test "an edit that races a dissolving is either kept or refused" {
   with_team(:similar_runs, team => {
     team.share_template()
-    statuses = simulate(only: [], () => tasks.map_index(2, i => {
-      if i == 0 { return team.cy.delete("/templates/1").status() }
-      put_pipeline(team.ann, 1, 2, "web", [use(1, ["a", "b"])]).status()
-    }))
+    statuses = race(
+      () => team.cy.delete("/templates/1").status(),
+      () => put_pipeline(team.ann, 1, 2, "web", [use(1, ["a", "b"])]).status(),
+    )
 
     if statuses == [204, 200] {
       expect entries_of(team.ann, 1) == plain(run(["a git depth=1", "b make in=a>tree"]))
@@ -790,8 +815,6 @@ fn revise(engineer: TestClient, listed: [Str], version: Int = 1, template_id: In
     )
   engineer.post("/templates/{template_id}/revisions", body.finish())
 }
-
-fn decline(owner: TestClient, id: Int) -> Reply { owner.post("/proposals/{id}/decline", "") }
 
 // The proposal's status and its owners' answers, as in "open: ann agreed, bo waiting".
 fn Team.standing(self, id: Int) -> Text {
@@ -899,10 +922,12 @@ test "dissolving a template closes its revisions, with the owners and answers th
 
 test "revisions count among their proposer's proposals" {
   with_team(:shared_template, team => {
-    expect is_committed("""
-      insert into proposal (proposer_id, name, is_partial, body)
-      select 4, 'old', false, '[]' from generate_series(1, 999)
-      """)
+    expect broken_rule([
+      """
+        insert into proposal (proposer_id, name, is_partial, body)
+        select 4, 'old', false, '[]' from generate_series(1, 999)
+        """,
+    ]) is none
 
     expect revise(team.cy, [fetch]).status() == 201
     expect revise(team.cy, [fetch]).contains("1,000 proposals")
@@ -1276,9 +1301,8 @@ test "a revision may fill a pipeline to the byte, counting its own arguments for
 test "when a revision's owners agree at once, it's applied once" {
   with_team(:shared_template, team => {
     _ = revise(team.cy, [fetch, build])
-    statuses = simulate(only: [], () => {
-      tasks.map([team.ann, team.bo], owner => agree(owner, 2).text_at("status"))
-    })
+    statuses =
+      race(() => agree(team.ann, 2).text_at("status"), () => agree(team.bo, 2).text_at("status"))
 
     expect statuses.sorted() == ["applied", "open"]
     expect team.template_version() == 2 and team.versions() == [3, 3]
@@ -1289,10 +1313,10 @@ test "an edit that races a revision's last agreement either holds it up or is re
   with_team(:shared_template, team => {
     _ = revise(team.cy, [fetch, build])
     _ = agree(team.bo, 2)
-    statuses = simulate(only: [], () => tasks.map_index(2, i => {
-      if i == 0 { return agree(team.ann, 2).status() }
-      put_pipeline(team.bo, 2, 2, "api", [use(1, ["a", "b"])]).status()
-    }))
+    statuses = race(
+      () => agree(team.ann, 2).status(),
+      () => put_pipeline(team.bo, 2, 2, "api", [use(1, ["a", "b"])]).status(),
+    )
 
     if statuses == [200, 200] {
       expect team.standing(2) == "open: ann agreed, bo waiting"
@@ -1310,10 +1334,10 @@ test "a new user that races a revision's last agreement is asked, or has to fit 
   with_team(:shared_template, team => {
     _ = revise(team.cy, [fetch, scan, build])
     _ = agree(team.bo, 2)
-    statuses = simulate(only: [], () => tasks.map_index(2, i => {
-      if i == 0 { return agree(team.ann, 2).status() }
-      post_pipeline(team.cy, "late", [use(1, ["a", "b"])]).status()
-    }))
+    statuses = race(
+      () => agree(team.ann, 2).status(),
+      () => post_pipeline(team.cy, "late", [use(1, ["a", "b"])]).status(),
+    )
 
     if statuses == [200, 201] {
       expect team.standing(2) == "open: ann agreed, bo agreed, cy waiting"
@@ -1330,7 +1354,7 @@ test "of two revisions that are agreed at once, one is applied and one is stale"
     _ = agree(team.bo, revise(team.cy, [fetch, build]).int_at("id"))
     _ = agree(team.bo, revise(team.cy, [fetch, scan, build]).int_at("id"))
     previews = [2, 3].map(id => copy preview(team.cy, 2, id).body)
-    statuses = simulate(only: [], () => tasks.map_index(2, i => agree(team.ann, i + 2).status()))
+    statuses = race(() => agree(team.ann, 2).status(), () => agree(team.ann, 3).status())
     expect statuses.sorted() == [200, 409]
     expect team.template_version() == 2 and team.versions() == [3, 3]
 
@@ -1344,9 +1368,8 @@ test "a revision that races a dissolving comes first, or is stale" {
   with_team(:shared_template, team => {
     _ = revise(team.cy, [fetch, build])
     _ = agree(team.ann, 2)
-    statuses = simulate(only: [], () => tasks.map_index(2, i => {
-      if i == 0 { agree(team.bo, 2).status() } else { team.ann.delete("/templates/1").status() }
-    }))
+    statuses =
+      race(() => agree(team.bo, 2).status(), () => team.ann.delete("/templates/1").status())
 
     registry = team.cy.get("/pipelines/2").text_at("entries.1.settings.registry")
     if statuses == [200, 204] {
@@ -1376,8 +1399,6 @@ test "whatever fails, a revision is applied once and whole" {
 }
 
 // ## Leaving
-
-fn leave(owner: TestClient, id: Int = 1) -> Reply { owner.post("/proposals/{id}/leave", "") }
 
 // Ann has agreed already.
 fn Team.go_on_without_cy(self) {
@@ -1661,9 +1682,7 @@ test "an owner who leaves as the last one agrees is left alone, or is told that 
 
 test "an agreement that races a leaving is kept" {
   with_team(:four_runs, team => {
-    statuses = simulate(only: [], () => tasks.map_index(2, i => {
-      if i == 0 { agree(team.ann).status() } else { leave(team.cy).status() }
-    }))
+    statuses = race(() => agree(team.ann).status(), () => leave(team.cy).status())
 
     expect statuses == [200, 200] and team.standing(1) == "open: ann agreed, bo waiting"
   })
@@ -1671,8 +1690,7 @@ test "an agreement that races a leaving is kept" {
 
 test "when two owners leave at once, and only one can, the other declines" {
   with_team(:four_runs, team => {
-    statuses =
-      simulate(only: [], () => tasks.map([team.bo, team.cy], one => leave(one).text_at("status")))
+    statuses = race(() => leave(team.bo).text_at("status"), () => leave(team.cy).text_at("status"))
     expect statuses.sorted() == ["declined", "open"]
 
     runs = proposed_pipelines(team.ann.get("/proposals/1"))
@@ -1762,7 +1780,7 @@ test "answers sent at once end as in some order, and take about as long as one a
     })
 
     answers = tasks.map(sent, ((n, verb)) => {
-      (reply, time) = timed(() => owners[n].post("/proposals/1/{verb}", ""))
+      (reply, time) = timed(() => answer(owners[n], 1, verb))
       expect reply.status() < 500 and time <= one_answer * 2 * sent.size
       orders.Answer { owner_id: n + 2, verb, outcome: outcome_of(reply) }
     })
@@ -2016,13 +2034,9 @@ const older_rows: Sql = `
   insert into proposal_owner values (1, 2, 'agreed'), (1, 3, 'agreed'), (2, 4, 'waiting')
   `
 
-fn member_with_id(name: Str, id: Int) -> TestClient {
-  with_token(name, admin().post("/accounts/{id}/token", "").text_at("token"))
-}
-
 // The rows go in once their tables exist, and before the rules that refuse a ready-made proposal.
 fn with_older_catalog(rows: Sql, scene: fn(Team)) {
-  test_db.run(main, database.Migrations.steps[..9], inserts: [rows], () => scene(Team {
+  with_old_rows(database.create_proposal, rows, () => scene(Team {
     ann: member_with_id("ann", 2),
     bo: member_with_id("bo", 3),
     cy: member_with_id("cy", 4),
@@ -2074,7 +2088,7 @@ test "an owner can leave a proposal that an older build stored" {
 
 test "an extraction that an older build closed as stale stays closed" {
   with_older_catalog(rows_before_leaving, team => {
-    expect is_committed("update proposal set status = 'stale'")
+    expect broken_rule(["update proposal set status = 'stale'"]) is none
     for reply in [agree(team.bo), leave(team.bo), decline(team.bo, 1)] {
       expect reply.text_at("code") == "closed"
     }
@@ -2291,7 +2305,7 @@ test "the database refuses to revise a pipeline that has changed since its owner
     }
 
     // This is how a write that forgot to ask again would leave it.
-    expect is_committed("update proposal_owner set answer = 'agreed' where owner_id = 3")
+    expect broken_rule(["update proposal_owner set answer = 'agreed' where owner_id = 3"]) is none
     expect rule_against(Part.all) == "revision_is_agreed"
   })
 }
@@ -2341,10 +2355,12 @@ test "a rewrite can't pass as the owner's edit" {
 
 test "a proposer's quota is full until they delete a proposal" {
   with_team(:similar_runs, team => {
-    expect is_committed("""
-      insert into proposal (proposer_id, name, is_partial, body)
-      select 2, 'old', false, '[]' from generate_series(1, 1000)
-      """)
+    expect broken_rule([
+      """
+        insert into proposal (proposer_id, name, is_partial, body)
+        select 2, 'old', false, '[]' from generate_series(1, 1000)
+        """,
+    ]) is none
 
     expect propose(team.ann).status() == 409 and propose(team.bo).status() == 201
     expect team.ann.delete("/proposals/1").status() == 204
@@ -2352,19 +2368,15 @@ test "a proposer's quota is full until they delete a proposal" {
   })
 }
 
-// The admin starts with these rows. They go in once the tables exist, and before the rules do,
-// since a quota's rule would count them all again for each one.
-fn with_old_rows(insert: Sql, scene: fn()) {
-  test_db.run(main, database.Migrations.steps[..5], inserts: [insert], scene)
-}
-
+// In this test and the next, the rows go in before the quota's rule does, since that would count
+// them all again for each one.
 test "an account has 10,000 pipelines, and can still edit one or make room" {
   insert: Sql = """
     insert into pipeline (owner_id, name, entries)
     select 1, 'p' || n, '[]' from generate_series(1, 9999) n
     """
 
-  with_old_rows(insert, () => {
+  with_old_rows(database.create_template, insert, () => {
     statuses = tasks.map_index(2, i => post_pipeline(admin(), "last {i}", []).status())
     expect statuses.sorted() == [201, 409]
     expect post_pipeline(admin(), "more", []).contains("10,000 pipelines")
@@ -2381,7 +2393,7 @@ test "an account has 10,000 templates, and its next proposal waits until it dele
     select 1, 'old', jsonb_build_object('steps', '[]'::jsonb) from generate_series(1, 9999)
     """
 
-  with_old_rows(insert, () => {
+  with_old_rows(database.create_template, insert, () => {
     ann = add_member("ann")
     id = add_pipeline(ann, "web", ["a git", "b git", "c make", "d make", "e tar", "f tar"])
     _ = propose(admin(), selection(id, "a", "a"))
@@ -2455,11 +2467,13 @@ test "an owner can leave though that takes the template over 1 MiB" {
 test "a template's users are limited, and one that it has can still be edited" {
   with_team(:similar_runs, team => {
     team.share_template()
-    expect is_committed("""
-      insert into pipeline (owner_id, name, entries)
-      select 2, 'p' || n, '[]' from generate_series(1, 998) n
-      """)
-    expect is_committed("insert into template_use select id, 1 from pipeline where id > 3")
+    expect broken_rule([
+      """
+        insert into pipeline (owner_id, name, entries)
+        select 2, 'p' || n, '[]' from generate_series(1, 998) n
+        """,
+    ]) is none
+    expect broken_rule(["insert into template_use select id, 1 from pipeline where id > 3"]) is none
     expect post_pipeline(team.cy, "late", [use(1, ["a", "b"])]).status() == 409
     expect put_pipeline(team.ann, 1, 2, "web", [use(1, ["a", "b"])]).status() == 200
   })
@@ -2474,7 +2488,7 @@ fn set_up_member(name: Str) -> Customer {
     propose(member, Request { ..selection(id, first, first), name }).int_at("id")
   })
 
-  _ = member.post("/proposals/{proposals[1]}/decline", "")
+  _ = decline(member, proposals[1])
   _ = leave(member, proposals[2])
   template_id = agree(member, proposals[0]).int_at("template_id")
   _ = post_pipeline(member, "{name}'s user", [use(template_id, ["a"])])
