@@ -6,9 +6,9 @@ import random
 import sql
 import tasks
 import server/access_test { Customer }
-import server/db { Db, Schema }
+import server/db { Schema }
 import server/request_search
-import server/scenarios { Reply, TestClient, anonymous, as_user }
+import server/scenarios { Reply, TestClient, anonymous }
 import server/test_db
 import ./core/entries { Entries, Entry }
 import ./core/revising { ProposedStep }
@@ -18,58 +18,35 @@ import ./core/templates as core_templates { Template }
 import ./drafts { Request }
 import ./history { changed_pipeline }
 import ./orders
+import ./scenes/helpers/inputs {
+  api_steps, bazel, build, fetch, numbered_steps, scan, service_steps, web_steps,
+}
+import ./scenes/helpers/requests {
+  add_member, add_pipeline, add_user, admin, agree, agree_to_apply, answer, breakage, decline,
+  entries_of, leave, member_with_id, post_pipeline, preview, previewed, propose, proposed_pipelines,
+  put_pipeline, revise, save_again, selection, step_names, steps_of, version_at, waits_for,
+}
+import ./scenes/helpers/statements { add_sample_template, broken_rule }
+import ./scenes/helpers/teams { Team, with_team }
+import ./scenes/helpers/timing { race, timed }
 
 with scenarios
 
-const admin_token: Str = "the admin's token for tests"
+pub const admin_token: Str = "the admin's token for tests"
 
 // The test database accepts any client, so its password is empty.
 with Keys, KeyChecks =
   FakeKeys.with_keys([("DATABASE_URL", "".bytes), ("ADMIN_TOKEN", admin_token.bytes)])
 
-fn with_server(scene: fn()) { test_db.run(main, database.Migrations.steps, scene) }
+pub fn with_server(scene: fn()) { test_db.run(main, database.Migrations.steps, scene) }
 
 // Like `with_server`, on a database that had these rows when `last_run` was its newest migration.
 // The server runs the rest as it starts, so their rules don't see the rows go in.
-fn with_old_rows(last_run: db.Step, rows: Sql, scene: fn()) {
+pub fn with_old_rows(last_run: db.Step, rows: Sql, scene: fn()) {
   history = database.Migrations.steps
   at = history.find_where(one => one.statement() == last_run.statement())
     else panic("it isn't a migration")
   test_db.run(main, history[..at + 1], inserts: [rows], scene)
-}
-
-fn with_token(name: Str, token: Str) -> TestClient {
-  as_user(name).with_header("authorization", "Bearer {token}")
-}
-
-fn admin() -> TestClient { with_token("admin", admin_token) }
-
-fn member_with_id(name: Str, id: Int) -> TestClient {
-  with_token(name, admin().post("/accounts/{id}/token", "").text_at("token"))
-}
-
-fn add_member(name: Str, role: Str = "member") -> TestClient {
-  body = json.object().text("name", name).text("role", role).finish()
-  member_with_id(name, admin().post("/accounts", body).int_at("id"))
-}
-
-fn post_pipeline(owner: TestClient, name: Str, written: List<Entry>) -> Reply {
-  owner.post("/pipelines", json.object().text("name", name).put("entries", written).finish())
-}
-
-fn add_pipeline(owner: TestClient, name: Str, lines: [Str]) -> Int {
-  post_pipeline(owner, name, plain(run(lines))).int_at("id")
-}
-
-fn put_pipeline(
-  owner: TestClient,
-  id: Int,
-  version: Int,
-  name: Str,
-  written: List<Entry>,
-) -> Reply {
-  body = json.object().int("version", version).text("name", name).put("entries", written)
-  owner.put("/pipelines/{id}", body.finish())
 }
 
 // ## Accounts
@@ -111,10 +88,6 @@ test "a pipeline whose references don't point back is refused" {
     twice = post_pipeline(ann, "web", plain([step("a git"), step("a git")]))
     expect twice.status() == 400 and twice.text_at("code") == "repeated_name"
   })
-}
-
-fn numbered_steps(count: Size) -> List<Entry> {
-  plain(List.filled_by(count, i => step("s{i} make")))
 }
 
 test "a pipeline's steps and bytes are limited" {
@@ -159,28 +132,6 @@ test "an edit is checked as a new pipeline is" {
   })
 }
 
-// Starts `second` `lag` after `first`, or before it if that's negative. Returns their two results.
-fn overlap<T>(
-  first: concurrent fn() -> T,
-  second: concurrent fn() -> T,
-  lag: Duration = 0s,
-) -> List<T> {
-  tasks.map_index(2, i => {
-    delay = if i == 0 { 0s - lag } else { lag }
-    if delay > 0s { _ = tasks.sleep(delay) }
-    if i == 0 { first() } else { second() }
-  })
-}
-
-// The same, and the test is run again with the server's tasks in other orders.
-fn race<T>(
-  first: concurrent fn() -> T,
-  second: concurrent fn() -> T,
-  lag: Duration = 0s,
-) -> List<T> {
-  simulate(only: [], () => overlap(first, second, lag))
-}
-
 test "of two edits of one version, only one is saved" {
   with_server(() => {
     ann = add_member("ann")
@@ -194,18 +145,6 @@ test "of two edits of one version, only one is saved" {
 
 // ## Using a template
 
-// Sends the statements past the routes in one transaction, as another program would. Returns the
-// name of the rule that refuses them, so that a test doesn't pass by breaking some other rule.
-fn broken_rule(statements: [sql.Statement]) -> Text? {
-  with db.Pool = db.new_pool(), Db = test_db.of_scene() {
-    db.transaction(tx => for statement in statements { tx.execute(statement) }) catch e {
-      return "{e.log_tag()}"
-    }
-  }
-
-  none
-}
-
 test "the database refuses an edit that keeps its version, or gives the pipeline away" {
   with_server(() => {
     _ = add_pipeline(add_member("ann"), "web", [])
@@ -213,17 +152,6 @@ test "the database refuses an edit that keeps its version, or gives the pipeline
     expect broken_rule(["update pipeline set edited_version = 2, version = 2, owner_id = 1"])
       == "owner_stays"
   })
-}
-
-// Its id is 1.
-fn add_sample_template() {
-  body = json.AsText(fetch_and_build())
-  expect broken_rule(["insert into template (owner_id, name, body) values (1, 'make', {body})"])
-    is none
-}
-
-fn steps_of(reader: TestClient, id: Int) -> List<Step> {
-  json.decode<List<Step>>(reader.get("/pipelines/{id}/steps").json_at("steps"))
 }
 
 test "a pipeline may use a template, and is checked as it expands" {
@@ -264,91 +192,6 @@ test "the database keeps a template as it is, for as long as it's used" {
 }
 
 // ## Proposals
-
-// They have the accounts 2, 3 and 4.
-data Team { ann: TestClient, bo: TestClient, cy: TestClient }
-
-const web_steps: [Str] = [
-  "fetch git depth=1",
-  "build make in=fetch>tree target=web",
-  "pack tar in=build>binary",
-]
-
-const api_steps: [Str] = [
-  "pick choose",
-  "get git depth=1",
-  "compile make target=pick>name in=get>tree",
-]
-
-fn service_steps(target: Str) -> List<Step> {
-  run(["fetch git depth=1", "build make in=fetch>tree target={target}"])
-}
-
-// What the team starts with. Pipelines have their ids in the order that they're named here.
-type Catalog =
-  // Ann's web and Bo's api have nearly the same run, and Cy's docs has one that's less alike.
-  | similar_runs
-  // Ann's web and Bo's api, both at version 2, share her template 1. It came from the proposal 1.
-  | shared_template
-  // Ann has made the proposal 1, which has a run in her web, Bo's api, and Cy's docs and blog.
-  | four_runs
-
-fn with_team(catalog: Catalog, scene: fn(Team)) {
-  with_server(() => {
-    team = Team { ann: add_member("ann"), bo: add_member("bo"), cy: add_member("cy") }
-    team.fill(catalog)
-    scene(team)
-  })
-}
-
-fn Team.fill(self, catalog: Catalog) {
-  match catalog {
-    :similar_runs => {
-      _ = add_pipeline(@ann, "web", web_steps)
-      _ = add_pipeline(@bo, "api", api_steps)
-      _ = add_pipeline(@cy, "docs", ["fetch git depth=9", "build make site=yes"])
-    }
-    :shared_template => {
-      _ = add_pipeline(@ann, "web", [
-        "fetch git depth=1",
-        "build make in=fetch>tree target=web registry=old",
-        "ship push image=build>digest",
-      ])
-
-      _ = add_pipeline(@bo, "api", [
-        "get git depth=1",
-        "compile make in=get>tree target=api registry=old",
-        "scan audit",
-      ])
-
-      _ = propose(@ann)
-      agree_to_apply(1, [@ann, @bo])
-    }
-    :four_runs => {
-      for (owner, name) in [(@ann, "web"), (@bo, "api"), (@cy, "docs"), (@cy, "blog")] {
-        _ = post_pipeline(owner, name, plain(service_steps(name)))
-      }
-
-      expect proposed_pipelines(propose(@ann)) == [1, 2, 3, 4]
-    }
-  }
-}
-
-fn selection(
-  pipeline_id: Int = 1,
-  first_step: Name = "fetch",
-  last_step: Name = "build",
-) -> Request {
-  Request { name: "fetch and build", pipeline_id, first_step, last_step }
-}
-
-fn propose(engineer: TestClient, request: Request = selection()) -> Reply {
-  engineer.post("/proposals", json.encode(request))
-}
-
-fn proposed_pipelines(proposal: Reply) -> List<Int> {
-  List.filled_by(proposal.int_at("runs.size"), i => proposal.int_at("runs.{i}.pipeline_id"))
-}
 
 test "a proposal shows the template, each run's arguments and who has to agree" {
   with_team(:similar_runs, team => {
@@ -410,35 +253,6 @@ test "a proposal says when there were more counterparts than it holds" {
 }
 
 // ## Agreeing
-
-fn answer(owner: TestClient, id: Int, verb: Str) -> Reply {
-  owner.post("/proposals/{id}/{verb}", "")
-}
-
-fn agree(owner: TestClient, id: Int = 1) -> Reply { answer(owner, id, "agree") }
-
-fn decline(owner: TestClient, id: Int = 1) -> Reply { answer(owner, id, "decline") }
-
-fn leave(owner: TestClient, id: Int = 1) -> Reply { answer(owner, id, "leave") }
-
-fn listed_ids(reader: TestClient, path: Str) -> List<Int> {
-  page = reader.get(path)
-  List.filled_by(page.int_at("items.size"), at => page.int_at("items.{at}.id"))
-}
-
-// The exact bytes of each pipeline's expanded steps, in order of id.
-fn Team.expansions(self) -> List<Text> {
-  listed_ids(@cy, "/pipelines").map(id => copy @cy.get("/pipelines/{id}/steps").body)
-}
-
-// Each pipeline's version, in order of id.
-fn Team.versions(self) -> List<Int> {
-  listed_ids(@cy, "/pipelines").map(id => version_at(@cy, "/pipelines/{id}"))
-}
-
-fn entries_of(reader: TestClient, id: Int) -> List<Entry> {
-  json.decode<List<Entry>>(reader.get("/pipelines/{id}").json_at("entries"))
-}
 
 test "the runs are replaced once each owner agrees, and expand as they did" {
   with_team(:similar_runs, team => {
@@ -560,25 +374,6 @@ test "an owner who backs out as the last one agrees either stops it or is told t
   })
 }
 
-// Races Bo against the last agreement of one new proposal after another, starting later each time.
-// Each has a run of Ann's, Bo's and Cy's. Returns how they ended, in order and without repeats.
-fn Team.outcomes_of_racing(self, verb: Str) -> List<Text> {
-  var outcomes = List<Text>()
-  for n in -5..30 {
-    ids = List.filled_by(3, i => add_pipeline([@ann, @bo, @cy][i], "{n}.{i}", ["s action{n}"]))
-    id = propose(@ann, selection(ids[0], "s", "s")).int_at("id")
-    for owner in [@bo, @cy] { _ = agree(owner, id) }
-
-    statuses =
-      overlap(() => agree(@ann, id).status(), () => answer(@bo, id, verb).status(), 5ms * n)
-    status = @cy.get("/proposals/{id}").text_at("status")
-    versions = ids.map(one => @cy.get("/pipelines/{one}").int_at("version"))
-    outcomes.push_unique("{statuses} {status} {versions}")
-  }
-
-  outcomes
-}
-
 // Unlike a sample of orders, this fails if it stops reaching one of the outcomes.
 test "a decline wins a race with the last agreement if it's early, and loses if it's late" {
   with_team(:similar_runs, team => {
@@ -682,12 +477,6 @@ test "of the members, only its proposer withdraws a proposal" {
 
 // ## Dissolving
 
-// Cy proposes the template 1, which Ann and Bo then use.
-fn Team.share_template(self) {
-  _ = propose(@cy)
-  agree_to_apply(1, [@ann, @bo])
-}
-
 test "deleting a template writes its steps back into every user" {
   deleter = each("proposer", "staff")
   with_team(:similar_runs, team => {
@@ -708,12 +497,6 @@ test "deleting a template writes its steps back into every user" {
     expect entries_of(team.cy, 4) == plain(late_steps)
     expect team.expansions()[..3] == before and team.versions() == [3, 3, 1, 2]
   })
-}
-
-// Saves the pipeline just as it was read.
-fn save_again(owner: TestClient, id: Int) -> Reply {
-  shown = owner.get("/pipelines/{id}")
-  put_pipeline(owner, id, shown.int_at("version"), shown.text_at("name"), entries_of(owner, id))
 }
 
 test "a pipeline at both limits can be saved again after each rewrite" {
@@ -791,41 +574,6 @@ test "whatever fails, an extraction and a dissolving are each done once and whol
 }
 
 // ## Proposing a revision
-
-const fetch: Str =
-  `{"was": 0, "name": "fetch", "action": "git", "settings": {"depth": {"fixed": "1"}}}`
-
-const build: Str = `
-  {"was": 1, "name": "build", "action": "make", "settings": {"target": "parameter",
-    "in": {"inner": {"position": 0, "output": "tree"}}, "registry": {"fixed": "new"}}}
-  `
-
-const scan: Str = `
-  {"name": "scan", "action": "trivy",
-    "settings": {"src": {"inner": {"position": 0, "output": "tree"}}}}
-  `
-
-fn revise(engineer: TestClient, listed: [Str], version: Int = 1, template_id: Int = 1) -> Reply {
-  body = json.object()
-    .text("name", "revised")
-    .int("version", version)
-    .put(
-      "steps",
-      listed.map(one => json.try_decode<json.RawJson>(one) else panic("a step is JSON")),
-    )
-  engineer.post("/templates/{template_id}/revisions", body.finish())
-}
-
-// The proposal's status and its owners' answers, as in "open: ann agreed, bo waiting".
-fn Team.standing(self, id: Int) -> Text {
-  shown = @cy.get("/proposals/{id}")
-  answers = List.filled_by(shown.int_at("owners.size"), i => {
-    name = ["admin", "ann", "bo", "cy"][shown.int_at("owners.{i}.owner_id") - 1]
-    "{name} {shown.text_at("owners.{i}.answer")}"
-  })
-
-  "{shown.text_at("status")}: {answers.join(", ")}"
-}
 
 test "anyone proposes a revision, which shows its template, its steps and who has to agree" {
   with_team(:shared_template, team => {
@@ -936,12 +684,6 @@ test "revisions count among their proposer's proposals" {
 
 // ## A revision's owners
 
-fn waits_for(owner: TestClient) -> List<Int> { listed_ids(owner, "/proposals?waiting_for_me=true") }
-
-fn add_user(owner: TestClient, name: Str) -> Int {
-  post_pipeline(owner, name, [use(1, ["a", "b"])]).int_at("id")
-}
-
 test "an owner is asked again when a pipeline of theirs changes, or another starts to use it" {
   with_team(:shared_template, team => {
     _ = revise(team.cy, [fetch, build])
@@ -1034,22 +776,6 @@ test "an owner who comes or goes as a revision is proposed is asked only if they
 
 // ## Previews
 
-const bazel: Str = `{"name": "build", "action": "bazel", "settings": {}}`
-
-fn preview(reader: TestClient, id: Int, proposal_id: Int = 2) -> Reply {
-  reader.get("/pipelines/{id}/steps?proposal={proposal_id}")
-}
-
-fn previewed(reader: TestClient, id: Int) -> List<Step> {
-  json.decode<List<Step>>(preview(reader, id).json_at("steps"))
-}
-
-// Returns where the pipeline would break.
-fn breakage(reply: Reply) -> Text {
-  expect reply.status() == 409 and reply.text_at("code") == "breaks_pipeline"
-  reply.text_at("field")
-}
-
 test "a preview shows a pipeline's steps as the revision would leave them, and changes nothing" {
   with_team(:shared_template, team => {
     _ = add_pipeline(team.cy, "docs", ["scan audit"])
@@ -1123,46 +849,6 @@ test "a revision can't leave an argument, or another template, without its earli
 }
 
 // ## Applying a revision
-
-fn agree_to_apply(id: Int, owners: [TestClient]) {
-  statuses = owners.map(owner => agree(owner, id).text_at("status"))
-  expect statuses.count(status => status == "open") == owners.size - 1
-  expect statuses.last() == "applied"
-}
-
-fn version_at(reader: TestClient, path: Str) -> Int { reader.get(path).int_at("version") }
-
-fn Team.template_version(self) -> Int { version_at(@cy, "/templates/1") }
-
-fn step_names(reader: TestClient, id: Int) -> Text {
-  steps_of(reader, id).map(one => copy one.name).join(" ")
-}
-
-fn Team.move_to_a_new_registry(self) {
-  first = revise(@cy, [fetch, build]).int_at("id")
-  second = revise(@cy, [fetch, scan, build]).int_at("id")
-  for id in [first, second] {
-    expect @standing(id) == "open: ann waiting, bo waiting" and agree(@cy, id).status() == 403
-  }
-
-  previews = [1, 2].map(id => copy preview(@cy, id, first).body)
-  expect preview(@cy, 2, first).text_at("steps.1.settings.registry") == "new"
-  expect agree(@ann, first).text_at("status") == "open"
-  expect @template_version() == 1 and @versions()[..2] == [2, 2]
-  _ = agree(@ann, second)
-
-  applied = agree(@bo, first)
-  expect applied.text_at("status") == "applied" and applied.int_at("template_id") == 1
-  expect @template_version() == 2 and @versions()[..2] == [3, 3]
-  expect [1, 2].map(id => copy @cy.get("/pipelines/{id}/steps").body) == previews
-  expect steps_of(@cy, 2)[1] == step("compile make in=get>tree target=api registry=new")
-
-  template = @cy.get("/templates/1")
-  expect template.text_at("name") == "fetch and build" and template.int_at("owner_id") == 2
-  expect @standing(first) == "applied: ann agreed, bo agreed"
-  expect @standing(second) == "stale: ann agreed, bo waiting"
-  expect revise(@cy, [fetch, build]).text_at("code") == "old_version"
-}
 
 test "the last agreement revises the template and its users, as they were previewed" {
   with_team(:shared_template, team => {
@@ -1399,20 +1085,6 @@ test "whatever fails, a revision is applied once and whole" {
 }
 
 // ## Leaving
-
-// Ann has agreed already.
-fn Team.go_on_without_cy(self) {
-  before = @expansions()
-  left = leave(@cy)
-  expect left.status() == 200 and left.body == @cy.get("/proposals/1").body
-  expect proposed_pipelines(left) == [1, 2] and @standing(1) == "open: ann agreed, bo waiting"
-  expect waits_for(@cy) == [] and waits_for(@bo) == [1]
-  for reply in [agree(@cy), decline(@cy, 1), leave(@cy)] { expect reply.status() == 403 }
-
-  expect agree(@bo).text_at("status") == "applied"
-  expect @cy.get("/templates/1").json_at("used_by") == "[1,2]"
-  expect @expansions() == before and @versions() == [2, 2, 1, 1]
-}
 
 test "one team stays out, and the rest go on" {
   with_team(:four_runs, team => {
@@ -1720,13 +1392,6 @@ test "whatever fails, an owner leaves wholly or not at all" {
 }
 
 // ## Many answers at once
-
-// Returns the reply, and how long it took.
-fn timed(request: fn() -> Reply) -> (Reply, Duration) {
-  start = Clock.monotonic()
-  reply = request()
-  (reply, Clock.monotonic() - start)
-}
 
 // Each of these members has a run in the proposal 1. The nth has the account n + 2 and the pipeline
 // n + 1.
