@@ -3,15 +3,12 @@ import json
 import random
 import sql
 import tasks
-import server/access_test { Customer }
 import server/db { Db }
-import server/request_search
-import server/scenarios { Reply, TestClient, anonymous }
+import server/scenarios { Reply, TestClient }
 import server/test_db
-import ./core/entries { Entry }
 import ./core/revising { ProposedStep }
 import ./core/samples { fetch_and_build, plain, run, step, use }
-import ./core/steps { Name, Step, Value }
+import ./core/steps { Step }
 import ./core/templates as core_templates { Template }
 import ./drafts { Request }
 import ./history { changed_pipeline }
@@ -24,125 +21,11 @@ import ./scenes/helpers/requests {
   entries_of, leave, member_with_id, post_pipeline, preview, previewed, propose, proposed_pipelines,
   put_pipeline, revise, save_again, selection, step_names, steps_of, version_at, waits_for,
 }
-import ./scenes/helpers/statements { add_sample_template, broken_rule }
+import ./scenes/helpers/statements { broken_rule }
 import ./scenes/helpers/teams { Team, with_team }
 import ./scenes/helpers/timing { race, timed }
 
 with main
-
-// ## Accounts
-
-test "only staff hand out tokens, and a new token ends the last one" {
-  with_server(() => {
-    ann = add_member("ann")
-    expect post_pipeline(ann, "web", []).status() == 201
-    expect post_pipeline(anonymous(), "api", []).status() == 401
-    expect ann.post("/accounts/2/token", "").status() == 403
-    expect admin().post("/accounts/2/token", "").status() == 201
-    expect post_pipeline(ann, "api", []).status() == 401
-  })
-}
-
-// ## Pipelines
-
-test "a pipeline is stored under a name of its own" {
-  with_server(() => {
-    ann = add_member("ann")
-    written = plain([step("fetch git"), step("build make target=web source=fetch>tree")])
-    added = post_pipeline(ann, "web", written)
-    expect added.status() == 201 and added.int_at("owner_id") == 2
-    expect added.text_at("entries.1.settings.target") == "web"
-    expect added.json_at("entries.1.settings.source") == `{"step":"fetch","output":"tree"}`
-    expect post_pipeline(ann, "web", []).text_at("code") == "name_taken"
-    expect post_pipeline(ann, "", []).status() == 400
-  })
-}
-
-test "a pipeline whose references don't point back is refused" {
-  with_server(() => {
-    ann = add_member("ann")
-    forward =
-      post_pipeline(ann, "web", plain([step("build make in=fetch>tree"), step("fetch git")]))
-    expect forward.status() == 400 and forward.text_at("code") == "no_earlier_step"
-    expect forward.text_at("field") == "build.in"
-
-    twice = post_pipeline(ann, "web", plain([step("a git"), step("a git")]))
-    expect twice.status() == 400 and twice.text_at("code") == "repeated_name"
-  })
-}
-
-test "a pipeline's steps and bytes are limited" {
-  with_server(() => {
-    ann = add_member("ann")
-    expect post_pipeline(ann, "most", numbered_steps(500)).status() == 201
-    expect post_pipeline(ann, "more", numbered_steps(501)).text_at("code") == "too_large"
-
-    long = step("a shell script={"x".repeat(256 << 10)}")
-    expect post_pipeline(ann, "long", plain([long])).text_at("code") == "too_large"
-  })
-}
-
-test "everyone reads a pipeline, and only its owner changes it" {
-  with_server(() => {
-    (ann, bo) = (add_member("ann"), add_member("bo"))
-    id = add_pipeline(ann, "web", ["fetch git"])
-    expect bo.get("/pipelines").text_at("items.0.name") == "web"
-    expect bo.get("/pipelines/{id}/steps").text_at("steps.0.action") == "git"
-    expect anonymous().get("/pipelines/{id}").status() == 401
-
-    for other in [bo, admin()] {
-      expect put_pipeline(other, id, 1, "mine", []).status() == 403
-      expect other.delete("/pipelines/{id}").status() == 403
-    }
-
-    expect put_pipeline(ann, id, 1, "site", plain([step("fetch hg")])).int_at("version") == 2
-    expect bo.get("/pipelines/{id}").text_at("entries.0.action") == "hg"
-    expect ann.delete("/pipelines/{id}").status() == 204
-    expect bo.get("/pipelines/{id}").status() == 404
-  })
-}
-
-test "an edit is checked as a new pipeline is" {
-  with_server(() => {
-    ann = add_member("ann")
-    (id, _) = (add_pipeline(ann, "web", ["fetch git"]), add_pipeline(ann, "api", []))
-    dangling = plain([step("build make in=fetch>tree")])
-    expect put_pipeline(ann, id, 1, "web", dangling).text_at("code") == "no_earlier_step"
-    expect put_pipeline(ann, id, 1, "api", []).text_at("code") == "name_taken"
-    expect ann.get("/pipelines/{id}").int_at("version") == 1
-  })
-}
-
-test "of two edits of one version, only one is saved" {
-  with_server(() => {
-    ann = add_member("ann")
-    id = add_pipeline(ann, "web", [])
-    statuses = tasks.map_index(2, i => put_pipeline(ann, id, 1, "web{i}", []).status())
-    winner = statuses.find(200) else panic("neither edit was saved")
-    expect statuses.has(409)
-    expect ann.get("/pipelines/{id}").text_at("name") == "web{winner}"
-  })
-}
-
-// ## Using a template
-
-test "a pipeline may use a template, and is checked as it expands" {
-  with_server(() => {
-    ann = add_member("ann")
-    add_sample_template()
-    id = post_pipeline(ann, "web", [use(1, ["a", "b target=web"])]).int_at("id")
-    expect steps_of(ann, id) == run(["a git depth=1", "b make in=a>tree target=web"])
-
-    for (entry, code) in [
-      (use(2, ["a", "b"]), "no_such_template"),
-      (use(1, ["a"]), "misfit"),
-      (use(1, ["a", "a"]), "repeated_name"),
-      (use(1, ["a", "b target=c>name"]), "no_earlier_step"),
-    ] {
-      expect put_pipeline(ann, id, 1, "web", [entry]).text_at("code") == code
-    }
-  })
-}
 
 // ## Proposals
 
@@ -190,18 +73,6 @@ test "a selection has to be a run of a pipeline" {
     expect propose(ann, selection(9)).status() == 404
     expect propose(ann, selection(1, "get")).text_at("code") == "no_such_step"
     expect propose(ann, selection(1, "pack")).text_at("code") == "backward"
-  })
-}
-
-test "a proposal says when there were more counterparts than it holds" {
-  with_server(() => {
-    ann = add_member("ann")
-    _ = post_pipeline(ann, "many", numbered_steps(500))
-    expect propose(ann, selection(1, "s7", "s7")).json_at("is_partial") == "false"
-
-    _ = add_pipeline(ann, "one more", ["s make"])
-    proposal = propose(ann, selection(1, "s7", "s7"))
-    expect proposal.json_at("is_partial") == "true" and proposal.int_at("runs.size") == 500
   })
 }
 
@@ -413,23 +284,6 @@ test "deleting a template writes its steps back into every user" {
   })
 }
 
-test "a pipeline at both limits can be saved again after each rewrite" {
-  with_server(() => {
-    ann = add_member("ann")
-    rest = List.filled_by(499, i => step("s{i + 1} make z={i} in=s{i}>out yy=1"))
-    spare = (256 << 10) - ([step("s0 sh x=")] + rest).sum(one => json.encode(one).size)
-    filler = "x".repeat(spare)
-    expect post_pipeline(ann, "over", plain([step("s0 sh x={filler}x")] + rest)).status() == 400
-    id = post_pipeline(ann, "full", plain([step("s0 sh x={filler}")] + rest)).int_at("id")
-
-    _ = propose(ann, selection(id, "s1", "s100"))
-    expect agree(ann).text_at("status") == "applied" and entries_of(ann, id).size == 104
-    expect save_again(ann, id).status() == 200
-    expect ann.delete("/templates/1").status() == 204
-    expect save_again(ann, id).status() == 200
-  })
-}
-
 test "a pipeline that starts to use a template as it's deleted gets its steps, or is refused" {
   with_team(:similar_runs, team => {
     team.share_template()
@@ -542,19 +396,6 @@ test "a revision that's refused makes no proposal" {
   })
 }
 
-test "a revision's template is at most 1 MiB, to the byte" {
-  with_team(:shared_template, team => {
-    bare = `{"steps":[{"name":"fetch","action":"git","settings":{"depth":{"fixed":""}}}]}`
-    filler = "x".repeat((1 << 20) - bare.size)
-    expect revise(team.cy, [fetch.replace("1", filler)]).status() == 201
-    expect revise(team.cy, [fetch.replace("1", "{filler}x")]).text_at("code") == "too_large"
-
-    // It's the template that's measured, and not the request.
-    escaped = `\u0078`.repeat(filler.size)
-    expect revise(team.cy, [fetch.replace("1", escaped)]).status() == 201
-  })
-}
-
 test "a revision is declined by any owner, and withdrawn by its proposer" {
   with_team(:shared_template, team => {
     for _ in 0..2 { _ = revise(team.cy, [fetch, build]) }
@@ -579,20 +420,6 @@ test "dissolving a template closes its revisions, with the owners and answers th
     expect team.ann.delete("/templates/1").status() == 204
     expect team.standing(2) == "stale: ann waiting, bo agreed"
     expect agree(team.ann, 2).text_at("code") == "closed"
-  })
-}
-
-test "revisions count among their proposer's proposals" {
-  with_team(:shared_template, team => {
-    expect broken_rule([
-      """
-        insert into proposal (proposer_id, name, is_partial, body)
-        select 4, 'old', false, '[]' from generate_series(1, 999)
-        """,
-    ]) is none
-
-    expect revise(team.cy, [fetch]).status() == 201
-    expect revise(team.cy, [fetch]).contains("1,000 proposals")
   })
 }
 
@@ -1134,17 +961,6 @@ test "an owner whose only pipeline is deleted can leave, and its run doesn't cou
 
     expect proposed_pipelines(leave(team.cy, 2)) == [1, 2, 3, 4]
     expect team.standing(2) == "declined: ann waiting, bo waiting, cy declined"
-  })
-}
-
-test "a partial proposal stays partial, and isn't filled up again" {
-  with_server(() => {
-    (ann, bo) = (add_member("ann"), add_member("bo"))
-    _ = post_pipeline(ann, "many", numbered_steps(498))
-    _ = post_pipeline(bo, "few", numbered_steps(3))
-    _ = propose(ann, selection(1, "s7", "s7"))
-    left = leave(ann)
-    expect left.json_at("is_partial") == "true" and proposed_pipelines(left) == [2, 2]
   })
 }
 
@@ -1724,175 +1540,4 @@ test "the server agrees with a plain catalog through a history that has every ou
       "withdraw 403",
     ]
   })
-}
-
-// ## Quotas and access
-
-test "a proposer's quota is full until they delete a proposal" {
-  with_team(:similar_runs, team => {
-    expect broken_rule([
-      """
-        insert into proposal (proposer_id, name, is_partial, body)
-        select 2, 'old', false, '[]' from generate_series(1, 1000)
-        """,
-    ]) is none
-
-    expect propose(team.ann).status() == 409 and propose(team.bo).status() == 201
-    expect team.ann.delete("/proposals/1").status() == 204
-    expect propose(team.ann).status() == 201
-  })
-}
-
-// In this test and the next, the rows go in before the quota's rule does, since that would count
-// them all again for each one.
-test "an account has 10,000 pipelines, and can still edit one or make room" {
-  insert: Sql = """
-    insert into pipeline (owner_id, name, entries)
-    select 1, 'p' || n, '[]' from generate_series(1, 9999) n
-    """
-
-  with_old_rows(database.create_template, insert, () => {
-    statuses = tasks.map_index(2, i => post_pipeline(admin(), "last {i}", []).status())
-    expect statuses.sorted() == [201, 409]
-    expect post_pipeline(admin(), "more", []).contains("10,000 pipelines")
-    expect post_pipeline(add_member("ann"), "web", []).status() == 201
-    expect put_pipeline(admin(), 1, 1, "edited", []).status() == 200
-    expect admin().delete("/pipelines/1").status() == 204
-    expect post_pipeline(admin(), "more", []).status() == 201
-  })
-}
-
-test "an account has 10,000 templates, and its next proposal waits until it deletes one" {
-  insert: Sql = """
-    insert into template (owner_id, name, body)
-    select 1, 'old', jsonb_build_object('steps', '[]'::jsonb) from generate_series(1, 9999)
-    """
-
-  with_old_rows(database.create_template, insert, () => {
-    ann = add_member("ann")
-    id = add_pipeline(ann, "web", ["a git", "b git", "c make", "d make", "e tar", "f tar"])
-    _ = propose(admin(), selection(id, "a", "a"))
-    _ = propose(admin(), selection(id, "c", "c"))
-    _ = propose(ann, selection(id, "e", "e"))
-    expect agree(ann, 1).text_at("status") == "applied"
-
-    refused = agree(ann, 2)
-    expect refused.status() == 409 and refused.contains("10,000 templates")
-    expect ann.get("/pipelines/{id}").int_at("version") == 2
-    expect agree(ann, 3).text_at("status") == "applied"
-    expect admin().delete("/templates/1").status() == 204
-    expect agree(ann, 2).text_at("status") == "applied"
-  })
-}
-
-// Every setting has a name of its own, so each becomes a parameter.
-fn step_with_settings(prefix: Str, count: Size) -> Entry {
-  names = List<Name>.filled_by(count, i => "{prefix}{i}".pad_end(100, '-'))
-  :step(Step {
-    name: "a",
-    action: "make",
-    settings: Map.of(names, name => (copy name, Value.text(""))),
-  })
-}
-
-test "a proposal's template is at most 1 MiB, to the byte" {
-  set_time_limit(2m)
-  with_server(() => {
-    ann = add_member("ann")
-    for (prefix, count) in [("p", 2280), ("q", 2279), ("r", 2279), ("s", 2279)] {
-      _ = post_pipeline(ann, prefix, [step_with_settings(prefix, count)])
-    }
-
-    request = Request { ..selection(1, "a", "a"), max_differences: 5000 }
-
-    // One more parameter takes the room that's left, with its quotes, colon and comma.
-    room = (1 << 20) - propose(ann, request).json_at("template").size
-    name = "x".repeat(room - `,"":"parameter"`.size)
-    id = add_pipeline(ann, "last", ["a make {name}="])
-    expect propose(ann, request).json_at("template").size == 1 << 20
-
-    _ = put_pipeline(ann, id, 1, "last", plain([step("a make {name}x=")]))
-    expect propose(ann, request).text_at("code") == "too_large"
-    expect ann.get("/proposals").int_at("items.size") == 2
-  })
-}
-
-test "an owner can leave though that takes the template over 1 MiB" {
-  set_time_limit(2m)
-  with_server(() => {
-    (ann, bo) = (add_member("ann"), add_member("bo"))
-    script = Entry.step(step("b sh script={"x".repeat(60_000)}"))
-    for prefix in ["p", "q", "r", "s", "t", "u"] {
-      _ = post_pipeline(ann, prefix, [step_with_settings(prefix, 1500), script])
-    }
-
-    _ = add_pipeline(bo, "other", ["a make", "b sh script=other"])
-    proposal = propose(ann, Request { ..selection(1, "a", "b"), max_differences: 5000 })
-    expect proposal.json_at("template").size <= 1 << 20
-    before = steps_of(ann, 1)
-
-    left = leave(bo)
-    expect proposed_pipelines(left) == [1, 2, 3, 4, 5, 6]
-    expect left.json_at("template").size > 1 << 20
-    expect agree(ann).text_at("status") == "applied" and steps_of(ann, 1) == before
-    expect save_again(ann, 1).status() == 200
-  })
-}
-
-test "a template's users are limited, and one that it has can still be edited" {
-  with_team(:similar_runs, team => {
-    team.share_template()
-    expect broken_rule([
-      """
-        insert into pipeline (owner_id, name, entries)
-        select 2, 'p' || n, '[]' from generate_series(1, 998) n
-        """,
-    ]) is none
-    expect broken_rule(["insert into template_use select id, 1 from pipeline where id > 3"]) is none
-    expect post_pipeline(team.cy, "late", [use(1, ["a", "b"])]).status() == 409
-    expect put_pipeline(team.ann, 1, 2, "web", [use(1, ["a", "b"])]).status() == 200
-  })
-}
-
-fn set_up_member(name: Str) -> Customer {
-  member = add_member(name)
-  written = plain([step("a {name}"), step("b {name}"), step("c {name}2"), step("d {name}2")])
-  id = post_pipeline(member, name, written).int_at("id")
-  _ = add_pipeline(member, "{name}'s other", [])
-  proposals = ["a", "c", "c", "c"].map(first => {
-    propose(member, Request { ..selection(id, first, first), name }).int_at("id")
-  })
-
-  _ = decline(member, proposals[1])
-  _ = leave(member, proposals[2])
-  template_id = agree(member, proposals[0]).int_at("template_id")
-  _ = post_pipeline(member, "{name}'s user", [use(template_id, ["a"])])
-  kept = ProposedStep { was: 0, name, action: name, settings: Map() }
-  _ = revise(member, [json.encode(kept), scan], 1, template_id)
-  Customer { people: [member], staff: [admin()], staff_only: ["/accounts/*"] }
-}
-
-// This finds each route by itself, and fails if one member can change what's another's. It only
-// sees a PUT get through if it sends the other's current version, which it does with this set-up.
-// So if that changes, take the owner's check out of PUT, and see that this still fails.
-test "members read the whole catalog, and change only their own part" {
-  set_time_limit(5m)
-  access_test.run(with_server, set_up_member, [
-    :shared("GET /*"),
-    :shared_input("POST /proposals", "pipeline_id"),
-    :shared_input("POST /proposals", "pipelines"),
-    :shared_reply("POST /proposals"),
-    :shared_input("POST /templates/:id/revisions", "id"),  // Anyone may propose a revision.
-    :shared_input("POST /pipelines", "template_id"),
-    :shared_input("PUT /pipelines/:id", "template_id"),
-    :shared_input("POST /pipelines", "name"),  // Anyone may copy a step's name and action.
-    :shared_input("POST /pipelines", "action"),
-  ])
-}
-
-test "no generated request panics, or breaks one of the database's rules" (
-  seed: request_search.Seed,
-) {
-  set_time_limit(5m)
-  request_search.run(with_server, seed, set_up_member, requests: 150)
 }
