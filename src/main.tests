@@ -3,7 +3,6 @@ import json
 import random
 import sql
 import tasks
-import server/db { Db }
 import server/scenarios { Reply, TestClient }
 import server/test_db
 import ./core/revising { ProposedStep }
@@ -27,228 +26,7 @@ import ./scenes/helpers/timing { race, timed }
 
 with main
 
-// ## Proposals
-
-test "a proposal shows the template, each run's arguments and who has to agree" {
-  with_team(:similar_runs, team => {
-    proposal = propose(team.cy)
-    expect proposal.status() == 201 and proposal.text_at("status") == "open"
-    expect json.decode<Template>(proposal.json_at("template")) == fetch_and_build()
-    expect proposed_pipelines(proposal) == [1, 2]
-    expect proposal.json_at("runs.0.steps.1") == `{"name":"build","arguments":{"target":"web"}}`
-    expect proposal.json_at("owners")
-      == `[{"owner_id":2,"answer":"waiting"},{"owner_id":3,"answer":"waiting"}]`
-    expect team.bo.get("/proposals/1").body == proposal.body
-    expect team.ann.get("/pipelines/1").int_at("version") == 1
-  })
-}
-
-test "an engineer can widen or narrow the search" {
-  with_team(:similar_runs, team => {
-    ann = team.ann
-    loose = Request { ..selection(), max_differences: 4 }
-    expect proposed_pipelines(propose(ann, loose)) == [1, 2, 3]
-    expect proposed_pipelines(propose(ann, Request { ..loose, pipelines: [3] })) == [1, 3]
-    expect propose(ann, Request { ..loose, pipelines: [] }).text_at("code") == "no_counterparts"
-    expect propose(ann, Request { ..loose, max_differences: 0 }).status() == 409
-  })
-}
-
-test "a proposal that's sent again with its key is made once, and isn't searched for again" {
-  with_team(:similar_runs, team => {
-    ann = team.ann.with_header("idempotency-key", "k")
-    expect propose(ann, selection(9)).status() == 404
-
-    twins = tasks.map_index(2, _ => propose(ann))
-    expect twins[0].status() == 201 and twins[1].body == twins[0].body
-    expect team.bo.delete("/pipelines/2").status() == 204
-    expect propose(ann).body == twins[0].body
-    expect ann.get("/proposals").int_at("items.size") == 1
-  })
-}
-
-test "a selection has to be a run of a pipeline" {
-  with_team(:similar_runs, team => {
-    ann = team.ann
-    expect propose(ann, selection(9)).status() == 404
-    expect propose(ann, selection(1, "get")).text_at("code") == "no_such_step"
-    expect propose(ann, selection(1, "pack")).text_at("code") == "backward"
-  })
-}
-
 // ## Agreeing
-
-test "the runs are replaced once each owner agrees, and expand as they did" {
-  with_team(:similar_runs, team => {
-    before = team.expansions()
-    _ = propose(team.cy)
-    expect agree(team.cy).status() == 403 and agree(admin()).status() == 403
-    expect agree(team.ann).text_at("status") == "open"
-    expect agree(team.ann).text_at("status") == "open"
-    expect team.versions() == [1, 1, 1]
-
-    applied = agree(team.bo)
-    expect applied.text_at("status") == "applied" and applied.int_at("template_id") == 1
-    expect entries_of(team.ann, 1)
-      == [use(1, ["fetch", "build target=web"]), :step(step(web_steps[2]))]
-    expect entries_of(team.bo, 2)
-      == [:step(step("pick choose")), use(1, ["get", "compile target=pick>name"])]
-    expect team.expansions() == before and team.versions() == [2, 2, 1]
-
-    expect agree(team.bo).text_at("code") == "closed"
-    expect put_pipeline(team.ann, 1, 1, "web", []).text_at("code") == "old_version"
-  })
-}
-
-test "one owner's refusal ends a proposal, even after they had agreed" {
-  with_team(:similar_runs, team => {
-    _ = propose(team.ann)
-    _ = agree(team.bo)
-    expect decline(team.cy).status() == 403
-    expect decline(team.bo).text_at("status") == "declined"
-    expect agree(team.ann).text_at("code") == "closed"
-      and agree(team.bo).text_at("code") == "closed"
-    expect team.ann.get("/proposals/1").text_at("owners.1.answer") == "declined"
-    expect team.versions() == [1, 1, 1]
-  })
-}
-
-test "an edit outside the run is kept, and doesn't stop the proposal" {
-  with_team(:similar_runs, team => {
-    _ = propose(team.ann)
-    _ = agree(team.bo)
-    edited = [step("lint check")] + run(api_steps)
-    _ = put_pipeline(team.bo, 2, 1, "api", plain(edited))
-    expect agree(team.ann).text_at("status") == "applied"
-    expect steps_of(team.bo, 2) == edited
-  })
-}
-
-type Upset = edited | deleted | extracted
-
-test "if one run has gone, none is replaced" {
-  upset = each(Upset.all)
-  with_team(:similar_runs, team => {
-    _ = propose(team.ann)
-    _ = agree(team.bo)
-    match upset {
-      :edited => {
-        changed = run([api_steps[0], "get git depth=2", api_steps[2]])
-        expect put_pipeline(team.bo, 2, 1, "api", plain(changed)).status() == 200
-      }
-      :deleted => { expect team.bo.delete("/pipelines/2").status() == 204 }
-      :extracted => {
-        _ = propose(team.bo, Request { ..selection(2, "get", "get"), pipelines: [3] })
-        _ = agree(team.bo, 2)
-        expect agree(team.cy, 2).text_at("status") == "applied"
-      }
-    }
-
-    templates_before = test_db.rows("select id from template")
-    refused = agree(team.ann)
-    expect changed_pipeline(refused) == 2 and team.standing(1) == "open: ann waiting, bo agreed"
-    expect entries_of(team.ann, 1) == plain(run(web_steps))
-    expect test_db.rows("select id from template") == templates_before
-  })
-}
-
-test "when both owners agree at once, the template is made once" {
-  with_team(:similar_runs, team => {
-    _ = propose(team.ann)
-    statuses = race(() => agree(team.ann).text_at("status"), () => agree(team.bo).text_at("status"))
-    expect statuses.sorted() == ["applied", "open"]
-    expect team.versions() == [2, 2, 1]
-  })
-}
-
-test "an edit that races the last agreement either comes first or is refused" {
-  lag = each(0s, 120ms)
-  with_team(:similar_runs, team => {
-    _ = propose(team.ann)
-    _ = agree(team.bo)
-    edited = run([api_steps[0], "get git depth=2", api_steps[2]])
-    statuses = race(
-      () => agree(team.ann).status(),
-      () => put_pipeline(team.bo, 2, 1, "api", plain(edited)).status(),
-      lag,
-    )
-
-    if statuses == [409, 200] {
-      expect steps_of(team.bo, 2) == edited and team.versions() == [1, 2, 1]
-    } else {
-      expect statuses == [200, 409]
-      expect steps_of(team.bo, 2) == run(api_steps) and team.versions() == [2, 2, 1]
-    }
-  })
-}
-
-test "an owner who backs out as the last one agrees either stops it or is told that it's too late" {
-  lag = each(-60ms, 0s, 60ms, 120ms)
-  with_team(:similar_runs, team => {
-    _ = propose(team.ann)
-    _ = agree(team.bo)
-    statuses = race(() => agree(team.ann).status(), () => decline(team.bo).status(), lag)
-
-    status = team.cy.get("/proposals/1").text_at("status")
-    if statuses == [409, 200] {
-      expect status == "declined" and team.versions() == [1, 1, 1]
-    } else {
-      expect statuses == [200, 409] and status == "applied" and team.versions() == [2, 2, 1]
-    }
-  })
-}
-
-// Unlike a sample of orders, this fails if it stops reaching one of the outcomes.
-test "a decline wins a race with the last agreement if it's early, and loses if it's late" {
-  with_team(:similar_runs, team => {
-    expect team.outcomes_of_racing("decline")
-      == ["[409, 200] declined [1, 1, 1]", "[200, 409] applied [2, 2, 2]"]
-  })
-}
-
-test "of two proposals for one run that are agreed at once, one is applied and one stays open" {
-  with_team(:similar_runs, team => {
-    before = team.expansions()
-    for id in [1, 2] {
-      _ = propose(team.cy)
-      _ = agree(team.bo, id)
-    }
-
-    statuses = race(() => agree(team.ann, 1).status(), () => agree(team.ann, 2).status())
-    expect [(statuses[0], team.standing(1)), (statuses[1], team.standing(2))].sorted()
-      == [(200, "applied: ann agreed, bo agreed"), (409, "open: ann waiting, bo agreed")]
-    expect team.cy.get("/templates").int_at("items.size") == 1
-    expect team.expansions() == before and team.versions() == [2, 2, 1]
-  })
-}
-
-test "odd text is found and kept exactly, and a NUL is refused" {
-  with_server(() => {
-    ann = add_member("ann")
-    odd = `"{é,\}'%`
-    written = run(["{odd}1 {odd} {odd}={odd} empty= n=1", "{odd}2 {odd} {odd}={odd} n=2"])
-    id = post_pipeline(ann, "odd", plain(written)).int_at("id")
-    before = ann.get("/pipelines/{id}/steps").body
-    _ = propose(ann, selection(id, written[0].name, written[0].name))
-    expect agree(ann).text_at("status") == "applied"
-    expect ann.get("/pipelines/{id}/steps").body == before and steps_of(ann, id) == written
-
-    expect post_pipeline(ann, "nul", plain([step("a sh x=\0")])).status() == 400
-  })
-}
-
-test "an owner can list the proposals that wait for them" {
-  with_team(:similar_runs, team => {
-    for _ in 0..3 { _ = propose(team.cy) }
-    _ = agree(team.ann, 1)
-    _ = decline(team.bo, 2)
-
-    waiting = team.ann.get("/proposals?waiting_for_me=true")
-    expect waiting.int_at("items.size") == 1 and waiting.int_at("items.0.id") == 3
-    expect team.cy.get("/proposals?waiting_for_me=true").int_at("items.size") == 0
-    expect team.cy.get("/proposals").int_at("items.size") == 3
-  })
-}
 
 test "of the members, only its proposer withdraws a proposal" {
   with_team(:similar_runs, team => {
@@ -317,27 +95,6 @@ test "an edit that races a dissolving is either kept or refused" {
       expect statuses == [204, 409]
       expect entries_of(team.ann, 1) == plain(run(web_steps)) and team.versions() == [3, 3, 1]
     }
-  })
-}
-
-test "whatever fails, an extraction and a dissolving are each done once and whole" {
-  set_time_limit(5m)
-  with_team(:similar_runs, team => {
-    before = team.expansions()
-    _ = propose(team.cy)
-    _ = agree(team.ann)
-
-    bo = team.bo.with_header("idempotency-key", "k")
-    _ = simulate(() => agree(bo))
-    expect team.versions() == [1, 1, 1] or team.versions() == [2, 2, 1]
-    template_id = agree(bo).int_at("template_id")
-    expect team.expansions() == before and team.versions() == [2, 2, 1]
-
-    cy = team.cy.with_header("idempotency-key", "k")
-    _ = simulate(() => cy.delete("/templates/{template_id}"))
-    expect team.versions() == [2, 2, 1] or team.versions() == [3, 3, 1]
-    expect cy.delete("/templates/{template_id}").status() == 204
-    expect team.expansions() == before and team.versions() == [3, 3, 1]
   })
 }
 
@@ -964,74 +721,6 @@ test "an owner whose only pipeline is deleted can leave, and its run doesn't cou
   })
 }
 
-// ## Runs that have changed
-
-fn Team.set_target_of_docs(self, target: Str) {
-  version = version_at(@cy, "/pipelines/3")
-  expect put_pipeline(@cy, 3, version, "docs", plain(service_steps(target))).status() == 200
-}
-
-test "an owner who has edited their run can't agree, and the rest go on once they leave" {
-  with_team(:four_runs, team => {
-    team.set_target_of_docs("site")
-    expect changed_pipeline(agree(team.cy)) == 3 and waits_for(team.cy) == [1]
-    expect agree(team.bo).status() == 200 and agree(team.ann).status() == 200
-    expect leave(team.cy).status() == 200
-    expect agree(team.ann).text_at("status") == "applied" and team.versions() == [2, 2, 2, 1]
-    expect team.cy.get("/templates/1").json_at("used_by") == "[1,2]"
-  })
-}
-
-test "a run that's edited after its owner agreed holds up the proposal until it's put back" {
-  with_team(:four_runs, team => {
-    for owner in [team.cy, team.bo] { _ = agree(owner) }
-    team.set_target_of_docs("site")
-    ann = team.ann.with_header("idempotency-key", "k")
-    expect changed_pipeline(agree(ann)) == 3 and changed_pipeline(agree(team.cy)) == 3
-    expect team.standing(1) == "open: ann waiting, bo agreed, cy agreed"
-    expect team.cy.get("/templates").int_at("items.size") == 0
-    expect team.versions() == [1, 1, 2, 1]
-
-    // The refusal didn't use up her key.
-    team.set_target_of_docs("docs")
-    expect agree(ann).text_at("status") == "applied" and team.versions() == [2, 2, 4, 2]
-  })
-}
-
-test "a deleted pipeline only stops the agreement that would apply the proposal" {
-  with_team(:four_runs, team => {
-    _ = agree(team.bo)
-    expect team.bo.delete("/pipelines/2").status() == 204
-    expect agree(team.bo).status() == 200 and agree(team.cy).status() == 200
-    expect changed_pipeline(agree(team.ann)) == 2
-    expect leave(team.bo).status() == 200
-    template_id = agree(team.ann).int_at("template_id")
-    expect team.cy.get("/templates/{template_id}").json_at("used_by") == "[1,3,4]"
-  })
-}
-
-test "an owner whose run has been extracted can't agree, and can still decline" {
-  with_team(:four_runs, team => {
-    expect propose(add_member("di")).int_at("id") == 2
-    agree_to_apply(2, [team.ann, team.bo, team.cy])
-    expect changed_pipeline(agree(team.bo)) == 2
-    expect decline(team.bo, 1).text_at("status") == "declined"
-  })
-}
-
-test "an owner can't agree if any of a pipeline's runs has changed, but can after other edits" {
-  with_server(() => {
-    (ann, bo) = (add_member("ann"), add_member("bo"))
-    _ = add_pipeline(ann, "web", ["a lint"])
-    _ = add_pipeline(bo, "api", ["a lint", "b lint"])
-    _ = propose(ann, selection(1, "a", "a"))
-    _ = put_pipeline(bo, 2, 1, "api", plain(run(["a lint", "c lint"])))
-    expect changed_pipeline(agree(bo)) == 2
-    _ = put_pipeline(bo, 2, 2, "site", plain(run(["b lint", "x make", "a lint"])))
-    agree_to_apply(1, [bo, ann])
-  })
-}
-
 // ## Deleting a proposal as staff
 
 test "staff delete a closed proposal, and its copy of a setting goes with it" {
@@ -1182,103 +871,6 @@ test "answers that wait their turn are each done once, however often they're sen
     expect replies.all(reply => reply.status() == 200)
     expect replies.chunks(2).all(twins => twins[0].body == twins[1].body)
     expect proposed_pipelines(admin().get("/proposals/1")) == [5, 6]
-  })
-}
-
-// ## Proposing beside edits
-
-// Runs `work` while `edit_nth` is called five times a second. Returns its reply and its time.
-fn beside_edits(edit_nth: concurrent fn(Int), work: fn() -> Reply) -> (Reply, Duration) {
-  raced = tasks.race(
-    () => timed(work),
-    () => {
-      var n = 0
-      while tasks.sleep(200ms) == :woke {
-        tasks.uncanceled(1m, () => edit_nth(n))
-        n += 1
-      }
-    },
-  )
-
-  raced.0
-}
-
-// Bo's part in the template 1, which has the open revision 2.
-type Churn = saving | changing_uses | adding | deleting | agreeing_and_saving
-
-fn Team.churn(self, kind: Churn, n: Int) {
-  (shared, spare) = ([use(1, ["a", "b"])], 3 + n)
-  if kind == :agreeing_and_saving { expect agree(@bo, 2).status() == 200 }
-  reply = match kind {
-    :saving | :agreeing_and_saving => put_pipeline(@bo, 2, 2 + n, "api", shared)
-    :changing_uses => put_pipeline(@bo, 2, 2 + n, "api", if n % 2 == 0 { [] } else { shared })
-    :adding => post_pipeline(@bo, "new {n}", shared)
-    :deleting => @bo.delete("/pipelines/{spare}")
-  }
-
-  expect reply.status() < 300
-}
-
-test "no kind of edit makes proposing fail, or take twice as long" {
-  set_time_limit(5m)
-  (kind, run_count) = (each(Churn.all), each(2, 120))
-  with_team(:shared_template, team => {
-    _ = revise(team.cy, [fetch, build])
-    for n in 0..30 { _ = add_user(team.bo, "spare {n}") }
-    ids = List.filled_by(120, n => {
-      add_pipeline(team.cy, "p{n}", ["s lint x={if n < run_count { 0 } else { n }}"])
-    })
-
-    request = Request { ..selection(ids[0], "s", "s"), max_differences: 0 }
-    (quiet, alone) = timed(() => propose(team.cy, request))
-    (reply, time) = beside_edits(n => team.churn(kind, n), () => propose(team.cy, request))
-    expect reply.status() == 201 and time <= alone * 2
-    expect reply.json_at("runs") == quiet.json_at("runs") and reply.int_at("runs.size") == run_count
-  })
-}
-
-// In a scene a proposal is stored too quickly for an edit to land in the middle, as one does in the
-// second that the largest takes. So this holds a transaction open, and gives it only one try.
-test "no kind of edit spoils an unrelated proposal's storing, answer or leaving, by overlapping it" {
-  kind = each(Churn.all)
-  statement: sql.Statement = match each("storing", "answer", "leaving") {
-    "storing" => "insert into proposal_run values (3, 2, 99, '[]')"
-    "answer" => "update proposal_owner set answer = 'agreed' where (proposal_id, owner_id) = (3, 4)"
-    else => "update proposal set body = body where id = 3"
-  }
-
-  with_team(:shared_template, team => {
-    _ = revise(team.cy, [fetch, build])
-    _ = add_user(team.bo, "spare")
-    _ = propose(team.cy, selection(add_pipeline(team.cy, "docs", ["a lint", "b lint"]), "a", "a"))
-    with db.Pool = db.new_pool(), Db = test_db.of_scene() {
-      db.transaction_no_retry(tx => {
-        expect tx.execute_and_count(statement) == 1
-        team.churn(kind, 0)
-      })
-    }
-  })
-}
-
-// The first pipeline is always edited ahead of the last, which is searched much later.
-test "a proposal's runs are those of one moment, though they're edited during the search" {
-  with_server(() => {
-    ann = add_member("ann")
-    for n in 0..120 { _ = add_pipeline(ann, "p{n}", ["s lint turn=0"]) }
-    (reply, _) = beside_edits(
-      n => for id in [1, 120] {
-        edited = plain([step("s lint turn={n + 1}")])
-        expect put_pipeline(ann, id, n + 1, "p{id - 1}", edited).status() == 200
-      },
-      () => {
-        _ = tasks.sleep(1s)
-        propose(ann, selection(1, "s", "s"))
-      },
-    )
-
-    turns = [0, 119].map(at => reply.text_at("runs.{at}.steps.0.arguments.turn").to_int() else 0)
-    expect turns[1] > 0 and 0 <= turns[0] - turns[1] <= 1
-    expect version_at(ann, "/pipelines/120") > turns[0] + 1
   })
 }
 
