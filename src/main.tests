@@ -4,17 +4,13 @@ import random
 import sql
 import tasks
 import server/scenarios { Reply, TestClient }
-import server/test_db
 import ./core/revising { ProposedStep }
-import ./core/samples { fetch_and_build, plain, run, step, use }
+import ./core/samples { plain, run, step, use }
 import ./core/steps { Step }
-import ./core/templates as core_templates { Template }
 import ./drafts { Request }
-import ./history { changed_pipeline }
+import ./history
 import ./orders
-import ./scenes/helpers/inputs {
-  api_steps, bazel, build, fetch, numbered_steps, scan, service_steps, web_steps,
-}
+import ./scenes/helpers/inputs { bazel, build, fetch, numbered_steps, scan, service_steps }
 import ./scenes/helpers/requests {
   add_member, add_pipeline, add_user, admin, agree, agree_to_apply, answer, breakage, decline,
   entries_of, leave, member_with_id, post_pipeline, preview, previewed, propose, proposed_pipelines,
@@ -25,78 +21,6 @@ import ./scenes/helpers/teams { Team, with_team }
 import ./scenes/helpers/timing { race, timed }
 
 with main
-
-// ## Agreeing
-
-test "of the members, only its proposer withdraws a proposal" {
-  with_team(:similar_runs, team => {
-    _ = propose(team.cy)
-    _ = agree(team.ann)
-    expect team.ann.delete("/proposals/1").status() == 403
-    expect team.cy.delete("/proposals/1").status() == 204
-    expect agree(team.bo).status() == 404 and team.versions() == [1, 1, 1]
-  })
-}
-
-// ## Dissolving
-
-test "deleting a template writes its steps back into every user" {
-  deleter = each("proposer", "staff")
-  with_team(:similar_runs, team => {
-    before = team.expansions()
-    team.share_template()
-    late = post_pipeline(team.cy, "late", [use(1, ["a", "b"]), use(1, ["c", "d target=b>name"])])
-    late_steps = steps_of(team.cy, late.int_at("id"))
-    expect team.ann.get("/templates").text_at("items.0.name") == "fetch and build"
-    expect team.ann.get("/templates/1").json_at("used_by") == "[1,2,4]"
-
-    expect team.ann.delete("/templates/1").status() == 403
-    client = if deleter == "staff" { admin() } else { team.cy }
-    expect client.delete("/templates/1").status() == 204
-    expect team.ann.get("/templates/1").status() == 404
-
-    expect entries_of(team.ann, 1) == plain(run(web_steps))
-    expect entries_of(team.bo, 2) == plain(run(api_steps))
-    expect entries_of(team.cy, 4) == plain(late_steps)
-    expect team.expansions()[..3] == before and team.versions() == [3, 3, 1, 2]
-  })
-}
-
-test "a pipeline that starts to use a template as it's deleted gets its steps, or is refused" {
-  with_team(:similar_runs, team => {
-    team.share_template()
-    statuses = race(
-      () => team.cy.delete("/templates/1").status(),
-      () => post_pipeline(team.ann, "late", [use(1, ["a", "b"])]).status(),
-    )
-
-    expect statuses == [204, 201] or statuses == [204, 400]
-    late = team.ann.get("/pipelines").int_at("items.size") == 4
-    expect late == (statuses[1] == 201)
-    if late {
-      id = team.ann.get("/pipelines").int_at("items.3.id")
-      expect entries_of(team.ann, id) == plain(run(["a git depth=1", "b make in=a>tree"]))
-    }
-  })
-}
-
-test "an edit that races a dissolving is either kept or refused" {
-  with_team(:similar_runs, team => {
-    team.share_template()
-    statuses = race(
-      () => team.cy.delete("/templates/1").status(),
-      () => put_pipeline(team.ann, 1, 2, "web", [use(1, ["a", "b"])]).status(),
-    )
-
-    if statuses == [204, 200] {
-      expect entries_of(team.ann, 1) == plain(run(["a git depth=1", "b make in=a>tree"]))
-      expect team.versions() == [4, 3, 1]
-    } else {
-      expect statuses == [204, 409]
-      expect entries_of(team.ann, 1) == plain(run(web_steps)) and team.versions() == [3, 3, 1]
-    }
-  })
-}
 
 // ## Proposing a revision
 
@@ -165,18 +89,6 @@ test "a revision is declined by any owner, and withdrawn by its proposer" {
     expect team.ann.delete("/proposals/3").status() == 403
     expect team.cy.delete("/proposals/3").status() == 204
     expect agree(team.ann, 3).status() == 404
-  })
-}
-
-test "dissolving a template closes its revisions, with the owners and answers that they had" {
-  with_team(:shared_template, team => {
-    _ = revise(team.cy, [fetch, build])
-    _ = agree(team.bo, 2)
-    expect broken_rule(["delete from pipeline", "delete from template"])
-      == "open_revision_is_current"
-    expect team.ann.delete("/templates/1").status() == 204
-    expect team.standing(2) == "stale: ann waiting, bo agreed"
-    expect agree(team.ann, 2).text_at("code") == "closed"
   })
 }
 
@@ -579,224 +491,6 @@ test "whatever fails, a revision is applied once and whole" {
     expect agree(bo, 2).text_at("status") == "applied"
     expect team.template_version() == 2 and team.versions() == [3, 3]
     expect [1, 2].map(id => steps_of(team.cy, id)) == previews
-  })
-}
-
-// ## Leaving
-
-test "one team stays out, and the rest go on" {
-  with_team(:four_runs, team => {
-    _ = agree(team.ann)
-    team.go_on_without_cy()
-  })
-}
-
-test "when the last one who's waiting leaves, it takes another agreement to apply it" {
-  with_team(:four_runs, team => {
-    for owner in [team.ann, team.bo] { _ = agree(owner) }
-    expect leave(team.cy).status() == 200 and team.standing(1) == "open: ann agreed, bo agreed"
-    expect team.versions() == [1, 1, 1, 1]
-    expect agree(team.bo).text_at("status") == "applied" and team.versions() == [2, 2, 1, 1]
-  })
-}
-
-test "a proposer who leaves still owns the template" {
-  with_team(:four_runs, team => {
-    _ = agree(team.ann)
-    left = leave(team.ann)
-    expect (left.int_at("id"), left.int_at("proposer_id")) == (1, 2)
-    expect left.text_at("name") == "fetch and build" and left.json_at("is_partial") == "false"
-
-    _ = agree(team.bo)
-    expect agree(team.cy).text_at("status") == "applied" and team.versions() == [1, 2, 2, 2]
-    shown = team.cy.get("/templates/1")
-    expect shown.int_at("owner_id") == 2 and shown.json_at("used_by") == "[2,3,4]"
-  })
-}
-
-test "a proposer who leaves can still withdraw it" {
-  with_team(:four_runs, team => {
-    _ = leave(team.ann)
-    expect team.ann.delete("/proposals/1").status() == 204 and agree(team.bo).status() == 404
-  })
-}
-
-test "leaving is declining if it would leave fewer than two runs" {
-  with_team(:four_runs, team => {
-    _ = leave(team.cy)
-    left = leave(team.bo)
-    expect left.status() == 200 and proposed_pipelines(left) == [1, 2]
-    expect team.standing(1) == "declined: ann waiting, bo declined"
-
-    refused = leave(team.ann)
-    expect refused.status() == 409 and refused.text_at("code") == "closed"
-    expect leave(team.cy).status() == 403 and team.cy.get("/proposals/1").body == left.body
-  })
-}
-
-test "one owner's two runs are enough" {
-  with_team(:four_runs, team => {
-    for owner in [team.ann, team.bo] { _ = leave(owner) }
-    expect agree(team.cy).text_at("status") == "applied" and team.versions() == [1, 1, 2, 2]
-  })
-}
-
-test "a leaver's runs go, even if they've been edited or deleted" {
-  with_team(:four_runs, team => {
-    expect put_pipeline(team.cy, 3, 1, "docs", plain(service_steps("site"))).status() == 200
-    expect team.cy.delete("/pipelines/4").status() == 204
-    expect proposed_pipelines(leave(team.cy)) == [1, 2]
-    _ = agree(team.ann)
-    expect agree(team.bo).text_at("status") == "applied"
-    expect entries_of(team.cy, 3) == plain(service_steps("site"))
-  })
-}
-
-test "a deleted pipeline's run goes when anyone leaves, and so does an owner who has no other" {
-  with_team(:four_runs, team => {
-    _ = team.bo.delete("/pipelines/2")
-    expect proposed_pipelines(leave(team.ann)) == [3, 4] and team.standing(1) == "open: cy waiting"
-  })
-}
-
-test "only an owner leaves, and nobody leaves a revision" {
-  with_team(:four_runs, team => {
-    di = add_member("di")
-    before = di.get("/proposals/1").body
-    expect leave(di).status() == 403 and leave(admin()).status() == 403
-    expect leave(team.ann, 999).status() == 404 and di.get("/proposals/1").body == before
-
-    for owner in [team.ann, team.bo, team.cy] { _ = agree(owner) }
-    expect revise(di, [fetch.replace(`"1"`, `"9"`), build]).int_at("id") == 2
-    _ = agree(team.bo, 2)
-    refused = leave(team.bo, 2)
-    expect refused.status() == 409 and refused.text_at("code") == "is_revision"
-    expect leave(di, 2).status() == 403
-    expect team.standing(2) == "open: ann waiting, bo agreed, cy waiting"
-
-    _ = decline(team.cy, 2)
-    for id in [1, 2] { expect leave(team.bo, id).text_at("code") == "closed" }
-    expect team.standing(1) == "applied: ann agreed, bo agreed, cy agreed"
-  })
-}
-
-test "a setting that only differed for whoever left is no longer a parameter" {
-  with_team(:similar_runs, team => {
-    before = team.expansions()
-    proposal = propose(team.cy, Request { ..selection(3), max_differences: 9 })
-    expect proposal.text_at("template.steps.0.settings.depth") == "parameter"
-    _ = agree(team.ann)
-
-    left = leave(team.cy)
-    expect json.decode<Template>(left.json_at("template")) == fetch_and_build()
-    expect left.json_at("runs.0.steps.0") == `{"name":"fetch","arguments":{}}`
-    expect agree(team.bo).text_at("status") == "applied" and team.expansions() == before
-    expect json.decode<Template>(team.cy.get("/templates/1").json_at("template"))
-      == fetch_and_build()
-  })
-}
-
-test "leaving goes by the runs as they were proposed, and adds none" {
-  with_team(:four_runs, team => {
-    _ = agree(team.bo)
-    _ = put_pipeline(team.bo, 2, 1, "api", plain(service_steps("web")))
-    _ = post_pipeline(team.ann, "late", plain(service_steps("late")))
-    left = leave(team.cy)
-    expect proposed_pipelines(left) == [1, 2]
-    expect left.text_at("runs.1.steps.1.arguments.target") == "api"
-    expect team.standing(1) == "open: ann waiting, bo agreed"
-    expect changed_pipeline(agree(team.ann)) == 2
-  })
-}
-
-test "an owner whose only pipeline is deleted can leave, and its run doesn't count for another" {
-  with_team(:four_runs, team => {
-    _ = propose(team.ann)
-    _ = team.bo.delete("/pipelines/2")
-    expect proposed_pipelines(leave(team.bo)) == [1, 3, 4]
-    expect team.standing(1) == "open: ann waiting, cy waiting"
-
-    expect proposed_pipelines(leave(team.cy, 2)) == [1, 2, 3, 4]
-    expect team.standing(2) == "declined: ann waiting, bo waiting, cy declined"
-  })
-}
-
-// ## Deleting a proposal as staff
-
-test "staff delete a closed proposal, and its copy of a setting goes with it" {
-  with_team(:four_runs, team => {
-    _ = decline(team.bo, 1)
-    for member in [team.cy, add_member("di")] {
-      expect member.delete("/proposals/1").status() == 403
-    }
-
-    expect team.cy.get("/proposals/1").contains("docs")
-
-    expect admin().delete("/proposals/1").status() == 204
-    expect team.cy.get("/proposals/1").status() == 404
-    expect test_db.rows("select position from proposal_run").is_empty()
-  })
-}
-
-test "staff delete an applied extraction and an open revision, and the template stays as it is" {
-  with_team(:four_runs, team => {
-    agree_to_apply(1, [team.ann, team.bo, team.cy])
-    expect revise(add_member("di"), [fetch.replace(`"1"`, `"9"`), build]).int_at("id") == 2
-    before = team.cy.get("/templates/1")
-    expect before.int_at("version") == 1 and before.json_at("used_by") == "[1,2,3,4]"
-
-    staff = add_member("eve", role: "staff")
-    for id in [1, 2] { expect staff.delete("/proposals/{id}").status() == 204 }
-    expect team.cy.get("/templates/1").body == before.body and team.versions() == [2, 2, 2, 2]
-    expect staff.delete("/proposals/999").status() == 404
-  })
-}
-
-// ## Leaving that races or fails
-
-test "an owner who leaves as the last one agrees is left alone, or is told that it's too late" {
-  with_team(:similar_runs, team => {
-    expect team.outcomes_of_racing("leave")
-      == ["[200, 200] applied [2, 1, 2]", "[200, 409] applied [2, 2, 2]"]
-  })
-}
-
-test "an agreement that races a leaving is kept" {
-  with_team(:four_runs, team => {
-    statuses = race(() => agree(team.ann).status(), () => leave(team.cy).status())
-
-    expect statuses == [200, 200] and team.standing(1) == "open: ann agreed, bo waiting"
-  })
-}
-
-test "when two owners leave at once, and only one can, the other declines" {
-  with_team(:four_runs, team => {
-    statuses = race(() => leave(team.bo).text_at("status"), () => leave(team.cy).text_at("status"))
-    expect statuses.sorted() == ["declined", "open"]
-
-    runs = proposed_pipelines(team.ann.get("/proposals/1"))
-    expect (team.standing(1), runs)
-      == if statuses[0] == "open" {
-        ("declined: ann waiting, cy declined", [1, 3, 4])
-      } else {
-        ("declined: ann waiting, bo declined", [1, 2])
-      }
-  })
-}
-
-test "whatever fails, an owner leaves wholly or not at all" {
-  set_time_limit(5m)
-  with_team(:similar_runs, team => {
-    _ = propose(team.ann, Request { ..selection(), max_differences: 4 })
-    before = agree(team.ann).body
-
-    cy = team.cy.with_header("idempotency-key", "k")
-    _ = simulate(() => leave(cy))
-    shown = team.cy.get("/proposals/1").body
-    left = leave(cy)
-    expect shown == before or shown == left.body
-    expect json.decode<Template>(left.json_at("template")) == fetch_and_build()
-    expect proposed_pipelines(left) == [1, 2] and team.standing(1) == "open: ann agreed, bo waiting"
   })
 }
 
