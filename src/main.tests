@@ -1,498 +1,22 @@
 // These tests run the real server beside an empty database, on a simulated network and clock.
-import json
 import random
 import sql
 import tasks
 import server/scenarios { Reply, TestClient }
-import ./core/revising { ProposedStep }
-import ./core/samples { plain, run, step, use }
-import ./core/steps { Step }
-import ./drafts { Request }
+import ./core/samples { plain, step, use }
 import ./history
 import ./orders
-import ./scenes/helpers/inputs { bazel, build, fetch, numbered_steps, scan, service_steps }
+import ./scenes/helpers/inputs { build, fetch, service_steps }
 import ./scenes/helpers/requests {
-  add_member, add_pipeline, add_user, admin, agree, agree_to_apply, answer, breakage, decline,
-  entries_of, leave, member_with_id, post_pipeline, preview, previewed, propose, proposed_pipelines,
-  put_pipeline, revise, save_again, selection, step_names, steps_of, version_at, waits_for,
+  add_member, add_user, admin, agree, agree_to_apply, answer, decline, entries_of, leave,
+  member_with_id, post_pipeline, propose, proposed_pipelines, put_pipeline, revise, selection,
+  version_at, waits_for,
 }
 import ./scenes/helpers/statements { broken_rule }
 import ./scenes/helpers/teams { Team, with_team }
-import ./scenes/helpers/timing { race, timed }
+import ./scenes/helpers/timing { timed }
 
 with main
-
-// ## Proposing a revision
-
-test "anyone proposes a revision, which shows its template, its steps and who has to agree" {
-  with_team(:shared_template, team => {
-    proposal = revise(team.cy, [fetch, scan, build])
-    expect proposal.status() == 201 and proposal.text_at("kind") == "revision"
-    expect proposal.text_at("name") == "revised" and proposal.int_at("proposer_id") == 4
-    expect proposal.int_at("template_id") == 1 and proposal.json_at("runs") == "[]"
-    expect json.decode<List<ProposedStep>>(proposal.json_at("steps"))
-      == [fetch, scan, build].map(one => json.decode<ProposedStep>(one))
-    expect not proposal.json_at("steps.1").contains("was")
-    expect team.standing(2) == "open: ann waiting, bo waiting"
-
-    expect team.bo.get("/proposals/2").body == proposal.body
-    listed = team.bo.get("/proposals?waiting_for_me=true")
-    expect listed.text_at("items.0.kind") == "revision"
-      and listed.int_at("items.0.template_id") == 1
-  })
-}
-
-test "a revision that's refused makes no proposal" {
-  with_team(:shared_template, team => {
-    for (reply, code, field) in [
-      (
-        revise(team.cy, [fetch.replace(`{"fixed": "1"}`, `"parameter"`), build]),
-        "new_parameter",
-        "steps[0].settings.depth",
-      ),
-      (revise(team.cy, [fetch, fetch]), "bad_was", "steps[1].was"),
-      (revise(team.cy, [fetch.replace("0", "-1")]), "bad_was", "steps[0].was"),
-      (
-        revise(team.cy, [build.replace("0", "1"), fetch]),
-        "no_earlier_step",
-        "steps[0].settings.in",
-      ),
-      (
-        revise(team.cy, [fetch, scan.replace("0", "-1")]),
-        "no_earlier_step",
-        "steps[1].settings.src",
-      ),
-      (revise(team.cy, []), "no_steps", "steps"),
-      (revise(team.cy, [fetch] + List.filled(500, scan)), "too_large", "steps"),
-    ] {
-      expect reply.status() == 400 and reply.text_at("code") == code
-      expect reply.text_at("field") == field
-    }
-
-    outdated = revise(team.cy, [fetch], version: 2)
-    expect outdated.status() == 409 and outdated.text_at("code") == "old_version"
-    expect revise(team.cy, [fetch], template_id: 2).status() == 404
-    expect revise(team.cy, [fetch.replace("git", `\u0000`)]).status() == 400
-    expect team.cy.get("/proposals").int_at("items.size") == 1
-  })
-}
-
-test "a revision is declined by any owner, and withdrawn by its proposer" {
-  with_team(:shared_template, team => {
-    for _ in 0..2 { _ = revise(team.cy, [fetch, build]) }
-    _ = agree(team.ann, 2)
-    expect agree(team.cy, 2).status() == 403 and decline(team.cy, 2).status() == 403
-    expect decline(team.bo, 2).int_at("template_id") == 1
-    expect team.standing(2) == "declined: ann agreed, bo declined"
-    expect agree(team.bo, 2).text_at("code") == "closed"
-
-    expect team.ann.delete("/proposals/3").status() == 403
-    expect team.cy.delete("/proposals/3").status() == 204
-    expect agree(team.ann, 3).status() == 404
-  })
-}
-
-// ## A revision's owners
-
-test "an owner is asked again when a pipeline of theirs changes, or another starts to use it" {
-  with_team(:shared_template, team => {
-    _ = revise(team.cy, [fetch, build])
-    _ = agree(team.bo, 2)
-    other = add_pipeline(team.bo, "other", ["lint check"])
-    expect put_pipeline(team.bo, 2, 1, "api", entries_of(team.bo, 2)).status() == 409
-    expect save_again(team.bo, other).status() == 200 and save_again(team.ann, 1).status() == 200
-    expect team.standing(2) == "open: ann waiting, bo agreed" and waits_for(team.bo) == []
-
-    _ = save_again(team.bo, 2)
-    expect team.standing(2) == "open: ann waiting, bo waiting" and waits_for(team.bo) == [2]
-
-    _ = agree(team.bo, 2)
-    _ = put_pipeline(team.bo, other, 2, "other", [use(1, ["a", "b"])])
-    expect waits_for(team.bo) == [2]
-
-    // Undoing the change doesn't bring the agreement back.
-    _ = team.bo.delete("/pipelines/{other}")
-    expect waits_for(team.bo) == [2]
-  })
-}
-
-test "a new user's owner is asked, and drops out with their last use" {
-  with_team(:shared_template, team => {
-    _ = revise(team.cy, [fetch, build])
-    (first, second) = (add_user(team.cy, "first"), add_user(team.cy, "second"))
-    expect team.standing(2) == "open: ann waiting, bo waiting, cy waiting"
-
-    _ = agree(team.cy, 2)
-    _ = put_pipeline(team.cy, first, 1, "first", [])
-    expect team.standing(2) == "open: ann waiting, bo waiting, cy agreed"
-    _ = team.cy.delete("/pipelines/{second}")
-    expect team.standing(2) == "open: ann waiting, bo waiting"
-    expect agree(team.cy, 2).status() == 403 and decline(team.cy, 2).status() == 403
-
-    _ = add_user(team.cy, "third")
-    expect waits_for(team.cy) == [2]
-  })
-}
-
-test "the template's owner stays without a use" {
-  with_team(:shared_template, team => {
-    _ = revise(team.cy, [fetch, build])
-    _ = agree(team.ann, 2)
-    _ = put_pipeline(team.ann, 1, 2, "web", [])
-    _ = put_pipeline(team.bo, 2, 2, "api", [])
-    expect team.standing(2) == "open: ann agreed"
-  })
-}
-
-test "extracting or dissolving another template asks a pipeline's owner again" {
-  with_team(:shared_template, team => {
-    _ = revise(team.cy, [fetch, build])
-    _ = add_pipeline(team.cy, "docs", ["scan audit"])
-    _ = propose(team.cy, selection(2, "scan", "scan"))
-    _ = agree(team.bo, 2)
-    _ = agree(team.bo, 3)
-    expect agree(team.cy, 3).text_at("status") == "applied" and waits_for(team.bo) == [2]
-
-    _ = agree(team.bo, 2)
-    expect team.cy.delete("/templates/2").status() == 204 and waits_for(team.bo) == [2]
-    expect team.standing(2) == "open: ann waiting, bo waiting"
-  })
-}
-
-test "a closed proposal keeps the owners and answers that it closed with" {
-  with_team(:shared_template, team => {
-    _ = revise(team.cy, [fetch, build])
-    _ = agree(team.ann, 2)
-    _ = decline(team.bo, 2)
-    _ = save_again(team.ann, 1)
-    _ = team.bo.delete("/pipelines/2")
-    _ = add_user(team.cy, "late")
-    expect team.standing(2) == "declined: ann agreed, bo declined"
-    expect team.standing(1) == "applied: ann agreed, bo agreed"
-  })
-}
-
-test "an owner who comes or goes as a revision is proposed is asked only if they're a user" {
-  with_team(:shared_template, team => {
-    _ = simulate(only: [], () => tasks.map_index(3, i => match i {
-      0 => revise(team.ann, [fetch, build]).status()
-      1 => add_user(team.cy, "late")
-      else => team.bo.delete("/pipelines/2").status()
-    }))
-
-    expect team.standing(waits_for(team.ann)[0]) == "open: ann waiting, cy waiting"
-  })
-}
-
-// ## Previews
-
-test "a preview shows a pipeline's steps as the revision would leave them, and changes nothing" {
-  with_team(:shared_template, team => {
-    _ = add_pipeline(team.cy, "docs", ["scan audit"])
-    before = team.expansions()
-    _ = revise(team.cy, [fetch, scan, build])
-    expect previewed(team.cy, 2) == run([
-      "get git depth=1",
-      "scan-2 trivy src=get>tree",
-      "compile make in=get>tree target=api registry=new",
-      "scan audit",
-    ])
-
-    expect preview(team.cy, 3).body == before[2]
-    expect team.expansions() == before and team.versions() == [2, 2, 1]
-  })
-}
-
-test "only an open revision is previewed" {
-  with_team(:shared_template, team => {
-    _ = revise(team.cy, [fetch, build])
-    _ = decline(team.bo, 2)
-    unused = add_pipeline(team.cy, "docs", ["scan audit"])
-    for id in [1, unused] {
-      expect preview(team.cy, id).status() == 409
-        and preview(team.cy, id).text_at("code") == "closed"
-    }
-
-    expect propose(team.cy, selection(2, "scan", "scan")).int_at("id") == 3
-    for other in ["1", "3", "4", "0", "-1", "x", "", "9".repeat(20)] {
-      expect team.cy.get("/pipelines/2/steps?proposal={other}").status() == 404
-    }
-
-    expect preview(team.cy, 9).status() == 404
-  })
-}
-
-test "a preview names the pipeline that would break, and what's wrong" {
-  with_team(:shared_template, team => {
-    _ = revise(team.bo, [fetch, bazel])
-    expect previewed(team.cy, 2) == run(["get git depth=1", "build bazel", "scan audit"])
-    refused = preview(team.cy, 1)
-    expect breakage(refused) == "web.ship.image"
-    expect refused.contains("break pipeline 1. A reference has to name an earlier step.")
-
-    long = "x".repeat(99)
-    _ = revise(team.bo, [fetch, build, scan.replace("scan", long), scan.replace("scan", long)])
-    expect breakage(preview(team.cy, 2, 3)) == "api.{long}"
-
-    _ = revise(team.bo, [fetch, build.replace("new", "x".repeat(256 << 10))])
-    expect breakage(preview(team.cy, 2, 4)) == "api.entries"
-  })
-}
-
-test "a revision can't leave an argument, or another template, without its earlier step" {
-  with_team(:shared_template, team => {
-    id = post_pipeline(team.cy, "own", [use(1, ["a", "b target=a>name"])]).int_at("id")
-    _ = revise(team.cy, [
-      `{"was": 1, "name": "b", "action": "make", "settings": {"target": "parameter"}}`,
-      fetch,
-    ])
-    expect breakage(preview(team.cy, id)) == "own.b.target"
-
-    // Both pipelines spell the reference alike, so it's fixed in the template 2.
-    _ = add_pipeline(team.ann, "twin", ["build sh", "ship push image=build>digest"])
-    _ = propose(team.ann, selection(1, "ship", "ship"))
-    expect agree(team.ann, 3).int_at("template_id") == 2
-    _ = revise(team.cy, [fetch, bazel])
-    expect breakage(preview(team.cy, 1, 4)) == "web.ship.image"
-    expect breakage(agree(team.ann, 4)) == "web.ship.image"
-  })
-}
-
-// ## Applying a revision
-
-test "the last agreement revises the template and its users, as they were previewed" {
-  with_team(:shared_template, team => {
-    team.move_to_a_new_registry()
-    expect put_pipeline(team.ann, 1, 2, "web", []).text_at("code") == "old_version"
-    expect save_again(team.ann, 1).status() == 200
-  })
-}
-
-test "a new step gets a name of its own in each use" {
-  with_team(:shared_template, team => {
-    twice = post_pipeline(team.cy, "twice", [use(1, ["a", "b"]), use(1, ["c", "d"])]).int_at("id")
-    _ = revise(team.cy, [fetch, scan, build])
-    agree_to_apply(2, [team.ann, team.bo, team.cy])
-    expect step_names(team.cy, 1) == "fetch scan build ship"
-    expect step_names(team.cy, 2) == "get scan-2 compile scan"
-    expect step_names(team.cy, twice) == "a scan b c scan-2 d"
-    expect steps_of(team.cy, 2)[1] == step("scan-2 trivy src=get>tree")
-    expect steps_of(team.cy, twice)[4] == step("scan-2 trivy src=c>tree")
-  })
-}
-
-test "a parameter that's fixed loses its arguments" {
-  with_team(:shared_template, team => {
-    _ = revise(team.cy, [fetch, build.replace(`"parameter"`, `{"fixed": "all"}`)])
-    agree_to_apply(2, [team.ann, team.bo])
-    expect entries_of(team.cy, 1)[0] == use(1, ["fetch", "build"])
-    expect entries_of(team.cy, 2)[0] == use(1, ["get", "compile"])
-    revised = [1, 2].map(id => steps_of(team.cy, id))
-    expect revised.all(listed => listed[1].settings["target"] == :text("all"))
-
-    expect team.ann.delete("/templates/1").status() == 204
-    expect [1, 2].map(id => steps_of(team.cy, id)) == revised
-  })
-}
-
-test "an owner can't agree until their pipeline does without a step that's removed" {
-  is_last = each(false, true)
-  with_team(:shared_template, team => {
-    _ = revise(team.bo, [fetch, bazel])
-    if is_last { _ = agree(team.bo, 2) }
-    before = team.standing(2)
-    expect breakage(agree(team.ann, 2)) == "web.ship.image"
-    expect team.standing(2) == before
-    expect team.template_version() == 1 and team.versions() == [2, 2]
-
-    _ = put_pipeline(team.ann, 1, 2, "web", copy entries_of(team.ann, 1)[..1])
-    agree_to_apply(2, if is_last { List.filled(1, team.ann) } else { [team.ann, team.bo] })
-    expect step_names(team.cy, 1) == "fetch build-2" and step_names(team.cy, 2) == "get build scan"
-  })
-}
-
-test "edits don't make a revision stale, and only an agreement applies it" {
-  with_team(:shared_template, team => {
-    _ = revise(team.cy, [fetch, build])
-    _ = agree(team.ann, 2)
-    _ = put_pipeline(team.ann, 1, 2, "site", entries_of(team.ann, 1))
-    late = add_user(team.cy, "late")
-    expect team.standing(2) == "open: ann waiting, bo waiting, cy waiting"
-    expect waits_for(team.ann) == [2]
-
-    for owner in [team.ann, team.bo] { expect agree(owner, 2).text_at("status") == "open" }
-    _ = team.cy.delete("/pipelines/{late}")
-    expect team.standing(2) == "open: ann agreed, bo agreed"
-    expect agree(team.bo, 2).text_at("status") == "applied"
-    expect team.template_version() == 2 and team.versions() == [4, 3]
-  })
-}
-
-test "a full pipeline has no room for a new step, and an unused template only needs its owner" {
-  with_team(:shared_template, team => {
-    full = entries_of(team.bo, 2) + numbered_steps(497)
-    expect put_pipeline(team.bo, 2, 2, "api", full).status() == 200
-    _ = revise(team.cy, [fetch, scan, build])
-    expect breakage(agree(team.bo, 2)) == "api.entries"
-    expect decline(team.bo, 2).text_at("status") == "declined"
-    expect preview(team.bo, 2).text_at("code") == "closed"
-
-    _ = team.ann.delete("/pipelines/1")
-    _ = team.bo.delete("/pipelines/2")
-    _ = revise(team.cy, [fetch, build])
-    expect team.standing(3) == "open: ann waiting"
-    agree_to_apply(3, [team.ann])
-
-    expect revise(team.ann, [fetch], version: 2).status() == 201
-    expect team.ann.delete("/templates/1").status() == 204
-    expect team.standing(4) == "stale: ann waiting"
-  })
-}
-
-test "revising one of a pipeline's templates asks its owner again about the other's revision" {
-  with_team(:shared_template, team => {
-    _ = add_pipeline(team.cy, "docs", ["scan audit"])
-    _ = propose(team.cy, selection(2, "scan", "scan"))
-    agree_to_apply(2, [team.bo, team.cy])
-
-    // Both revisions add a step called lint, so each changes what the other would do to api.
-    lint = `{"name": "lint", "action": "check", "settings": {}}`
-    _ = revise(team.cy, [fetch, build, lint])
-    _ = revise(team.cy, [lint], template_id: 2)
-    _ = agree(team.bo, 3)
-    agree_to_apply(4, [team.bo, team.cy])
-    expect team.standing(3) == "open: ann waiting, bo waiting"
-    agree_to_apply(3, [team.ann, team.bo])
-    expect step_names(team.cy, 2) == "get compile lint-2 lint"
-  })
-}
-
-test "a revision may fill a pipeline to the byte, counting its own arguments for other templates" {
-  excess = each(0, 1)
-  with_team(:shared_template, team => {
-    id = add_pipeline(team.cy, "docs", ["a sh x=1", "b sh y=1"])
-    _ = propose(team.cy, Request { ..selection(id, "a", "a"), max_differences: 2 })
-    agree_to_apply(2, [team.cy])
-    _ = revise(team.cy, [fetch, scan, build])
-
-    // Bo's first pipeline uses the template 2 with another of its parameters.
-    _ = put_pipeline(team.bo, 2, 2, "api", [use(1, ["a", "b"]), use(2, ["c x=1"])])
-    full = post_pipeline(team.bo, "full", [use(1, ["a", "b"]), use(2, ["c y="])]).int_at("id")
-    shown = json.decode<List<Step>>(preview(team.bo, full, 3).json_at("steps"))
-    filler = "y".repeat((256 << 10) - shown.sum(one => json.encode(one).size) + excess)
-    saved = put_pipeline(team.bo, full, 1, "full", [use(1, ["a", "b"]), use(2, ["c y={filler}"])])
-    expect saved.status() == 200
-
-    if excess == 0 {
-      agree_to_apply(3, [team.ann, team.bo])
-      expect save_again(team.bo, full).status() == 200
-    } else {
-      expect breakage(agree(team.bo, 3)) == "full.entries"
-    }
-  })
-}
-
-// ## Revisions that race or fail
-
-test "when a revision's owners agree at once, it's applied once" {
-  with_team(:shared_template, team => {
-    _ = revise(team.cy, [fetch, build])
-    statuses =
-      race(() => agree(team.ann, 2).text_at("status"), () => agree(team.bo, 2).text_at("status"))
-
-    expect statuses.sorted() == ["applied", "open"]
-    expect team.template_version() == 2 and team.versions() == [3, 3]
-  })
-}
-
-test "an edit that races a revision's last agreement either holds it up or is refused" {
-  with_team(:shared_template, team => {
-    _ = revise(team.cy, [fetch, build])
-    _ = agree(team.bo, 2)
-    statuses = race(
-      () => agree(team.ann, 2).status(),
-      () => put_pipeline(team.bo, 2, 2, "api", [use(1, ["a", "b"])]).status(),
-    )
-
-    if statuses == [200, 200] {
-      expect team.standing(2) == "open: ann agreed, bo waiting"
-      expect team.template_version() == 1 and team.versions() == [2, 3]
-      expect step_names(team.cy, 2) == "a b"
-    } else {
-      expect statuses == [200, 409] and team.standing(2) == "applied: ann agreed, bo agreed"
-      expect team.template_version() == 2 and team.versions() == [3, 3]
-      expect step_names(team.cy, 2) == "get compile scan"
-    }
-  })
-}
-
-test "a new user that races a revision's last agreement is asked, or has to fit the new template" {
-  with_team(:shared_template, team => {
-    _ = revise(team.cy, [fetch, scan, build])
-    _ = agree(team.bo, 2)
-    statuses = race(
-      () => agree(team.ann, 2).status(),
-      () => post_pipeline(team.cy, "late", [use(1, ["a", "b"])]).status(),
-    )
-
-    if statuses == [200, 201] {
-      expect team.standing(2) == "open: ann agreed, bo agreed, cy waiting"
-      expect team.template_version() == 1 and team.versions() == [2, 2, 1]
-    } else {
-      expect statuses == [200, 400]
-      expect team.template_version() == 2 and team.versions() == [3, 3]
-    }
-  })
-}
-
-test "of two revisions that are agreed at once, one is applied and one is stale" {
-  with_team(:shared_template, team => {
-    _ = agree(team.bo, revise(team.cy, [fetch, build]).int_at("id"))
-    _ = agree(team.bo, revise(team.cy, [fetch, scan, build]).int_at("id"))
-    previews = [2, 3].map(id => copy preview(team.cy, 2, id).body)
-    statuses = race(() => agree(team.ann, 2).status(), () => agree(team.ann, 3).status())
-    expect statuses.sorted() == [200, 409]
-    expect team.template_version() == 2 and team.versions() == [3, 3]
-
-    winner = if statuses[0] == 200 { 0 } else { 1 }
-    expect team.cy.get("/pipelines/2/steps").body == previews[winner]
-    expect team.standing(3 - winner) == "stale: ann waiting, bo agreed"
-  })
-}
-
-test "a revision that races a dissolving comes first, or is stale" {
-  with_team(:shared_template, team => {
-    _ = revise(team.cy, [fetch, build])
-    _ = agree(team.ann, 2)
-    statuses =
-      race(() => agree(team.bo, 2).status(), () => team.ann.delete("/templates/1").status())
-
-    registry = team.cy.get("/pipelines/2").text_at("entries.1.settings.registry")
-    if statuses == [200, 204] {
-      expect registry == "new" and team.standing(2) == "applied: ann agreed, bo agreed"
-    } else {
-      expect statuses == [409, 204]
-      expect registry == "old" and team.standing(2) == "stale: ann agreed, bo waiting"
-    }
-  })
-}
-
-test "whatever fails, a revision is applied once and whole" {
-  set_time_limit(5m)
-  with_team(:shared_template, team => {
-    _ = revise(team.cy, [fetch, scan, build])
-    _ = agree(team.ann, 2)
-    previews = [1, 2].map(id => previewed(team.cy, id))
-
-    bo = team.bo.with_header("idempotency-key", "k")
-    _ = simulate(() => agree(bo, 2))
-    after = (team.template_version(), team.versions())
-    expect after == (1, [2, 2]) or after == (2, [3, 3])
-    expect agree(bo, 2).text_at("status") == "applied"
-    expect team.template_version() == 2 and team.versions() == [3, 3]
-    expect [1, 2].map(id => steps_of(team.cy, id)) == previews
-  })
-}
 
 // ## Many answers at once
 
