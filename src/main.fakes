@@ -1,6 +1,7 @@
 // Runs the real server for a test, beside a database of its own. A file of such tests says `with
 // main`, which gives it a simulated network and clock, and the server's secrets.
 import keys { FakeKeys }
+import sql
 import server/db { Schema }
 import server/scenarios
 import server/test_db
