@@ -9,6 +9,7 @@ import ./core/steps { Name, Reference, Step, Value }
 import ./core/templates { Binding, InnerReference, Slot, Template }
 import ./drafts { Request }
 import ./model { Catalog, Pipeline, Proposal, Revision, Run }
+import ./scenes/helpers/requests { changed_pipeline, listed_ids, shown_answers }
 
 // `clients` has the admin, and then the members, in order of account id. `seen` has each kind of
 // outcome so far.
@@ -57,7 +58,7 @@ fn History.take_step(edit self) {
 
 fn History.compare(edit self) {
   reader = @clients[1]
-  expect listed_ids(reader, "/pipelines") == @catalog.pipelines.keys().sorted()
+  expect listed_ids(reader, "/pipelines?limit=100") == @catalog.pipelines.keys().sorted()
   for id, pipeline in @catalog.pipelines {
     shown = reader.get("/pipelines/{id}")
     expect (shown.int_at("owner_id"), shown.int_at("version"))
@@ -68,7 +69,7 @@ fn History.compare(edit self) {
       == pipeline.steps
   }
 
-  expect listed_ids(reader, "/templates") == @catalog.templates.keys().sorted()
+  expect listed_ids(reader, "/templates?limit=100") == @catalog.templates.keys().sorted()
   for id, shared in @catalog.templates {
     shown = reader.get("/templates/{id}")
     expect json.decode<Template>(shown.json_at("template")) == shared.template
@@ -88,24 +89,6 @@ fn History.compare(edit self) {
   }
 
   if @catalog.templates.size >= 2 and @open_proposals().size >= 2 { @seen.add("several at once") }
-}
-
-data ShownOwner is Json { owner_id: Int, answer: Text }
-
-pub fn shown_answers(proposal: Reply) -> Map<Int, Text> {
-  owners = json.decode<List<ShownOwner>>(proposal.json_at("owners"))
-  Map.of(owners, owner => (owner.owner_id, copy owner.answer))
-}
-
-// Returns the id of the pipeline that the refusal gives.
-pub fn changed_pipeline(reply: Reply) -> Int {
-  expect reply.status() == 409 and reply.text_at("code") == "run_changed"
-  reply.text_at("error").words().filter_map(word => word.to_int())[0]
-}
-
-fn listed_ids(reader: TestClient, path: Str) -> List<Int> {
-  page = reader.get("{path}?limit=100")
-  List.filled_by(page.int_at("items.size"), at => page.int_at("items.{at}.id"))
 }
 
 // Returns whether the request was meant to work.

@@ -1,11 +1,10 @@
-// These tests run the real server beside an empty database, on a simulated network and clock.
+// Long histories of requests, in which the whole server is compared with a plain model. The tests
+// of each subject are in scenes/, and the helpers that they share are in scenes/helpers/.
 import server/scenarios { TestClient }
 import ./history
 import ./scenes/helpers/requests { add_member, admin }
 
 with main
-
-// ## Long histories
 
 fn four_clients() -> List<TestClient> {
   [admin(), add_member("ann"), add_member("bo"), add_member("cy")]

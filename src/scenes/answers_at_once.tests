@@ -3,12 +3,12 @@ import random
 import tasks
 import server/scenarios { Reply, TestClient }
 import /src/core/samples { plain }
-import /src/history
 import /src/main { with_server }
 import /src/orders
 import ./helpers/inputs { service_steps }
 import ./helpers/requests {
   add_member, admin, answer, leave, post_pipeline, propose, proposed_pipelines, put_pipeline,
+  shown_answers,
 }
 import ./helpers/timing { timed }
 
@@ -27,7 +27,7 @@ fn add_owners_of_runs(count: Size) -> List<TestClient> {
 }
 
 fn standing_in(proposal: Reply) -> orders.Standing {
-  orders.Standing { status: proposal.text_at("status"), answers: history.shown_answers(proposal) }
+  orders.Standing { status: proposal.text_at("status"), answers: shown_answers(proposal) }
 }
 
 fn outcome_of(reply: Reply) -> orders.Outcome {

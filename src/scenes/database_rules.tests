@@ -30,7 +30,7 @@ test "the database refuses an edit that keeps its version, or gives the pipeline
   })
 }
 
-test "the database keeps a template as it is, for as long as it's used" {
+test "the database keeps a template for as long as it's used, and only lets a revision change it" {
   with_server(() => {
     ann = add_member("ann")
     add_sample_template()

@@ -2,12 +2,11 @@
 import server/test_db
 import /src/core/samples { plain, run, step, use }
 import /src/drafts { Request }
-import /src/history { changed_pipeline }
 import /src/main { with_server }
 import ./helpers/inputs { api_steps, service_steps, web_steps }
 import ./helpers/requests {
-  add_member, add_pipeline, admin, agree, agree_to_apply, decline, entries_of, leave, post_pipeline,
-  propose, put_pipeline, selection, steps_of, version_at, waits_for,
+  add_member, add_pipeline, admin, agree, agree_to_apply, changed_pipeline, decline, entries_of,
+  leave, post_pipeline, propose, put_pipeline, selection, steps_of, version_at, waits_for,
 }
 import ./helpers/teams { Team, with_team }
 import ./helpers/timing { race }

@@ -3,12 +3,11 @@ import json
 import /src/core/samples { fetch_and_build, plain }
 import /src/core/templates { Template }
 import /src/drafts { Request }
-import /src/history { changed_pipeline }
 import /src/main
 import ./helpers/inputs { build, fetch, service_steps }
 import ./helpers/requests {
-  add_member, admin, agree, decline, entries_of, leave, post_pipeline, propose, proposed_pipelines,
-  put_pipeline, revise, selection,
+  add_member, admin, agree, changed_pipeline, decline, entries_of, leave, post_pipeline, propose,
+  proposed_pipelines, put_pipeline, revise, selection,
 }
 import ./helpers/teams { with_team }
 import ./helpers/timing { race }

@@ -1,4 +1,5 @@
-// Each limit and quota, tried at its edge.
+// Each limit and quota, tried at its edge. Where a test needs 10,000 rows, they go in before the
+// quota's rule does, since that would count them all again for each one.
 import json
 import sql
 import tasks
@@ -48,8 +49,6 @@ test "a pipeline at both limits can be saved again after each rewrite" {
   })
 }
 
-// In this test and the next, the rows go in before the quota's rule does, since that would count
-// them all again for each one.
 test "an account has 10,000 pipelines, and can still edit one or make room" {
   insert: Sql = """
     insert into pipeline (owner_id, name, entries)

@@ -1,5 +1,5 @@
 // The requests that the scenes send, and what they read from the replies.
-import json
+import json { Json }
 import server/scenarios { Reply, TestClient, as_user }
 import /src/core/entries { Entry }
 import /src/core/samples { plain, run, use }
@@ -143,4 +143,17 @@ pub fn agree_to_apply(id: Int, owners: [TestClient]) {
   statuses = owners.map(owner => agree(owner, id).text_at("status"))
   expect statuses.count(status => status == "open") == owners.size - 1
   expect statuses.last() == "applied"
+}
+
+data ShownOwner is Json { owner_id: Int, answer: Text }
+
+pub fn shown_answers(proposal: Reply) -> Map<Int, Text> {
+  owners = json.decode<List<ShownOwner>>(proposal.json_at("owners"))
+  Map.of(owners, owner => (owner.owner_id, copy owner.answer))
+}
+
+// Returns the id of the pipeline that the refusal gives.
+pub fn changed_pipeline(reply: Reply) -> Int {
+  expect reply.status() == 409 and reply.text_at("code") == "run_changed"
+  reply.text_at("error").words().filter_map(word => word.to_int())[0]
 }
