@@ -2,7 +2,9 @@
 import server/test_db
 import /src/main
 import ./helpers/inputs { build, fetch }
-import ./helpers/requests { add_member, admin, agree, agree_to_apply, decline, propose, revise }
+import ./helpers/requests {
+  add_member, admin, agree, agree_to_apply, decline, leave, listed_ids, propose, revise, waits_for,
+}
 import ./helpers/teams { with_team }
 
 with main
@@ -14,6 +16,20 @@ test "of the members, only its proposer withdraws a proposal" {
     expect team.ann.delete("/proposals/1").status() == 403
     expect team.cy.delete("/proposals/1").status() == 204
     expect agree(team.bo).status() == 404 and team.versions() == [1, 1, 1]
+  })
+}
+
+test "staff delete an open extraction, and its agreements go with it" {
+  with_team(:three_runs, team => {
+    _ = propose(team.ann)
+    for owner in [team.ann, team.bo] { _ = agree(owner) }
+    expect waits_for(team.cy) == [1]
+
+    expect admin().delete("/proposals/1").status() == 204 and waits_for(team.cy) == []
+    for reply in [agree(team.cy), decline(team.cy), leave(team.cy)] { expect reply.status() == 404 }
+    expect listed_ids(team.cy, "/templates") == [] and team.versions() == [1, 1, 1]
+    expect team.standing(propose(team.ann).int_at("id"))
+      == "open: ann waiting, bo waiting, cy waiting"
   })
 }
 

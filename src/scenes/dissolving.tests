@@ -1,9 +1,10 @@
 // Deleting a template, which writes its steps back into its users.
-import /src/core/samples { plain, run, use }
-import /src/main
-import ./helpers/inputs { api_steps, build, fetch, web_steps }
+import /src/core/samples { plain, run, step, use }
+import /src/main { with_server }
+import ./helpers/inputs { api_steps, build, deeper, fetch, service_steps, web_steps }
 import ./helpers/requests {
-  admin, agree, entries_of, post_pipeline, put_pipeline, revise, steps_of,
+  add_member, admin, agree, agree_to_apply, entries_of, post_pipeline, propose, put_pipeline,
+  revise, selection, steps_of, version_at,
 }
 import ./helpers/statements { broken_rule }
 import ./helpers/teams { with_team }
@@ -30,6 +31,29 @@ test "deleting a template writes its steps back into every user" {
     expect entries_of(team.bo, 2) == plain(run(api_steps))
     expect entries_of(team.cy, 4) == plain(late_steps)
     expect team.expansions()[..3] == before and team.versions() == [3, 3, 1, 2]
+  })
+}
+
+test "after two extractions and a revision, deleting both templates leaves the revised steps" {
+  with_server(() => {
+    names = ["web", "api", "docs"]
+    owners = [add_member("ann"), add_member("bo"), add_member("cy")]
+    for at, name in names {
+      _ = post_pipeline(owners[at], name, plain(service_steps(name) + [step("lint check")]))
+    }
+
+    _ = propose(owners[0])
+    _ = propose(owners[0], selection(1, "lint", "lint"))
+    agree_to_apply(1, owners)
+    agree_to_apply(revise(owners[2], deeper).int_at("id"), owners)
+    agree_to_apply(2, owners)
+    for id in [1, 2] { expect owners[0].delete("/templates/{id}").status() == 204 }
+
+    for at, name in names {
+      revised = ["fetch git depth=9", "build make in=fetch>tree target={name}", "lint check"]
+      expect entries_of(owners[0], at + 1) == plain(run(revised))
+      expect version_at(owners[0], "/pipelines/{at + 1}") == 6
+    }
   })
 }
 

@@ -9,7 +9,7 @@ import /src/core/samples { fetch_and_build, plain, step, use }
 import /src/core/templates { Template }
 import /src/drafts { Request }
 import /src/main { with_server }
-import ./helpers/inputs { build, fetch }
+import ./helpers/inputs { build, deeper, fetch }
 import ./helpers/requests {
   add_member, add_pipeline, add_user, agree, post_pipeline, propose, proposed_pipelines,
   put_pipeline, revise, selection, version_at,
@@ -30,6 +30,27 @@ test "a proposal shows the template, each run's arguments and who has to agree" 
       == `[{"owner_id":2,"answer":"waiting"},{"owner_id":3,"answer":"waiting"}]`
     expect team.bo.get("/proposals/1").body == proposal.body
     expect team.ann.get("/pipelines/1").int_at("version") == 1
+  })
+}
+
+// The names of the members of the reply's JSON, in order.
+fn member_names(reply: Reply) -> Text {
+  json.decode<Map<Text, json.RawJson>>(reply.body).keys().join(" ")
+}
+
+test "a proposal shows just the members that its kind and status call for" {
+  with_team(:three_runs, team => {
+    common = "id kind proposer_id name status is_partial"
+    expect member_names(propose(team.ann)) == "{common} owners template runs"
+    for owner in [team.ann, team.bo] { _ = agree(owner) }
+    expect member_names(agree(team.cy)) == "{common} template_id owners template runs"
+
+    revision = revise(team.cy, deeper)
+    expect member_names(revision) == "{common} template_id owners steps runs"
+    expect revision.json_at("runs") == "[]"
+
+    again = propose(team.ann)
+    expect again.status() == 400 and again.text_at("code") == "includes_template"
   })
 }
 

@@ -41,3 +41,14 @@ pub const scan: Str = `
   `
 
 pub const bazel: Str = `{"name": "build", "action": "bazel", "settings": {}}`
+
+// ## For revisions of a template that was extracted from `service_steps`
+
+// It keeps both steps, and fixes the depth at "9".
+pub const deeper: [Str] = [
+  `{"was": 0, "name": "fetch", "action": "git", "settings": {"depth": {"fixed": "9"}}}`,
+  `
+    {"was": 1, "name": "build", "action": "make", "settings": {"target": "parameter",
+      "in": {"inner": {"position": 0, "output": "tree"}}}}
+    `,
+]

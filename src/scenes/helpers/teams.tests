@@ -19,7 +19,9 @@ pub type Catalog =
   | similar_runs
   // Ann's web and Bo's api, both at version 2, share her template 1. It came from the proposal 1.
   | shared_template
-  // Ann has made the proposal 1, which has a run in her web, Bo's api, and Cy's docs and blog.
+  // Ann's web, Bo's api and Cy's docs have just one run each, which differ only in their target.
+  | three_runs
+  // Cy also has blog, and Ann has made the proposal 1, which has a run in all four.
   | four_runs
 
 pub fn with_team(catalog: Catalog, scene: fn(Team)) {
@@ -53,11 +55,12 @@ fn Team.fill(self, catalog: Catalog) {
       _ = propose(@ann)
       agree_to_apply(1, [@ann, @bo])
     }
+    :three_runs => for (owner, name) in [(@ann, "web"), (@bo, "api"), (@cy, "docs")] {
+      _ = post_pipeline(owner, name, plain(service_steps(name)))
+    }
     :four_runs => {
-      for (owner, name) in [(@ann, "web"), (@bo, "api"), (@cy, "docs"), (@cy, "blog")] {
-        _ = post_pipeline(owner, name, plain(service_steps(name)))
-      }
-
+      @fill(:three_runs)
+      _ = post_pipeline(@cy, "blog", plain(service_steps("blog")))
       expect proposed_pipelines(propose(@ann)) == [1, 2, 3, 4]
     }
   }
