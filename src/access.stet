@@ -175,20 +175,19 @@ pub fn own_answers(member: SignedIn<Text>) -> sql.Writable<ProposalOwners, sql.E
 }
 
 // ## Locks
-// Each locks a row that the transaction has seen, until it commits, or returns false at once if
-// another change has it.
 
-pub fn try_lock_pipeline(edit tx: Tx, id: Int) -> Bool {
-  tx.one<Int>("select id from {Pipelines.rows()} where id = {id} for no key update skip locked")
-    is not none
+pub type Lockable = pipeline | template | proposal
+
+// Locks a row that the transaction has seen, until it commits. Returns false at once if another
+// change has it.
+pub fn try_lock(edit tx: Tx, kind: Lockable, id: Int) -> Bool {
+  match kind {
+    :pipeline => try_lock_in<Pipelines>(edit tx, id)
+    :template => try_lock_in<Templates>(edit tx, id)
+    :proposal => try_lock_in<Proposals>(edit tx, id)
+  }
 }
 
-pub fn try_lock_template(edit tx: Tx, id: Int) -> Bool {
-  tx.one<Int>("select id from {Templates.rows()} where id = {id} for no key update skip locked")
-    is not none
-}
-
-pub fn try_lock_proposal(edit tx: Tx, id: Int) -> Bool {
-  tx.one<Int>("select id from {Proposals.rows()} where id = {id} for no key update skip locked")
-    is not none
+fn try_lock_in<T: tables.Shared>(edit tx: Tx, id: Int) -> Bool {
+  tx.one<Int>("select id from {T.rows()} where id = {id} for no key update skip locked") is not none
 }

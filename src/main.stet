@@ -20,7 +20,7 @@ import ./database
 import ./pipelines
 import ./proposals
 import ./templates
-import ./waiting
+import ./locks
 
 // ## What's proved of every route, including any that's added later
 // A proof can't see what a statement does, so the SQL in the functions named here is only tested.
@@ -106,7 +106,7 @@ fn main() {
   // Transactions behave as if they ran one at a time, across all copies of the server. So what a
   // handler has checked is still true when it commits.
   var opened = db.open_from_settings(db.all_serializable())
-  opened.max_write_pause = waiting.max_for_edits  // while one that keeps conflicting runs alone
+  opened.max_write_pause = locks.max_for_edits  // while one that keeps conflicting runs alone
   opened.migrate<database.Migrations>()
 
   // Up to four cores serve requests. They share what's created above, and the database's

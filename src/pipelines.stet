@@ -15,16 +15,16 @@ import ./core/steps { Name, Step }
 import ./core/templates { Template }
 import ./refusals { invalid }
 import ./revisions
-import ./waiting { max_for_edits }
+import ./locks { max_for_edits }
 
 pub fn add_routes(edit router: http.Router<Text>) {
   router.read("GET /pipelines", list_pipelines)
   router.query("GET /pipelines/:id", show_pipeline)
-  waiting.change(edit router, "DELETE /pipelines/:id", delete_pipeline, max_for_edits)
+  locks.change(edit router, "DELETE /pipelines/:id", delete_pipeline, max_for_edits)
   router.with(expanding_limits, group => {
-    waiting.change(edit group, "POST /pipelines", add_pipeline, max_for_edits)
+    locks.change(edit group, "POST /pipelines", add_pipeline, max_for_edits)
     group.query("GET /pipelines/:id/steps", show_steps)
-    waiting.change(edit group, "PUT /pipelines/:id", replace_pipeline, max_for_edits)
+    locks.change(edit group, "PUT /pipelines/:id", replace_pipeline, max_for_edits)
   })
 }
 
@@ -147,7 +147,7 @@ fn lock_own(edit tx: Tx, member: SignedIn<Text>, id: Int) -> Summary {
     fail error.forbidden("Only its owner changes a pipeline.")
   }
 
-  if not access.try_lock_pipeline(edit tx, id) { fail waiting.busy() }
+  if not access.try_lock(edit tx, :pipeline, id) { fail locks.busy() }
   found
 }
 

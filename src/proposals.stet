@@ -19,17 +19,17 @@ import ./core/templates { Binding, Template }
 import ./drafts
 import ./pipelines
 import ./revisions
-import ./waiting
+import ./locks
 
 pub fn add_routes(edit router: http.Router<Text>) {
   router.read("GET /proposals", list_proposals)
-  waiting.change(edit router, "DELETE /proposals/:id", withdraw)
+  locks.change(edit router, "DELETE /proposals/:id", withdraw)
   router.with(whole_proposal_limits, group => {
     group.change_after("POST /proposals", search, propose)
     group.query("GET /proposals/:id", show_proposal)
-    waiting.change(edit group, "POST /proposals/:id/agree", agree)
-    waiting.change(edit group, "POST /proposals/:id/decline", decline)
-    waiting.change(edit group, "POST /proposals/:id/leave", leave)
+    locks.change(edit group, "POST /proposals/:id/agree", agree)
+    locks.change(edit group, "POST /proposals/:id/decline", decline)
+    locks.change(edit group, "POST /proposals/:id/leave", leave)
   })
 
   router.with(
@@ -285,7 +285,7 @@ fn record_answer(edit tx: Tx, member: SignedIn<Text>, id: Int, answer: Answer) {
     fail error.conflict("The proposal is {summary.status}.", code: "closed")
   }
 
-  if not access.try_lock_proposal(edit tx, id) { fail waiting.busy() }
+  if not access.try_lock(edit tx, :proposal, id) { fail locks.busy() }
   tx.must_change("update {own} set answer = {answer}")
 }
 

@@ -10,14 +10,14 @@ import ./access
 import ./core/templates { Template }
 import ./pipelines
 import ./revisions
-import ./waiting
+import ./locks
 
 pub fn add_routes(edit router: http.Router<Text>) {
   router.read("GET /templates", list_templates)
   router.query("GET /templates/:id", show_template)
   router.with(
     pipelines.bulk_limits,
-    group => waiting.change(edit group, "DELETE /templates/:id", dissolve),
+    group => locks.change(edit group, "DELETE /templates/:id", dissolve),
   )
 }
 
@@ -53,7 +53,7 @@ fn dissolve(user: MaybeStaff<Text>, edit tx: Tx, id: Int) {
     fail error.forbidden("Only its owner or staff delete a template.")
   }
 
-  if not access.try_lock_template(edit tx, id) { fail waiting.busy() }
+  if not access.try_lock(edit tx, :template, id) { fail locks.busy() }
   revisions.close_as_stale(edit tx, id)
   pipelines.dissolve(edit tx, id)
   tx.must_change("delete from {deletable} where id = {id}")

@@ -1,4 +1,4 @@
-// Routes for a change that may have to wait for another. It waits outside its transaction, where it
+// Routes for a change that may meet another's locks. It waits outside its transaction, where it
 // holds no locks and none of the database's few connections, and then starts again from the top.
 import backoff
 import error
@@ -35,7 +35,9 @@ pub inline fn change<W: Caller<Text>, A: record of Input, O: Searchable + Outcom
     key = repeats.key_sent(call)
     until_free(patience, () => {
       verbs.change_once<http.Router<Text>, W, A, O>(call, key, :optional, (caller, tx) => {
-        // So it's also busy if it runs into a lock that the handler didn't try for.
+        // It's also busy if it runs into a lock that the handler didn't try for, as on a unique
+        // name. That wait holds a connection, so it's short: long enough for an ordinary edit to
+        // commit, and within the half second that `max_for_edits` leaves.
         tx.execute("set local lock_timeout = '250ms'")
         handler(caller, edit tx, ..call.inputs<A>())
       })
