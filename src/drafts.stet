@@ -8,6 +8,7 @@ import ./core/search { Selection }
 import ./core/steps { Name }
 import ./core/templates { Binding, Template }
 import ./pipelines { Pipeline }
+import ./refusals
 
 // `pipelines` limits the search to those. The selected run is included either way.
 pub data Request is Json {
@@ -48,14 +49,6 @@ pub fn draft(request: Request) -> Draft {
   Draft { name: request.name, template: merged.template, runs, is_partial: found.is_partial }
 }
 
-fn error_for(bad: search.BadSelection) -> error.Error {
-  match bad {
-    :no_such_step => error.bad_request("The pipeline has no such step.", code: "{bad}")
-    :backward => error.bad_request("The last step comes before the first.", code: "{bad}")
-    :includes_template => error.bad_request("A run can't include a template.", code: "{bad}")
-  }
-}
-
 // ## Searching
 
 data Place { pipeline_id: Int, owner_id: Int }
@@ -84,7 +77,7 @@ fn Found.add(edit self, pipeline: Pipeline, take runs: List<Run>) {
 fn find_runs(edit tx: Tx, request: Request) -> Found {
   source = error.found(pipelines.find(edit tx, request.pipeline_id))
   selection = search.select(source.written(), request.first_step, request.last_step) catch bad {
-    fail error_for(bad)
+    fail refusals.bad_selection(bad)
   }
 
   max_differences = request.max_differences else selection.usual_max_differences()

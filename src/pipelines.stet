@@ -13,7 +13,7 @@ import ./core/entries { Entries, Entry, Use }
 import ./core/rewriting
 import ./core/steps { Name, Step }
 import ./core/templates { Template }
-import ./refusals { invalid }
+import ./refusals
 import ./revisions
 import ./locks { max_for_edits }
 
@@ -95,7 +95,7 @@ fn save_new(edit tx: Tx, member: SignedIn<Text>, name: Name, written: Entries) -
     values ({access.account_id(member)}, {name}, {json.AsText(written)})
     on conflict (name) do nothing returning *
     """)
-    else fail name_taken()
+    else fail refusals.name_taken()
 
   record_edit(edit tx, added.id.value, added.owner_id, written.value)
   added
@@ -112,7 +112,7 @@ fn replace_pipeline(member: SignedIn<Text>, edit tx: Tx, id: Int, new: Replaceme
   check_entries(edit tx, new.entries.value)
   namesake =
     tx.one<Int>("select id from {access.pipelines()} where name = {new.name} and id <> {id}")
-  if namesake is not none { fail name_taken() }
+  if namesake is not none { fail refusals.name_taken() }
 
   save_edited(edit tx, member, id, new.name, new.entries)
 }
@@ -140,6 +140,11 @@ fn delete_pipeline(member: SignedIn<Text>, edit tx: Tx, id: Int) {
   tx.must_change("delete from {access.own_pipelines(member)} where id = {id}")
 }
 
+fn check_entries(edit tx: Tx, written: [Entry]) {
+  known = templates_of(edit tx, written)
+  entries.check(written, known) catch refusal { fail refusals.bad_entries(refusal) }
+}
+
 // It's busy if the pipeline is being rewritten.
 fn lock_own(edit tx: Tx, member: SignedIn<Text>, id: Int) -> Summary {
   found = error.found(tx.find<Summary>(access.pipelines(), id))
@@ -165,9 +170,9 @@ pub fn extract(
   template = stored_template(edit tx, template_id)
   var rewritten = revisions.Rewritten {}
   for id, uses in uses_by_pipeline {
-    pipeline = find(edit tx, id) else fail run_changed(id)
+    pipeline = find(edit tx, id) else fail refusals.run_changed(id)
     written = rewriting.extract_all(pipeline.written(), uses, template_id, template)
-      else fail run_changed(id)
+      else fail refusals.run_changed(id)
 
     rewritten.add(pipeline.owner_id, written)
     save_rewritten(edit tx, id, pipeline.owner_id, written, template_id, proposal_id)
@@ -258,12 +263,15 @@ fn revised(
 
   (id, revision) = (proposed.template_id, proposed.revision)
   written = revision.applied_to(pipeline.written(), id) catch refusal {
-    fail breaks(pipeline, refusal)
+    fail refusals.breaks_pipeline(pipeline.id.value, pipeline.name, refusal)
   }
 
   given[id] = entries.needed_part(revision.template, id, written)
   known = templates_of(edit tx, written, given)
-  entries.check(written, known) catch refusal { fail breaks(pipeline, refusal) }
+  entries.check(written, known) catch refusal {
+    fail refusals.breaks_pipeline(pipeline.id.value, pipeline.name, refusal)
+  }
+
   (written, known)
 }
 
@@ -384,59 +392,4 @@ fn record_uses(edit tx: Tx, id: Int, owner_id: Int, written: [Entry]) {
       on conflict do nothing
       """)
   }
-}
-
-// ## Refusals
-
-fn check_entries(edit tx: Tx, written: [Entry]) {
-  known = templates_of(edit tx, written)
-  entries.check(written, known) catch refusal {
-    (field, reason, code) = explain(refusal)
-    fail invalid(field, reason, code)
-  }
-}
-
-fn breaks(pipeline: Pipeline, refusal: entries.Refusal) -> error.Error {
-  (field, reason, _) = explain(refusal)
-  error.with_field(
-    error.conflict(
-      "The revision would break pipeline {pipeline.id.value}. {reason}",
-      code: "breaks_pipeline",
-    ),
-    "{pipeline.name}.{field}",
-  )
-}
-
-// Returns the field that's at fault, the reason and the code.
-fn explain(refusal: entries.Refusal) -> (Text, error.Sentence, error.Sentence) {
-  match refusal {
-    :no_such_template(at) =>
-      ("entries[{at}]", "There's no template with that id.", "no_such_template")
-    :misfit(at) => (
-      "entries[{at}]",
-      "A use names each of the template's steps, and only has arguments for its parameters.",
-      "misfit",
-    )
-    :too_large => (
-      "entries",
-      "A pipeline may expand to {entries.max_steps} steps and {entries.max_bytes} bytes of JSON.",
-      "too_large",
-    )
-    :long_name(label) =>
-      (copy label, "With its number, this step's name would be over 100 characters.", "long_name")
-    :miswired(:repeated_name(step)) => (copy step, "Two steps have this name.", "repeated_name")
-    :miswired(:no_earlier_step(step, setting)) =>
-      ("{step}.{setting}", "A reference has to name an earlier step.", "no_earlier_step")
-  }
-}
-
-pub fn run_changed(id: Int) -> error.Error {
-  error.conflict(
-    "The run in pipeline {id} has changed since this was proposed.",
-    code: "run_changed",
-  )
-}
-
-fn name_taken() -> error.Error {
-  error.conflict("Another pipeline has that name.", code: "name_taken")
 }

@@ -18,6 +18,7 @@ import ./core/rewriting
 import ./core/templates { Binding, Template }
 import ./drafts
 import ./pipelines
+import ./refusals
 import ./revisions
 import ./locks
 
@@ -260,7 +261,7 @@ fn check_own_runs(edit tx: Tx, member: SignedIn<Text>, proposal: Proposal) {
     for run in proposal.runs {
       if run.pipeline_id != id { continue }
       proposed = template.expand(run.steps.value.value)
-      if not rewriting.includes(pipeline.written(), proposed) { fail pipelines.run_changed(id) }
+      if not rewriting.includes(pipeline.written(), proposed) { fail refusals.run_changed(id) }
     }
   }
 }

@@ -11,7 +11,7 @@ import ./core/entries { Entry }
 import ./core/revising { ProposedStep, Revision }
 import ./core/steps { Name }
 import ./core/templates { Template }
-import ./refusals { invalid }
+import ./refusals
 
 // ## Proposing
 
@@ -27,9 +27,12 @@ pub fn add(edit tx: Tx, member: SignedIn<Text>, template_id: Int, request: Reque
     fail error.conflict("The template has changed since that version.", code: "old_version")
   }
 
-  revision = revising.draft(current.body.value, request.steps) catch flaw { fail error_for(flaw) }
+  revision = revising.draft(current.body.value, request.steps) catch flaw {
+    fail refusals.bad_revision(flaw)
+  }
+
   if json.encode(revision.template).size > templates.max_bytes {
-    fail invalid("steps", "A template is at most 1 MiB of JSON.", code: "too_large")
+    fail refusals.invalid("steps", "A template is at most 1 MiB of JSON.", code: "too_large")
   }
 
   id = row.required(tx.execute_one<Int>("""
@@ -47,29 +50,6 @@ pub fn add(edit tx: Tx, member: SignedIn<Text>, template_id: Int, request: Reque
     """)
 
   id
-}
-
-fn error_for(flaw: revising.Flaw) -> error.Error {
-  match flaw {
-    :no_steps => invalid("steps", "A template needs a step.", code: "no_steps")
-    :too_many_steps =>
-      invalid("steps", "A template has at most {entries.max_steps} steps.", code: "too_large")
-    :bad_was(at) => invalid(
-      "steps[{at}].was",
-      "It has to be the position of one of the template's steps, which is only kept once.",
-      code: "bad_was",
-    )
-    :no_earlier_step(at, setting) => invalid(
-      "steps[{at}].settings.{setting}",
-      "An inner position has to be an earlier step's.",
-      code: "no_earlier_step",
-    )
-    :new_parameter(at, setting) => invalid(
-      "steps[{at}].settings.{setting}",
-      "A step can only keep the parameters that it has.",
-      code: "new_parameter",
-    )
-  }
 }
 
 // ## Reading
