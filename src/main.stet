@@ -17,10 +17,11 @@ import ./accounts
 import ./core/entries { Entry }
 import ./core/rewriting
 import ./database
+import ./locks
 import ./pipelines
 import ./proposals
+import ./stored_templates
 import ./templates
-import ./locks
 
 // ## What's proved of every route, including any that's added later
 // A proof can't see what a statement does, so the SQL in the functions named here is only tested.
@@ -38,7 +39,7 @@ claim never uses access.pipelines_to_rewrite except [
 ]
 
 // What an owner saves is sound, given the templates that the same transaction read for it.
-// `templates_of` claims that the parts that it keeps of them stand for the whole.
+// `parts_for` claims that the parts that it keeps of them stand for the whole.
 claim before pipelines.save_new(_, _, _, written) inside db.change { is_checked(written.value) }
 
 claim before pipelines.save_edited(_, _, _, _, written) inside db.change {
@@ -46,7 +47,7 @@ claim before pipelines.save_edited(_, _, _, _, written) inside db.change {
 }
 
 spec fn is_checked(written: [Entry]) -> Bool {
-  any pipelines.templates_of(_, asked, given) returned known {
+  any stored_templates.parts_for(_, asked, given) returned known {
     given.is_empty() and identical(asked, written) and entries.is_sound(written, known)
   }
 }
@@ -56,7 +57,7 @@ spec fn is_checked(written: [Entry]) -> Bool {
 claim before pipelines.save_rewritten(_, id, _, after, template_id, _) inside db.change {
   last pipelines.find(_, asked) returned some(pipeline)
     and asked == id
-    and any pipelines.stored_template(_, stored_id) returned template {
+    and any stored_templates.whole(_, stored_id) returned template {
       stored_id == template_id
         and rewriting.expand_alike(after, pipeline.written(), template_id, template)
         and rewriting.still_fits(after, pipeline.written(), template_id, template)

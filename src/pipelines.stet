@@ -12,10 +12,10 @@ import ./access { Pipelines }
 import ./core/entries { Entries, Entry, Use }
 import ./core/rewriting
 import ./core/steps { Name, Step }
-import ./core/templates { Template }
+import ./locks { max_for_edits }
 import ./refusals
 import ./revisions
-import ./locks { max_for_edits }
+import ./stored_templates
 
 pub fn add_routes(edit router: http.Router<Text>) {
   router.read("GET /pipelines", list_pipelines)
@@ -77,7 +77,12 @@ fn show_steps(_: SignedIn<Text>, edit tx: Tx, id: Int, preview: Preview) -> Expa
     return Expanded { steps: entries.expand(written, known) }
   }
 
-  Expanded { steps: entries.expand(pipeline.written(), templates_of(edit tx, pipeline.written())) }
+  Expanded {
+    steps: entries.expand(
+      pipeline.written(),
+      stored_templates.parts_for(edit tx, pipeline.written()),
+    ),
+  }
 }
 
 // ## Editing
@@ -141,7 +146,7 @@ fn delete_pipeline(member: SignedIn<Text>, edit tx: Tx, id: Int) {
 }
 
 fn check_entries(edit tx: Tx, written: [Entry]) {
-  known = templates_of(edit tx, written)
+  known = stored_templates.parts_for(edit tx, written)
   entries.check(written, known) catch refusal { fail refusals.bad_entries(refusal) }
 }
 
@@ -167,7 +172,7 @@ pub fn extract(
   template_id: Int,
   uses_by_pipeline: Map<Int, List<Use>>,
 ) {
-  template = stored_template(edit tx, template_id)
+  template = stored_templates.whole(edit tx, template_id)
   var rewritten = revisions.Rewritten {}
   for id, uses in uses_by_pipeline {
     pipeline = find(edit tx, id) else fail refusals.run_changed(id)
@@ -183,7 +188,7 @@ pub fn extract(
 
 // Writes the template's steps back into every pipeline that uses it.
 pub fn dissolve(edit tx: Tx, template_id: Int) {
-  template = stored_template(edit tx, template_id)
+  template = stored_templates.whole(edit tx, template_id)
   var rewritten = revisions.Rewritten {}
   for id in users_of(edit tx, template_id) {
     pipeline = find(edit tx, id) else panic("a use has a foreign key to its pipeline")
@@ -220,21 +225,21 @@ fn save_rewritten(
 
 // Fails if the revision would break any of these pipelines.
 pub fn check_revision(edit tx: Tx, proposed: revisions.Stored, ids: [Int]) {
-  var others = OtherTemplates { revised_id: proposed.template_id }
+  var cache = stored_templates.Cache(proposed.template_id)
   for id in ids {
     pipeline = find(edit tx, id) else panic("this transaction has just seen it")
-    given = others.parts_for(edit tx, pipeline.written())
+    given = cache.other_parts(edit tx, pipeline.written())
     _ = revised(edit tx, pipeline, proposed, given)
   }
 }
 
 // Changes every pipeline that uses the template, or fails if one would break.
 pub fn revise(edit tx: Tx, proposed: revisions.Stored) {
-  var others = OtherTemplates { revised_id: proposed.template_id }
+  var cache = stored_templates.Cache(proposed.template_id)
   var rewritten = revisions.Rewritten {}
   for id in users_of(edit tx, proposed.template_id) {
     pipeline = find(edit tx, id) else panic("a use has a foreign key to its pipeline")
-    given = others.parts_for(edit tx, pipeline.written())
+    given = cache.other_parts(edit tx, pipeline.written())
     (written, _) = revised(edit tx, pipeline, proposed, given)
     rewritten.add(pipeline.owner_id, written)
     save_revised(edit tx, id, written, proposed)
@@ -267,7 +272,7 @@ fn revised(
   }
 
   given[id] = entries.needed_part(revision.template, id, written)
-  known = templates_of(edit tx, written, given)
+  known = stored_templates.parts_for(edit tx, written, given)
   entries.check(written, known) catch refusal {
     fail refusals.breaks_pipeline(pipeline.id.value, pipeline.name, refusal)
   }
@@ -287,31 +292,6 @@ fn save_revised(edit tx: Tx, id: Int, take written: List<Entry>, proposed: revis
     """)
 }
 
-// A template's users often share other templates, which may be far larger than they are. This keeps
-// those without their parameters, so that they aren't read again for each user.
-type OtherTemplates { revised_id: Int, bare: entries.TemplatesById = Map(), bytes: Int = 0 }
-
-const max_cached_bytes = 8 << 20
-
-// A stored pipeline's uses fit, so each of its arguments is for a parameter. The parts have their
-// settings in another order than the templates do, so they suit a check and not a preview.
-fn OtherTemplates.parts_for(edit self, edit tx: Tx, stored: [Entry]) -> entries.TemplatesById {
-  if @bytes > max_cached_bytes { self = OtherTemplates { revised_id: @revised_id } }
-
-  var parts = entries.TemplatesById()
-  for id in entries.used_template_ids(stored) {
-    if id == @revised_id { continue }
-    if not @bare.has(id) {
-      @bare[id] = stored_template(edit tx, id).narrowed_to([])
-      @bytes += json.encode(@bare[id]).size
-    }
-
-    parts[id] = @bare[id].widened_to(entries.uses_of(stored, id))
-  }
-
-  parts
-}
-
 // ## Uses of templates
 
 pub fn users_of(edit tx: Tx, template_id: Int) -> List<Int> {
@@ -319,53 +299,6 @@ pub fn users_of(edit tx: Tx, template_id: Int) -> List<Int> {
     select pipeline_id from {access.template_uses()} where template_id = {template_id}
     order by pipeline_id
     """)
-}
-
-data UsedTemplate is Row { id: Int, body: json.AsText<Template> }
-
-fn find_template(edit tx: Tx, id: Int) -> Template? {
-  (try tx.find<UsedTemplate>(access.templates(), id)).body.value
-}
-
-fn stored_template(edit tx: Tx, id: Int) -> Template { row.required(find_template(edit tx, id)) }
-
-// A pipeline's templates may be far larger than it is, so this reads one at a time, and keeps only
-// the part that it needs. It stops at a use that `entries.check` is sure to refuse. Those that are
-// `given` aren't read.
-fn templates_of(
-  edit tx: Tx,
-  written: [Entry],
-  given: entries.TemplatesById = Map(),
-) -> entries.TemplatesById {
-  claim if succeeds {
-    every id, part in given { identical(result.get(id), some(part)) }
-  }
-
-  claim if succeeds {
-    every id, part in result {
-      given.has(id) or any find_template(_, asked) returned some(whole) {
-        asked == id and entries.stands_for(part, whole, id, written)
-      }
-    }
-  }
-
-  var known = copy given, step_count = 0, bytes = 0
-  for entry in written {
-    :use(use) = entry else continue
-    id = use.template_id
-    if known.has(id) { continue }
-
-    stored = find_template(edit tx, id) else break
-    known[id] = entries.needed_part(stored, id, written)
-    if not known[id].accepts(use.steps) { break }
-
-    expanded = known[id].expand(use.steps)
-    step_count += expanded.size
-    bytes += expanded.sum(step => json.encode(step).size)
-    if step_count > entries.max_steps or bytes > entries.max_bytes { break }
-  }
-
-  known
 }
 
 fn record_edit(edit tx: Tx, id: Int, owner_id: Int, written: [Entry]) {

@@ -17,10 +17,10 @@ import ./core/revising { ProposedStep }
 import ./core/rewriting
 import ./core/templates { Binding, Template }
 import ./drafts
+import ./locks
 import ./pipelines
 import ./refusals
 import ./revisions
-import ./locks
 
 pub fn add_routes(edit router: http.Router<Text>) {
   router.read("GET /proposals", list_proposals)

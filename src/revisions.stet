@@ -12,17 +12,16 @@ import ./core/revising { ProposedStep, Revision }
 import ./core/steps { Name }
 import ./core/templates { Template }
 import ./refusals
+import ./stored_templates
 
 // ## Proposing
 
 // `version` is the template's, as it was last read.
 pub data Request is Json { name: Name, version: Int, steps: List<ProposedStep> }
 
-data Current is Row { id: Int, owner_id: Int, version: Int, body: json.AsText<Template> }
-
 // Returns the new proposal's id.
 pub fn add(edit tx: Tx, member: SignedIn<Text>, template_id: Int, request: Request) -> Int {
-  current = error.found(tx.find<Current>(access.templates(), template_id))
+  current = error.found(stored_templates.find(edit tx, template_id))
   if current.version != request.version {
     fail error.conflict("The template has changed since that version.", code: "old_version")
   }

@@ -8,9 +8,10 @@ import server/owned
 import server/verbs { Verbs }
 import ./access
 import ./core/templates { Template }
+import ./locks
 import ./pipelines
 import ./revisions
-import ./locks
+import ./stored_templates { Stored }
 
 pub fn add_routes(edit router: http.Router<Text>) {
   router.read("GET /templates", list_templates)
@@ -27,8 +28,6 @@ fn list_templates(_: SignedIn<Text>, paging: owned.Wanted<100>) -> Page<Summary>
   db.page<Summary>(access.templates(), "id", paging.page())
 }
 
-data Stored is Row { id: Int, owner_id: Int, name: Text, version: Int, body: json.AsText<Template> }
-
 data Details is Json {
   id: Int,
   owner_id: Int,
@@ -39,8 +38,7 @@ data Details is Json {
 }
 
 fn show_template(_: SignedIn<Text>, edit tx: Tx, id: Int) -> Details {
-  Stored { owner_id, name, version, body, .. } =
-    error.found(tx.find<Stored>(access.templates(), id))
+  Stored { owner_id, name, version, body, .. } = error.found(stored_templates.find(edit tx, id))
   used_by = pipelines.users_of(edit tx, id)
   Details { id, owner_id, name, version, template: body.value, used_by }
 }
