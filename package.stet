@@ -10,8 +10,10 @@ limits src/main.stet
   nobody may use db.unchecked
 
   // These reach rows that aren't the caller's.
-  only src/pipelines may use src/access.pipelines_to_rewrite, src/access.template_uses
-  only src/proposals may use src/pipelines.extract, src/pipelines.revise, src/revisions.replace_template
+  only src/rewrites may use src/access.pipelines_to_rewrite, src/template_uses.record
+  only src/template_uses may use src/access.template_uses
+  only src/pipelines may use src/template_uses.record_edit
+  only src/proposals may use src/rewrites.extract, src/rewrites.revise, src/revisions.replace_template
   only src/proposals may use src/access.templates_to_add, src/access.proposals_to_close
   only src/proposals may use src/access.proposal_runs, src/access.open_extractions
   only src/proposals, src/revisions may use src/access.proposal_owners

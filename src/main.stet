@@ -20,6 +20,8 @@ import ./database
 import ./locks
 import ./pipelines
 import ./proposals
+import ./revisions
+import ./rewrites
 import ./stored_templates
 import ./templates
 
@@ -33,10 +35,10 @@ claim never uses access.own_pipelines except [
   pipelines.delete_pipeline,
 ]
 
-claim never uses access.pipelines_to_rewrite except [
-  pipelines.save_rewritten,
-  pipelines.save_revised,
-]
+claim never uses access.pipelines_to_rewrite except [rewrites.save]
+
+// So no rewrite can skip asking its pipelines' owners again.
+claim never uses rewrites.save except [rewrites.rewrite_each]
 
 // What an owner saves is sound, given the templates that the same transaction read for it.
 // `parts_for` claims that the parts that it keeps of them stand for the whole.
@@ -52,25 +54,30 @@ spec fn is_checked(written: [Entry]) -> Bool {
   }
 }
 
-// A rewrite expands to the same steps as the pipeline that it replaces, and its uses still fit, so
-// it's as sound as that was (rewriting.rewrite_stays_sound).
-claim before pipelines.save_rewritten(_, id, _, after, template_id, _) inside db.change {
-  last pipelines.find(_, asked) returned some(pipeline)
-    and asked == id
-    and any stored_templates.whole(_, stored_id) returned template {
-      stored_id == template_id
-        and rewriting.expand_alike(after, pipeline.written(), template_id, template)
-        and rewriting.still_fits(after, pipeline.written(), template_id, template)
-    }
+// A rewrite replaces the pipeline that it has just read, in the way that its reason allows.
+claim before rewrites.save(_, id, _, after, reason) inside db.change {
+  last pipelines.find(_, asked) returned some(pipeline) and asked == id and match reason {
+    :extraction(template_id, _) | :dissolving(template_id) =>
+      keeps_steps(pipeline.written(), after, template_id)
+    :revision(proposed) => is_revised(pipeline.written(), after, proposed)
+  }
 }
 
-// A revision only changes the template's uses, in the pipeline that it has just read. What it saves
-// is sound, given the new template and the others as that transaction has them.
-claim before pipelines.save_revised(_, id, after, proposed) inside db.change {
-  last pipelines.find(_, asked) returned some(pipeline)
-    and asked == id
-    and proposed.revision.leads_to(pipeline.written(), proposed.template_id, after)
-    and last pipelines.revised(_, _, _, _) returned checked
+// The pipeline expands to the same steps, and its uses still fit, so it's as sound as it was
+// (rewriting.rewrite_stays_sound).
+spec fn keeps_steps(before: [Entry], after: [Entry], template_id: Int) -> Bool {
+  any stored_templates.whole(_, stored_id) returned template {
+    stored_id == template_id
+      and rewriting.expand_alike(after, before, template_id, template)
+      and rewriting.still_fits(after, before, template_id, template)
+  }
+}
+
+// Only the template's uses have changed. The pipeline is sound, given the new template and the
+// others as that transaction has them.
+spec fn is_revised(before: [Entry], after: [Entry], proposed: revisions.Stored) -> Bool {
+  proposed.revision.leads_to(before, proposed.template_id, after)
+    and last revisions.revised(_, _, _, _) returned checked
     and entries.is_sound(after, checked.1)
     and checked.1.get(proposed.template_id) is some(part)
     and entries.stands_for(part, proposed.revision.template, proposed.template_id, after)

@@ -21,6 +21,7 @@ import ./locks
 import ./pipelines
 import ./refusals
 import ./revisions
+import ./rewrites
 
 pub fn add_routes(edit router: http.Router<Text>) {
   router.read("GET /proposals", list_proposals)
@@ -218,14 +219,14 @@ fn agree_to_revise(
   proposed = revisions.stored(edit tx, id)
   covered = revisions.cover_pipelines(edit tx, member, proposed)
   if proposal.is_waiting() {
-    pipelines.check_revision(edit tx, proposed, covered)
+    revisions.check_pipelines(edit tx, proposed, covered)
     return proposal
   }
 
   close(edit tx, id, :applied)
   revisions.close_as_stale(edit tx, proposed.template_id)
   revisions.replace_template(edit tx, proposed)
-  pipelines.revise(edit tx, proposed)
+  rewrites.revise(edit tx, proposed)
   load(edit tx, id)
 }
 
@@ -312,7 +313,7 @@ fn apply(edit tx: Tx, proposal: Proposal) -> Int {
     uses.get_or_insert(run.pipeline_id, []).push(Use { template_id, steps: run.steps.value.value })
   }
 
-  pipelines.extract(edit tx, summary.id.value, template_id, uses)
+  rewrites.extract(edit tx, summary.id.value, template_id, uses)
   template_id
 }
 

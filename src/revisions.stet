@@ -11,6 +11,7 @@ import ./core/entries { Entry }
 import ./core/revising { ProposedStep, Revision }
 import ./core/steps { Name }
 import ./core/templates { Template }
+import ./pipelines { Pipeline }
 import ./refusals
 import ./stored_templates
 
@@ -90,18 +91,6 @@ pub fn ask_again(edit tx: Tx, owner_id: Int, template_ids: [Int]) {
     """)
 }
 
-// The templates that a rewrite's pipelines use, by owner. It asks those owners again at its very
-// end, since that locks their answers, which an edit of their other pipelines may need.
-pub data Rewritten { template_ids: Map<Int, Set<Int>> = Map() }
-
-pub fn Rewritten.add(edit self, owner_id: Int, written: [Entry]) {
-  @template_ids.get_or_insert(owner_id, Set()).extend(entries.used_template_ids(written))
-}
-
-pub fn Rewritten.ask_again(self, edit tx: Tx) {
-  for owner_id, ids in @template_ids { ask_again(edit tx, owner_id, ids.keys()) }
-}
-
 // One of the owner's pipelines has stopped using this template.
 pub fn drop_if_no_use_is_left(edit tx: Tx, owner_id: Int, template_id: Int) {
   tx.execute("""
@@ -112,6 +101,51 @@ pub fn drop_if_no_use_is_left(edit tx: Tx, owner_id: Int, template_id: Int) {
         select 1 from {access.templates()} where id = {template_id} and template.owner_id = {owner_id})
       and not exists (select 1 from {access.users_of(template_id)} where pipeline.owner_id = {owner_id})
     """)
+}
+
+// ## What it does to a pipeline
+// A preview, an agreement and the rewrite itself all go by `revised`, so they can't differ.
+
+// The pipeline's entries as the revision would leave them, and the templates that expand those. It
+// reads any of its other templates that aren't `given`.
+pub fn revised(
+  edit tx: Tx,
+  pipeline: Pipeline,
+  proposed: Stored,
+  take given: entries.TemplatesById = Map(),
+) -> (List<Entry>, entries.TemplatesById) {
+  claim if succeeds {
+    proposed.revision.leads_to(pipeline.written(), proposed.template_id, result.0)
+  }
+
+  claim if succeeds { entries.is_sound(result.0, result.1) }
+  claim if succeeds {
+    result.1.get(proposed.template_id) is some(part)
+      and entries.stands_for(part, proposed.revision.template, proposed.template_id, result.0)
+  }
+
+  (id, revision) = (proposed.template_id, proposed.revision)
+  written = revision.applied_to(pipeline.written(), id) catch refusal {
+    fail refusals.breaks_pipeline(pipeline.id.value, pipeline.name, refusal)
+  }
+
+  given[id] = entries.needed_part(revision.template, id, written)
+  known = stored_templates.parts_for(edit tx, written, given)
+  entries.check(written, known) catch refusal {
+    fail refusals.breaks_pipeline(pipeline.id.value, pipeline.name, refusal)
+  }
+
+  (written, known)
+}
+
+// Fails if the revision would break any of these pipelines.
+pub fn check_pipelines(edit tx: Tx, proposed: Stored, ids: [Int]) {
+  var cache = stored_templates.Cache(proposed.template_id)
+  for id in ids {
+    pipeline = pipelines.find(edit tx, id) else panic("this transaction has just seen it")
+    given = cache.other_parts(edit tx, pipeline.written())
+    _ = revised(edit tx, pipeline, proposed, given)
+  }
 }
 
 // ## Agreeing

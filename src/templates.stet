@@ -11,7 +11,9 @@ import ./core/templates { Template }
 import ./locks
 import ./pipelines
 import ./revisions
+import ./rewrites
 import ./stored_templates { Stored }
+import ./template_uses
 
 pub fn add_routes(edit router: http.Router<Text>) {
   router.read("GET /templates", list_templates)
@@ -39,7 +41,7 @@ data Details is Json {
 
 fn show_template(_: SignedIn<Text>, edit tx: Tx, id: Int) -> Details {
   Stored { owner_id, name, version, body, .. } = error.found(stored_templates.find(edit tx, id))
-  used_by = pipelines.users_of(edit tx, id)
+  used_by = template_uses.users_of(edit tx, id)
   Details { id, owner_id, name, version, template: body.value, used_by }
 }
 
@@ -53,6 +55,6 @@ fn dissolve(user: MaybeStaff<Text>, edit tx: Tx, id: Int) {
 
   if not access.try_lock(edit tx, :template, id) { fail locks.busy() }
   revisions.close_as_stale(edit tx, id)
-  pipelines.dissolve(edit tx, id)
+  rewrites.dissolve(edit tx, id)
   tx.must_change("delete from {deletable} where id = {id}")
 }
