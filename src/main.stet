@@ -15,7 +15,7 @@ import server/http
 import ./access { Role }
 import ./accounts
 import ./core/entries { Entry }
-import ./core/rewriting
+import ./core/extracting
 import ./database
 import ./locks
 import ./pipelines
@@ -64,12 +64,12 @@ claim before rewrites.save(_, id, _, after, reason) inside db.change {
 }
 
 // The pipeline expands to the same steps, and its uses still fit, so it's as sound as it was
-// (rewriting.rewrite_stays_sound).
+// (extracting.same_steps_stay_sound).
 spec fn keeps_steps(before: [Entry], after: [Entry], template_id: Int) -> Bool {
   any stored_templates.whole(_, stored_id) returned template {
     stored_id == template_id
-      and rewriting.expand_alike(after, before, template_id, template)
-      and rewriting.still_fits(after, before, template_id, template)
+      and extracting.expand_alike(after, before, template_id, template)
+      and extracting.still_fits(after, before, template_id, template)
   }
 }
 

@@ -12,9 +12,9 @@ import server/row_ids { Id }
 import server/verbs { Verbs }
 import ./access { Proposals }
 import ./core/entries { Use }
+import ./core/extracting
 import ./core/merging
 import ./core/revising { ProposedStep }
-import ./core/rewriting
 import ./core/templates { Binding, Template }
 import ./drafts
 import ./locks
@@ -262,7 +262,7 @@ fn check_own_runs(edit tx: Tx, member: SignedIn<Text>, proposal: Proposal) {
     for run in proposal.runs {
       if run.pipeline_id != id { continue }
       proposed = template.expand(run.steps.value.value)
-      if not rewriting.includes(pipeline.written(), proposed) { fail refusals.run_changed(id) }
+      if not extracting.includes(pipeline.written(), proposed) { fail refusals.run_changed(id) }
     }
   }
 }

@@ -5,7 +5,7 @@ import json
 import server/db { Tx }
 import ./access
 import ./core/entries { Entries, Entry, Use }
-import ./core/rewriting
+import ./core/extracting
 import ./pipelines { Pipeline }
 import ./refusals
 import ./revisions
@@ -29,7 +29,7 @@ pub fn extract(
   ids = uses_by_pipeline.keys()
   rewrite_each(edit tx, ids, :extraction(template_id, proposal_id), (_, pipeline) => {
     id = pipeline.id.value
-    rewriting.extract_all(pipeline.written(), uses_by_pipeline[id], template_id, template)
+    extracting.extract_all(pipeline.written(), uses_by_pipeline[id], template_id, template)
       else fail refusals.run_changed(id)
   })
 }
@@ -39,7 +39,7 @@ pub fn dissolve(edit tx: Tx, template_id: Int) {
   template = stored_templates.whole(edit tx, template_id)
   ids = template_uses.users_of(edit tx, template_id)
   rewrite_each(edit tx, ids, :dissolving(template_id), (_, pipeline) => {
-    rewriting.dissolve(pipeline.written(), template_id, template)
+    extracting.dissolve(pipeline.written(), template_id, template)
   })
 }
 

@@ -1,5 +1,5 @@
 import ./entries { TemplatesById, Use }
-import ./rewriting
+import ./extracting
 import ./samples { plain, run, step, use }
 import ./steps { Reference }
 
@@ -89,10 +89,11 @@ test "whatever is found can all be extracted, and then dissolved" (
 
   merged = merging.merge(runs)
   uses = merged.bindings.map(bindings => Use { template_id: 1, steps: bindings })
-  written = rewriting.extract_all(original, uses, 1, merged.template) else panic("two runs overlap")
+  written =
+    extracting.extract_all(original, uses, 1, merged.template) else panic("two runs overlap")
 
   known: TemplatesById = Map.of_pairs([(1, copy merged.template)])
   entries.check(written, known)
   expect plain(entries.expand(written, known)) == original
-  expect rewriting.dissolve(written, 1, merged.template) == original
+  expect extracting.dissolve(written, 1, merged.template) == original
 }

@@ -1,4 +1,4 @@
-// The two rewrites of a pipeline: a run becomes a use of a template, and a use becomes steps again.
+// Extracting turns a run of a pipeline into a use of a template, and dissolving turns it back.
 import ./entries { Entry, TemplatesById, Use, expanded, is_sound, uses_fit, uses_template }
 import ./steps { Step }
 import ./templates { Template }
@@ -201,14 +201,14 @@ pub fn dissolve(written: [Entry], template_id: Int, template: Template) -> List<
   after
 }
 
-// So neither rewrite can leave a reference without its earlier step.
+// So neither extracting nor dissolving can leave a reference without its earlier step.
 pub proof fn same_steps_stay_well_wired(before: [Step], after: [Step]) {
   require same_steps(after, before), steps.is_well_wired(before)
   claim steps.is_well_wired(after)
 }
 
-// So a pipeline that was sound is still sound after either rewrite.
-pub proof fn rewrite_stays_sound(
+// So a pipeline that was sound is still sound after extracting or dissolving.
+pub proof fn same_steps_stay_sound(
   after: [Entry],
   before: [Entry],
   template_id: Int,
