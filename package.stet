@@ -10,11 +10,13 @@ limits src/main.stet
   nobody may use db.unchecked
 
   // These reach rows that aren't the caller's.
+  only src/proposals may use src/access.proposals_to_close
+  only src/proposals may use src/extractions.apply, src/extractions.try_leave, src/revisions.apply
+  only src/extractions may use src/access.open_extractions, src/access.proposal_runs
+  only src/extractions may use src/access.templates_to_add, src/rewrites.extract
+  only src/revisions may use src/access.open_revisions
+  only src/revisions may use src/access.templates_to_revise, src/rewrites.revise
+  only src/proposals, src/extractions, src/revisions may use src/access.proposal_owners
   only src/rewrites may use src/access.pipelines_to_rewrite, src/template_uses.record
-  only src/template_uses may use src/access.template_uses
   only src/pipelines may use src/template_uses.record_edit
-  only src/proposals may use src/rewrites.extract, src/rewrites.revise, src/revisions.replace_template
-  only src/proposals may use src/access.templates_to_add, src/access.proposals_to_close
-  only src/proposals may use src/access.proposal_runs, src/access.open_extractions
-  only src/proposals, src/revisions may use src/access.proposal_owners
-  only src/revisions may use src/access.open_revisions, src/access.templates_to_revise
+  only src/template_uses may use src/access.template_uses

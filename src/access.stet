@@ -141,6 +141,8 @@ pub fn proposals_to_delete(user: MaybeStaff<Text>) -> sql.Writable<Proposals, sq
 // Any owner's answer may close a proposal.
 pub fn proposals_to_close() -> sql.Writable<Proposals, sql.Everyone> { Proposals.rows() }
 
+pub fn extractions() -> sql.Rows<Proposals> { proposals().where("kind = 'extraction'") }
+
 // An extraction's template is worked out again when an owner leaves.
 pub fn open_extractions() -> sql.Writable<Proposals, sql.Everyone> {
   Proposals.rows().where("kind = 'extraction' and status = 'open'")

@@ -1,5 +1,5 @@
-// A proposal waits for each of its owners to agree. An extraction is a drafted template and the
-// runs that it would replace, and a revision is a change to a template that's already there.
+// The routes for proposals, and what their two kinds share: each waits for all of its owners to
+// agree. What differs is in extractions.stet and revisions.stet.
 import error
 import format
 import json { Json }
@@ -7,27 +7,22 @@ import sql { Row }
 import server/db { Page, Tx }
 import server/http { Created, MaybeStaff, SignedIn }
 import server/owned
-import server/row
 import server/row_ids { Id }
 import server/verbs { Verbs }
 import ./access { Proposals }
-import ./core/entries { Use }
-import ./core/extracting
-import ./core/merging
 import ./core/revising { ProposedStep }
-import ./core/templates { Binding, Template }
+import ./core/templates { Template }
 import ./drafts
+import ./extractions { ProposedRun }
 import ./locks
 import ./pipelines
-import ./refusals
 import ./revisions
-import ./rewrites
 
 pub fn add_routes(edit router: http.Router<Text>) {
   router.read("GET /proposals", list_proposals)
   locks.change(edit router, "DELETE /proposals/:id", withdraw)
   router.with(whole_proposal_limits, group => {
-    group.change_after("POST /proposals", search, propose)
+    group.change_after("POST /proposals", search, propose_extraction)
     group.query("GET /proposals/:id", show_proposal)
     locks.change(edit group, "POST /proposals/:id/agree", agree)
     locks.change(edit group, "POST /proposals/:id/decline", decline)
@@ -60,12 +55,6 @@ Answer is Json, Row
 
 data Owner is Json, Row { owner_id: Int, answer: Answer }
 
-type Bindings = distinct List<Binding>
-Bindings is Json { is_saved = true }
-
-// `steps` is what the pipeline's use of the template will have.
-data ProposedRun is Json, Row { pipeline_id: Int, steps: json.AsText<Bindings> }
-
 // `template_id` is the template that it became, or that it revises. That may since have been
 // deleted.
 data Summary is Json, Row {
@@ -78,20 +67,9 @@ data Summary is Json, Row {
   template_id: Int?,
 }
 
-// An extraction has a `template` and `runs`, and a revision has `steps`.
-data Proposal is Json {
-  summary: format.Flat<Summary>,
-  owners: List<Owner>,
-  template: Template? = none,
-  steps: List<ProposedStep>? = none,
-  runs: List<ProposedRun> = [],
-}
+type Change = extraction(extractions.Stored) | revision(revisions.Stored)
 
-Proposal is row_ids.Searchable {
-  skip template
-  skip steps
-  skip runs
-}
+data Proposal { summary: Summary, owners: List<Owner>, change: Change }
 
 fn load(edit tx: Tx, id: Int) -> Proposal {
   summary = error.found(tx.find<Summary>(access.proposals(), id))
@@ -99,23 +77,45 @@ fn load(edit tx: Tx, id: Int) -> Proposal {
     "select * from {access.proposal_owners()} where proposal_id = {id} order by owner_id"
   )
 
-  if summary.kind == :revision {
-    steps = revisions.stored(edit tx, id).revision.as_proposed()
-    return Proposal { summary: format.Flat(summary), owners, steps }
+  change: Change = match summary.kind {
+    :extraction => :extraction(extractions.stored(edit tx, id))
+    :revision => :revision(revisions.stored(edit tx, id))
   }
 
-  template = row.required(
-    tx.one<json.AsText<Template>>("select body from {access.proposals()} where id = {id}")
-  )
-
-  runs = tx.all<ProposedRun>(
-    "select * from {access.proposal_runs()} where proposal_id = {id} order by position"
-  )
-
-  Proposal { summary: format.Flat(summary), owners, template: template.value, runs }
+  Proposal { summary, owners, change }
 }
 
-fn show_proposal(_: SignedIn<Text>, edit tx: Tx, id: Int) -> Proposal { load(edit tx, id) }
+// ## Showing
+
+// A proposal as it's sent. An extraction has a `template` and `runs`, and a revision has `steps`.
+data Details is Json {
+  summary: format.Flat<Summary>,
+  owners: List<Owner>,
+  template: Template? = none,
+  steps: List<ProposedStep>? = none,
+  runs: List<ProposedRun> = [],
+}
+
+Details is row_ids.Searchable {
+  skip template
+  skip steps
+  skip runs
+}
+
+fn Proposal.details(take self) -> Details {
+  Proposal { summary, owners, change } = take self
+  shared = Details { summary: format.Flat(summary), owners }
+  match take change {
+    :extraction(proposed) => Details {
+      ..shared,
+      template: take proposed.template,
+      runs: take proposed.runs,
+    }
+    :revision(proposed) => Details { ..shared, steps: proposed.revision.as_proposed() }
+  }
+}
+
+fn show_proposal(_: SignedIn<Text>, edit tx: Tx, id: Int) -> Details { load(edit tx, id).details() }
 
 data Filter is http.Query { waiting_for_me: Bool = false }
 
@@ -143,28 +143,13 @@ fn search(_: SignedIn<Text>, take _key: http.CallKey, request: drafts.Request) -
   drafts.draft(request)
 }
 
-fn propose(member: SignedIn<Text>, edit tx: Tx, draft: drafts.Draft) -> Created<Proposal> {
-  id = row.required(tx.execute_one<Int>("""
-    insert into {access.own_proposals(member)} (proposer_id, name, is_partial, body)
-    values ({access.account_id(member)}, {draft.name}, {draft.is_partial}, {json.AsText(draft.template)})
-    returning id
-    """))
-
-  for position, run in draft.runs {
-    tx.execute("""
-      insert into {access.proposal_runs()} (proposal_id, position, pipeline_id, steps)
-      values ({id}, {position}, {run.pipeline_id}, {json.AsText(Bindings(run.bindings))})
-      """)
-  }
-
-  // The proposer is asked like any other owner, since they haven't seen the draft yet either.
-  for owner_id in Set.of(draft.runs.map(run => run.owner_id)) {
-    tx.execute(
-      "insert into {access.proposal_owners()} (proposal_id, owner_id) values ({id}, {owner_id})"
-    )
-  }
-
-  Created(load(edit tx, id))
+fn propose_extraction(
+  member: SignedIn<Text>,
+  edit tx: Tx,
+  draft: drafts.Draft,
+) -> Created<Details> {
+  proposal_id = extractions.add(edit tx, member, draft)
+  Created(load(edit tx, proposal_id).details())
 }
 
 fn propose_revision(
@@ -172,9 +157,9 @@ fn propose_revision(
   edit tx: Tx,
   id: Int,
   request: revisions.Request,
-) -> Created<Proposal> {
+) -> Created<Details> {
   proposal_id = revisions.add(edit tx, member, id, request)
-  Created(load(edit tx, proposal_id))
+  Created(load(edit tx, proposal_id).details())
 }
 
 // Deleting a proposal that was applied leaves its template as it is.
@@ -194,84 +179,45 @@ fn withdraw(user: MaybeStaff<Text>, edit tx: Tx, id: Int) {
 
 // ## Answering
 
-fn agree(member: SignedIn<Text>, edit tx: Tx, id: Int) -> Proposal {
+// If this owner's pipelines don't allow it, or anybody's when it's the last, the agreement fails,
+// which undoes their answer too.
+fn agree(member: SignedIn<Text>, edit tx: Tx, id: Int) -> Details {
   // The only way that an agreement ends a proposal is by applying it.
   claim before close(_, _, status, _) { status == :applied }
 
   record_answer(edit tx, member, id, :agreed)
   proposal = load(edit tx, id)
-  match proposal.summary.value.kind {
-    :extraction => agree_to_extract(edit tx, member, id, proposal)
-    :revision => agree_to_revise(edit tx, member, id, proposal)
-  }
-}
-
-fn Proposal.is_waiting(self) -> Bool { @owners.any(owner => owner.answer != :agreed) }
-
-// The last agreement changes the template and all its users. If one of this owner's pipelines would
-// break, it fails, which undoes their answer too.
-fn agree_to_revise(
-  edit tx: Tx,
-  member: SignedIn<Text>,
-  id: Int,
-  take proposal: Proposal,
-) -> Proposal {
-  proposed = revisions.stored(edit tx, id)
-  covered = revisions.cover_pipelines(edit tx, member, proposed)
-  if proposal.is_waiting() {
-    revisions.check_pipelines(edit tx, proposed, covered)
-    return proposal
+  if proposal.owners.all(owner => owner.answer == :agreed) {
+    apply(edit tx, member, proposal.change)
+    return load(edit tx, id).details()
   }
 
-  close(edit tx, id, :applied)
-  revisions.close_as_stale(edit tx, proposed.template_id)
-  revisions.replace_template(edit tx, proposed)
-  rewrites.revise(edit tx, proposed)
-  load(edit tx, id)
-}
-
-// The last agreement replaces every run, and an earlier one checks this owner's. If one of those
-// has changed, it fails, which undoes their answer too.
-fn agree_to_extract(
-  edit tx: Tx,
-  member: SignedIn<Text>,
-  id: Int,
-  take proposal: Proposal,
-) -> Proposal {
-  if proposal.is_waiting() {
-    check_own_runs(edit tx, member, proposal)
-    return proposal
+  match proposal.change {
+    :extraction(proposed) => extractions.accept_agreement(edit tx, member, proposed)
+    :revision(proposed) => revisions.accept_agreement(edit tx, member, proposed)
   }
 
-  template_id = apply(edit tx, proposal)
-  close(edit tx, id, :applied, template_id)
-  load(edit tx, id)
+  proposal.details()
 }
 
-// A deleted pipeline is nobody's, so only the last agreement finds that its runs have gone.
-fn check_own_runs(edit tx: Tx, member: SignedIn<Text>, proposal: Proposal) {
-  template = proposal.template else panic("an extraction has a template")
-  own = tx.all<Int>("""
-    select id from {access.pipelines()}
-    where id = any({proposal.runs.map(run => run.pipeline_id)}) and owner_id = {access.account_id(member)}
-    order by id
-    """)
-
-  for id in own {
-    pipeline = pipelines.find(edit tx, id) else panic("this transaction has just seen it")
-    for run in proposal.runs {
-      if run.pipeline_id != id { continue }
-      proposed = template.expand(run.steps.value.value)
-      if not extracting.includes(pipeline.written(), proposed) { fail refusals.run_changed(id) }
+fn apply(edit tx: Tx, member: SignedIn<Text>, change: Change) {
+  match change {
+    :extraction(proposed) => {
+      template_id = extractions.apply(edit tx, proposed)
+      close(edit tx, proposed.id, :applied, template_id)
+    }
+    :revision(proposed) => {
+      close(edit tx, proposed.id, :applied)
+      revisions.apply(edit tx, member, proposed)
     }
   }
 }
 
 // An owner who has agreed may still decline, for as long as the proposal is open.
-fn decline(member: SignedIn<Text>, edit tx: Tx, id: Int) -> Proposal {
+fn decline(member: SignedIn<Text>, edit tx: Tx, id: Int) -> Details {
   record_answer(edit tx, member, id, :declined)
   close(edit tx, id, :declined)
-  load(edit tx, id)
+  load(edit tx, id).details()
 }
 
 // A proposal's answers take turns. Each goes on to read or write the rows of the others, so any
@@ -299,30 +245,10 @@ fn close(edit tx: Tx, id: Int, status: Status, template_id: Int? = none) {
     """)
 }
 
-// Returns the new template's id. It belongs to whoever proposed it.
-fn apply(edit tx: Tx, proposal: Proposal) -> Int {
-  summary = proposal.summary.value
-  template = proposal.template else panic("an extraction has a template")
-  template_id = row.required(tx.execute_one<Int>("""
-    insert into {access.templates_to_add()} (owner_id, name, body)
-    values ({summary.proposer_id}, {summary.name}, {json.AsText(template)}) returning id
-    """))
-
-  var uses = Map<Int, List<Use>>()
-  for run in proposal.runs {
-    uses.get_or_insert(run.pipeline_id, []).push(Use { template_id, steps: run.steps.value.value })
-  }
-
-  rewrites.extract(edit tx, summary.id.value, template_id, uses)
-  template_id
-}
-
 // ## Leaving
 
-data KeptRun is Row { position: Int, pipeline_id: Int }
-
 // It starts as a decline, and stays one unless there are enough runs to go on with.
-fn leave(member: SignedIn<Text>, edit tx: Tx, id: Int) -> Proposal {
+fn leave(member: SignedIn<Text>, edit tx: Tx, id: Int) -> Details {
   // It never applies the proposal or rewrites a pipeline, and only answers for the caller.
   claim before close(_, _, status, _) { status == :declined }
   claim never uses access.pipelines_to_rewrite
@@ -333,47 +259,6 @@ fn leave(member: SignedIn<Text>, edit tx: Tx, id: Int) -> Proposal {
     fail error.conflict("A revision changes every user of its template.", code: "is_revision")
   }
 
-  // A deleted pipeline is nobody's, so its runs go too.
-  others = access.pipelines().where("owner_id <> {access.account_id(member)}")
-  kept = tx.all<KeptRun>("""
-    select position, pipeline_id from {access.proposal_runs()}
-    where proposal_id = {id} and pipeline_id in (select id from {others}) order by position
-    """)
-
-  if kept.size < 2 { close(edit tx, id, :declined) } else { keep_only(edit tx, id, kept) }
-  load(edit tx, id)
-}
-
-fn keep_only(edit tx: Tx, id: Int, kept: [KeptRun]) {
-  (positions, pipeline_ids) = (kept.map(run => run.position), kept.map(run => run.pipeline_id))
-  tx.execute("""
-    delete from {access.proposal_runs()} where proposal_id = {id} and position <> all({positions})
-    """)
-
-  tx.execute("""
-    delete from {access.proposal_owners()}
-    where proposal_id = {id} and owner_id not in (
-      select pipeline.owner_id from {access.pipelines()} where pipeline.id = any({pipeline_ids}))
-    """)
-
-  merged = merge_what_is_left(edit tx, id)
-  tx.must_change(
-    "update {access.open_extractions()} set body = {json.AsText(merged.template)} where id = {id}"
-  )
-
-  for at, bindings in merged.bindings {
-    tx.must_change("""
-      update {access.proposal_runs()} set steps = {json.AsText(Bindings(bindings))}
-      where proposal_id = {id} and position = {positions[at]}
-      """)
-  }
-}
-
-// A setting may only have differed in a run that has gone. This goes by the proposal's own copies
-// of the runs, which are what the owners agreed to, and not by their pipelines as they are now.
-fn merge_what_is_left(edit tx: Tx, id: Int) -> merging.Merged {
-  Proposal { template, runs, .. } = load(edit tx, id)
-  var uses = List<List<Binding>>()
-  for run in take runs { uses.push(take run.steps.value.value) }  // They're too large to copy.
-  merging.merge_again(template else panic("an extraction has a template"), uses)
+  if not extractions.try_leave(edit tx, member, id) { close(edit tx, id, :declined) }
+  load(edit tx, id).details()
 }

@@ -1,5 +1,5 @@
-// A revision is a proposal to change a template. This module stores one, and keeps track of whom it
-// has to ask.
+// A revision is a proposal to change a template. This module stores one, keeps track of whom it has
+// to ask, and has what its owners' answers do to it.
 import error
 import json { Json }
 import sql { Row }
@@ -13,6 +13,7 @@ import ./core/steps { Name }
 import ./core/templates { Template }
 import ./pipelines { Pipeline }
 import ./refusals
+import ./rewrites
 import ./stored_templates
 
 // ## Proposing
@@ -138,21 +139,36 @@ pub fn revised(
   (written, known)
 }
 
-// Fails if the revision would break any of these pipelines.
-pub fn check_pipelines(edit tx: Tx, proposed: Stored, ids: [Int]) {
+// ## Agreeing
+
+// For any agreement but the last. Fails if one of the member's pipelines would break.
+pub fn accept_agreement(edit tx: Tx, member: SignedIn<Text>, proposed: Stored) {
   var cache = stored_templates.Cache(proposed.template_id)
-  for id in ids {
+  for id in cover_pipelines(edit tx, member, proposed) {
     pipeline = pipelines.find(edit tx, id) else panic("this transaction has just seen it")
     given = cache.other_parts(edit tx, pipeline.written())
     _ = revised(edit tx, pipeline, proposed, given)
   }
 }
 
-// ## Agreeing
+// Changes the template and all its users, or fails if one would break. `member` gave the last
+// agreement. Close the proposal first, or it would go stale with the template's other revisions.
+pub fn apply(edit tx: Tx, member: SignedIn<Text>, proposed: Stored) {
+  _ = cover_pipelines(edit tx, member, proposed)
+  close_as_stale(edit tx, proposed.template_id)
+  tx.must_change("""
+    update {access.templates_to_revise()}
+    set body = {json.AsText(proposed.revision.template)}, version = version + 1,
+      revision_id = {proposed.id}
+    where id = {proposed.template_id}
+    """)
+
+  rewrites.revise(edit tx, proposed)
+}
 
 // Returns the ids of the member's pipelines that use the template. The database will only let the
 // revision change those, and only at the versions that they have now.
-pub fn cover_pipelines(edit tx: Tx, member: SignedIn<Text>, proposed: Stored) -> List<Int> {
+fn cover_pipelines(edit tx: Tx, member: SignedIn<Text>, proposed: Stored) -> List<Int> {
   covered = access.users_of(proposed.template_id).where("owner_id = {access.account_id(member)}")
   tx.must_change("""
     update {access.own_answers(member)}
@@ -164,15 +180,6 @@ pub fn cover_pipelines(edit tx: Tx, member: SignedIn<Text>, proposed: Stored) ->
 }
 
 // ## Closing
-
-pub fn replace_template(edit tx: Tx, proposed: Stored) {
-  tx.must_change("""
-    update {access.templates_to_revise()}
-    set body = {json.AsText(proposed.revision.template)}, version = version + 1,
-      revision_id = {proposed.id}
-    where id = {proposed.template_id}
-    """)
-}
 
 // Call this before the template's users are rewritten, so that each revision keeps the owners and
 // answers that it has now.
