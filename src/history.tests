@@ -37,20 +37,20 @@ pub fn check_history(clients: List<TestClient>, seed: u32, length: Size) -> Set<
 
 fn History.take_step(edit self) {
   if @catalog.pipelines.size < 4 { return @add_pipeline() }
-  if @catalog.revisions.size > 4 { return @withdraw_revision() }  // Each is read after every step.
+  if @catalog.revisions.size > 4 { return @delete_revision() }  // Each is read after every step.
   match @rng.below(66) {
     0..=9 => @edit_pipeline()
     10 => @delete_pipeline()
     11..=19 => @propose()
     20..=32 => @answer("agree")
     33 => @answer("decline")
-    34 | 35 => @withdraw()
+    34 | 35 => @delete_extraction()
     36..=39 => @delete_template()
     40..=45 => @propose_revision()
     46..=48 => @preview()
     49..=57 => @answer_revision("agree")
     58 => @answer_revision("decline")
-    59 => @withdraw_revision()
+    59 => @delete_revision()
     60..=64 => @answer("leave")
     else => @answer_revision("leave")
   }
@@ -354,19 +354,24 @@ fn count_parameters(template: Template) -> Int {
   template.steps.sum(step => step.settings.count((_, slot) => slot is :parameter))
 }
 
-fn History.withdraw(edit self) {
+fn History.delete_extraction(edit self) {
   if @catalog.proposals.is_empty() { return @propose() }
   id = @one_of(@catalog.proposals.keys())
-  if @is_withdrawn(id, @catalog.proposals[id].proposer_id) {
+  if @is_proposal_deleted(id, @catalog.proposals[id].proposer_id) {
     _ = @catalog.proposals.swap_remove(id)
   }
 }
 
 // Has anyone try to delete the proposal.
-fn History.is_withdrawn(edit self, id: Int, proposer_id: Int) -> Bool {
+fn History.is_proposal_deleted(edit self, id: Int, proposer_id: Int) -> Bool {
   caller = 1 + @rng.below(@clients.size)
   reply = @client(caller).delete("/proposals/{id}")
-  what = if caller == admin_id and caller != proposer_id { "staff withdraw" } else { "withdraw" }
+  what = if caller == admin_id and caller != proposer_id {
+    "staff delete proposal"
+  } else {
+    "delete proposal"
+  }
+
   @expect_status(what, reply, if [proposer_id, admin_id].has(caller) { 204 } else { 403 })
 }
 
@@ -497,10 +502,10 @@ fn History.answer_revision(edit self, verb: Str) {
   @catalog.revisions[id] = revision
 }
 
-fn History.withdraw_revision(edit self) {
+fn History.delete_revision(edit self) {
   if @catalog.revisions.is_empty() { return @propose_revision() }
   id = @one_of(@catalog.revisions.keys())
-  if @is_withdrawn(id, @catalog.revisions[id].proposer_id) {
+  if @is_proposal_deleted(id, @catalog.revisions[id].proposer_id) {
     _ = @catalog.revisions.swap_remove(id)
   }
 }

@@ -29,6 +29,8 @@ test "the server agrees with a plain catalog through a history that has every ou
       "declined 200",
       "delete 204",
       "delete 403",
+      "delete proposal 204",
+      "delete proposal 403",
       "dissolve 204",
       "dissolve 403",
       "edit 200",
@@ -56,10 +58,8 @@ test "the server agrees with a plain catalog through a history that has every ou
       "revision left 409",
       "revision open 200",
       "several at once",
-      "staff withdraw 204",
+      "staff delete proposal 204",
       "stale revision",
-      "withdraw 204",
-      "withdraw 403",
     ]
   })
 }

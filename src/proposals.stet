@@ -20,7 +20,7 @@ import ./revisions
 
 pub fn add_routes(edit router: http.Router<Text>) {
   router.read("GET /proposals", list_proposals)
-  locks.change(edit router, "DELETE /proposals/:id", withdraw)
+  locks.change(edit router, "DELETE /proposals/:id", delete_proposal)
   router.with(whole_proposal_limits, group => {
     group.change_after("POST /proposals", search, propose_extraction)
     group.query("GET /proposals/:id", show_proposal)
@@ -162,8 +162,10 @@ fn propose_revision(
   Created(load(edit tx, proposal_id).details())
 }
 
-// Deleting a proposal that was applied leaves its template as it is.
-fn withdraw(user: MaybeStaff<Text>, edit tx: Tx, id: Int) {
+// ## Deleting
+
+// It may be open or closed. Deleting one that was applied leaves its template as it is.
+fn delete_proposal(user: MaybeStaff<Text>, edit tx: Tx, id: Int) {
   claim never uses access.own_pipelines
   claim never uses access.pipelines_to_rewrite
   claim never uses access.templates_to_add
@@ -185,6 +187,7 @@ fn agree(member: SignedIn<Text>, edit tx: Tx, id: Int) -> Details {
   // The only way that an agreement ends a proposal is by applying it.
   claim before close(_, _, status, _) { status == :applied }
 
+  _ = take_turn(edit tx, member, id)
   record_answer(edit tx, member, id, :agreed)
   proposal = load(edit tx, id)
   if proposal.owners.all(owner => owner.answer == :agreed) {
@@ -215,50 +218,58 @@ fn apply(edit tx: Tx, member: SignedIn<Text>, change: Change) {
 
 // An owner who has agreed may still decline, for as long as the proposal is open.
 fn decline(member: SignedIn<Text>, edit tx: Tx, id: Int) -> Details {
-  record_answer(edit tx, member, id, :declined)
-  close(edit tx, id, :declined)
+  _ = take_turn(edit tx, member, id)
+  close_as_declined(edit tx, member, id)
   load(edit tx, id).details()
 }
 
-// A proposal's answers take turns. Each goes on to read or write the rows of the others, so any
-// that overlapped would deadlock or have to be done again.
-fn record_answer(edit tx: Tx, member: SignedIn<Text>, id: Int, answer: Answer) {
-  summary = error.found(tx.find<Summary>(access.proposals(), id))
-  own = access.own_answers(member).where("proposal_id = {id}")
-  if tx.one<Int>("select owner_id from {own}") is none {
-    fail error.forbidden("Only its owners answer a proposal.")
-  }
-
-  if summary.status != :open {
-    fail error.conflict("The proposal is {summary.status}.", code: "closed")
-  }
-
-  if not access.try_lock(edit tx, :proposal, id) { fail locks.busy() }
-  tx.must_change("update {own} set answer = {answer}")
-}
-
-fn close(edit tx: Tx, id: Int, status: Status, template_id: Int? = none) {
-  tx.must_change("""
-    update {access.proposals_to_close()}
-    set status = {status}, template_id = coalesce(template_id, {template_id})
-    where id = {id}
-    """)
-}
-
-// ## Leaving
-
-// It starts as a decline, and stays one unless there are enough runs to go on with.
+// It counts as declining if there wouldn't be enough runs to go on with.
 fn leave(member: SignedIn<Text>, edit tx: Tx, id: Int) -> Details {
   // It never applies the proposal or rewrites a pipeline, and only answers for the caller.
   claim before close(_, _, status, _) { status == :declined }
   claim never uses access.pipelines_to_rewrite
   claim before access.own_answers(answerer) { answerer.id == member.id }
 
-  record_answer(edit tx, member, id, :declined)
-  if tx.find<Summary>(access.revisions(), id) is not none {
+  if take_turn(edit tx, member, id).kind == :revision {
     fail error.conflict("A revision changes every user of its template.", code: "is_revision")
   }
 
-  if not extractions.try_leave(edit tx, member, id) { close(edit tx, id, :declined) }
+  if not extractions.try_leave(edit tx, member, id) { close_as_declined(edit tx, member, id) }
   load(edit tx, id).details()
+}
+
+// Checks that the member may answer, and locks the proposal. Its answers take turns, since each
+// goes on to read or write the rows of the others, so any that overlapped would deadlock or have to
+// be done again.
+fn take_turn(edit tx: Tx, member: SignedIn<Text>, id: Int) -> Summary {
+  summary = error.found(tx.find<Summary>(access.proposals(), id))
+  own = tx.one<Int>("select owner_id from {access.own_answers(member)} where proposal_id = {id}")
+  if own is none { fail error.forbidden("Only its owners answer a proposal.") }
+  if summary.status != :open {
+    fail error.conflict("The proposal is {summary.status}.", code: "closed")
+  }
+
+  if not access.try_lock(edit tx, :proposal, id) { fail locks.busy() }
+  summary
+}
+
+fn record_answer(edit tx: Tx, member: SignedIn<Text>, id: Int, answer: Answer) {
+  tx.must_change(
+    "update {access.own_answers(member)} set answer = {answer} where proposal_id = {id}"
+  )
+}
+
+fn close_as_declined(edit tx: Tx, member: SignedIn<Text>, id: Int) {
+  record_answer(edit tx, member, id, :declined)
+  close(edit tx, id, :declined)
+}
+
+// An extraction gets its `template_id` here, as it's applied. A revision has had one from the
+// start, which the `coalesce` keeps.
+fn close(edit tx: Tx, id: Int, status: Status, template_id: Int? = none) {
+  tx.must_change("""
+    update {access.proposals_to_close()}
+    set status = {status}, template_id = coalesce(template_id, {template_id})
+    where id = {id}
+    """)
 }
