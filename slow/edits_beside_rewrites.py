@@ -1,37 +1,34 @@
 #!/usr/bin/env python3
 """Twenty owners edit their pipelines while a template is dissolved in 500 large ones.
 
-Like the scripts in test/, it needs PROGRAM, PORT, URL and an empty database in DATABASE_URL.
+README.md says how to run it.
 """
-import json
 import os
 import sys
 import time
 from concurrent.futures import ThreadPoolExecutor
 
 sys.path.insert(0, os.path.join(os.path.dirname(os.path.abspath(__file__)), "../test"))
-from harness import add_member, add_pipeline, add_unused_template, all_at_once, attempt
-from harness import expect_replies, send, server
+from harness import add_entries, add_member, add_pipeline, add_template, at_once, attempt, call
+from harness import expect_replies, parsed, plain, server, steps_with, use
 
 SETTINGS = {f"k{n}": f"{n}" * 44 for n in range(8)}
-STEPS = [{"type": "step", "name": f"s{at}", "action": "a", "settings": SETTINGS} for at in range(450)]
+STEPS = plain(steps_with("a", [SETTINGS] * 450))
 
 with server(), ThreadPoolExecutor(3) as pool:
     owners, other = [add_member(f"member {n}") for n in range(20)], add_member("other")
-    use, unrelated = add_unused_template("shared"), add_pipeline("unrelated", [], other)
-
-    def add_user(n):
-        body = {"name": f"user {n}", "entries": [use] + STEPS}
-        return json.loads(send("POST", "/pipelines", body, 201, owners[n % 20]))["id"]
+    template_id = add_template("shared", [{}], [{}])
+    unrelated = add_pipeline("unrelated", [], other)
+    entries = [use(template_id, "shared")] + STEPS
 
     def save(n):
-        body = {"version": 1, "name": f"edited {n}", "entries": [use] + STEPS}
+        body = {"version": 1, "name": f"edited {n}", "entries": entries}
         return attempt("PUT", f"/pipelines/{ids[n]}", body, owners[n])
 
-    ids = [add_user(n) for n in range(500)]
-    dissolving = pool.submit(attempt, "DELETE", f"/templates/{use['template_id']}")
+    ids = [add_entries(f"user {n}", entries, owners[n % 20]) for n in range(500)]
+    dissolving = pool.submit(attempt, "DELETE", f"/templates/{template_id}")
     time.sleep(1.5)
-    saving = pool.submit(all_at_once, save, range(20))
+    saving = pool.submit(at_once, save, range(20))
     namesake = pool.submit(attempt, "POST", "/pipelines", {"name": "user 20", "entries": []}, other)
     time.sleep(1)
     path, edit = f"/pipelines/{unrelated}", {"version": 1, "name": "renamed", "entries": []}
@@ -42,7 +39,7 @@ with server(), ThreadPoolExecutor(3) as pool:
     expect_replies("a new pipeline with a user's name", [namesake.result()], [409, 503], 3)
     expect_replies("the dissolving", [dissolving.result()], [204], 300)
     for n, reply in enumerate(saving.result()):
-        assert reply.status != 409 or json.loads(reply.text)["code"] == "old_version"
-        shown = json.loads(send("GET", f"/pipelines/{ids[n]}"))
+        assert reply.status != 409 or parsed(reply)["code"] == "old_version"
+        shown = call("GET", f"/pipelines/{ids[n]}")
         stored = (f"edited {n}", 3) if reply.status == 200 else (f"user {n}", 2)
         assert (shown["name"], shown["version"]) == stored

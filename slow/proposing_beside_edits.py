@@ -1,18 +1,17 @@
 #!/usr/bin/env python3
 """Proposes a run in a catalog of 10,000 pipelines, while a member keeps saving an unrelated one.
 
-Like the scripts in test/, it needs PROGRAM, PORT, URL and an empty database in DATABASE_URL.
+README.md says how to run it.
 """
-import json
 import os
 import sys
 
 sys.path.insert(0, os.path.join(os.path.dirname(os.path.abspath(__file__)), "../test"))
-from harness import add_member, add_pipeline, add_unused_template, attempt, expect_replies
-from harness import fetch_and_build, send, server, steady_edits
+from harness import add_entries, add_member, add_pipeline, add_template, attempt, expect_replies
+from harness import fetch_and_build, parsed, server, steady_edits, steps_with, use
 
 SETTINGS = {f"k{n}": f"v{n}" for n in range(8)}
-OTHERS = [{"name": f"s{at}", "action": "other", "settings": SETTINGS} for at in range(150)]
+OTHERS = steps_with("other", [SETTINGS] * 150)
 
 
 def add(n, owner):
@@ -26,14 +25,14 @@ def propose(what, seconds):
     run = {"name": what, "pipeline_id": ids[0], "first_step": "fetch", "last_step": "build"}
     reply = attempt("POST", "/proposals", run, owners[0])
     expect_replies(what, [reply], [201], seconds)
-    assert [run["pipeline_id"] for run in json.loads(reply.text)["runs"]] == ids[::250]
+    assert [run["pipeline_id"] for run in parsed(reply)["runs"]] == ids[::250]
     return reply.seconds
 
 
 with server():
     owners, editor = [add_member(f"member {n}") for n in range(20)], add_member("editor")
-    body = {"name": "unrelated", "entries": [add_unused_template("other template")]}
-    unrelated = json.loads(send("POST", "/pipelines", body, 201, editor))["id"]
+    template_id = add_template("other template", [{}], [{}])
+    unrelated = add_entries("unrelated", [use(template_id, "s")], editor)
     ids = [add(n, owners[n % 20]) for n in range(10_000)]
 
     alone = propose("with no edits", 300)

@@ -1,9 +1,7 @@
 #!/usr/bin/env python3
 """Many owners answer one proposal at once, while another member edits an unrelated pipeline."""
-import json
-
-from harness import add_member, add_pipeline, all_at_once, attempt, expect_replies, fetch_and_build
-from harness import send, server, steady_edits
+from harness import add_member, add_pipeline, at_once, attempt, call, expect_replies
+from harness import fetch_and_build, server, steady_edits
 
 
 def answer_at_once(what, tokens, verbs):
@@ -14,15 +12,15 @@ def answer_at_once(what, tokens, verbs):
     names = [f"{what} {n}" for n in range(len(tokens))]
     ids = [add_pipeline(name, fetch_and_build(name), token) for name, token in zip(names, tokens)]
     run = {"name": what, "pipeline_id": ids[0], "first_step": "fetch", "last_step": "build"}
-    proposal = json.loads(send("POST", "/proposals", {**run, "pipelines": ids}, 201, tokens[0]))
+    proposal = call("POST", "/proposals", {**run, "pipelines": ids}, 201, tokens[0])
     path = f"/proposals/{proposal['id']}"
 
     editor = add_member("editor")
     with steady_edits(add_pipeline(f"{what}, unrelated", [], editor), editor, 10) as edits:
         answer = lambda n: attempt("POST", f"{path}/{verbs[n]}", token=tokens[n + 1])
-        expect_replies(what, all_at_once(answer, range(len(verbs))), [200], 2)
+        expect_replies(what, at_once(answer, range(len(verbs))), [200], 2)
     expect_replies(f"{what}, the edits", edits, [200], 2)
-    return ids, json.loads(send("GET", path))
+    return ids, call("GET", path)
 
 
 def twenty_leave(tokens, agreeing):

@@ -4,11 +4,11 @@
 An argument sets how many full pipelines share one template, which slow/full-catalog.sh raises to
 the limit.
 """
-import json
 import sys
 
 from harness import MAX_BYTES, MAX_RUNS, MAX_STEPS
-from harness import add_pipeline, agree, compact, dissolve, expansions, propose, send, server
+from harness import add_entries, add_pipeline, agree, call, compact, dissolve, expansions, propose
+from harness import server, steps_with
 
 USERS = int(sys.argv[1]) if len(sys.argv) > 1 else 40
 
@@ -44,13 +44,13 @@ def longest_runs():
     dissolve(what, agree(what, proposal), ids, before)
 
 
-def most_arguments():
+def one_difference_a_step():
     """Each run differs from the first in one setting of every step, so they all are parameters."""
-    what = "most arguments"
+    what = "one difference"
 
     def steps_of(n):
         settings = {f"k{k}": "w" if k + 1 == n else "v" for k in range(33)}
-        return [{"name": f"s{at}", "action": what, "settings": settings} for at in range(MAX_STEPS)]
+        return steps_with(what, [settings] * MAX_STEPS)
 
     ids = [add_pipeline(f"{what} {n}", steps_of(n)) for n in range(44)]
     before = expansions(ids)
@@ -68,15 +68,14 @@ def most_users():
     assert len(proposal["runs"]) == len(ids)
     template_id = agree(what, proposal)
 
-    entries = json.loads(send("GET", f"/pipelines/{ids[0]}"))["entries"]
+    entries = call("GET", f"/pipelines/{ids[0]}")["entries"]
     for n in range(len(ids), USERS):
-        copy = send("POST", "/pipelines", {"name": f"user {n}", "entries": entries}, 201)
-        ids.append(json.loads(copy)["id"])
+        ids.append(add_entries(f"user {n}", entries))
         before.append(before[0])
     dissolve(what, template_id, ids, before)
 
 
 with server():
     longest_runs()
-    most_arguments()
+    one_difference_a_step()
     most_users()

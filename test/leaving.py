@@ -1,8 +1,7 @@
 #!/usr/bin/env python3
 """Owners leave the proposals that have the most bytes, and the most runs, owners and parameters."""
-from harness import MAX_BYTES, MAX_RUN_BYTES, MAX_RUNS, NAMES, TOKEN
-from harness import add_member, add_pipeline, agree, compact, expansions, fill, propose, server
-from harness import timed
+from harness import MAX_BYTES, MAX_RUNS, NAMES, WIDTHS, FullProposal
+from harness import add_member, add_pipeline, agree, compact, expansions, propose, server, timed
 
 
 def leave(what, proposal, token):
@@ -13,16 +12,13 @@ def slots(proposal):
     return [slot for step in proposal["template"]["steps"] for slot in step["settings"].values()]
 
 
-def most_arguments(width):
+def all_arguments(width):
     """Every setting is a parameter until the first run goes, since only that one differs."""
-    what = f"{width} arguments a step"
-    steps_of = lambda n: fill(NAMES[width], dict.fromkeys(NAMES[:width], "w" if n else "v"))
-    count = MAX_RUN_BYTES // len(compact(steps_of(0)))
-    tokens = [add_member("first"), add_member("second")] + [TOKEN] * (count - 2)
-    ids = [add_pipeline(f"{what} {n}", steps_of(n), token) for n, token in enumerate(tokens)]
-    before = expansions(ids[:4])
-    proposal = propose(what, ids[0], steps_of(0)[-1]["name"], max_differences=MAX_BYTES)
-    assert len(proposal["runs"]) == count
+    tokens = [add_member("first"), add_member("second")]
+    full = FullProposal.of_arguments(width, tokens=tokens)
+    what, before = full.what, expansions(full.ids[:4])
+    proposal = full.propose()
+    assert len(proposal["runs"]) == len(full.ids)
 
     left = leave(what, proposal, tokens[1])
     assert left["template"] == proposal["template"]
@@ -30,7 +26,7 @@ def most_arguments(width):
 
     left = leave(what, proposal, tokens[0])
     assert slots(left) == [{"fixed": "w"}] * len(slots(proposal))
-    assert agree(what, left) and expansions(ids[:4]) == before
+    assert agree(what, left) and expansions(full.ids[:4]) == before
 
 
 def most_owners():
@@ -49,7 +45,6 @@ def most_owners():
 
 
 with server():
-    # A map grows by doubling, so it wastes the most just past a power of two.
-    for width in (2, 9, 65, 16385):
-        most_arguments(width)
+    for width in WIDTHS:
+        all_arguments(width)
     most_owners()

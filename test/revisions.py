@@ -4,48 +4,14 @@
 An argument sets how many users the larger pipelines have, which slow/full-revision.sh raises to the
 limit.
 """
-import json
 import sys
 import time
-from concurrent.futures import ThreadPoolExecutor
 
-from harness import MAX_BYTES, MAX_STEPS, NAMES
-from harness import add_member, add_pipeline, agree, compact, expansions, propose, send, server
-from harness import timed
+from harness import MAX_BYTES, MAX_STEPS, MAX_USERS, NAMES, WIDE
+from harness import add_entries, add_member, add_template, at_once, call, compact, expansions, send
+from harness import server, timed, use
 
-MAX_USERS = 1000
 USERS = int(sys.argv[1]) if len(sys.argv) > 1 else 40
-
-# As many settings as one step holds, twice over.
-WIDE = [dict.fromkeys(NAMES[4000 + start : 4000 + start + 28000], "") for start in (0, 28000)]
-
-
-def call(*request, **options):
-    return json.loads(send(*request, **options))
-
-
-def at_once(work, items):
-    with ThreadPoolExecutor(8) as pool:
-        return list(pool.map(work, items))
-
-
-def add_template(what, *settings):
-    """It has one step, and no users."""
-    steps = [{"name": "s0", "action": what, "settings": one} for one in settings]
-    ids = [add_pipeline(f"{what} {n}", [step]) for n, step in enumerate(steps)]
-    template_id = agree(what, propose(what, ids[0], "s0", max_differences=MAX_BYTES))
-    for id in ids:
-        send("DELETE", f"/pipelines/{id}", status=204)
-    return template_id
-
-
-def use(template_id, name, arguments={}):
-    binding = {"name": name, "arguments": arguments}
-    return {"type": "use", "template_id": template_id, "steps": [binding]}
-
-
-def add_user(name, entries, **options):
-    return call("POST", "/pipelines", {"name": name, "entries": entries}, 201, **options)["id"]
 
 
 def propose_revision(what, template_id, added):
@@ -59,8 +25,7 @@ def propose_revision(what, template_id, added):
 
 
 def previews(ids, proposal_id):
-    query = f"?proposal={proposal_id}"
-    return at_once(lambda id: hash(send("GET", f"/pipelines/{id}/steps{query}")), ids)
+    return expansions(ids, f"?proposal={proposal_id}", at_most=8)
 
 
 def revise(what, template_id, ids, added=[]):
@@ -78,10 +43,10 @@ def revise(what, template_id, ids, added=[]):
 def most_owners():
     """Each user has its own owner, and several of them act at a time."""
     what = "most owners"
-    template_id = add_template(what, {"x": "1"}, {"x": "2"})
+    template_id = add_template(what, [{"x": "1"}], [{"x": "2"}])
     tokens = [add_member(f"member {n}") for n in range(MAX_USERS)]
     entries = [use(template_id, "s0", {"x": "3"})]
-    ids = [add_user(f"{what} {n}", entries, token=token) for n, token in enumerate(tokens)]
+    ids = [add_entries(f"{what} {n}", entries, token) for n, token in enumerate(tokens)]
     proposal_id, other_id = (propose_revision(what, template_id, []) for _ in range(2))
     path = f"/proposals/{proposal_id}"
 
@@ -90,7 +55,7 @@ def most_owners():
         send("PUT", f"/pipelines/{ids[n]}", edit, token=tokens[n])
         return call("POST", f"{path}/agree", token=tokens[n])["status"]
 
-    assert at_once(edit_and_agree, range(MAX_USERS)) == ["open"] * MAX_USERS
+    assert at_once(edit_and_agree, range(MAX_USERS), at_most=8) == ["open"] * MAX_USERS
     previewed = previews(ids, proposal_id)
     applied = timed(f"{what}, revised", "POST", f"{path}/agree")
     assert applied["status"] == "applied" and len(applied["owners"]) == MAX_USERS + 1
@@ -101,8 +66,8 @@ def most_owners():
 def most_new_steps():
     """They all have one label, and between them they fill each pipeline."""
     what = "most new steps"
-    template_id = add_template(what, {}, {})
-    ids = [add_user(f"{what} {n}", [use(template_id, "s-250")]) for n in range(USERS)]
+    template_id = add_template(what, [{}], [{}])
+    ids = [add_entries(f"{what} {n}", [use(template_id, "s-250")]) for n in range(USERS)]
     settings = {f"k{n}": {"fixed": "v"} for n in range(48)}
     revise(what, template_id, ids, [{"name": "s", "action": "a", "settings": settings}] * 499)
 
@@ -114,38 +79,39 @@ def most_new_steps():
 def fullest_pipelines():
     """The template has the most parameters, and its users' other steps fill them."""
     what = "fullest pipelines"
-    template_id = add_template(what, *WIDE)
+    template_id = add_template(what, WIDE[:1], WIDE[1:])
     step = {"type": "step", "action": "a", "settings": {f"k{n}": "v" for n in range(48)}}
     entries = [use(template_id, "s0")] + [{**step, "name": f"s{at}"} for at in range(1, MAX_STEPS)]
-    revise(what, template_id, [add_user(f"{what} {n}", entries) for n in range(USERS)])
+    revise(what, template_id, [add_entries(f"{what} {n}", entries) for n in range(USERS)])
 
 
-def seconds_beside(what, *settings):
+def seconds_beside(what, *runs):
     """The users also use ten other templates, each with an argument of its own."""
-    template_id = add_template(what, {}, {})
-    others = [add_template(f"{what} {n}", *settings) for n in range(10)]
-    names = list(settings[0])
+    template_id = add_template(what, [{}], [{}])
+    others = [add_template(f"{what} {n}", *runs) for n in range(10)]
+    names = list(runs[0][0])
 
     def entries_of(n):
         return [use(template_id, "s")] + [use(id, f"s{id}", {names[n]: "v"}) for id in others]
 
-    ids = [add_user(f"{what}, user {n}", entries_of(n)) for n in range(USERS)]
+    ids = [add_entries(f"{what}, user {n}", entries_of(n)) for n in range(USERS)]
     return revise(what, template_id, ids)
 
 
 def beside_other_templates():
     """The parameters that the users don't need hardly slow a revision."""
-    narrow = seconds_beside("beside narrow", dict.fromkeys(NAMES[:USERS], ""), {})
-    wide = seconds_beside("beside wide", *WIDE)
+    narrow = seconds_beside("beside narrow", [dict.fromkeys(NAMES[:USERS], "")], [{}])
+    wide = seconds_beside("beside wide", WIDE[:1], WIDE[1:])
     assert wide < 3 * narrow + 2, f"it took {wide:.1f} s, and {narrow:.1f} s beside narrow ones"
 
 
 def beside_full_templates():
     """Each user has another template that nearly fills it, and those are too many to keep."""
     what = "beside full"
-    template_id = add_template(what, {}, {})
-    others = [add_template(f"{what} {n}", WIDE[0], WIDE[0]) for n in range(min(USERS, 200))]
-    ids = [add_user(f"{what}, user {id}", [use(template_id, "a"), use(id, "b")]) for id in others]
+    template_id = add_template(what, [{}], [{}])
+    others = [add_template(f"{what} {n}", WIDE[:1], WIDE[:1]) for n in range(min(USERS, 200))]
+    entries_with = lambda other: [use(template_id, "a"), use(other, "b")]
+    ids = [add_entries(f"{what}, user {id}", entries_with(id)) for id in others]
     revise(what, template_id, ids)
 
 

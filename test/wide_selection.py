@@ -2,16 +2,12 @@
 """A search takes about as long whether the selected run has a few settings or all that fit."""
 import time
 
-from harness import MAX_STEPS, NAMES, add_pipeline, propose, server
-
-
-def shell_steps(count, settings):
-    return [{"name": f"s{at}", "action": "sh", "settings": settings} for at in range(count)]
+from harness import MAX_STEPS, NAMES, add_pipeline, propose, server, steps_with
 
 
 def seconds_to_search(catalog, length, width):
     what = f"{length} steps of {width} settings"
-    id = add_pipeline(what, shell_steps(length, dict.fromkeys(NAMES[:width], "")))
+    id = add_pipeline(what, steps_with("sh", [dict.fromkeys(NAMES[:width], "")] * length))
     start = time.monotonic()
     refusal = propose(what, id, f"s{length - 1}", 409, pipelines=catalog)
     assert refusal["code"] == "no_counterparts"
@@ -19,7 +15,8 @@ def seconds_to_search(catalog, length, width):
 
 
 with server():
-    catalog = [add_pipeline(f"p{n}", shell_steps(MAX_STEPS, {"run": "make"})) for n in range(300)]
+    steps = steps_with("sh", [{"run": "make"}] * MAX_STEPS)
+    catalog = [add_pipeline(f"p{n}", steps) for n in range(300)]
 
     # Each wide run nearly fills a pipeline.
     too_slow = []

@@ -4,23 +4,17 @@
 An argument sets how many templates one pipeline uses, which slow/most-templates.sh raises to the
 limit.
 """
-import json
 import sys
-import time
 
-from harness import MAX_BYTES, MAX_STEPS, NAMES
-from harness import add_pipeline, agree, expansions, propose, send, server, timed
+from harness import MAX_BYTES, MAX_STEPS, WIDE
+from harness import add_pipeline, add_template, agree, expansions, propose, send, server
+from harness import steps_with, timed, unchanged
 
 TEMPLATES = int(sys.argv[1]) if len(sys.argv) > 1 else 30
 
-# As many settings as one step holds, twice over.
-WIDE = [dict.fromkeys(NAMES[4000 + start : 4000 + start + 28000], "") for start in (0, 28000)]
-
 
 def save_again(what, id):
-    shown = json.loads(send("GET", f"/pipelines/{id}"))
-    body = {field: shown[field] for field in ("version", "name", "entries")}
-    timed(f"{what}, saved", "PUT", f"/pipelines/{id}", body)
+    timed(f"{what}, saved", "PUT", f"/pipelines/{id}", unchanged(id))
 
 
 def extracted_beside_wide_steps():
@@ -38,22 +32,6 @@ def extracted_beside_wide_steps():
     save_again(what, id)
 
 
-def add_templates(what, count, *runs):
-    """Merges the runs, each a list of its steps' settings, into that many templates."""
-    last = f"s{len(runs[0]) - 1}"
-    template_ids = []
-    for _ in range(count):
-        ids = [add_pipeline(f"{what} {n}", steps_with(what, run)) for n, run in enumerate(runs)]
-        template_ids.append(agree(what, propose(what, ids[0], last, max_differences=MAX_BYTES)))
-        for id in ids:
-            send("DELETE", f"/pipelines/{id}", status=204)
-    return template_ids
-
-
-def steps_with(action, run):
-    return [{"name": f"s{at}", "action": action, "settings": one} for at, one in enumerate(run)]
-
-
 def write_uses(what, uses, status):
     """Each use is a template's id, and a list of its steps' arguments."""
     names = (f"s{at}" for at in range(sum(len(run) for _, run in uses)))
@@ -67,7 +45,7 @@ def unused_parameters(count, length):
     what = f"{length} wide steps"
     width = len(WIDE[0]) // length
     runs = [[dict.fromkeys(list(settings)[:width], "")] * length for settings in WIDE]
-    template_ids = add_templates(what, count, *runs)
+    template_ids = [add_template(what, *runs) for _ in range(count)]
 
     names = list(runs[0][0])
     given = lambda at: {names[(at * 45 + n) % width]: "v" for n in range(45)}
@@ -85,12 +63,10 @@ def unused_parameters(count, length):
 
 
 def seconds_to_dissolve(what, *runs):
-    [template_id] = add_templates(what, 1, *runs)
+    template_id = add_template(what, *runs)
     for n in range(100):
         write_uses(f"{what}, user {n}", [(template_id, [{}])] * MAX_STEPS, 201)
-    start = time.monotonic()
-    send("DELETE", f"/templates/{template_id}", status=204)
-    return time.monotonic() - start
+    return send("DELETE", f"/templates/{template_id}", status=204).seconds
 
 
 def dissolving():
@@ -103,7 +79,7 @@ def dissolving():
 def fixed_settings():
     """Each template alone nearly fills a pipeline, so they can't all be used in one."""
     what = "full templates"
-    uses = [(id, [{}]) for id in add_templates(what, 60, WIDE[:1], WIDE[:1])]
+    uses = [(add_template(what, WIDE[:1], WIDE[:1]), [{}]) for _ in range(60)]
     write_uses(f"{what}, one used", uses[:1], 201)
     assert write_uses(f"{what}, all used", uses, 400)["code"] == "too_large"
 
