@@ -2,8 +2,9 @@
 // number of copies can share the database.
 //
 // NOTES.md lists the rules that must always hold, and README.md says what keeps each of them.
-// core/ has the logic, as pure functions. database.stet has the tables, access.stet says who may
-// reach which rows, and the modules named in `add_routes` have the routes.
+// core/ has the logic, as pure functions. migrations.stet has the tables, and database.stet their
+// rules. access.stet says who may reach which rows, and the modules named in `add_routes` have the
+// routes.
 
 import cores
 import keys
